@@ -1,0 +1,43 @@
+// What can go into an issue, and how much of a page each thing takes.
+
+// Space is counted in cells, of which a page has four across and four down.
+pub const page_cells = 16
+
+pub type Cells = Int where 0 <= it <= page_cells
+
+// Each share is half of the next, which is what lets any mix of them fill pages without gaps.
+pub table Share | cells: Cells | label: Str {
+  sixteenth     | 1            | "1/16"
+  eighth        | 2            | "1/8"
+  quarter       | 4            | "1/4"
+  half          | 8            | "1/2"
+  whole         | 16           | "1"
+}
+
+pub table Family | label: Str {
+  crossword      | "Crosswords"
+  maze           | "Mazes"
+  advert         | "Advertisements"
+}
+
+// `answer` is the share of a page that a puzzle's solution takes in the back.
+pub table Kind      | label: Str          | family: Family | share: Share | answer: Share? {
+  mini_crossword    | "Mini crossword"    | :crossword     | :quarter     | :eighth
+  classic_crossword | "Classic crossword" | :crossword     | :half        | :quarter
+  jumbo_crossword   | "Jumbo crossword"   | :crossword     | :whole       | :half
+  pocket_maze       | "Pocket maze"       | :maze          | :quarter     | :sixteenth
+  garden_maze       | "Garden maze"       | :maze          | :half        | :eighth
+  giant_maze        | "Giant maze"        | :maze          | :whole       | :quarter
+  quarter_ad        | "Quarter-page ad"   | :advert        | :quarter     | none
+  half_ad           | "Half-page ad"      | :advert        | :half        | none
+  full_ad           | "Full-page ad"      | :advert        | :whole       | none
+}
+
+pub fn Kind.is_puzzle(self) -> Bool { @family != :advert }
+
+pub fn Kind.answer_cells(self) -> Cells {
+  // Every puzzle has space for its solution, and nothing else does.
+  claim (result > 0) == @is_puzzle()
+
+  @answer?.cells else 0
+}

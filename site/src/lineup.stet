@@ -1,0 +1,75 @@
+// The pieces that the publisher has picked, and the pages that they need.
+import ./kinds { Kind, page_cells }
+
+// Every issue has a front cover, a contents page and a back cover.
+pub const fixed_pages = 3
+
+// The cells that the pieces take in the body of the magazine, and their solutions in the back.
+pub data Space { body: Size, answers: Size }
+
+pub fn Space.body_pages(self) -> Size { @body.ceil_div(page_cells) }
+pub fn Space.answer_pages(self) -> Size { @answers.ceil_div(page_cells) }
+
+// The answers start on a fresh page, so that no solution shares a page with a puzzle.
+pub fn Space.pages(self) -> Int { fixed_pages + @body_pages() + @answer_pages() }
+
+// Returns the space that would be taken with `count` more of this kind.
+pub fn Space.plus(self, kind: Kind, count: Size = 1) -> Space {
+  Space { body: @body + count * kind.share.cells, answers: @answers + count * kind.answer_cells() }
+}
+
+pub data Piece { key id: Size, kind: Kind }
+
+pub type Lineup { pub readonly pieces: List<Piece>, next_id: Size }
+  // No two pieces have the same id.
+  claim every piece in @pieces { piece.id < @next_id }
+  claim every later in 0..@pieces.size {
+    every earlier in 0..later { @pieces[earlier].id < @pieces[later].id }
+  }
+
+pub fn Lineup.new(kinds: [Kind]) -> Lineup {
+  var lineup = Lineup { pieces: [], next_id: 1 }
+  for kind in kinds { lineup.add(kind) }
+  lineup
+}
+
+pub fn Lineup.space(self) -> Space {
+  claim result.answers >= @pieces.count(piece => piece.kind.is_puzzle())
+
+  Space {
+    body: @pieces.sum(piece => piece.kind.share.cells),
+    answers: @pieces.sum(piece => piece.kind.answer_cells()),
+  }
+}
+
+pub fn Lineup.pages_needed(self) -> Int {
+  // Beside the fixed pages, there's room for every piece and every solution.
+  claim (result - fixed_pages) * page_cells
+    >= @pieces.sum(piece => piece.kind.share.cells)
+      + @pieces.sum(piece => piece.kind.answer_cells())
+
+  @space().pages()
+}
+
+pub fn Lineup.count(self, kind: Kind) -> Size { @pieces.count(piece => piece.kind == kind) }
+
+pub fn Lineup.add(edit self, kind: Kind) {
+  claim @pieces == old @pieces + [Piece { id: old @next_id, kind }]
+  claim @space() == (old @space()).plus(kind)
+
+  @pieces.push(Piece { id: @next_id, kind })
+  @next_id += 1
+}
+
+// Does nothing if the piece has already gone.
+pub fn Lineup.remove(edit self, id: Int) {
+  claim every piece in @pieces { piece.id != id }
+
+  at = @pieces.find_where(piece => piece.id == id) else return
+  _ = @pieces.remove(at)
+}
+
+pub fn Lineup.remove_last(edit self, kind: Kind) {
+  id = @pieces.last_where(piece => piece.kind == kind)?.id else return
+  @remove(id)
+}

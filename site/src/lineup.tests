@@ -1,0 +1,25 @@
+expect Lineup([]).pages_needed() == 3
+
+test "a puzzle brings an answer page with it, and an advertisement doesn't" {
+  expect Lineup([:pocket_maze]).pages_needed() == 5
+  expect Lineup([:quarter_ad]).pages_needed() == 4
+}
+
+test "solutions share a page until it's full" {
+  expect Lineup([:jumbo_crossword, :jumbo_crossword]).space().answer_pages() == 1
+  expect Lineup([:jumbo_crossword, :jumbo_crossword, :pocket_maze]).space().answer_pages() == 2
+}
+
+test "one of everything" {
+  expect Lineup(Kind.all).space() == Space { body: 84, answers: 21 }
+  expect Lineup(Kind.all).pages_needed() == 3 + 6 + 2
+}
+
+test "removing a kind takes its newest piece, and that id isn't used again" {
+  var lineup = Lineup([:giant_maze, :half_ad, :giant_maze])
+  lineup.remove_last(:giant_maze)
+  lineup.remove_last(:full_ad)
+  lineup.add(:pocket_maze)
+  lineup.remove(3)
+  expect lineup.pieces.map(piece => piece.id) == [1, 2, 4]
+}
