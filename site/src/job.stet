@@ -1,0 +1,95 @@
+// All that a price depends on, apart from the number of pages: what the publisher orders, and what
+// the printer and the post office charge. The defaults are made up, but are of a likely size.
+
+pub type Usd = Decimal(2)
+
+// The upper limits are far beyond any real magazine's, and keep the sums from overflowing.
+pub type Price = Usd where 0 <= it <= 100_000, "Enter a price from 0 to 100,000."
+pub type Quantity = Int where 0 <= it <= 1_000_000, "Enter a whole number from 0 to 1,000,000."
+pub type Percent = Int where 0 <= it <= 100, "Enter a whole number from 0 to 100."
+pub type Grams = Int where 1 <= it <= 5000, "Enter a whole number from 1 to 5,000."
+pub type Grammage = Int where 20 <= it <= 400, "Enter a whole number from 20 to 400."
+
+// A press sheet holds 32 pages. A smaller batch is printed on it `per_sheet` times, and cut apart.
+pub table Fold | pages: Int | per_sheet: Int {
+  of_32        | 32         | 1
+  of_16        | 16         | 2
+  of_8         | 8          | 4
+  of_4         | 4          | 8
+}
+
+// A page's size, in millimeters.
+pub table Trim | label: Str    | width: Int | height: Int {
+  digest       | "Digest"      | 148        | 210
+  standard     | "Standard"    | 200        | 270
+  large        | "Large print" | 210        | 297
+}
+
+pub table Inks | label: Str            | count: Int {
+  black        | "Black only"          | 1
+  spot         | "Black and one color" | 2
+  full         | "Full color"          | 4
+}
+
+pub data Order {
+  posted_copies: Quantity = 3000,
+  shop_copies: Quantity = 2000,
+  trim: Trim = :standard,
+  grammage: Grammage = 70,
+  inks: Inks = :spot,
+}
+
+// `setup_sheets` are spoiled in getting the press ready, and `folding` is the price of 1,000.
+pub data Offer { is_offered: Bool = true, setup_sheets: Quantity, folding: Price }
+
+// `press` is the price of 1,000 sheets, and `stapling` and `gluing` that of 1,000 copies.
+pub data Printer {
+  of_32: Offer = Offer { setup_sheets: 400, folding: 30 },
+  of_16: Offer = Offer { setup_sheets: 300, folding: 20 },
+  of_8: Offer = Offer { setup_sheets: 200, folding: 14 },
+  of_4: Offer = Offer { setup_sheets: 150, folding: 10 },
+  plate: Price = 55,
+  paper_per_kg: Price = 1.40,
+  spoilage: Percent = 3,
+  press: Price = 40,
+  stapling: Price = 45,
+  gluing: Price = 140,
+  max_stapled_pages: Quantity = 64,
+}
+
+// A copy pays `first_price` up to `first_grams`, and `step_price` for each step begun beyond that.
+pub data Post {
+  first_grams: Grams = 60,
+  first_price: Price = 0.52,
+  step_grams: Grams = 20,
+  step_price: Price = 0.11,
+  wrapper_grams: Quantity = 8,
+}
+
+pub data Job { order: Order = Order {}, printer: Printer = Printer {}, post: Post = Post {} }
+
+pub fn Order.copies(self) -> Int { @posted_copies + @shop_copies }
+
+// A leaf has a page on each side, and a square millimeter of 1 g/m² paper weighs a microgram.
+pub fn Order.micrograms(self, pages: Int) -> Int {
+  pages / 2 * @trim.width * @trim.height * @grammage
+}
+
+pub fn Printer.offer(self, fold: Fold) -> edit Offer {
+  match fold {
+    :of_32 => @of_32
+    :of_16 => @of_16
+    :of_8 => @of_8
+    :of_4 => @of_4
+  }
+}
+
+// Returns the price of posting one copy of this weight.
+pub fn Post.stamp(self, grams: Int) -> Usd {
+  @first_price + @step_price * max(grams - @first_grams, 0).ceil_div(@step_grams)
+}
+
+// Rounds to the nearest cent.
+pub fn per_thousand(price: Price, count: Int) -> Usd {
+  Usd.units((price.units * count + 500) / 1000)
+}
