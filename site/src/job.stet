@@ -7,7 +7,8 @@ pub type Usd = Decimal(2)
 pub type Price = Usd where 0 <= it <= 100_000, "Enter a price from 0 to 100,000."
 pub type Quantity = Int where 0 <= it <= 1_000_000, "Enter a whole number from 0 to 1,000,000."
 pub type Percent = Int where 0 <= it <= 100, "Enter a whole number from 0 to 100."
-pub type Grams = Int where 1 <= it <= 5000, "Enter a whole number from 1 to 5,000."
+pub type Grams = Int where 0 <= it <= 5000, "Enter a whole number from 0 to 5,000."
+pub type StepGrams = Int where 1 <= it <= 5000, "Enter a whole number from 1 to 5,000."
 pub type Grammage = Int where 20 <= it <= 400, "Enter a whole number from 20 to 400."
 
 // A press sheet holds 32 pages. A smaller batch is printed on it `per_sheet` times, and cut apart.
@@ -61,9 +62,9 @@ pub data Printer {
 pub data Post {
   first_grams: Grams = 60,
   first_price: Price = 0.52,
-  step_grams: Grams = 20,
+  step_grams: StepGrams = 20,
   step_price: Price = 0.11,
-  wrapper_grams: Quantity = 8,
+  wrapper_grams: Grams = 8,
 }
 
 pub data Job { order: Order = Order {}, printer: Printer = Printer {}, post: Post = Post {} }

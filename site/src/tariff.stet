@@ -1,0 +1,61 @@
+// A quote for every page count that the printer can make, and the choice among them.
+import ./batch { on_offer }
+import ./job { Job }
+import ./mix { cheapest_mixes, pages_in }
+import ./quote { Quote }
+
+// The thickest magazine that the printer binds. Every batch divides it.
+pub const max_pages = 160
+
+// A tariff knows nothing about the content. That's why filling spare space can't move a price.
+pub type Tariff { pub readonly job: Job, pub readonly quotes: List<Quote> }
+  claim every quote in @quotes { is_printable(quote, @job) }
+
+// The page count is made of whole batches that the printer offers.
+pub spec fn is_printable(quote: Quote, job: Job) -> Bool {
+  quote.pages() == pages_in(quote.mix.batches)
+    and every batch in quote.mix.batches { job.printer.offer(batch.fold).is_offered }
+}
+
+pub fn Tariff.new(job: Job) -> Tariff {
+  claim result.job == job
+
+  var quotes = List<Quote>()
+  for found in cheapest_mixes(on_offer(job), max_pages) {
+    if found is some(mix) and mix.pages > 0 { quotes.push(Quote(job, mix)) }
+  }
+
+  Tariff { job, quotes }
+}
+
+// Of two quotes with the same total, the one with more room is the better.
+fn beats(quote: Quote, other: Quote) -> Bool {
+  quote.total < other.total or (quote.total == other.total and quote.pages() > other.pages())
+}
+
+// Returns the cheapest quote that has at least this many pages, which isn't always the thinnest.
+pub fn Tariff.quote_for(self, needed: Int) -> Quote? {
+  claim (result is none) == every quote in @quotes { quote.pages() < needed }
+  claim if result is some(chosen) {
+    @quotes.has(chosen) and chosen.pages() >= needed and is_printable(chosen, @job)
+  }
+
+  claim if result is some(chosen) {
+    every other in @quotes { other.pages() < needed or chosen.total <= other.total }
+  }
+
+  claim if result is some(chosen) {
+    every other in @quotes {
+      other.pages() <= chosen.pages() or chosen.total < other.total
+    }
+  }
+
+  var best: Quote? = none
+  for quote in @quotes {
+    if quote.pages() < needed { continue }
+    if best is some(found) and not beats(quote, found) { continue }
+    best = quote
+  }
+
+  best
+}
