@@ -10,6 +10,9 @@ pub const max_pages = 160
 // A tariff knows nothing about the content. That's why filling spare space can't move a price.
 pub type Tariff { pub readonly job: Job, pub readonly quotes: List<Quote> }
   claim every quote in @quotes { is_printable(quote, @job) }
+  claim every later in 0..@quotes.size {
+    every earlier in 0..later { @quotes[earlier].pages() < @quotes[later].pages() }
+  }
 
 // The page count is made of whole batches that the printer offers.
 pub spec fn is_printable(quote: Quote, job: Job) -> Bool {
@@ -21,8 +24,10 @@ pub fn Tariff.new(job: Job) -> Tariff {
   claim result.job == job
 
   var quotes = List<Quote>()
-  for found in cheapest_mixes(on_offer(job), max_pages) {
-    if found is some(mix) and mix.pages > 0 { quotes.push(Quote(job, mix)) }
+  for pages, found in cheapest_mixes(on_offer(job), max_pages) {
+    invariant every quote in quotes { quote.pages() < pages }
+
+    if found is some(mix) and pages > 0 { quotes.push(Quote(job, mix)) }
   }
 
   Tariff { job, quotes }

@@ -1,0 +1,70 @@
+// What else would fit in the pages that are already paid for.
+import ./job { Usd }
+import ./kinds { Kind, page_cells }
+import ./lineup { Lineup, Space }
+import ./tariff { Tariff }
+
+// What adding more of one kind would do to the bill.
+pub type Outlook = free(count: Size) | costs(extra: Usd) | unprintable
+
+pub fn outlook(tariff: Tariff, space: Space, kind: Kind) -> Outlook {
+  // Adding any number up to the free count leaves the whole quote as it is.
+  claim if result is :free(count) {
+    count > 0 and every added in 0..=count {
+      tariff.quote_for(space.plus(kind, added).pages()) == tariff.quote_for(space.pages())
+    }
+  }
+
+  // The count isn't too modest either, since one more would outgrow the pages.
+  claim if result is :free(count) {
+    tariff.quote_for(space.pages()) is some(now)
+      and space.plus(kind, count + 1).pages() > now.pages()
+  }
+
+  claim if result is :costs(extra) { extra > 0 }
+  claim (result is :unprintable)
+    == (tariff.quote_for(space.pages()) is none
+      or tariff.quote_for(space.plus(kind).pages()) is none)
+
+  quote = tariff.quote_for(space.pages()) else return :unprintable
+  fitting = count_fitting(space, kind, quote.pages())
+  if fitting > 0 { return :free(fitting) }
+
+  thicker = tariff.quote_for(space.plus(kind).pages()) else return :unprintable
+  :costs(thicker.total - quote.total)
+}
+
+fn count_fitting(space: Space, kind: Kind, pages: Int) -> Size {
+  proved require space.pages() <= pages
+  claim every added in 0..=result { space.pages() <= space.plus(kind, added).pages() <= pages }
+  claim space.plus(kind, result + 1).pages() > pages
+
+  var count: Size = 0
+  while space.plus(kind, count + 1).pages() <= pages { count += 1 }
+  count
+}
+
+// The largest puzzles go first, and the small ones use up what they leave.
+const filling_order: List<Kind> = [
+  :jumbo_crossword, :giant_maze, :classic_crossword, :garden_maze, :mini_crossword, :pocket_maze,
+]
+
+// Returns the lineup with an assortment of puzzles added, until no more fit for free.
+pub fn filled(lineup: Lineup, tariff: Tariff) -> Lineup {
+  claim tariff.quote_for(result.pages_needed()) == tariff.quote_for(lineup.pages_needed())
+
+  quote = tariff.quote_for(lineup.pages_needed()) else return lineup
+  var fuller = lineup
+  loop {
+    invariant lineup.pages_needed() <= fuller.pages_needed() <= quote.pages()
+
+    size_before = fuller.pieces.size
+    for kind in filling_order {
+      invariant lineup.pages_needed() <= fuller.pages_needed() <= quote.pages()
+
+      if fuller.space().plus(kind).pages() <= quote.pages() { fuller.add(kind) }
+    }
+
+    if fuller.pieces.size == size_before { return fuller }
+  }
+}

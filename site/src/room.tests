@@ -1,0 +1,61 @@
+import ./job { Job }
+
+const usual = Tariff(Job {})
+
+test "a puzzle only fits for free if its solution does too" {
+  // Of 8 pages, 3 are fixed, 3 1/4 have pieces, and the answers fill 1 to the last cell.
+  space = Lineup([:jumbo_crossword, :jumbo_crossword, :full_ad, :quarter_ad]).space()
+  expect outlook(usual, space, :quarter_ad) == :free(3)
+  expect outlook(usual, space, :half_ad) == :free(1)
+  expect outlook(usual, space, :pocket_maze) is :costs(_)
+}
+
+test "spare pages are shared between puzzles and their solutions" {
+  // Of 16 pages, 7 are spare.
+  space = Lineup([Kind.full_ad; 6]).space()
+  expect outlook(usual, space, :full_ad) == :free(7)
+  expect outlook(usual, space, :jumbo_crossword) == :free(4)
+  expect outlook(usual, space, :pocket_maze) == :free(20)
+}
+
+test "nothing can be added to the thickest magazine once it's full" {
+  expect outlook(usual, Lineup([Kind.full_ad; 157]).space(), :quarter_ad) == :unprintable
+}
+
+fn total(tariff: Tariff, lineup: Lineup) -> Usd? { tariff.quote_for(lineup.pages_needed())?.total }
+
+test "adding pieces does what the outlook said" (
+  job: Job,
+  kinds: List<Kind>,
+  kind: Kind,
+  full_pages: u8,
+) {
+  tariff = Tariff(job)
+  var lineup = Lineup(kinds + List.filled(full_pages, Kind.full_ad))
+  before = total(tariff, lineup)
+  said = outlook(tariff, lineup.space(), kind)
+  lineup.add(kind)
+
+  match said {
+    :unprintable => expect total(tariff, lineup) is none
+    :costs(extra) => expect total(tariff, lineup) == before.map(paid => paid + extra)
+    :free(count) => {
+      for _ in 0..count {
+        expect total(tariff, lineup) == before
+        lineup.add(kind)
+      }
+
+      expect total(tariff, lineup) != before
+    }
+  }
+}
+
+test "filling only adds puzzles, and leaves room for no other" (job: Job, kinds: List<Kind>) {
+  tariff = Tariff(job)
+  full = filled(Lineup(kinds), tariff)
+  expect full.pieces[..kinds.size] == Lineup(kinds).pieces
+  expect full.pieces[kinds.size..].all(piece => piece.kind.is_puzzle())
+  for kind in Kind.all.filter(kind => kind.is_puzzle()) {
+    expect outlook(tariff, full.space(), kind) is not :free(_)
+  }
+}
