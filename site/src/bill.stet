@@ -1,0 +1,69 @@
+// A quote, set out as the lines of a bill.
+import ./batch { Batch }
+import ./job { Job, Usd }
+import ./mix { cents_for }
+import ./quote { Quote }
+import ./wording { dollars }
+
+pub table Charge | label: Str {
+  plates         | "Plates"
+  paper          | "Paper"
+  spoilage       | "Spoiled sheets"
+  press          | "Presswork"
+  folding        | "Folding"
+  binding        | "Binding"
+  postage        | "Postage"
+}
+
+pub data Line { key charge: Charge, amount: Usd }
+
+pub fn lines(quote: Quote) -> List<Line> {
+  claim result.sum(line => line.amount.units) == quote.total.units
+
+  batches = quote.mix.batches
+  proof costs_add_up(batches)
+
+  [
+    Line { charge: :plates, amount: batches.sum(batch => batch.plate_cost) },
+    Line { charge: :paper, amount: batches.sum(batch => batch.paper_cost) },
+    Line { charge: :spoilage, amount: batches.sum(batch => batch.spoilage_cost) },
+    Line { charge: :press, amount: batches.sum(batch => batch.press_cost) },
+    Line { charge: :folding, amount: batches.sum(batch => batch.folding_cost) },
+    Line { charge: :binding, amount: quote.finishing.binding_cost },
+    Line { charge: :postage, amount: quote.finishing.postage },
+  ]
+}
+
+// Adding up by charge gives the same sum as adding up by batch.
+proof fn costs_add_up(batches: [Batch]) {
+  claim cents_for(batches)
+    == batches.sum(batch => batch.plate_cost.units)
+      + batches.sum(batch => batch.paper_cost.units)
+      + batches.sum(batch => batch.spoilage_cost.units)
+      + batches.sum(batch => batch.press_cost.units)
+      + batches.sum(batch => batch.folding_cost.units)
+
+  if batches.size > 0 { costs_add_up(batches[..batches.size - 1]) }
+}
+
+// Says what's being paid for, so that the amount can be checked.
+pub fn Charge.detail(self, quote: Quote, job: Job) -> Text {
+  (batches, finishing, printer) = (quote.mix.batches, quote.finishing, job.printer)
+  good = batches.sum(batch => batch.good_sheets)
+  spoiled = batches.sum(batch => batch.spoiled_sheets)
+  copies = copy_count(job.order.copies())
+
+  match self {
+    :plates => "{batches.sum(batch => batch.plates)} plates at {dollars(printer.plate)}"
+    :paper => "{sheet_count(good)} at {dollars(printer.paper_per_kg)} a kg"
+    :spoilage => "{sheet_count(spoiled)} lost in setup and running"
+    :press => "{sheet_count(good + spoiled)} at {dollars(printer.press)} per 1,000"
+    :folding => "{batches.size.with_noun("batch", "batches")} for {copies}"
+    :binding => "{finishing.binding.label}, {copies}"
+    :postage =>
+      "{copy_count(job.order.posted_copies)} of {finishing.grams} g at {dollars(finishing.stamp)}"
+  }
+}
+
+fn sheet_count(sheets: Int) -> Text { sheets.with_noun("sheet", "sheets") }
+fn copy_count(copies: Int) -> Text { copies.with_noun("copy", "copies") }
