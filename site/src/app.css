@@ -1,0 +1,21 @@
+.app { max-width: 110rem; margin-inline: auto; padding: 0 1.5rem 3rem }
+
+main {
+  display: grid;
+  grid-template: "picking workbench billing" / 19.5rem minmax(0, 1fr) 21rem;
+  gap: 1.75rem;
+  align-items: start;
+}
+
+.picking { grid-area: picking }
+.workbench { grid-area: workbench; display: grid; grid-template-columns: minmax(0, 1fr); gap: 1rem }
+.billing { grid-area: billing }
+
+@media (width < 78rem) {
+  main { grid-template: "picking billing" "workbench workbench" / minmax(0, 1fr) minmax(0, 1fr) }
+}
+
+@media (width < 44rem) {
+  .app { padding-inline: 1rem }
+  main { grid-template: "picking" "billing" "workbench" / minmax(0, 1fr) }
+}

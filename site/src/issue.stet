@@ -1,0 +1,17 @@
+// Everything that the publisher has entered about one issue.
+import ./job { Job }
+import ./lineup { Lineup }
+
+pub data Issue { title: Text, lineup: Lineup, job: Job = Job {} }
+
+// What a first visit shows, so that there's something to try at once.
+pub const sample = Issue {
+  title: "Twists & Clues",
+  lineup: Lineup([
+    :jumbo_crossword, :garden_maze, :mini_crossword, :quarter_ad, :giant_maze, :classic_crossword,
+    :pocket_maze, :pocket_maze, :full_ad, :garden_maze, :classic_crossword, :mini_crossword,
+    :pocket_maze, :half_ad, :jumbo_crossword, :garden_maze, :quarter_ad, :mini_crossword,
+    :classic_crossword, :garden_maze, :giant_maze, :half_ad, :classic_crossword, :pocket_maze,
+    :mini_crossword, :quarter_ad, :pocket_maze, :garden_maze,
+  ]),
+}

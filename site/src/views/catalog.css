@@ -1,0 +1,36 @@
+.catalog { display: grid; gap: 0.9rem }
+h2 { margin-bottom: 0.35rem; font-size: 1.1rem }
+
+ul {
+  margin: 0;
+  padding: 0;
+  border: 1px solid var(--border);
+  border-top: 3px solid var(--tone);
+  border-radius: 0 0 var(--radius) var(--radius);
+  background: var(--card);
+}
+
+li { display: flex; align-items: center; gap: 0.6rem; padding: 0.55rem 0.6rem }
+li + li { border-top: 1px solid var(--border) }
+
+.words { flex: 1; display: grid; line-height: 1.3 }
+small { color: var(--muted-foreground); font-size: 0.72rem }
+.outlook { color: var(--primary-text); font-weight: 600 }
+.outlook.free { color: var(--free) }
+
+.stepper { display: flex; align-items: center; gap: 2px }
+.count { width: 2rem; text-align: center; font-weight: 700; font-variant-numeric: tabular-nums }
+
+/* A small page, with the piece's share of it inked in. */
+.glyph {
+  flex: none;
+  width: 1.6rem;
+  height: 2.15rem;
+  padding: 2px;
+  border: 1px solid #b9b1a2;
+  background: linear-gradient(var(--tone) 0 0) no-repeat content-box var(--paper);
+  background-clip: border-box;
+}
+
+.glyph[data-share=quarter] { background-size: 50% 50% }
+.glyph[data-share=half] { background-size: 100% 50% }

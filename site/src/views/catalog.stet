@@ -1,0 +1,57 @@
+// The pieces to pick from, each with how many are in the issue and what the next would cost.
+import icons { Icon }
+import ../desk
+import ../kinds { Family, Kind }
+import ../wording { dollars, space_taken }
+
+pub view Catalog() {
+  <div class="catalog">
+    for family in Family.all {
+      <section data-family={family}>
+        <h2>{family.label}</h2>
+        <ul>
+          for kind in Kind.all.filter(kind => kind.family == family) { <Entry kind={kind}/> }
+        </ul>
+      </section>
+    }
+  </div>
+}
+
+view Entry(kind: Kind) {
+  live count = desk.lineup.count(kind)
+  live outlook = desk.outlook(kind)
+
+  <li>
+    <span class="glyph" data-share={kind.share}></span>
+    <div class="words">
+      <strong>{kind.label}</strong>
+      <small>{space_taken(kind)}</small>
+      <small class="outlook" class.free={@outlook is :free(_)}>
+        match @outlook {
+          :free(more) => "{more} more for free"
+          :costs(extra) => "Next adds {dollars(extra)}"
+          :unprintable => "No more can be printed"
+        }
+      </small>
+    </div>
+    <div class="stepper">
+      <button
+        class="icon small ghost"
+        aria-label="Remove {kind.label}"
+        disabled={@count == 0}
+        on.click={desk.change(it => it.lineup.remove_last(kind))}
+      >
+        <Icon name={icons.minus}/>
+      </button>
+      <span class="count">{@count}</span>
+      <button
+        class="icon small"
+        aria-label="Add {kind.label}"
+        disabled={@outlook is :unprintable}
+        on.click={desk.add(kind)}
+      >
+        <Icon name={icons.plus}/>
+      </button>
+    </div>
+  </li>
+}

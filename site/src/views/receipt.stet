@@ -1,0 +1,51 @@
+// The itemized bill, and what else would fit without changing it.
+import ../bill
+import ../desk
+import ../kinds { Kind }
+import ../quote { Quote }
+import ../wording { dollars, page_count }
+
+pub view Receipt(quote: Quote) {
+  live copies = desk.job.order.copies()
+
+  <section class="receipt" id="bill">
+    <hgroup>
+      <h2>"The bill"</h2>
+      <p>"{desk.title} · {page_count(quote.pages())}"</p>
+    </hgroup>
+    <dl class="charges">
+      for line in bill.lines(quote) {
+        <div>
+          <dt>"{line.charge.label} " <small>{line.charge.detail(quote, desk.job)}</small></dt>
+          <dd>{dollars(line.amount)}</dd>
+        </div>
+      }
+    </dl>
+    <dl class="totals">
+      <div class="total"><dt>"Total"</dt><dd aria-live="polite">{dollars(quote.total)}</dd></div>
+      if @copies > 0 {
+        <div><dt>"Average per copy"</dt><dd>{dollars(quote.total.div(@copies, :half_up))}</dd></div>
+      }
+    </dl>
+    <FreeRoom/>
+  </section>
+}
+
+view FreeRoom() {
+  live fitting = Kind.all.filter_map(kind => {
+    if kind.is_puzzle() and desk.outlook(kind) is :free(count) { some((kind, count)) } else { none }
+  })
+
+  <div class="room" class.full={@fitting.is_empty()} tabindex="-1">
+    <h3>"At no extra cost"</h3>
+    if @fitting.is_empty() {
+      <p>"No other puzzle fits in these pages with its answer."</p>
+    } else {
+      <p>"There's room for any one of these lots, answers included."</p>
+      <ul>
+        for (kind, count) in @fitting key kind { <li><b>{count}</b> " × {kind.label}"</li> }
+      </ul>
+      <button class="primary" on.click={desk.fill()}>"Fill the spare room"</button>
+    }
+  </div>
+}
