@@ -1,0 +1,41 @@
+import ./kinds { Kind }
+
+test "a small piece goes back to fill an earlier gap" {
+  plan = Flatplan(Lineup([:mini_crossword, :giant_maze, :half_ad, :pocket_maze]), 8)
+  expect plan.roles
+    == [:front_cover, :contents, :body, :body, :spare, :spare, :answers, :back_cover]
+  expect plan.placed.map(it => (it.slot.page, it.slot.row, it.slot.column))
+    == [(3, 0, 0), (4, 0, 0), (3, 2, 0), (3, 0, 2)]
+}
+
+// Marks a slot's cells as used, and expects them to be on the page and empty.
+fn occupy(edit used: Set<(Int, Int, Int)>, slot: Slot) {
+  for row in slot.row..slot.row + slot.rows {
+    for column in slot.column..slot.column + slot.columns {
+      expect 0 <= row < 4 and 0 <= column < 4
+      expect not used.has((slot.page, row, column))
+      used.add((slot.page, row, column))
+    }
+  }
+}
+
+test "every piece and solution has its own space, in the pages counted for it" (
+  kinds: List<Kind>,
+  spare: u8,
+) {
+  lineup = Lineup(kinds)
+  plan = Flatplan(lineup, lineup.pages_needed() + spare)
+  expect plan.placed.map(placed => placed.piece) == lineup.pieces
+
+  var used = Set<(Int, Int, Int)>()
+  for placed in plan.placed {
+    kind = placed.piece.kind
+    expect placed.slot.cells() == kind.share.cells and plan.roles[placed.slot.page - 1] == :body
+    occupy(edit used, placed.slot)
+
+    expect (placed.answer is not none) == kind.is_puzzle()
+    answer = placed.answer else continue
+    expect answer.cells() == kind.answer_cells() and plan.roles[answer.page - 1] == :answers
+    occupy(edit used, answer)
+  }
+}
