@@ -14,10 +14,12 @@
   --paper: #fffdf7;
   --ink: #221f1c;
   --red-ink: #c8322b;
+  --spare-hatch: repeating-linear-gradient(135deg, #9fd3b3 0 1.5px, #e6f5ea 1.5px 6px);
 }
 
 html, body { background: var(--desk) }
 h2, h3 { font-family: var(--font-heading) }
+.hint { margin: 0 0 0.9rem; color: var(--muted-foreground); font-size: 0.8rem }
 
 /* Each family of pieces has one of the printer's inks. */
 [data-family=crossword] { --tone: #0b76a8; --tint: #d5ecf7 }

@@ -1,9 +1,11 @@
 // A costing sheet for one issue of a puzzle magazine.
+import widgets/tooltips { Tooltips }
 import ./desk
 import ./tariff { max_pages }
 import ./views/catalog { Catalog }
 import ./views/masthead { Masthead }
 import ./views/receipt { Receipt }
+import ./views/spreads { Spreads }
 import ./views/summary { Summary }
 
 view Page() {
@@ -13,11 +15,13 @@ view Page() {
       <div class="picking"><Catalog/></div>
       <div class="workbench">
         if desk.quote is some(quote) { <Summary quote={quote}/> } else { <NoQuote/> }
+        if desk.plan is some(plan) { <div><Spreads plan={plan}/></div> }
       </div>
       <div class="billing">
         if desk.quote is some(quote) { <Receipt quote={quote}/> }
       </div>
     </main>
+    <Tooltips/>
   </div>
 }
 

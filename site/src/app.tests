@@ -59,3 +59,26 @@ test "filling the spare room costs nothing" {
   expect tab.is_visible("Spare 0")
   expect tab.is_visible("No other puzzle fits in these pages with its answer.")
 }
+
+test "the flatplan shows each piece on its page, and each answer in the back" {
+  tab = open_tab("/")
+  expect tab.count(css("[data-page]")) == 24
+  expect tab.count(css("[data-role=body] .tile")) == 28
+  expect tab.count(css("[data-role=answers] .tile")) == 22
+  expect tab.texts(css("[data-role=spare] figcaption")) == ["17 Spare", "18 Spare", "19 Spare"]
+  expect tab.is_visible("22 puzzles")
+
+  tab.click("Add Giant maze")
+  expect tab.attribute(css("[data-page='17'] .tile"), "aria-label") == "Giant maze 3"
+  expect tab.attribute(css("[data-page='23'] .tile"), "aria-label") == "Answer to Giant maze 3"
+  expect tab.attribute(css("[data-page='23'] .walls"), "d")
+    == tab.attribute(css("[data-page='17'] .walls"), "d")
+  expect tab.count(css("[data-page='23'] .route")) == 1
+  expect tab.count(css("[data-role=body] .route")) == 0
+}
+
+test "pointing at a puzzle lights up its answer" {
+  tab = open_tab("/")
+  tab.hover("Garden maze 2")
+  expect tab.attribute(css("[data-role=answers] .lit"), "aria-label") == "Answer to Garden maze 2"
+}

@@ -1,4 +1,5 @@
 // The issue that's being worked on, what follows from it, and the changes that can be made to it.
+import ./flatplan { Flatplan }
 import ./issue { Issue, sample }
 import ./kinds { Kind }
 import ./room
@@ -14,6 +15,7 @@ pub live tariff = Tariff(@job)
 pub live space = @lineup.space()
 pub live needed = @lineup.pages_needed()
 pub live quote = @tariff.quote_for(@needed)
+pub live plan = @quote.map(chosen => Flatplan(@lineup, chosen.pages()))
 
 pub fn outlook(kind: Kind) -> room.Outlook { room.outlook(@tariff, @space, kind) }
 
