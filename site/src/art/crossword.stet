@@ -37,10 +37,17 @@ pub type Crossword {
   pub readonly lights: List<Light>,
 }
 
+// The first few words can fence off part of a grid, so this keeps the fuller of two tries.
 pub fn Crossword.new(side: Int, seed: Int) -> Crossword {
   require side >= 7
 
   var rng = random.new(seed)
+  first = grow(side, edit rng)
+  second = grow(side, edit rng)
+  if first.letters.size >= second.letters.size { first } else { second }
+}
+
+fn grow(side: Int, edit rng: random.Rng) -> Crossword {
   var words = entries.filter(entry => entry.word.size <= side)
   rng.shuffle(edit words)
 
@@ -48,8 +55,11 @@ pub fn Crossword.new(side: Int, seed: Int) -> Crossword {
   words.sort_by(entry => entry.word.size < 5)
 
   var grid = Crossword { side, letters: Map(), lights: [] }
-  grid.write(Light { entry: words[0], start: Square { x: 0, y: 0 }, direction: :across })
-  for entry in words[1..] {
+  grid.write(Light { entry: words[0], start: Square { x: 0, y: side / 2 }, direction: :across })
+
+  // Each word gets a second try, when there's more for it to cross.
+  for entry in words + words {
+    if grid.lights.any(light => light.entry.word == entry.word) { continue }
     if grid.find_crossing(entry) is some(light) { grid.write(light) }
   }
 

@@ -31,3 +31,5 @@ test "squares are numbered from 1, in reading order" (side: Side, seed: Int) {
   expect numbers.keys() == numbers.keys().sorted_by(square => (square.y, square.x))
   expect numbers.values() == List.filled_by(numbers.size, at => at + 1)
 }
+
+test "words spread over the grid" { expect Crossword(11, each(1..=100)).letters.size >= 45 }
