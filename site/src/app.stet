@@ -1,4 +1,5 @@
 // A costing sheet for one issue of a puzzle magazine.
+import widgets/shortcuts { Command, Listener }
 import widgets/tooltips { Tooltips }
 import ./desk
 import ./tariff { max_pages }
@@ -8,9 +9,31 @@ import ./views/receipt { Receipt }
 import ./views/spreads { Spreads }
 import ./views/summary { Summary }
 
+type Shortcut = undo | redo
+
+const commands: List<Command<Shortcut>> = [
+  Command { id: :undo, label: "Undo", keys: "mod+z" },
+  Command { id: :redo, label: "Redo", keys: "mod+shift+z" },
+]
+
 view Page() {
-  <div class="app">
+  var listener = Listener()
+
+  fn hear(key: KeyEvent) {
+    shortcut = @listener.press(key, commands) else return
+    match shortcut {
+      :undo => desk.step_back()
+      :redo => desk.step_forward()
+    }
+  }
+
+  <div class="app" on.keydown={hear(event)}>
     <Masthead/>
+    if desk.is_unreadable {
+      <p class="alert warning" role="alert">
+        "The issue that was saved here couldn't be read, so this is the sample."
+      </p>
+    }
     <main>
       <div class="picking"><Catalog/></div>
       <div class="workbench">

@@ -1,11 +1,22 @@
 // The issue that's being worked on, what follows from it, and the changes that can be made to it.
+import storage
+import extra/undo { History }
 import ./flatplan { Flatplan }
 import ./issue { Issue, sample }
 import ./kinds { Kind }
+import ./lineup { Lineup }
 import ./room
 import ./tariff { Tariff }
 
-var current = sample
+var history = History<Issue>.new(max_steps: 200)
+
+// Undoing past another tab's change would erase that tab's work.
+live saved = storage.slot("issue", sample, on.outside_change: @history.clear())
+live current = @saved.value
+
+pub live is_unreadable = @saved.is_unreadable
+pub live can_undo = @history.can_undo()
+pub live can_redo = @history.can_redo()
 
 pub live title = @current.title
 pub live lineup = @current.lineup
@@ -19,10 +30,28 @@ pub live plan = @quote.map(chosen => Flatplan(@lineup, chosen.pages()))
 
 pub fn outlook(kind: Kind) -> room.Outlook { room.outlook(@tariff, @space, kind) }
 
-pub fn change(make_change: fn(edit Issue)) { make_change(edit @current) }
+// Every change comes through here, so that it's saved and can be undone.
+pub fn change(make_change: fn(edit Issue)) {
+  var changed = copy @current
+  @history.change(edit changed, it => make_change(edit it))
+  @saved.set(changed)
+}
+
+pub fn step_back() {
+  var changed = copy @current
+  if @history.undo(edit changed) { @saved.set(changed) }
+}
+
+pub fn step_forward() {
+  var changed = copy @current
+  if @history.redo(edit changed) { @saved.set(changed) }
+}
 
 pub fn add(kind: Kind) { change(it => it.lineup.add(kind)) }
 
 pub fn fill() {
   change(it => it.lineup = room.filled(it.lineup, Tariff(it.job)))
 }
+
+// The order and the prices stay, since the next issue is likely to have the same ones.
+pub fn clear() { change(it => it.lineup = Lineup([])) }

@@ -1,8 +1,10 @@
 // Everything that the publisher has entered about one issue.
+import json { Json }
 import ./job { Job }
 import ./lineup { Lineup }
 
 pub data Issue { title: Text, lineup: Lineup, job: Job = Job {} }
+pub Issue is Json
 
 // What a first visit shows, so that there's something to try at once.
 pub const sample = Issue {

@@ -1,5 +1,6 @@
 // All that a price depends on, apart from the number of pages: what the publisher orders, and what
 // the printer and the post office charge. The defaults are made up, but are of a likely size.
+import json { Json }
 
 pub type Usd = Decimal(2)
 
@@ -68,6 +69,7 @@ pub data Post {
 }
 
 pub data Job { order: Order = Order {}, printer: Printer = Printer {}, post: Post = Post {} }
+pub Job is Json
 
 pub fn Order.copies(self) -> Int { @posted_copies + @shop_copies }
 

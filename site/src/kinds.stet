@@ -1,4 +1,5 @@
 // What can go into an issue, and how much of a page each thing takes.
+import json { Json }
 
 // Space is counted in cells, of which a page has four across and four down.
 pub const page_cells = 16
@@ -32,6 +33,8 @@ pub table Kind      | label: Str          | family: Family | share: Share | answ
   half_ad           | "Half-page ad"      | :advert        | :half        | none
   full_ad           | "Full-page ad"      | :advert        | :whole       | none
 }
+
+pub Kind is Json
 
 pub fn Kind.is_puzzle(self) -> Bool { @family != :advert }
 

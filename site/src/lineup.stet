@@ -1,4 +1,5 @@
 // The pieces that the publisher has picked, and the pages that they need.
+import json { Json }
 import ./kinds { Kind, page_cells }
 
 // Every issue has a front cover, a contents page and a back cover.
@@ -23,9 +24,12 @@ pub data Piece { key id: Size, kind: Kind }
 pub type Lineup { pub readonly pieces: List<Piece>, next_id: Size }
   // No two pieces have the same id.
   claim every piece in @pieces { piece.id < @next_id }
+  // allow(slow-guard): The thickest magazine holds only a few hundred pieces.
   claim every later in 0..@pieces.size {
     every earlier in 0..later { @pieces[earlier].id < @pieces[later].id }
   }
+
+pub Lineup is Json
 
 pub fn Lineup.new(kinds: [Kind]) -> Lineup {
   var lineup = Lineup { pieces: [], next_id: 1 }

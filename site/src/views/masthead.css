@@ -11,6 +11,7 @@ header {
 hgroup { flex: 1 1 14rem }
 h1 { font-size: 1.6rem; line-height: 1.1 }
 p { margin: 0; color: var(--muted-foreground) }
+.commands { --gap: 0.15rem }
 
 .logo {
   display: grid;

@@ -1,4 +1,8 @@
-// The top of the page.
+// The top of the page, with the commands that apply to the whole issue.
+import icons { Icon }
+import widgets/menus { Menu, MenuItem }
+import ../desk
+import ../issue { sample }
 
 pub view Masthead() {
   <header>
@@ -9,5 +13,20 @@ pub view Masthead() {
       <h1>"Puzzle Magazine Print Bill"</h1>
       <p>"Pick the next issue's puzzles, see what it costs, and find what else fits for free."</p>
     </hgroup>
+    <div class="row commands">
+      <button class="ghost" disabled={not desk.can_undo} on.click={desk.step_back()}>
+        <Icon name={icons.undo_2}/>"Undo"
+      </button>
+      <button class="ghost" disabled={not desk.can_redo} on.click={desk.step_forward()}>
+        <Icon name={icons.redo_2}/>"Redo"
+      </button>
+      <Menu class="ghost">
+        view label() { "Issue" <Icon name={icons.chevron_down}/> }
+        <MenuItem on.click={desk.clear()}>"Remove every piece"</MenuItem>
+        <MenuItem on.click={desk.change(it => it.lineup = sample.lineup)}>
+          "Use the sample's pieces"
+        </MenuItem>
+      </Menu>
+    </div>
   </header>
 }

@@ -1,0 +1,67 @@
+import test_tabs { BrowserTab, css, open_tab }
+
+with test_tabs
+
+fn piece_count(tab: BrowserTab) -> Int { tab.count(css("[data-role=body] .tile")) }
+
+test "the issue is still there after a reload" {
+  tab = open_tab("/")
+  tab.click("Add Giant maze")
+  tab.reload()
+  expect piece_count(tab) == 29
+}
+
+test "filling is one step to undo, by button or by key" {
+  tab = open_tab("/")
+  expect tab.is_disabled("Undo") and tab.is_disabled("Redo")
+  tab.click("Fill the spare room")
+  expect piece_count(tab) == 31
+  tab.click("Undo")
+  expect piece_count(tab) == 28
+  tab.press("control+shift+z")
+  expect piece_count(tab) == 31
+  tab.press("control+z")
+  expect piece_count(tab) == 28
+  tab.click("Redo")
+  expect piece_count(tab) == 31
+}
+
+test "an empty issue still has its covers to pay for" {
+  tab = open_tab("/")
+  tab.click("Issue")
+  tab.click("Remove every piece")
+  expect tab.texts(css(".summary h2")) == ["4 pages in one batch"]
+  expect tab.is_disabled("Remove Giant maze")
+  tab.click("Issue")
+  tab.click("Use the sample's pieces")
+  expect piece_count(tab) == 28
+}
+
+test "two tabs share the issue, and neither can undo the other's work" {
+  (first, second) = (open_tab("/"), open_tab("/"))
+  first.click("Add Giant maze")
+  second.click("Add Half-page ad")
+  expect piece_count(first) == 30 and piece_count(second) == 30
+  expect first.is_disabled("Undo")
+}
+
+test "the page goes on working when nothing can be saved" {
+  tab = open_tab("/")
+  tab.set_storage_full(true)
+  tab.click("Add Giant maze")
+  tab.click("Add Giant maze")
+  expect piece_count(tab) == 30
+}
+
+test "a saved issue that breaks a rule is turned down" {
+  tab = open_tab("/")
+  twin = `{"id":1,"kind":"half_ad"}`
+  tab.store(
+    :local,
+    "issue",
+    `{"title":"","lineup":{"next_id":2,"pieces":[` + twin + "," + twin + `]}}`,
+  )
+  tab.reload()
+  expect tab.is_visible("The issue that was saved here couldn't be read, so this is the sample.")
+  expect piece_count(tab) == 28
+}
