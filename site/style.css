@@ -19,7 +19,7 @@
 
 html, body { background: var(--desk) }
 h2, h3 { font-family: var(--font-heading) }
-.hint { margin: 0 0 0.9rem; color: var(--muted-foreground); font-size: 0.8rem }
+.hint { margin: 0.75rem 0; color: var(--muted-foreground); font-size: 0.8rem }
 
 /* Each family of pieces has one of the printer's inks. */
 [data-family=crossword] { --tone: #0b76a8; --tint: #d5ecf7 }

@@ -11,6 +11,11 @@ main {
 .workbench { grid-area: workbench; display: grid; grid-template-columns: minmax(0, 1fr); gap: 1rem }
 .billing { grid-area: billing }
 
+/* Where they fit in the window, the catalog and the bill stay in view beside a long magazine. */
+@media (width >= 78rem) and (height >= 48rem) {
+  .picking, .billing { position: sticky; top: 0.75rem }
+}
+
 @media (width < 78rem) {
   main { grid-template: "picking billing" "workbench workbench" / minmax(0, 1fr) minmax(0, 1fr) }
 }

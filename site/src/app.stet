@@ -2,12 +2,10 @@
 import widgets/shortcuts { Command, Listener }
 import widgets/tooltips { Tooltips }
 import ./desk
-import ./tariff { max_pages }
 import ./views/catalog { Catalog }
 import ./views/masthead { Masthead }
 import ./views/receipt { Receipt }
-import ./views/spreads { Spreads }
-import ./views/summary { Summary }
+import ./views/workbench { Workbench }
 
 type Shortcut = undo | redo
 
@@ -36,24 +34,11 @@ view Page() {
     }
     <main>
       <div class="picking"><Catalog/></div>
-      <div class="workbench">
-        if desk.quote is some(quote) { <Summary quote={quote}/> } else { <NoQuote/> }
-        if desk.plan is some(plan) { <div><Spreads plan={plan}/></div> }
-      </div>
+      <div class="workbench"><Workbench/></div>
       <div class="billing">
         if desk.quote is some(quote) { <Receipt quote={quote}/> }
       </div>
     </main>
     <Tooltips/>
   </div>
-}
-
-view NoQuote() {
-  <p class="alert warning" role="alert">
-    if desk.tariff.quotes.is_empty() {
-      "There's no bill, because the printer offers no batches. Tick at least one under Prices."
-    } else {
-      "This issue needs {desk.needed} pages, and the printer binds at most {max_pages}."
-    }
-  </p>
 }

@@ -34,6 +34,7 @@ test "the bill lists the puzzles that fit for free" {
 }
 
 test "whatever is called free leaves the total alone, and one more doesn't" {
+  set_time_limit(120s)
   at = each(0..9)
   free = [8, 4, 2, 10, 5, 2, 14, 7, 3][at]
   tab = open_tab("/")

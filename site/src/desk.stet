@@ -3,6 +3,7 @@ import storage
 import extra/undo { History }
 import ./flatplan { Flatplan }
 import ./issue { Issue, sample }
+import ./job { Job }
 import ./kinds { Kind }
 import ./lineup { Lineup }
 import ./room
@@ -46,6 +47,8 @@ pub fn step_forward() {
   var changed = copy @current
   if @history.redo(edit changed) { @saved.set(changed) }
 }
+
+pub fn change_job(make_change: fn(edit Job)) { change(it => make_change(edit it.job)) }
 
 pub fn add(kind: Kind) { change(it => it.lineup.add(kind)) }
 

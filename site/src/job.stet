@@ -21,10 +21,10 @@ pub table Fold | pages: Int | per_sheet: Int {
 }
 
 // A page's size, in millimeters.
-pub table Trim | label: Str    | width: Int | height: Int {
-  digest       | "Digest"      | 148        | 210
-  standard     | "Standard"    | 200        | 270
-  large        | "Large print" | 210        | 297
+pub table Trim | label: Str | width: Int | height: Int {
+  digest       | "Digest"   | 148        | 210
+  regular      | "Regular"  | 200        | 270
+  large        | "Large"    | 210        | 297
 }
 
 pub table Inks | label: Str            | count: Int {
@@ -36,7 +36,7 @@ pub table Inks | label: Str            | count: Int {
 pub data Order {
   posted_copies: Quantity = 3000,
   shop_copies: Quantity = 2000,
-  trim: Trim = :standard,
+  trim: Trim = :regular,
   grammage: Grammage = 70,
   inks: Inks = :spot,
 }

@@ -1,0 +1,86 @@
+import test_tabs { BrowserTab, css, open_tab }
+
+with test_tabs
+
+fn open_settings() -> BrowserTab {
+  tab = open_tab("/")
+  tab.click("Order and prices")
+  tab
+}
+
+fn enter(tab: BrowserTab, label: Str, text: Str) {
+  tab.type(label, text)
+  tab.press("enter")
+}
+
+test "each field sets its own figure, and the bill follows" {
+  tab = open_settings()
+  entries = [
+    ("Copies to post", "800"),
+    ("Copies for shops", "200"),
+    ("Paper weight g/m²", "100"),
+    ("Plates $ each", "10.00"),
+    ("Paper $ a kg", "2.00"),
+    ("Presswork $ per 1,000", "50.00"),
+    ("Stapling $ per 1,000", "33.00"),
+    ("Staples hold up to pages", "20"),
+    ("Gluing, if thicker $ per 1,000", "99.00"),
+    ("Spoiled while running %", "10"),
+    ("Basic postage $", "0.30"),
+    ("That covers up to g", "25"),
+    ("The wrapper weighs g", "5"),
+    ("Each further step $", "0.25"),
+    ("A step covers g", "7"),
+  ]
+  for (label, text) in entries { enter(tab, label, text) }
+  enter(tab, "Title", " Brain Food ")
+  tab.type("Page size", "Digest, 148 × 210 mm")
+  tab.type("Inks", "Full color")
+
+  for (label, text) in entries { expect tab.value(label) == text }
+  expect tab.is_visible("Brain Food · 24 pages")
+
+  // A sheet weighs 49.728 g. There are 500 + 250 good ones, and 350 + 225 spoiled. A copy weighs
+  // 38 + 5 g, which is three steps over the basic postage.
+  expect tab.texts(css(".charges dd"))
+    == ["$160.00", "$74.59", "$57.19", "$66.25", "$34.00", "$99.00", "$840.00"]
+}
+
+test "a batch's own prices change the mix" {
+  tab = open_settings()
+  tab.type(css("[data-fold=of_8] label:nth-child(2) input"), "300")
+  tab.press("enter")
+  expect tab.is_visible("713 sheets lost in setup and running")
+  tab.type(css("[data-fold=of_8] label:nth-child(3) input"), "100")
+  tab.press("enter")
+  expect tab.texts(css(".summary h2")) == ["32 pages in one batch"]
+}
+
+test "only the batches that are ticked are used, and with none there's no bill" {
+  tab = open_settings()
+  for pages in [32, 16] { tab.click("{pages}-page batch") }
+  expect tab.texts(css(".summary h2")) == ["24 pages in batches of 8 + 8 + 8"]
+
+  for pages in [8, 4] { tab.click("{pages}-page batch") }
+  expect tab.has_text(css(".workbench .alert"), "the printer offers no batches")
+  expect tab.count(css(".total")) == 0 and tab.count(css(".free")) == 0
+
+  tab.click("16-page batch")
+  expect tab.texts(css(".summary h2")) == ["32 pages in batches of 16 + 16"]
+}
+
+test "an entry that makes no sense changes nothing" {
+  tab = open_settings()
+  for text in ["", "-5", "lots", "2.5", "1000001"] { enter(tab, "Copies to post", text) }
+  enter(tab, "A step covers g", "0")
+  expect tab.texts(css(".total dd")) == ["$2,938.94"]
+  expect tab.is_disabled("Undo")
+}
+
+test "an order for no copies has no cost per copy" {
+  tab = open_settings()
+  enter(tab, "Copies to post", "0")
+  expect tab.is_visible("Average per copy")
+  enter(tab, "Copies for shops", "0")
+  expect tab.is_visible("Total") and not tab.is_visible("Average per copy")
+}

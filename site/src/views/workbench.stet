@@ -1,0 +1,45 @@
+// The middle of the page, where tabs show the issue in different ways.
+import widgets/tabs { Panel, Tabs }
+import ../desk
+import ../tariff { max_pages }
+import ./settings { Settings }
+import ./spreads { Spreads }
+import ./summary { Summary }
+
+table Aspect | label: Str {
+  pages      | "Pages"
+  settings   | "Order and prices"
+}
+
+pub view Workbench() {
+  var aspect = Aspect.pages
+
+  if desk.quote is some(quote) { <Summary quote={quote}/> } else { <NoQuote/> }
+  <div>
+    <Tabs
+      id="aspects"
+      aria-label="Views of the issue"
+      items={Aspect.all}
+      selected={@aspect}
+      on.select={@aspect = value}
+    >
+      view label(tab) { {tab.label} }
+    </Tabs>
+    <Panel id="aspects">
+      match @aspect {
+        :pages => if desk.plan is some(plan) { <Spreads plan={plan}/> }
+        :settings => <Settings/>
+      }
+    </Panel>
+  </div>
+}
+
+view NoQuote() {
+  <p class="alert warning" role="alert">
+    if desk.tariff.quotes.is_empty() {
+      "There's no bill, because the printer offers no batches. Tick one under Order and prices."
+    } else {
+      "This issue needs {desk.needed} pages, and the printer binds at most {max_pages}."
+    }
+  </p>
+}
