@@ -25,3 +25,15 @@ h2, h3 { font-family: var(--font-heading) }
 [data-family=crossword] { --tone: #0b76a8; --tint: #d5ecf7 }
 [data-family=maze] { --tone: #b82a6e; --tint: #fbe0ec }
 [data-family=advert] { --tone: #d99a00; --tint: #ffe9a3 }
+
+.ledger {
+  margin-inline: 0;
+  padding-inline: 0;
+  border: 1px solid var(--border);
+  border-radius: var(--radius);
+  background: var(--background);
+  font-size: 0.8rem;
+}
+
+.ledger td { height: 2.1rem; padding-block: 0.2rem }
+.ledger tr:has([data-verdict=chosen]) { --row-background: color-mix(in srgb, var(--free) 12%, var(--card)) }

@@ -4,10 +4,12 @@ import ../desk
 import ../tariff { max_pages }
 import ./settings { Settings }
 import ./spreads { Spreads }
+import ./staircase { Staircase }
 import ./summary { Summary }
 
 table Aspect | label: Str {
   pages      | "Pages"
+  steps      | "Price steps"
   settings   | "Order and prices"
 }
 
@@ -28,6 +30,7 @@ pub view Workbench() {
     <Panel id="aspects">
       match @aspect {
         :pages => if desk.plan is some(plan) { <Spreads plan={plan}/> }
+        :steps => if desk.quote is some(quote) { <Staircase chosen={quote}/> }
         :settings => <Settings/>
       }
     </Panel>

@@ -1,0 +1,88 @@
+// What a few pages more or less would cost, as a chart and as a table.
+import fields
+import extra/data_table { column }
+import ../desk
+import ../job { Usd }
+import ../quote { Quote }
+import ../steps { Step, Verdict, steps_around }
+import ../wording { batch_sizes, dollars, page_count }
+
+pub view Staircase(chosen: Quote) {
+  live steps = steps_around(desk.tariff, desk.needed)
+
+  <p class="hint">
+    "The content needs {page_count(desk.needed)}. Every batch takes its own plates and setup, so a thicker magazine is sometimes the cheaper one."
+  </p>
+  <Chart steps={@steps}/>
+  <StepTable steps={@steps} chosen={chosen}/>
+}
+
+view Chart(steps: [Step]) {
+  live highest = steps.map(step => step.quote.total).max() else 0
+
+  <figure aria-label="The total for each page count">
+    <div class="bars">
+      for step in steps key step.quote.pages() {
+        quote = step.quote
+        <div class="bar" data-verdict={step.verdict} data-tip={dollars(quote.total)}>
+          <span class="postage" style.height="{percent(quote.finishing.postage, @highest)}%"></span>
+          <span
+            class="binding"
+            style.height="{percent(quote.finishing.binding_cost, @highest)}%"
+          ></span>
+          <span class="printing" style.height="{percent(quote.mix.cost, @highest)}%"></span>
+          <b>{quote.pages()}</b>
+        </div>
+      }
+    </div>
+    <figcaption>
+      <i class="printing"></i>
+      "Printing and folding"
+      <i class="binding"></i>
+      "Binding"
+      <i class="postage"></i>
+      "Postage"
+    </figcaption>
+  </figure>
+}
+
+fn percent(part: Usd, whole: Usd) -> F64 {
+  if whole == 0 { 0.0 } else { (1000.0 * F64(part.units) / F64(whole.units)).round() / 10.0 }
+}
+
+data Row { pages: Int, batches: Text, grams: Int, total: Usd, change: Usd, verdict: Verdict }
+Row is fields.Fields
+
+const columns = [
+  column("pages", "Pages"),
+  column("batches", "Batches", sortable: false, cell_class: "wrap"),
+  column("grams", "Weight"),
+  column("total", "Total"),
+  column("change", "Change"),
+  column("verdict", "Verdict", sortable: false, cell_class: "wrap"),
+]
+
+view StepTable(steps: [Step], chosen: Quote) {
+  live rows = steps.map(step => Row {
+    pages: step.quote.pages(),
+    batches: batch_sizes(step.quote.mix),
+    grams: step.quote.finishing.grams,
+    total: step.quote.total,
+    change: step.quote.total - chosen.total,
+    verdict: step.verdict,
+  })
+
+  live table = data_table.table(@rows, row => "{row.pages}", columns)
+
+  <data_table.Table table={@table} label="Page counts" cards={false} class="ledger">
+    view cell(row, field) {
+      match field {
+        "grams" => "{row.grams} g"
+        "total" => "{dollars(row.total)}"
+        "change" => if row.change > 0 { "+{dollars(row.change)}" } else { {dollars(row.change)} }
+        "verdict" => <span class="verdict" data-verdict={row.verdict}>{row.verdict.label}</span>
+        else => "{@table.cell_text(row, field)}"
+      }
+    }
+  </data_table.Table>
+}
