@@ -3,12 +3,14 @@ import widgets/tabs { Panel, Tabs }
 import ../desk
 import ../tariff { max_pages }
 import ./settings { Settings }
+import ./sheets { Sheets }
 import ./spreads { Spreads }
 import ./staircase { Staircase }
 import ./summary { Summary }
 
 table Aspect | label: Str {
   pages      | "Pages"
+  sheets     | "Press sheets"
   steps      | "Price steps"
   settings   | "Order and prices"
 }
@@ -30,6 +32,9 @@ pub view Workbench() {
     <Panel id="aspects">
       match @aspect {
         :pages => if desk.plan is some(plan) { <Spreads plan={plan}/> }
+        :sheets => if desk.quote is some(quote) and desk.plan is some(plan) {
+          <Sheets quote={quote} plan={plan}/>
+        }
         :steps => if desk.quote is some(quote) { <Staircase chosen={quote}/> }
         :settings => <Settings/>
       }
