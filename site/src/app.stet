@@ -3,6 +3,7 @@ import widgets/shortcuts { Command, Listener }
 import widgets/tooltips { Tooltips }
 import ./desk
 import ./views/catalog { Catalog }
+import ./views/closeup { Closeup }
 import ./views/masthead { Masthead }
 import ./views/receipt { Receipt }
 import ./views/workbench { Workbench }
@@ -39,6 +40,7 @@ view Page() {
         if desk.quote is some(quote) { <Receipt quote={quote}/> }
       </div>
     </main>
+    if desk.opened is some(placed) { <Closeup key={placed.piece.id} placed={placed}/> }
     <Tooltips/>
   </div>
 }

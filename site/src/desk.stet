@@ -11,8 +11,10 @@ import ./tariff { Tariff }
 
 var history = History<Issue>.new(max_steps: 200)
 
-// Undoing past another tab's change would erase that tab's work.
-live saved = storage.slot("issue", sample, on.outside_change: @history.clear())
+// The piece that's being looked at closely, if any.
+var opened_id: Int? = none
+
+live saved = storage.slot("issue", sample, on.outside_change: follow_other_tab())
 live current = @saved.value
 
 pub live is_unreadable = @saved.is_unreadable
@@ -28,8 +30,17 @@ pub live space = @lineup.space()
 pub live needed = @lineup.pages_needed()
 pub live quote = @tariff.quote_for(@needed)
 pub live plan = @quote.map(chosen => Flatplan(@lineup, chosen.pages()))
+pub live opened = @plan?.placed.first_where(placed => placed.piece.id == @opened_id)
 
 pub fn outlook(kind: Kind) -> room.Outlook { room.outlook(@tariff, @space, kind) }
+
+pub fn open(id: Int?) { @opened_id = id }
+
+// Undoing past another tab's change would erase that tab's work, and the open piece may have gone.
+fn follow_other_tab() {
+  @history.clear()
+  @opened_id = none
+}
 
 // Every change comes through here, so that it's saved and can be undone.
 pub fn change(make_change: fn(edit Issue)) {
@@ -51,6 +62,8 @@ pub fn step_forward() {
 pub fn change_job(make_change: fn(edit Job)) { change(it => make_change(edit it.job)) }
 
 pub fn add(kind: Kind) { change(it => it.lineup.add(kind)) }
+
+pub fn remove(id: Int) { change(it => it.lineup.remove(id)) }
 
 pub fn fill() {
   change(it => it.lineup = room.filled(it.lineup, Tariff(it.job)))

@@ -34,6 +34,14 @@ pub fn outlook(tariff: Tariff, space: Space, kind: Kind) -> Outlook {
   :costs(thicker.total - quote.total)
 }
 
+// Returns what the bill would fall by without this piece, or none if there's no bill.
+pub fn saving(tariff: Tariff, lineup: Lineup, id: Int) -> Usd? {
+  var rest = copy lineup
+  rest.remove(id)
+  now = try tariff.quote_for(lineup.pages_needed())
+  now.total - (try tariff.quote_for(rest.pages_needed())).total
+}
+
 fn count_fitting(space: Space, kind: Kind, pages: Int) -> Size {
   proved require space.pages() <= pages
   claim every added in 0..=result { space.pages() <= space.plus(kind, added).pages() <= pages }

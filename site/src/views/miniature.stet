@@ -53,6 +53,7 @@ view Tile(placed: Placed, slot: Slot, is_answer: Bool = false) {
     data-family={@piece.kind.family}
     data-tip={@name}
     aria-label={@name}
+    on.click={desk.open(@piece.id)}
     on.pointerenter={@pointed_id = @piece.id}
     on.pointerleave={@pointed_id = none}
     on.focus={@pointed_id = @piece.id}

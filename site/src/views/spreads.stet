@@ -4,7 +4,7 @@ import ./miniature { Miniature }
 
 pub view Spreads(plan: Flatplan) {
   <p class="hint">
-    "Point at a puzzle to find its answer in the back. Green space is paid for, but empty."
+    "Point at a puzzle to find its answer, or open it for a closer look. Green space is paid for, but empty."
   </p>
   <div class="spreads">
     for left in 0..=plan.roles.size by 2 {
