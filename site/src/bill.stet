@@ -1,6 +1,7 @@
 // A quote, set out as the lines of a bill.
 import ./batch { Batch }
 import ./job { Job, Usd }
+import ./lineup { Piece }
 import ./mix { cents_for }
 import ./quote { Quote }
 import ./wording { dollars }
@@ -44,6 +45,13 @@ proof fn costs_add_up(batches: [Batch]) {
       + batches.sum(batch => batch.folding_cost.units)
 
   if batches.size > 0 { costs_add_up(batches[..batches.size - 1]) }
+}
+
+// Divides a total among the pieces by the space that each takes, counting its answer.
+pub fn shares(total: Usd, pieces: [Piece]) -> List<Usd> {
+  if pieces.is_empty() { return [] }
+  weights: List<Int> = pieces.map(piece => piece.kind.share.cells + piece.kind.answer_cells())
+  total.split_by_weights(weights) else panic("every piece takes some space")
 }
 
 // Says what's being paid for, so that the amount can be checked.

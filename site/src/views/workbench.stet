@@ -2,6 +2,7 @@
 import widgets/tabs { Panel, Tabs }
 import ../desk
 import ../tariff { max_pages }
+import ./contents { Contents }
 import ./settings { Settings }
 import ./sheets { Sheets }
 import ./spreads { Spreads }
@@ -10,6 +11,7 @@ import ./summary { Summary }
 
 table Aspect | label: Str {
   pages      | "Pages"
+  contents   | "Pieces"
   sheets     | "Press sheets"
   steps      | "Price steps"
   settings   | "Order and prices"
@@ -32,6 +34,9 @@ pub view Workbench() {
     <Panel id="aspects">
       match @aspect {
         :pages => if desk.plan is some(plan) { <Spreads plan={plan}/> }
+        :contents => if desk.quote is some(quote) and desk.plan is some(plan) {
+          <Contents plan={plan} total={quote.total}/>
+        }
         :sheets => if desk.quote is some(quote) and desk.plan is some(plan) {
           <Sheets quote={quote} plan={plan}/>
         }

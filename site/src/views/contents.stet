@@ -1,0 +1,65 @@
+// Every piece in the issue, with its pages and its share of the bill.
+import fields
+import icons { Icon }
+import extra/data_table { actions_column, column }
+import ../bill
+import ../desk
+import ../flatplan { Flatplan }
+import ../job { Usd }
+import ../wording { dollars }
+
+data Row { id: Int, name: Text, page: Int, answer_page: Int?, share: Usd }
+Row is fields.Fields
+
+const columns = [
+  column("name", "Piece"),
+  column("page", "Page"),
+  column("answer_page", "Answer on"),
+  column("share", "Share of the bill"),
+  actions_column("Drop"),
+]
+
+fn rows_of(plan: Flatplan, total: Usd) -> List<Row> {
+  shares = bill.shares(total, plan.placed.map(placed => placed.piece))
+  List.filled_by(shares.size, at => {
+    placed = plan.placed[at]
+    Row {
+      id: placed.piece.id,
+      name: placed.name(),
+      page: placed.slot.page,
+      answer_page: placed.answer?.page,
+      share: shares[at],
+    }
+  })
+}
+
+pub view Contents(plan: Flatplan, total: Usd) {
+  live table =
+    data_table.table(rows_of(plan, total), row => "{row.id}", columns, default_sort: "page")
+
+  <p class="hint">
+    "The whole bill is shared out by the space that each piece takes, counting its answer."
+  </p>
+  <data_table.Table
+    table={@table}
+    label="Pieces in the issue"
+    empty="There's nothing in this issue yet. Add a crossword or a maze."
+    class="ledger"
+  >
+    view cell(row, field) {
+      match field {
+        "name" => <button class="link" on.click={desk.open(row.id)}>{row.name}</button>
+        "share" => "{dollars(row.share)}"
+        "actions" => <button
+          class="icon small ghost"
+          aria-label="Drop {row.name}"
+          on.click={desk.remove(row.id)}
+        >
+          <Icon name={icons.x}/>
+        </button>
+        else => "{@table.cell_text(row, field)}"
+      }
+    }
+  </data_table.Table>
+  <data_table.Footer table={@table}/>
+}
