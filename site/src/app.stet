@@ -1,5 +1,6 @@
 // A costing sheet for one issue of a puzzle magazine.
 import widgets/shortcuts { Command, Listener }
+import widgets/toasts { ToastList }
 import widgets/tooltips { Tooltips }
 import ./desk
 import ./views/catalog { Catalog }
@@ -41,6 +42,7 @@ view Page() {
       </div>
     </main>
     if desk.opened is some(placed) { <Closeup key={placed.piece.id} placed={placed}/> }
+    <ToastList/>
     <Tooltips/>
   </div>
 }

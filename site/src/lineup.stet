@@ -73,6 +73,12 @@ pub fn Lineup.remove(edit self, id: Int) {
   _ = @pieces.remove(at)
 }
 
+pub fn Lineup.set_count(edit self, kind: Kind, wanted: Size) {
+  present = @count(kind)
+  for _ in present..wanted { @add(kind) }
+  for _ in wanted..present { @remove_last(kind) }
+}
+
 pub fn Lineup.remove_last(edit self, kind: Kind) {
   id = @pieces.last_where(piece => piece.kind == kind)?.id else return
   @remove(id)

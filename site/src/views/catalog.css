@@ -19,7 +19,7 @@ small { color: var(--muted-foreground); font-size: 0.72rem }
 .outlook.free { color: var(--free) }
 
 .stepper { display: flex; align-items: center; gap: 2px }
-.count { width: 2rem; text-align: center; font-weight: 700; font-variant-numeric: tabular-nums }
+.count { width: 2.1rem; height: 1.75rem; min-height: 0; padding: 0; text-align: center; font-weight: 700 }
 
 /* A small page, with the piece's share of it inked in. */
 .glyph {

@@ -1,7 +1,10 @@
 // The pieces to pick from, each with how many are in the issue and what the next would cost.
 import icons { Icon }
+import widgets/toasts
 import ../desk
+import ../job { Quantity }
 import ../kinds { Family, Kind }
+import ../tariff { max_pages }
 import ../wording { dollars, space_taken }
 
 pub view Catalog() {
@@ -18,8 +21,19 @@ pub view Catalog() {
 }
 
 view Entry(kind: Kind) {
-  live count = desk.lineup.count(kind)
+  live count: Quantity = desk.lineup.count(kind)
   live outlook = desk.outlook(kind)
+
+  fn set_count(wanted: Quantity) {
+    if wanted > @count and desk.space.plus(kind, wanted - @count).pages() > max_pages {
+      toasts.show(
+        "That many won't fit in {max_pages} pages, the most that the printer binds.",
+        kind: :warning,
+      )
+    } else {
+      desk.change(it => it.lineup.set_count(kind, wanted))
+    }
+  }
 
   <li>
     <span class="glyph" data-share={kind.share}></span>
@@ -43,7 +57,13 @@ view Entry(kind: Kind) {
       >
         <Icon name={icons.minus}/>
       </button>
-      <span class="count">{@count}</span>
+      <input
+        class="count"
+        inputmode="numeric"
+        aria-label="{kind.label} count"
+        value={@count}
+        on.change={set_count(value)}
+      />
       <button
         class="icon small"
         aria-label="Add {kind.label}"
