@@ -24,6 +24,8 @@ pub live can_redo = @history.can_redo()
 pub live title = @current.title
 pub live lineup = @current.lineup
 pub live job = @current.job
+pub live ad_page_price = @current.ad_page_price
+pub live ad_income = @current.ad_income()
 
 pub live tariff = Tariff(@job)
 pub live space = @lineup.space()

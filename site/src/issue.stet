@@ -1,10 +1,18 @@
 // Everything that the publisher has entered about one issue.
 import json { Json }
-import ./job { Job }
+import ./job { Job, Price, Usd }
+import ./kinds { page_cells }
 import ./lineup { Lineup }
 
-pub data Issue { title: Text, lineup: Lineup, job: Job = Job {} }
+pub data Issue { title: Text, lineup: Lineup, job: Job = Job {}, ad_page_price: Price = 450 }
 pub Issue is Json
+
+// Advertisers pay by the page. That's kept off the bill, whose total a free piece mustn't change.
+pub fn Issue.ad_income(self) -> Usd {
+  cells =
+    @lineup.pieces.sum(piece => if piece.kind.is_puzzle() { 0 } else { piece.kind.share.cells })
+  (@ad_page_price * cells).div(page_cells, :half_up)
+}
 
 // What a first visit shows, so that there's something to try at once.
 pub const sample = Issue {

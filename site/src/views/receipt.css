@@ -25,6 +25,7 @@ dd { margin: 0; font-variant-numeric: tabular-nums }
 .total { flex-wrap: wrap }
 .total dt, .total dd { font: 700 1.8rem / 1.4 var(--font-heading) }
 .total dt { font-size: 1.2rem }
+.receipt .income { margin-top: 0.4rem }
 
 .room {
   display: grid;
@@ -37,6 +38,7 @@ dd { margin: 0; font-variant-numeric: tabular-nums }
 }
 
 .room.full { --free: var(--muted-foreground) }
+.room p { margin: 0 }
 h3 { color: var(--free); font-size: 1.1rem }
 ul { margin: 0 0 0.3rem; padding: 0; columns: 2; column-gap: 0.5rem; list-style: none }
 li { margin: 0; font-size: 0.78rem; break-inside: avoid }

@@ -27,6 +27,16 @@ pub view Receipt(quote: Quote) {
         <div><dt>"Average per copy"</dt><dd>{dollars(quote.total.div(@copies, :half_up))}</dd></div>
       }
     </dl>
+    if desk.ad_income > 0 {
+      <p class="income">
+        "Advertisers pay you {dollars(desk.ad_income)}, "
+        if desk.ad_income < quote.total {
+          "which leaves {dollars(quote.total - desk.ad_income)} for sales to cover."
+        } else {
+          "which covers the bill with {dollars(desk.ad_income - quote.total)} left."
+        }
+      </p>
+    }
     <FreeRoom/>
   </section>
 }

@@ -66,6 +66,13 @@ view OrderFields() {
         for inks in Inks.all { <option value={inks.name}>{inks.label}</option> }
       </select>
     </label>
+    <Field label="Advertisers pay you" unit="$ a page">
+      <input
+        inputmode="decimal"
+        value={desk.ad_page_price}
+        on.change={desk.change(it => it.ad_page_price = value)}
+      />
+    </Field>
   </section>
 }
 

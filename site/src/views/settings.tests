@@ -84,3 +84,14 @@ test "an order for no copies has no cost per copy" {
   enter(tab, "Copies for shops", "0")
   expect tab.is_visible("Total") and not tab.is_visible("Average per copy")
 }
+
+test "the income from 2 3/4 pages of ads is shown beside the total, and isn't taken off it" {
+  tab = open_settings()
+  expect tab.texts(css(".income"))
+    == ["Advertisers pay you $1,237.50, which leaves $1,701.44 for sales to cover."]
+  enter(tab, "Advertisers pay you $ a page", "1200")
+  enter(tab, "Advertisers pay you $ a page", "-1")
+  expect tab.texts(css(".income"))
+    == ["Advertisers pay you $3,300.00, which covers the bill with $361.06 left."]
+  expect tab.texts(css(".total dd")) == ["$2,938.94"]
+}
