@@ -37,3 +37,8 @@ h2, h3 { font-family: var(--font-heading) }
 
 .ledger td { height: 2.1rem; padding-block: 0.2rem }
 .ledger tr:has([data-verdict=chosen]) { --row-background: color-mix(in srgb, var(--free) 12%, var(--card)) }
+
+@media print {
+  :root { --desk: white }
+  .commands, .hint, .room button, [role=tablist], [role=menu] { display: none }
+}

@@ -24,3 +24,10 @@ main {
   .app { padding-inline: 1rem }
   main { grid-template: "picking" "billing" "workbench" / minmax(0, 1fr) }
 }
+
+@media print {
+  .app { padding: 0; print-color-adjust: exact }
+  main { grid-template: "billing workbench" / 20rem minmax(0, 1fr); gap: 1rem }
+  .picking { display: none }
+  .billing { position: static }
+}

@@ -1,10 +1,11 @@
 // A quote, set out as the lines of a bill.
+import csv
 import ./batch { Batch }
 import ./job { Job, Usd }
 import ./lineup { Piece }
 import ./mix { cents_for }
 import ./quote { Quote }
-import ./wording { dollars }
+import ./wording { batch_sizes, dollars }
 
 pub table Charge | label: Str {
   plates         | "Plates"
@@ -71,6 +72,17 @@ pub fn Charge.detail(self, quote: Quote, job: Job) -> Text {
     :postage =>
       "{copy_count(job.order.posted_copies)} of {finishing.grams} g at {dollars(finishing.stamp)}"
   }
+}
+
+pub fn spreadsheet(quote: Quote, job: Job) -> Text {
+  var writer = csv.Writer.for_people(',')
+  writer.write_row(["Charge", "Detail", "Amount"])
+  for line in lines(quote) {
+    writer.write_row([line.charge.label, line.charge.detail(quote, job), "{line.amount}"])
+  }
+
+  writer.write_row(["Total", "{quote.pages()} pages ({batch_sizes(quote.mix)})", "{quote.total}"])
+  writer.take_text()
 }
 
 fn sheet_count(sheets: Int) -> Text { sheets.with_noun("sheet", "sheets") }

@@ -1,6 +1,8 @@
 // The top of the page, with the commands that apply to the whole issue.
+import browser
 import icons { Icon }
 import widgets/menus { Menu, MenuItem }
+import ../bill
 import ../desk
 import ../issue { sample }
 
@@ -22,6 +24,15 @@ pub view Masthead() {
       </button>
       <Menu class="ghost">
         view label() { "Issue" <Icon name={icons.chevron_down}/> }
+        if desk.quote is some(quote) {
+          <MenuItem on.click={Window.print()}>"Print the bill"</MenuItem>
+          <MenuItem
+            on.click={Files.download(File([bill.spreadsheet(quote, desk.job)], "print-bill.csv"))}
+          >
+            "Download the bill as CSV"
+          </MenuItem>
+          <hr/>
+        }
         <MenuItem on.click={desk.clear()}>"Remove every piece"</MenuItem>
         <MenuItem on.click={desk.change(it => it.lineup = sample.lineup)}>
           "Use the sample's pieces"
