@@ -19,6 +19,7 @@
 
 html, body { background: var(--desk) }
 h2, h3 { font-family: var(--font-heading) }
+[role=tablist] { flex-wrap: wrap; row-gap: 0 }
 .hint { margin: 0.75rem 0; color: var(--muted-foreground); font-size: 0.8rem }
 
 /* Each family of pieces has one of the printer's inks. */
@@ -28,13 +29,13 @@ h2, h3 { font-family: var(--font-heading) }
 
 .ledger {
   margin-inline: 0;
-  padding-inline: 0;
   border: 1px solid var(--border);
   border-radius: var(--radius);
   background: var(--background);
   font-size: 0.8rem;
 }
 
+.ledger .link { color: inherit }
 .ledger td { height: 2.1rem; padding-block: 0.2rem }
 .ledger tr:has([data-verdict=chosen]) { --row-background: color-mix(in srgb, var(--free) 12%, var(--card)) }
 

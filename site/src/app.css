@@ -17,10 +17,11 @@ main {
 }
 
 @media (width < 78rem) {
-  main { grid-template: "picking billing" "workbench workbench" / minmax(0, 1fr) minmax(0, 1fr) }
+  .app { padding-bottom: 5rem }
+  main { grid-template: "picking workbench" auto "billing workbench" 1fr / 21rem minmax(0, 1fr) }
 }
 
-@media (width < 44rem) {
+@media (width < 50rem) {
   .app { padding-inline: 1rem }
   main { grid-template: "picking" "billing" "workbench" / minmax(0, 1fr) }
 }

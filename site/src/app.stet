@@ -7,6 +7,7 @@ import ./views/catalog { Catalog }
 import ./views/closeup { Closeup }
 import ./views/masthead { Masthead }
 import ./views/receipt { Receipt }
+import ./views/ticker { Ticker }
 import ./views/workbench { Workbench }
 
 type Shortcut = undo | redo
@@ -41,6 +42,7 @@ view Page() {
         if desk.quote is some(quote) { <Receipt quote={quote}/> }
       </div>
     </main>
+    if desk.quote is some(quote) { <Ticker quote={quote}/> }
     if desk.opened is some(placed) { <Closeup key={placed.piece.id} placed={placed}/> }
     <ToastList/>
     <Tooltips/>

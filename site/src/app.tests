@@ -83,3 +83,19 @@ test "pointing at a puzzle lights up its answer" {
   tab.hover("Garden maze 2")
   expect tab.attribute(css("[data-role=answers] .lit"), "aria-label") == "Answer to Garden maze 2"
 }
+
+test "every view fits a phone, where the total stays in sight" {
+  set_time_limit(120s)
+  tab = open_tab("/")
+  tab.resize(360, 740)
+  expect tab.texts(css(".ticker p")) == ["$2,938.94 for 24 pages"]
+  for name in ["Pieces", "Press sheets", "Price steps", "Order and prices", "Pages"] {
+    tab.click(name)
+    expect not tab.overflows_horizontally(css("html"))
+  }
+}
+
+test "clicking and typing at random breaks nothing" {
+  set_time_limit(120s)
+  open_tab("/").run_random_steps(60)
+}

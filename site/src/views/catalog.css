@@ -18,7 +18,7 @@ small { color: var(--muted-foreground); font-size: 0.72rem }
 .outlook { color: var(--primary-text); font-weight: 600 }
 .outlook.free { color: var(--free) }
 
-.stepper { display: flex; align-items: center; gap: 2px }
+.stepper { display: flex; align-items: center; gap: 3px }
 .count { width: 2.1rem; height: 1.75rem; min-height: 0; padding: 0; text-align: center; font-weight: 700 }
 
 /* A small page, with the piece's share of it inked in. */

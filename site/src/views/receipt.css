@@ -38,8 +38,7 @@ dd { margin: 0; font-variant-numeric: tabular-nums }
 }
 
 .room.full { --free: var(--muted-foreground) }
-.room p { margin: 0 }
-h3 { color: var(--free); font-size: 1.1rem }
+h3 { margin: 0; color: var(--free); font-size: 1.1rem }
 ul { margin: 0 0 0.3rem; padding: 0; columns: 2; column-gap: 0.5rem; list-style: none }
 li { margin: 0; font-size: 0.78rem; break-inside: avoid }
 b { color: var(--free); font-size: 0.95rem }

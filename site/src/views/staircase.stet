@@ -74,7 +74,7 @@ view StepTable(steps: [Step], chosen: Quote) {
 
   live table = data_table.table(@rows, row => "{row.pages}", columns)
 
-  <data_table.Table table={@table} label="Page counts" cards={false} class="ledger">
+  <data_table.Table table={@table} label="Page counts" class="ledger">
     view cell(row, field) {
       match field {
         "grams" => "{row.grams} g"
