@@ -27,8 +27,8 @@ main {
 }
 
 @media print {
-  .app { padding: 0; print-color-adjust: exact }
-  main { grid-template: "billing workbench" / 20rem minmax(0, 1fr); gap: 1rem }
+  .app { padding: 0 4px; print-color-adjust: exact }
+  main { grid-template: "billing workbench" / 21rem minmax(0, 1fr); gap: 1rem }
   .picking { display: none }
   .billing { position: static }
 }

@@ -1,5 +1,5 @@
 // How figures are put into words, wherever the page shows them.
-import ./job { Usd }
+import ./job { Fold, Usd }
 import ./kinds { Kind }
 import ./mix { Mix }
 
@@ -11,7 +11,20 @@ pub fn dollars(amount: Usd) -> Text {
 
 pub fn page_count(pages: Int) -> Text { pages.with_noun("page", "pages") }
 
-pub fn batch_sizes(mix: Mix) -> Text { mix.batches.map(batch => "{batch.fold.pages}").join(" + ") }
+// A size that comes three times or more is written once, as in "4 × 32 + 16".
+pub fn batch_sizes(mix: Mix) -> Text {
+  var terms = List<Text>()
+  for fold in Fold.all {
+    count = mix.batches.count(batch => batch.fold == fold)
+    if count >= 3 {
+      terms.push("{count} × {fold.pages}")
+    } else {
+      terms.grow_by(count, "{fold.pages}")
+    }
+  }
+
+  terms.join(" + ")
+}
 
 pub fn space_taken(kind: Kind) -> Text {
   answer = kind.answer else return "{kind.share.label} page"

@@ -31,7 +31,7 @@ test "the issue can't outgrow what the printer binds" {
   expect tab.value("Full-page ad count") == "1"
 
   enter_count(tab, "Full-page ad", "140")
-  expect tab.texts(css(".summary h2")) == ["160 pages in batches of 32 + 32 + 32 + 32 + 32"]
+  expect tab.texts(css(".summary h2")) == ["160 pages in batches of 5 × 32"]
   expect tab.is_disabled("Add Full-page ad") and not tab.is_disabled("Add Half-page ad")
   expect tab.texts(css(".outlook"))[6..]
     == ["2 more for free", "1 more for free", "No more can be printed"]

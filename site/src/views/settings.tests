@@ -59,7 +59,7 @@ test "a batch's own prices change the mix" {
 test "only the batches that are ticked are used, and with none there's no bill" {
   tab = open_settings()
   for pages in [32, 16] { tab.click("{pages}-page batch") }
-  expect tab.texts(css(".summary h2")) == ["24 pages in batches of 8 + 8 + 8"]
+  expect tab.texts(css(".summary h2")) == ["24 pages in batches of 3 × 8"]
 
   for pages in [8, 4] { tab.click("{pages}-page batch") }
   expect tab.has_text(css(".workbench .alert"), "the printer offers no batches")
