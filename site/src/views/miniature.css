@@ -4,7 +4,7 @@
   display: grid;
   grid-template: repeat(4, minmax(0, 1fr)) / repeat(4, minmax(0, 1fr));
   padding: 3cqw;
-  content-visibility: auto;
+  overflow: hidden;
   background: var(--spare-hatch) content-box, var(--paper);
   box-shadow: 0 1px 3px #0004, inset -5px 0 5px -5px #0005;
   color: var(--ink);

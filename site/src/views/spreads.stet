@@ -7,15 +7,13 @@ pub view Spreads(plan: Flatplan) {
     "Point at a puzzle to find its answer, or open it for a closer look. Green space is paid for, but empty."
   </p>
   <div class="spreads">
-    for left in 0..=plan.roles.size by 2 {
-      <div class="spread">
-        for number in max(left, 1)..=min(left + 1, plan.roles.size) {
-          <figure class.right={number > left} data-page={number} data-role={plan.roles[number - 1]}>
-            <Miniature plan={plan} number={number}/>
-            <figcaption><b>{number}</b> " {caption(plan.roles[number - 1])}"</figcaption>
-          </figure>
-        }
-      </div>
+    // A page is known by its place in its section, so the answers move without being drawn again.
+    for at, role in plan.roles key (role, plan.roles[..at].count(earlier => earlier == role)) {
+      number = at + 1
+      <figure class.right={number % 2 == 1} data-page={number} data-role={role}>
+        <Miniature plan={plan} number={number}/>
+        <figcaption><b>{number}</b> " {caption(role)}"</figcaption>
+      </figure>
     }
   </div>
 }
