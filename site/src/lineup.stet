@@ -68,6 +68,7 @@ pub fn Lineup.add(edit self, kind: Kind) {
 // Does nothing if the piece has already gone.
 pub fn Lineup.remove(edit self, id: Int) {
   claim every piece in @pieces { piece.id != id }
+  claim @pages_needed() <= old @pages_needed()
 
   at = @pieces.find_where(piece => piece.id == id) else return
   _ = @pieces.remove(at)

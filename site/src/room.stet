@@ -21,7 +21,14 @@ pub fn outlook(tariff: Tariff, space: Space, kind: Kind) -> Outlook {
       and space.plus(kind, count + 1).pages() > now.pages()
   }
 
-  claim if result is :costs(extra) { extra > 0 }
+  // Whatever isn't called free does raise the total, by just the amount that's shown.
+  claim if result is :costs(extra) {
+    extra > 0
+      and tariff.quote_for(space.pages()) is some(now)
+      and tariff.quote_for(space.plus(kind).pages()) is some(next)
+      and next.total.units == now.total.units + extra.units
+  }
+
   claim (result is :unprintable)
     == (tariff.quote_for(space.pages()) is none
       or tariff.quote_for(space.plus(kind).pages()) is none)
@@ -36,6 +43,9 @@ pub fn outlook(tariff: Tariff, space: Space, kind: Kind) -> Outlook {
 
 // Returns what the bill would fall by without this piece, or none if there's no bill.
 pub fn saving(tariff: Tariff, lineup: Lineup, id: Int) -> Usd? {
+  // Dropping a piece never makes the bill go up.
+  claim if result is some(saved) { saved >= 0 }
+
   var rest = copy lineup
   rest.remove(id)
   now = try tariff.quote_for(lineup.pages_needed())

@@ -1,7 +1,7 @@
 // A quote for every page count that the printer can make, and the choice among them.
-import ./batch { on_offer }
+import ./batch { Batch, on_offer }
 import ./job { Job }
-import ./mix { cheapest_mixes, pages_in }
+import ./mix { are_among, cents_for, cheapest_mixes, pages_in }
 import ./quote { Quote }
 
 // The thickest magazine that the printer binds. Every batch divides it.
@@ -23,9 +23,24 @@ pub spec fn is_printable(quote: Quote, job: Job) -> Bool {
 pub fn Tariff.new(job: Job) -> Tariff {
   claim result.job == job
 
+  // However the batches on offer are combined, a quote has those pages from a mix that's no dearer.
+  claim every other: List<Batch> {
+    if are_among(other, on_offer(job)) and 0 < pages_in(other) <= max_pages {
+      any quote in result.quotes {
+        quote.pages() == pages_in(other) and quote.mix.cost.units <= cents_for(other)
+      }
+    }
+  }
+
   var quotes = List<Quote>()
-  for pages, found in cheapest_mixes(on_offer(job), max_pages) {
+  mixes = cheapest_mixes(on_offer(job), max_pages)
+  for pages, found in mixes {
     invariant every quote in quotes { quote.pages() < pages }
+    invariant every done in 1..pages {
+      if mixes[done] is some(mix) {
+        any quote in quotes { quote.mix == mix }
+      }
+    }
 
     if found is some(mix) and pages > 0 { quotes.push(Quote(job, mix)) }
   }
