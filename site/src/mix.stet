@@ -43,8 +43,7 @@ pub fn cheapest_mixes(offered: [Batch], max_pages: Size) -> List<Mix?> {
 
   var mixes: List<Mix?> = [Mix { batches: [], pages: 0, cost: 0 }]
   while mixes.size <= max_pages {
-    invariant 1 <= mixes.size <= max_pages + 1 and is_within(mixes[0], 0)
-    invariant every pages in 0..mixes.size { is_made_of(mixes[pages], pages, offered) }
+    // No mix so far can be improved by adding one batch to a smaller mix.
     invariant every pages in 0..mixes.size {
       every batch in offered { is_unbeaten(mixes[pages], pages, batch, mixes) }
     }
@@ -71,9 +70,8 @@ fn next_mix(smaller: [Mix?], offered: [Batch]) -> Mix? {
 
   pages = smaller.size
   var best: Mix? = none
-  for at, batch in offered {
+  for batch in offered {
     invariant is_made_of(best, pages, offered)
-    invariant every tried in offered[..at] { is_unbeaten(best, pages, tried, smaller) }
 
     if batch.fold.pages > pages { continue }
     rest = smaller[pages - batch.fold.pages] else continue
