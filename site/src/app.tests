@@ -1,4 +1,4 @@
-import test_tabs { css, open_tab }
+import test_tabs { becomes_true, css, open_tab, wait }
 
 with test_tabs
 
@@ -98,4 +98,20 @@ test "every view fits a phone, where the total stays in sight" {
 test "clicking and typing at random breaks nothing" {
   set_time_limit(120s)
   open_tab("/").run_random_steps(60)
+}
+
+test "pieces are drawn at their share of the page, and the bill is a tap away" {
+  tab = open_tab("/")
+  tab.resize(360, 740)
+  wait(1s)
+  (top, left, right) = (
+    tab.bounding_box("Garden maze 1"),
+    tab.bounding_box("Mini crossword 1"),
+    tab.bounding_box("Quarter-page ad 1"),
+  )
+  expect (top.width - 2.0 * left.width).abs() < 1.0 and (top.height - left.height).abs() < 1.0
+  expect (left.y - top.y - top.height).abs() < 1.0 and (right.x - left.x - left.width).abs() < 1.0
+
+  tab.click("See the bill")
+  expect becomes_true(3s, () => tab.bounding_box(css("#bill")).y.abs() < 100.0)
 }

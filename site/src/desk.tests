@@ -1,3 +1,4 @@
+import json
 import test_tabs { BrowserTab, css, open_tab }
 
 with test_tabs
@@ -64,4 +65,13 @@ test "a saved issue that breaks a rule is turned down" {
   tab.reload()
   expect tab.is_visible("The issue that was saved here couldn't be read, so this is the sample.")
   expect piece_count(tab) == 28
+}
+
+test "a saved issue that's too thick to bind has no bill until it's cut down" {
+  tab = open_tab("/")
+  tab.store(:local, "issue", json.encode(Issue { title: "", lineup: Lineup([Kind.full_ad; 158]) }))
+  expect tab.is_visible("This issue needs 161 pages, and the printer binds at most 160.")
+  expect tab.count(css(".total")) == 0
+  tab.click("Remove Full-page ad")
+  expect tab.texts(css(".receipt hgroup p")) == ["160 pages"]
 }

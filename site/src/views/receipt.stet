@@ -11,7 +11,10 @@ pub view Receipt(quote: Quote) {
   <section class="receipt" id="bill">
     <hgroup>
       <h2>"The bill"</h2>
-      <p>"{desk.title} · {page_count(quote.pages())}"</p>
+      <p>
+        if not desk.title.is_blank() { "{desk.title} · " }
+        {page_count(quote.pages())}
+      </p>
     </hgroup>
     <dl class="charges">
       for line in bill.lines(quote) {

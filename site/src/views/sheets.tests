@@ -17,5 +17,6 @@ test "each batch shows its sheets, its cost and where its pages go" {
     "13 12 13 12 16 9 16 9 13 12 13 12 16 9 16 9",
     "11 14 11 14 10 15 10 15 11 14 11 14 10 15 10 15",
   ]
+  expect tab.texts(css(".upside-down .folio"))[..4] == ["5", "20", "17", "8"]
   expect tab.count(css(".tile")) == 28 + 22
 }
