@@ -8,6 +8,13 @@ pub const fixed_pages = 3
 // The cells that the pieces take in the body of the magazine, and their solutions in the back.
 pub data Space { body: Size, answers: Size }
 
+// The whole pages that these cells take. They hold them all, and one page fewer wouldn't.
+pub spec fn pages_for(cells: Int) -> Int {
+  claim if cells >= 0 { (result - 1) * page_cells < cells <= result * page_cells }
+
+  (cells + page_cells - 1) / page_cells
+}
+
 pub fn Space.body_pages(self) -> Size { @body.ceil_div(page_cells) }
 pub fn Space.answer_pages(self) -> Size { @answers.ceil_div(page_cells) }
 
@@ -51,6 +58,12 @@ pub fn Lineup.pages_needed(self) -> Int {
   claim (result - fixed_pages) * page_cells
     >= @pieces.sum(piece => piece.kind.share.cells)
       + @pieces.sum(piece => piece.kind.answer_cells())
+
+  // The answers start on a fresh page, and neither they nor the pieces get a page too many.
+  claim result
+    == fixed_pages
+      + pages_for(@pieces.sum(piece => piece.kind.share.cells))
+      + pages_for(@pieces.sum(piece => piece.kind.answer_cells()))
 
   @space().pages()
 }

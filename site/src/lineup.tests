@@ -10,6 +10,22 @@ test "solutions share a page until it's full" {
   expect Lineup([:jumbo_crossword, :jumbo_crossword, :pocket_maze]).space().answer_pages() == 2
 }
 
+// The claims take these sizes as given, so only a test can notice a slip in the table.
+test "each kind has its size, and so has its solution" {
+  spaces = Kind.all.map(kind => (kind, Lineup([kind]).space()))
+  expect spaces.map(((kind, space)) => "{kind.label}: {space.body} + {space.answers}") == [
+    "Mini crossword: 4 + 2",
+    "Classic crossword: 8 + 4",
+    "Jumbo crossword: 16 + 8",
+    "Pocket maze: 4 + 1",
+    "Garden maze: 8 + 2",
+    "Giant maze: 16 + 4",
+    "Quarter-page ad: 4 + 0",
+    "Half-page ad: 8 + 0",
+    "Full-page ad: 16 + 0",
+  ]
+}
+
 test "one of everything" {
   expect Lineup(Kind.all).space() == Space { body: 84, answers: 21 }
   expect Lineup(Kind.all).pages_needed() == 3 + 6 + 2
