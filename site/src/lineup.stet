@@ -39,6 +39,8 @@ pub type Lineup { pub readonly pieces: List<Piece>, next_id: Size }
 pub Lineup is Json
 
 pub fn Lineup.new(kinds: [Kind]) -> Lineup {
+  claim result.pieces.map(piece => piece.kind) == kinds
+
   var lineup = Lineup { pieces: [], next_id: 1 }
   for kind in kinds { lineup.add(kind) }
   lineup
@@ -70,6 +72,15 @@ pub fn Lineup.pages_needed(self) -> Int {
 
 pub fn Lineup.count(self, kind: Kind) -> Size { @pieces.count(piece => piece.kind == kind) }
 
+// The pieces of every other kind, in their order.
+pub spec fn apart_from(pieces: [Piece], kind: Kind) -> [Piece] {
+  pieces.filter(piece => piece.kind != kind)
+}
+
+pub spec fn of_kind(pieces: [Piece], kind: Kind) -> [Piece] {
+  pieces.filter(piece => piece.kind == kind)
+}
+
 pub fn Lineup.add(edit self, kind: Kind) {
   claim @pieces == old @pieces + [Piece { id: old @next_id, kind }]
   claim @space() == (old @space()).plus(kind)
@@ -83,17 +94,45 @@ pub fn Lineup.remove(edit self, id: Int) {
   claim every piece in @pieces { piece.id != id }
   claim @pages_needed() <= old @pages_needed()
 
+  // All the other pieces stay, in their order.
+  claim @pieces == (old @pieces).filter(piece => piece.id != id)
+
   at = @pieces.find_where(piece => piece.id == id) else return
   _ = @pieces.remove(at)
 }
 
 pub fn Lineup.set_count(edit self, kind: Kind, wanted: Size) {
+  claim @count(kind) == wanted
+  claim apart_from(@pieces, kind) == apart_from(old @pieces, kind)
+
+  // New pieces go at the end, and the newest are the first to be dropped.
+  claim if wanted >= old @count(kind) {
+    (old @pieces).is_prefix_of(@pieces)
+  } else {
+    of_kind(@pieces, kind).is_prefix_of(of_kind(old @pieces, kind))
+  }
+
   present = @count(kind)
-  for _ in present..wanted { @add(kind) }
-  for _ in wanted..present { @remove_last(kind) }
+  for count in present..wanted {
+    invariant @count(kind) == count
+    invariant apart_from(@pieces, kind) == apart_from(old @pieces, kind)
+
+    @add(kind)
+  }
+
+  for step in wanted..present {
+    invariant @count(kind) == max(present, wanted) - (step - wanted)
+    invariant apart_from(@pieces, kind) == apart_from(old @pieces, kind)
+
+    @remove_last(kind)
+  }
 }
 
 pub fn Lineup.remove_last(edit self, kind: Kind) {
+  claim @count(kind) == max(old @count(kind) - 1, 0)
+  claim apart_from(@pieces, kind) == apart_from(old @pieces, kind)
+  claim of_kind(@pieces, kind).is_prefix_of(of_kind(old @pieces, kind))
+
   id = @pieces.last_where(piece => piece.kind == kind)?.id else return
   @remove(id)
 }

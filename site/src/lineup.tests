@@ -39,3 +39,11 @@ test "removing a kind takes its newest piece, and that id isn't used again" {
   lineup.remove(3)
   expect lineup.pieces.map(piece => piece.id) == [1, 2, 4]
 }
+
+test "a lower count drops the newest of that kind, and a higher one adds at the end" {
+  var lineup = Lineup([:half_ad, :giant_maze, :half_ad, :pocket_maze, :half_ad])
+  lineup.set_count(:half_ad, 1)
+  expect lineup.pieces.map(piece => piece.id) == [1, 2, 4]
+  lineup.set_count(:giant_maze, 3)
+  expect lineup.pieces.map(piece => piece.id) == [1, 2, 4, 6, 7]
+}
