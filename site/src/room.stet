@@ -45,6 +45,16 @@ pub fn outlook(tariff: Tariff, space: Space, kind: Kind) -> Outlook {
 pub fn saving(tariff: Tariff, lineup: Lineup, id: Int) -> Usd? {
   // Dropping a piece never makes the bill go up.
   claim if result is some(saved) { saved >= 0 }
+  claim (result is none) == (tariff.quote_for(lineup.pages_needed()) is none)
+
+  // The bill for all the other pieces is lower by just the amount that's shown.
+  claim every others: Lineup {
+    if result is some(saved) and others.pieces == lineup.pieces.filter(piece => piece.id != id) {
+      tariff.quote_for(lineup.pages_needed()) is some(before)
+        and tariff.quote_for(others.pages_needed()) is some(after)
+        and after.total.units == before.total.units - saved.units
+    }
+  }
 
   var rest = copy lineup
   rest.remove(id)
@@ -71,14 +81,31 @@ const filling_order: List<Kind> = [
 pub fn filled(lineup: Lineup, tariff: Tariff) -> Lineup {
   claim tariff.quote_for(result.pages_needed()) == tariff.quote_for(lineup.pages_needed())
 
+  // The publisher's own pieces all stay where they were, and only puzzles are added.
+  claim lineup.pieces.is_prefix_of(result.pieces)
+  claim every at in lineup.pieces.size..result.pieces.size { result.pieces[at].kind.is_puzzle() }
+
+  // No other puzzle would fit in those pages. Without a bill, nothing is added.
+  claim if tariff.quote_for(lineup.pages_needed()) is some(paid) {
+    every kind: Kind {
+      if kind.is_puzzle() { result.space().plus(kind).pages() > paid.pages() }
+    }
+  } else {
+    result == lineup
+  }
+
   quote = tariff.quote_for(lineup.pages_needed()) else return lineup
   var fuller = lineup
   loop {
     invariant lineup.pages_needed() <= fuller.pages_needed() <= quote.pages()
 
     size_before = fuller.pieces.size
-    for kind in filling_order {
+    for at, kind in filling_order {
       invariant lineup.pages_needed() <= fuller.pages_needed() <= quote.pages()
+      invariant fuller.pieces.size >= size_before
+      invariant if fuller.pieces.size == size_before {
+        every tried in filling_order[..at] { fuller.space().plus(tried).pages() > quote.pages() }
+      }
 
       if fuller.space().plus(kind).pages() <= quote.pages() { fuller.add(kind) }
     }

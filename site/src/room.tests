@@ -59,3 +59,12 @@ test "filling only adds puzzles, and leaves room for no other" (job: Job, kinds:
     expect outlook(tariff, full.space(), kind) is not :free(_)
   }
 }
+
+test "dropping a piece saves what was said" (job: Job, kinds: List<Kind>) {
+  (tariff, lineup) = (Tariff(job), Lineup(kinds))
+  before = total(tariff, lineup) else return
+  for at, piece in lineup.pieces {
+    after = total(tariff, Lineup(kinds[..at] + kinds[at + 1..])) else panic("fewer pieces fit too")
+    expect saving(tariff, lineup, piece.id) == before - after
+  }
+}
