@@ -1,7 +1,9 @@
 // What it costs to print and fold one batch of pages, for every copy in the order.
-import ./job { Fold, Job, Usd, per_thousand }
+import ./job { Fold, Job, Usd, nearest, per_thousand }
 
 const sheet_pages = 32
+
+claim every fold: Fold { fold.pages * fold.per_sheet == sheet_pages }
 
 pub type Batch {
   pub readonly fold: Fold,
@@ -16,12 +18,39 @@ pub type Batch {
   pub readonly cost: Usd,
 }
   claim @cost == @plate_cost + @paper_cost + @spoilage_cost + @press_cost + @folding_cost
+  claim @plate_cost >= 0
+    and @paper_cost >= 0
+    and @spoilage_cost >= 0
+    and @press_cost >= 0
+    and @folding_cost >= 0
+
+// Paper is sold by the kilogram, and weighed to the nearest gram. A sheet has 16 leaves.
+pub spec fn paper_cents(job: Job, sheets: Int) -> Int {
+  leaf_micrograms = job.order.trim.width * job.order.trim.height * job.order.grammage
+  grams = nearest(sheets * 16 * leaf_micrograms, 1_000_000)
+  nearest(job.printer.paper_per_kg.units * grams, 1000)
+}
 
 pub fn Batch.new(job: Job, fold: Fold) -> Batch {
+  claim never panics
   claim result.fold == fold
+  claim result.plates == 2 * job.order.inks.count
 
-  // There are enough good sheets for every copy.
-  claim result.good_sheets * fold.per_sheet >= job.order.copies()
+  // There are enough good sheets for every copy, and not one more.
+  spec copies = job.order.posted_copies + job.order.shop_copies
+  claim (result.good_sheets - 1) * fold.per_sheet < copies <= result.good_sheets * fold.per_sheet
+
+  // Beyond those for setup, a percentage of the good sheets is spoiled, rounded up.
+  spec running = result.spoiled_sheets - job.printer.offer(fold).setup_sheets
+  claim (running - 1) * 100 < result.good_sheets * job.printer.spoilage <= running * 100
+
+  // Each charge is for its own quantity, at its own rate. Spoiled sheets go through the press too.
+  spec sheets = result.good_sheets + result.spoiled_sheets
+  claim result.plate_cost.units == job.printer.plate.units * result.plates
+  claim result.paper_cost.units == paper_cents(job, result.good_sheets)
+  claim result.spoilage_cost.units == paper_cents(job, result.spoiled_sheets)
+  claim result.press_cost.units == nearest(job.printer.press.units * sheets, 1000)
+  claim result.folding_cost.units == nearest(job.printer.offer(fold).folding.units * copies, 1000)
 
   printer = job.printer
   offer = printer.offer(fold)

@@ -87,12 +87,39 @@ pub fn Printer.offer(self, fold: Fold) -> edit Offer {
   }
 }
 
+spec fn Post.covers(self, steps: Int, grams: Int) -> Bool {
+  grams <= @first_grams + steps * @step_grams
+}
+
 // Returns the price of posting one copy of this weight.
 pub fn Post.stamp(self, grams: Int) -> Usd {
+  // It pays for the fewest steps that cover the weight.
+  claim every steps: Size {
+    if @covers(steps, grams) and (steps == 0 or not @covers(steps - 1, grams)) {
+      result.units == @first_price.units + @step_price.units * steps
+    }
+  }
+
   @first_price + @step_price * max(grams - @first_grams, 0).ceil_div(@step_grams)
+}
+
+pub proof fn heavier_is_never_cheaper(post: Post, lighter: u32, heavier: u32) {
+  claim if lighter <= heavier {
+    post.first_price <= post.stamp(lighter) <= post.stamp(heavier)
+  }
+}
+
+// The whole number that's nearest to `amount / per`, where a half goes up.
+pub spec fn nearest(amount: Int, per: Int) -> Int {
+  require per > 0
+  claim if amount >= 0 { -per < 2 * (result * per - amount) <= per }
+
+  (2 * amount + per) / (2 * per)
 }
 
 // Rounds to the nearest cent.
 pub fn per_thousand(price: Price, count: Int) -> Usd {
+  claim if count >= 0 { result.units == nearest(price.units * count, 1000) }
+
   Usd.units((price.units * count + 500) / 1000)
 }

@@ -1,5 +1,5 @@
 // The price of a whole magazine: its batches, and then binding and postage.
-import ./job { Job, Usd, per_thousand }
+import ./job { Job, Usd, nearest, per_thousand }
 import ./mix { Mix }
 
 pub table Binding | label: Str {
@@ -11,6 +11,20 @@ pub table Binding | label: Str {
 pub data Finishing { binding: Binding, binding_cost: Usd, grams: Int, stamp: Usd, postage: Usd }
 
 pub fn Finishing.new(job: Job, pages: Int) -> Finishing {
+  claim (result.binding == :stapled) == (pages <= job.printer.max_stapled_pages)
+
+  // Every copy is bound, but only those that are posted pay postage.
+  spec copies = job.order.posted_copies + job.order.shop_copies
+  spec price = if result.binding == :stapled { job.printer.stapling } else { job.printer.gluing }
+  claim result.binding_cost.units == nearest(price.units * copies, 1000)
+  claim result.postage.units == result.stamp.units * job.order.posted_copies
+
+  // The stamp is for the wrapper and the leaves, whose weight is rounded up to a gram.
+  spec micrograms = pages / 2 * job.order.trim.width * job.order.trim.height * job.order.grammage
+  spec unwrapped = result.grams - job.post.wrapper_grams
+  claim (unwrapped - 1) * 1_000_000 < micrograms <= unwrapped * 1_000_000
+  claim result.stamp == job.post.stamp(result.grams)
+
   (binding, rate) = if pages <= job.printer.max_stapled_pages {
     (Binding.stapled, job.printer.stapling)
   } else {
@@ -32,6 +46,7 @@ pub fn Finishing.new(job: Job, pages: Int) -> Finishing {
 
 pub type Quote { pub readonly mix: Mix, pub readonly finishing: Finishing, pub readonly total: Usd }
   claim @total == @mix.cost + @finishing.binding_cost + @finishing.postage
+  claim @finishing.binding_cost >= 0 and @finishing.postage >= 0
 
 pub fn Quote.new(job: Job, mix: Mix) -> Quote {
   finishing = Finishing(job, mix.pages)
