@@ -90,6 +90,12 @@ fn paper_price(job: Job, sheets: Int) -> Usd {
 // Prices each batch that the printer offers, from the largest down.
 pub fn on_offer(job: Job) -> List<Batch> {
   claim every batch in result { job.printer.offer(batch.fold).is_offered }
+  claim every batch in result { batch == Batch(job, batch.fold) }
+
+  // None is left out.
+  claim every fold: Fold {
+    if job.printer.offer(fold).is_offered { result.has(Batch(job, fold)) }
+  }
 
   Fold.all.filter(fold => job.printer.offer(fold).is_offered).map(fold => Batch(job, fold))
 }

@@ -2,7 +2,7 @@
 import ./batch { Batch, on_offer }
 import ./job { Job }
 import ./mix { are_among, cents_for, cheapest_mixes, pages_in }
-import ./quote { Quote }
+import ./quote { Finishing, Quote }
 
 // The thickest magazine that the printer binds. Every batch divides it.
 pub const max_pages = 160
@@ -10,6 +10,9 @@ pub const max_pages = 160
 // A tariff knows nothing about the content. That's why filling spare space can't move a price.
 pub type Tariff { pub readonly job: Job, pub readonly quotes: List<Quote> }
   claim every quote in @quotes { is_printable(quote, @job) }
+  claim every quote in @quotes {
+    0 < quote.pages() <= max_pages and is_priced_for(quote, @job)
+  }
   claim every later in 0..@quotes.size {
     every earlier in 0..later { @quotes[earlier].pages() < @quotes[later].pages() }
   }
@@ -18,6 +21,18 @@ pub type Tariff { pub readonly job: Job, pub readonly quotes: List<Quote> }
 pub spec fn is_printable(quote: Quote, job: Job) -> Bool {
   quote.pages() == pages_in(quote.mix.batches)
     and every batch in quote.mix.batches { job.printer.offer(batch.fold).is_offered }
+}
+
+// The printer offers each of these batches, and it has this job's prices.
+pub spec fn can_be_ordered(batches: [Batch], job: Job) -> Bool {
+  every batch in batches {
+    job.printer.offer(batch.fold).is_offered and batch == Batch(job, batch.fold)
+  }
+}
+
+// The binding and the postage are for the pages that are printed, spare ones included.
+pub spec fn is_priced_for(quote: Quote, job: Job) -> Bool {
+  can_be_ordered(quote.mix.batches, job) and quote.finishing == Finishing(job, quote.pages())
 }
 
 pub fn Tariff.new(job: Job) -> Tariff {
@@ -78,4 +93,16 @@ pub fn Tariff.quote_for(self, needed: Int) -> Quote? {
   }
 
   best
+}
+
+// The whole promise, from the job to the chosen quote. Take any batches that could be ordered, and
+// that hold the content. Then there is a quote, and having those bound and posted is no cheaper.
+pub proof fn no_order_is_cheaper(job: Job, needed: Int, other: List<Batch>, pages: Int) {
+  require can_be_ordered(other, job) and pages == pages_in(other)
+  require 0 < needed <= pages <= max_pages
+
+  spec finishing = Finishing(job, pages)
+  claim Tariff(job).quote_for(needed) is some(chosen)
+    and chosen.total.units
+      <= cents_for(other) + finishing.binding_cost.units + finishing.postage.units
 }
