@@ -19,8 +19,24 @@ pub table Charge | label: Str {
 
 pub data Line { key charge: Charge, amount: Usd }
 
+pub spec fn cents_charged(quote: Quote, charge: Charge) -> Int {
+  match charge {
+    :plates => quote.mix.batches.sum(batch => batch.plate_cost.units)
+    :paper => quote.mix.batches.sum(batch => batch.paper_cost.units)
+    :spoilage => quote.mix.batches.sum(batch => batch.spoilage_cost.units)
+    :press => quote.mix.batches.sum(batch => batch.press_cost.units)
+    :folding => quote.mix.batches.sum(batch => batch.folding_cost.units)
+    :binding => quote.finishing.binding_cost.units
+    :postage => quote.finishing.postage.units
+  }
+}
+
 pub fn lines(quote: Quote) -> List<Line> {
   claim result.sum(line => line.amount.units) == quote.total.units
+
+  // Each charge is there once, with its own amount.
+  claim result.map(line => line.charge) == Charge.all
+  claim every line in result { line.amount.units == cents_charged(quote, line.charge) }
 
   batches = quote.mix.batches
   proof costs_add_up(batches)
@@ -48,8 +64,19 @@ proof fn costs_add_up(batches: [Batch]) {
   if batches.size > 0 { costs_add_up(batches[..batches.size - 1]) }
 }
 
+pub spec fn cells_taken(piece: Piece) -> Int { piece.kind.share.cells + piece.kind.answer_cells() }
+
 // Divides a total among the pieces by the space that each takes, counting its answer.
 pub fn shares(total: Usd, pieces: [Piece]) -> List<Usd> {
+  claim result.size == pieces.size
+  claim pieces.is_empty() or result.sum(share => share.units) == total.units
+
+  // Each share is less than a cent from the exact proportion.
+  spec whole = pieces.sum(cells_taken)
+  claim every at in 0..pieces.size {
+    -whole < result[at].units * whole - total.units * cells_taken(pieces[at]) < whole
+  }
+
   if pieces.is_empty() { return [] }
   weights: List<Int> = pieces.map(piece => piece.kind.share.cells + piece.kind.answer_cells())
   total.split_by_weights(weights) else panic("every piece takes some space")

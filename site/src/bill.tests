@@ -1,3 +1,4 @@
+import ./lineup { Lineup }
 import ./tariff { Tariff }
 
 test "the bill for batches of 32 and 8, worked out by hand" {
@@ -13,4 +14,10 @@ test "the bill for batches of 32 and 8, worked out by hand" {
     "3,000 copies of 84 g at $0.74: 2220.00",
   ]
   expect quote.total == 3982.44
+}
+
+test "a cent that's left over goes to the first of equal pieces" {
+  expect shares(1, Lineup([:half_ad, :half_ad, :half_ad]).pieces) == [0.34, 0.33, 0.33]
+  expect shares(0, Lineup([:half_ad, :giant_maze]).pieces) == [0, 0]
+  expect shares(1, []).is_empty()
 }

@@ -1,6 +1,6 @@
 // Everything that the publisher has entered about one issue.
 import json { Json }
-import ./job { Job, Price, Usd }
+import ./job { Job, Price, Usd, nearest }
 import ./kinds { page_cells }
 import ./lineup { Lineup }
 
@@ -9,6 +9,10 @@ pub Issue is Json
 
 // Advertisers pay by the page. That's kept off the bill, whose total a free piece mustn't change.
 pub fn Issue.ad_income(self) -> Usd {
+  spec adverts = @lineup.pieces.filter(piece => piece.kind.family == :advert)
+  spec sold = adverts.sum(piece => piece.kind.share.cells)
+  claim result.units == nearest(@ad_page_price.units * sold, page_cells)
+
   cells =
     @lineup.pieces.sum(piece => if piece.kind.is_puzzle() { 0 } else { piece.kind.share.cells })
   (@ad_page_price * cells).div(page_cells, :half_up)
