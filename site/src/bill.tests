@@ -1,4 +1,6 @@
+import ./job { Order, Printer }
 import ./lineup { Lineup }
+import ./model
 import ./tariff { Tariff }
 
 test "the bill for batches of 32 and 8, worked out by hand" {
@@ -20,4 +22,36 @@ test "a cent that's left over goes to the first of equal pieces" {
   expect shares(1, Lineup([:half_ad, :half_ad, :half_ad]).pieces) == [0.34, 0.33, 0.33]
   expect shares(0, Lineup([:half_ad, :giant_maze]).pieces) == [0, 0]
   expect shares(1, []).is_empty()
+}
+
+fn compare_with_model(job: Job) {
+  (tariff, costings) = (Tariff(job), model.every_costing(job))
+  for needed in 3..=163 by 5 {
+    (found, best) = (tariff.quote_for(needed), model.best(costings, needed))
+    expect found.map(it => (it.pages(), it.total.units)) == best.map(it => (it.pages, it.cents()))
+
+    quote = found else continue
+    sizes = quote.mix.batches.map(batch => batch.fold.pages)
+    expect lines(quote).map(line => line.amount.units) == model.price(job, sizes).charges
+  }
+}
+
+test "the pages, the total and each line agree with a plain costing" (job: Job) {
+  compare_with_model(job)
+}
+
+test "they agree at the usual prices, for one copy, and for none" {
+  compare_with_model(Job {})
+  compare_with_model(Job { order: Order { posted_copies: each(0, 1), shop_copies: 0 } })
+}
+
+test "when every page count is free, the tie goes to the thickest" {
+  job = Job {
+    order: Order { posted_copies: 0, shop_copies: 0 },
+    printer: Printer { plate: 0, paper_per_kg: 0, press: 0 },
+  }
+
+  quote = Tariff(job).quote_for(3) else panic("it fits")
+  expect quote.pages() == 160 and quote.total == 0
+  compare_with_model(job)
 }
