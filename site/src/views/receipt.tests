@@ -1,0 +1,138 @@
+// No claim covers what a view draws, so these read the page back and compare it with the model.
+import json
+import test_tabs { BrowserTab, css, open_blank_tab }
+import ../issue { Issue }
+import ../job { Fold, Job, Offer, Order, Post, Printer }
+import ../lineup { Lineup }
+import ../model
+
+with test_tabs
+
+// Drawing puzzles is slow, so the pieces only arrive once the settings are showing in their place.
+fn open_issue(job: Job, kinds: [Kind]) -> BrowserTab {
+  tab = open_blank_tab()
+  tab.store(:local, "issue", json.encode(Issue { title: "", lineup: Lineup([]) }))
+  tab.visit("/")
+  tab.click("Order and prices")
+  tab.store(:local, "issue", json.encode(Issue { title: "", lineup: Lineup(kinds), job }))
+  tab
+}
+
+fn money(cents: Int) -> Text { "${(cents / 100).with_commas()}.{(cents % 100).zero_pad(2)}" }
+
+// Reads the page count, the bill, and each promise about what more would cost.
+fn compare_with_model(tab: BrowserTab, job: Job, kinds: [Kind]) {
+  for kind in Kind.all {
+    expect tab.value("{kind.label} count") == "{kinds.count(it => it == kind)}"
+  }
+
+  costings = model.every_costing(job)
+  best = model.best(costings, model.pages_needed(kinds)) else {
+    expect tab.count(css(".total")) == 0 and tab.count(css(".free")) == 0
+    return
+  }
+
+  expect tab.texts(css(".receipt hgroup p")) == ["{best.pages} pages"]
+  expect tab.texts(css(".total dd")) == [money(best.cents())]
+
+  // Mixes that tie can divide the same total differently.
+  tied = costings.filter(it => it.pages == best.pages and it.cents() == best.cents())
+  expect tied.map(it => it.charges.map(money)).has(tab.texts(css(".charges dd")))
+
+  var outlooks = List<Text>(), lots = List<Text>()
+  for kind in Kind.all {
+    var free = 0
+    while model.pages_needed(kinds + List.filled(free + 1, kind)) <= best.pages { free += 1 }
+    if free > 0 {
+      outlooks.push("{free} more for free")
+      if kind.family != :advert { lots.push("{free} × {kind.label}") }
+    } else if model.best(costings, model.pages_needed(kinds + [kind])) is some(next) {
+      outlooks.push("Next adds {money(next.cents() - best.cents())}")
+    } else {
+      outlooks.push("No more can be printed")
+    }
+  }
+
+  expect tab.texts(css(".outlook")) == outlooks
+  expect tab.texts(css(".room li")) == lots
+}
+
+type Few = Int where 0 <= it <= 9
+type Kinds = List<Kind> where it.size <= 12
+type Edit = add(Kind) | remove(Kind) | set_count(Kind, Few) | toggle(Fold)
+type Edits = List<Edit> where it.size <= 6
+
+fn try_edits(take job: Job, take kinds: List<Kind>, edits: [Edit]) {
+  tab = open_issue(job, kinds)
+  compare_with_model(tab, job, kinds)
+
+  for step in edits {
+    match step {
+      :add(kind) => if model.best(model.every_costing(job), model.pages_needed(kinds + [kind]))
+          is none {
+        expect tab.is_disabled("Add {kind.label}")
+      } else {
+        tab.click("Add {kind.label}")
+        kinds.push(kind)
+      }
+      :remove(kind) => if kinds.find(kind) is some(at) {
+        tab.click("Remove {kind.label}")
+        _ = kinds.remove(at)
+      } else {
+        expect tab.is_disabled("Remove {kind.label}")
+      }
+      :set_count(kind, count) => {
+        tab.type("{kind.label} count", "{count}")
+        tab.press("enter")
+        kinds = kinds.filter(it => it != kind) + List.filled(count, kind)
+      }
+      :toggle(fold) => {
+        tab.click("{fold.pages}-page batch")
+        job.printer.offer(fold).is_offered = not job.printer.offer(fold).is_offered
+      }
+    }
+
+    compare_with_model(tab, job, kinds)
+  }
+}
+
+test "the page agrees with a plain costing after each edit" (job: Job, kinds: Kinds, edits: Edits) {
+  set_time_limit(120s)
+  try_edits(job, kinds, edits)
+}
+
+test "it agrees as the thickest magazine fills up" {
+  set_time_limit(120s)
+  try_edits(Job {}, List.filled(155, Kind.full_ad), [
+    :add(:classic_crossword), :add(:giant_maze), :add(:half_ad), :add(:pocket_maze),
+    :remove(:full_ad),
+  ])
+}
+
+// A page runs as JavaScript, whose own numbers aren't exact at this size.
+test "the largest bills are right to the cent" {
+  off = Offer { is_offered: false, setup_sheets: 0, folding: 0 }
+  job = Job {
+    order: Order {
+      posted_copies: 999_999,
+      shop_copies: 1_000_000,
+      trim: :large,
+      grammage: 399,
+      inks: :full,
+    },
+    printer: Printer {
+      of_32: Offer { setup_sheets: 999_999, folding: 99_999.99 },
+      of_16: off,
+      of_8: off,
+      of_4: off,
+      plate: 99_999.99,
+      paper_per_kg: 99_999.99,
+      spoilage: 99,
+      press: 99_999.99,
+      stapling: 99_999.99,
+    },
+    post: Post { first_grams: 1, step_grams: 1, step_price: 99_999.99, wrapper_grams: 4999 },
+  }
+
+  try_edits(job, List.filled(28, Kind.full_ad), [:add(:half_ad)])
+}
