@@ -8,7 +8,9 @@ pub data Costing { pages: Int, charges: List<Int> }
 
 pub fn Costing.cents(self) -> Int { @charges.sum() }
 
-fn up(amount: Int, per: Int) -> Int { amount / per + (if amount % per > 0 { 1 } else { 0 }) }
+fn up(amount: Int, per: Int) -> Int {
+  amount / per + (if amount % per > 0 { 1 } else { 0 })
+}
 
 fn rounded(amount: Int, per: Int) -> Int {
   amount / per + (if amount % per >= per / 2 { 1 } else { 0 })
@@ -16,15 +18,15 @@ fn rounded(amount: Int, per: Int) -> Int {
 
 // The sixteenths of a page that a piece takes, and those that its solution does.
 table sixteenths(kind: Kind) -> (Int, Int) {
-  :mini_crossword => (4, 2)
+  :mini_crossword    => (4, 2)
   :classic_crossword => (8, 4)
-  :jumbo_crossword => (16, 8)
-  :pocket_maze => (4, 1)
-  :garden_maze => (8, 2)
-  :giant_maze => (16, 4)
-  :quarter_ad => (4, 0)
-  :half_ad => (8, 0)
-  :full_ad => (16, 0)
+  :jumbo_crossword   => (16, 8)
+  :pocket_maze       => (4, 1)
+  :garden_maze       => (8, 2)
+  :giant_maze        => (16, 4)
+  :quarter_ad        => (4, 0)
+  :half_ad           => (8, 0)
+  :full_ad           => (16, 0)
 }
 
 pub fn pages_needed(kinds: [Kind]) -> Int {

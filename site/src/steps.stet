@@ -13,7 +13,26 @@ pub table Verdict | label: Str {
 
 pub data Step { quote: Quote, verdict: Verdict }
 
+pub spec fn is_judged_fairly(step: Step, tariff: Tariff, needed: Int) -> Bool {
+  quote = step.quote
+  is_chosen = tariff.quote_for(needed) == quote
+  is_undercut = any other in tariff.quotes {
+    other.pages() > quote.pages() and other.total <= quote.total
+  }
+
+  match step.verdict {
+    :too_thin => quote.pages() < needed
+    :chosen => is_chosen
+    :beaten => quote.pages() >= needed and is_undercut
+    :roomier => quote.pages() >= needed and not is_chosen and not is_undercut
+  }
+}
+
 pub fn steps_around(tariff: Tariff, needed: Int) -> List<Step> {
+  claim every step in result {
+    tariff.quotes.has(step.quote) and is_judged_fairly(step, tariff, needed)
+  }
+
   quotes = tariff.quotes
   chosen = tariff.quote_for(needed) else return []
   thinner = quotes.count(quote => quote.pages() < chosen.pages())

@@ -1,4 +1,8 @@
+import json
 import test_tabs { css, open_tab }
+import ../issue { Issue }
+import ../job { Job, Order, Printer }
+import ../lineup { Lineup }
 
 with test_tabs
 
@@ -21,4 +25,17 @@ test "the chart's bars are in proportion to the dearest, which is $3,982.44 for 
   for (part, height) in [("printing", "29%"), ("binding", "5.6%"), ("postage", "39.2%")] {
     expect tab.attribute(css(".bar[data-verdict=chosen] .{part}"), "style") == "height: {height};"
   }
+}
+
+test "the bars are flat when everything is free" {
+  job = Job {
+    order: Order { posted_copies: 0, shop_copies: 0 },
+    printer: Printer { plate: 0, paper_per_kg: 0, press: 0 },
+  }
+
+  tab = open_tab("/")
+  tab.click("Price steps")
+  tab.store(:local, "issue", json.encode(Issue { title: "", lineup: Lineup([]), job }))
+  expect tab.texts(css(".bar[data-verdict=chosen]")) == ["160"]
+  expect tab.attribute(css(".bar[data-verdict=chosen] .printing"), "style") == "height: 0%;"
 }
