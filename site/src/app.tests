@@ -115,3 +115,28 @@ test "pieces are drawn at their share of the page, and the bill is a tap away" {
   tab.click("See the bill")
   expect becomes_true(3s, () => tab.bounding_box(css("#bill")).y.abs() < 100.0)
 }
+
+test "no piece or solution is drawn over another, or off its page" {
+  set_time_limit(120s)
+  tab = open_tab("/")
+  wait(1s)
+  for number in [4, 20, 21] {
+    page = tab.bounding_box(css("[data-page='{number}'] .page"))
+    count = tab.count(css("[data-page='{number}'] .tile"))
+    expect count >= 3
+
+    tiles = List.filled_by(
+      count,
+      at => tab.bounding_box(css("[data-page='{number}'] .tile:nth-of-type({at + 1})")),
+    )
+    for at, tile in tiles {
+      expect page.x <= tile.x and tile.x + tile.width <= page.x + page.width
+      expect page.y <= tile.y and tile.y + tile.height <= page.y + page.height
+      for other in tiles[..at] {
+        across = min(tile.x + tile.width, other.x + other.width) - max(tile.x, other.x)
+        down = min(tile.y + tile.height, other.y + other.height) - max(tile.y, other.y)
+        expect across < 0.5 or down < 0.5
+      }
+    }
+  }
+}

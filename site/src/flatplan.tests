@@ -39,3 +39,9 @@ test "every piece and solution has its own space, in the pages counted for it" (
     occupy(edit used, answer)
   }
 }
+
+test "pieces are numbered within their kind" {
+  plan = Flatplan(Lineup([:half_ad, :pocket_maze, :half_ad, :garden_maze]), 8)
+  expect plan.placed.map(it => it.name())
+    == ["Half-page ad 1", "Pocket maze 1", "Half-page ad 2", "Garden maze 1"]
+}

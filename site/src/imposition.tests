@@ -23,3 +23,32 @@ test "every page is on the sheets exactly once" (job: Job, needed: u8) {
   pages = sheets.flat_map(sheet => sheet.front + sheet.back).flat_map(row => row)
   expect pages.sorted() == List.filled_by(quote.pages(), at => at + 1)
 }
+
+// Turning a sheet over puts its columns in the opposite order.
+test "pages 1 and 2 share a leaf, and so does each pair after them" (job: Job, needed: u8) {
+  quote = Tariff(job).quote_for(needed) else return
+  for index in 0..quote.mix.batches.size {
+    sheet = impose(quote, index)
+    behind =
+      sheet.front.map(row => row.map(page => if page % 2 == 1 { page + 1 } else { page - 1 }))
+    expect sheet.back.map(row => row.reversed()) == behind
+  }
+}
+
+test "pages that meet at the spine are as far from either end of what's folded together" (
+  job: Job,
+  needed: u8,
+) {
+  quote = Tariff(job).quote_for(needed) else return
+  for index in 0..quote.mix.batches.size {
+    sheet = impose(quote, index)
+    pages = (sheet.front + sheet.back).flat_map(row => row)
+    in_order = pages.sorted()
+    ends = match quote.finishing.binding {
+      :stapled => 1 + quote.pages()
+      :glued => in_order[0] + in_order[pages.size - 1]
+    }
+
+    for pair in pages.chunks(2) { expect pair.sum() == ends }
+  }
+}

@@ -20,3 +20,13 @@ test "each batch shows its sheets, its cost and where its pages go" {
   expect tab.texts(css(".upside-down .folio"))[..4] == ["5", "20", "17", "8"]
   expect tab.count(css(".tile")) == 28 + 22
 }
+
+test "glued batches are stacked, so the second has the last pages" {
+  tab = open_tab("/")
+  tab.click("Order and prices")
+  tab.type("Staples hold up to pages", "20")
+  tab.press("enter")
+  tab.click("Press sheets")
+  expect tab.has_text(css(".hint"), "stacked, and glued along the spine")
+  expect tab.texts(css(".folio"))[32..40].join(" ") == "21 20 21 20 24 17 24 17"
+}
