@@ -70,7 +70,11 @@ pub fn Lineup.pages_needed(self) -> Int {
   @space().pages()
 }
 
-pub fn Lineup.count(self, kind: Kind) -> Size { @pieces.count(piece => piece.kind == kind) }
+pub fn Lineup.count(self, kind: Kind) -> Size {
+  claim result == of_kind(@pieces, kind).size
+
+  @pieces.count(piece => piece.kind == kind)
+}
 
 // The pieces of every other kind, in their order.
 pub spec fn apart_from(pieces: [Piece], kind: Kind) -> [Piece] {

@@ -1,7 +1,7 @@
 // What else would fit in the pages that are already paid for.
 import ./job { Usd }
 import ./kinds { Kind, page_cells }
-import ./lineup { Lineup, Space }
+import ./lineup { Lineup, Piece, Space }
 import ./tariff { Tariff }
 
 // What adding more of one kind would do to the bill.
@@ -39,6 +39,36 @@ pub fn outlook(tariff: Tariff, space: Space, kind: Kind) -> Outlook {
 
   thicker = tariff.quote_for(space.plus(kind).pages()) else return :unprintable
   :costs(thicker.total - quote.total)
+}
+
+// The claims above count space as the code does, with `plus`. This one is about real pieces, so it
+// would notice a slip there too.
+pub proof fn free_pieces_cost_nothing(
+  tariff: Tariff,
+  before: Lineup,
+  added: List<Piece>,
+  after: Lineup,
+  kind: Kind,
+) {
+  require after.pieces == before.pieces + added and every piece in added { piece.kind == kind }
+  claim if outlook(tariff, before.space(), kind) returns said {
+    if said is :free(count) and added.size <= count {
+      tariff.quote_for(after.pages_needed()) == tariff.quote_for(before.pages_needed())
+    }
+  }
+
+  same_kind_adds_up(added, kind)
+  prove after.space().body == before.space().body + added.size * kind.share.cells
+  prove after.space().answers == before.space().answers + added.size * kind.answer_cells()
+  prove after.space() == before.space().plus(kind, added.size)
+}
+
+proof fn same_kind_adds_up(pieces: [Piece], kind: Kind) {
+  require every piece in pieces { piece.kind == kind }
+  claim pieces.sum(piece => piece.kind.share.cells) == pieces.size * kind.share.cells
+  claim pieces.sum(piece => piece.kind.answer_cells()) == pieces.size * kind.answer_cells()
+
+  if pieces.size > 0 { same_kind_adds_up(pieces[..pieces.size - 1], kind) }
 }
 
 // Returns what the bill would fall by without this piece, or none if there's no bill.
