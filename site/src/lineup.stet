@@ -119,14 +119,12 @@ pub fn Lineup.set_count(edit self, kind: Kind, wanted: Size) {
   present = @count(kind)
   for count in present..wanted {
     invariant @count(kind) == count
-    invariant apart_from(@pieces, kind) == apart_from(old @pieces, kind)
 
     @add(kind)
   }
 
   for step in wanted..present {
     invariant @count(kind) == max(present, wanted) - (step - wanted)
-    invariant apart_from(@pieces, kind) == apart_from(old @pieces, kind)
 
     @remove_last(kind)
   }

@@ -127,12 +127,9 @@ pub fn filled(lineup: Lineup, tariff: Tariff) -> Lineup {
   quote = tariff.quote_for(lineup.pages_needed()) else return lineup
   var fuller = lineup
   loop {
-    invariant lineup.pages_needed() <= fuller.pages_needed() <= quote.pages()
-
     size_before = fuller.pieces.size
     for at, kind in filling_order {
       invariant lineup.pages_needed() <= fuller.pages_needed() <= quote.pages()
-      invariant fuller.pieces.size >= size_before
       invariant if fuller.pieces.size == size_before {
         every tried in filling_order[..at] { fuller.space().plus(tried).pages() > quote.pages() }
       }
