@@ -38,7 +38,9 @@ The puzzles that are drawn can be solved, but only stand in for your own.
 - Income from advertisements is shown beside the total and is never taken off it. Otherwise an
   advertisement that fits for free would change the total.
 - Prices are in dollars and whole cents. Each charge is rounded to the nearest cent for each batch,
-  and a copy's weight is rounded up to a gram.
+  paper is weighed to the nearest gram, and a half goes up. Sheets are rounded up, and so is a copy's
+  weight, to a gram.
+- Lowering a count drops the newest pieces of that kind.
 
 ## The rules, and how they're checked
 
@@ -46,22 +48,45 @@ These are proved, for every calculation that finishes. The files are in site/src
 
 | Rule | Claims in |
 |-|-|
-| Every puzzle has space counted for its solution, and the pages needed hold all the pieces and solutions. | kinds.stet, lineup.stet |
+| Every puzzle has space counted for its solution. The pieces and the answers each get whole pages of their own, enough to hold them and not one more. | kinds.stet, lineup.stet |
+| The layout gives every piece its full space on a body page, and every solution its full space on an answer page, just before the back cover. Nothing overlaps or runs off its page. | flatplan.stet, packing.stet |
 | The page count is made of whole batches that the printer offers, and is never less than is needed. | mix.stet, tariff.stet |
-| Adding what's called free, or filling the spare room, leaves the whole quote unchanged. One more than the free count would outgrow the pages. | room.stet, lineup.stet |
-| A piece that isn't free raises the total by just the amount given, and dropping a piece never raises it. | room.stet |
-| No combination of the priced batches makes a page count more cheaply than the mix that's quoted for it, and no quote with enough pages has a lower total than the chosen one. | mix.stet, tariff.stet |
-| The bill's lines add up to its total, and there are enough good sheets for every copy. | bill.stet, batch.stet |
+| Every batch on offer is priced. If any combination of them holds the content within the printer's limit, there's a quote, and that combination is no cheaper, binding and postage included. | batch.stet, mix.stet, tariff.stet |
+| Adding what's called free leaves the whole quote unchanged. One more than the free count would outgrow the pages. | room.stet, lineup.stet |
+| Filling the spare room leaves the quote unchanged, keeps all your pieces, adds only puzzles, and leaves room for no other puzzle. | room.stet |
+| A piece that isn't free raises the total by just the amount given. Dropping one lowers it by just the amount given, and never raises it. | room.stet |
+| Adding or dropping a piece keeps all the others, in their order. Setting a count gives just that many, drops the newest first, and leaves the other kinds alone. | lineup.stet |
+| There are enough good sheets for every copy, and no more. Each charge is its own quantity at its own price, rounded as above, and none is negative. | batch.stet, quote.stet, job.stet |
+| Postage is for the posted copies, by the weight of all the printed pages and the wrapper, in the fewest steps that cover it. A heavier copy is never cheaper to post. | job.stet, quote.stet, tariff.stet |
+| The bill has each charge once, with its own amount, and the lines add up to the total. | bill.stet |
+| If there are any pieces, their shares add up to the total, and each is within a cent of its exact proportion. | bill.stet |
+| The income is the advertisements' space at the price for a page, to the nearest cent. | issue.stet |
+| Each page count that's listed under Price steps has a true verdict. | steps.stet |
 
-These are only tested:
+The proofs stop short of these, which are only tested:
 
-- The price formulas, the shares of the bill and the income from advertisements, against figures
-  worked out by hand. So is the absence of overflow at the largest entries.
-- That every batch on offer gets priced, by comparing the chosen total with a search of all mixes.
-- That the drawn layout gives each piece and solution its own place within the counted pages, that
-  each page is on the press sheets once, and that filling leaves room for no other puzzle.
-- That the generated mazes and crosswords match their solutions.
-- What the page shows and does, including saving, undo, two tabs, bad entries and a phone's width.
+- **The fixed figures and lookups that the claims share with the code.** Those are the sizes of
+  pieces, pages and batches, the number of inks, the three fixed pages, the limit of 160, and which
+  of the printer's prices go with which batch. model.tests is a plain costing with its own copy of
+  each, which tries every mix. The bill is compared with it on generated prices, and with figures
+  worked out by hand.
+- **What the page shows and does.** No claim covers desk.stet, which passes the issue to the proved
+  functions, or the views that draw their answers. The page count, the bill and the free counts are
+  read back and compared with the plain costing, after generated edits. Examples cover the rest:
+  the drawn layout, the pieces' names and shares, the bill's wording, the CSV, saving, undo, two
+  tabs, bad entries, a count that's too large, and a phone's width.
+- **That the calculations finish,** and don't overflow at the largest entries. Pricing a single
+  batch is proved never to overflow.
+- **The press sheets.** Each page is on them once, backs onto its own leaf, and meets the right page
+  at the spine.
+- **Which page counts are listed under Price steps,** and that the chosen one is among them.
+- **That the generated mazes and crosswords match their solutions.**
+
+These are checked as the page runs:
+
+- An entry that's out of range is refused. So is a saved issue with such a figure, or with two
+  pieces that have the same id.
+- The layout is never asked for fewer pages than the content needs.
 
 The printed layout has only been looked at.
 
