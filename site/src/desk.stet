@@ -14,10 +14,15 @@ var history = History<Issue>.new(max_steps: 200)
 // The piece that's being looked at closely, if any.
 var opened_id: Int? = none
 
-live saved = storage.slot("issue", sample, on.outside_change: follow_other_tab())
-live current = @saved.value
+// Only the area :unsent outlasts a browser that's killed.
+live saved = storage.slot("issue", sample, area: :unsent, on.outside_change: follow_other_tab())
 
-pub live is_unreadable = @saved.is_unreadable
+// Earlier versions of the page saved in :local. Their issue stands in until the first change.
+live earlier = storage.slot("issue", sample)
+live has_saved = @saved.found is not none or @saved.is_unreadable
+live current = if @has_saved { @saved.value } else { @earlier.value }
+
+pub live is_unreadable = if @has_saved { @saved.is_unreadable } else { @earlier.is_unreadable }
 pub live can_undo = @history.can_undo()
 pub live can_redo = @history.can_redo()
 

@@ -1,5 +1,5 @@
 import json
-import test_tabs { BrowserTab, css, open_tab }
+import test_tabs { BrowserTab, TabStorageArea, css, open_blank_tab, open_tab }
 
 with test_tabs
 
@@ -58,7 +58,7 @@ test "a saved issue that breaks a rule is turned down" {
   tab = open_tab("/")
   twin = `{"id":1,"kind":"half_ad"}`
   tab.store(
-    :local,
+    :unsent,
     "issue",
     `{"title":"","lineup":{"next_id":2,"pieces":[` + twin + "," + twin + `]}}`,
   )
@@ -69,9 +69,35 @@ test "a saved issue that breaks a rule is turned down" {
 
 test "a saved issue that's too thick to bind has no bill until it's cut down" {
   tab = open_tab("/")
-  tab.store(:local, "issue", json.encode(Issue { title: "", lineup: Lineup([Kind.full_ad; 158]) }))
+  tab.store(:unsent, "issue", json.encode(Issue { title: "", lineup: Lineup([Kind.full_ad; 158]) }))
   expect tab.is_visible("This issue needs 161 pages, and the printer binds at most 160.")
   expect tab.count(css(".total")) == 0
   tab.click("Remove Full-page ad")
   expect tab.texts(css(".receipt hgroup p")) == ["160 pages"]
+}
+
+test "an issue that an earlier version saved is carried on, and is left as it was" {
+  text = json.encode(Issue { title: "Winter", lineup: Lineup([:half_ad]) })
+  tab = open_blank_tab()
+  tab.store(:local, "issue", text)
+  tab.visit("/")
+  expect piece_count(tab) == 1
+
+  tab.click("Add Giant maze")
+  tab.reload()
+  expect piece_count(tab) == 2 and tab.is_visible("Winter · 8 pages")
+  expect tab.stored(:local, "issue") == text
+}
+
+test "an issue that can't be read gets a warning, and its text is kept" {
+  warning = "The issue that was saved here couldn't be read, so this is the sample."
+  (area, kept_as) = each((TabStorageArea.local, "issue"), (TabStorageArea.unsent, "issue.unread"))
+  tab = open_tab("/")
+  tab.store(:local, "issue", json.encode(Issue { title: "Winter", lineup: Lineup([]) }))
+  tab.store(area, "issue", "damaged")
+  tab.reload()
+  expect tab.is_visible(warning) and piece_count(tab) == 28
+
+  tab.click("Add Giant maze")
+  expect not tab.is_visible(warning) and tab.stored(area, kept_as) == "damaged"
 }

@@ -14,7 +14,7 @@ fn open_issue(job: Job, kinds: [Kind]) -> BrowserTab {
   tab.store(:local, "issue", json.encode(Issue { title: "", lineup: Lineup([]) }))
   tab.visit("/")
   tab.click("Order and prices")
-  tab.store(:local, "issue", json.encode(Issue { title: "", lineup: Lineup(kinds), job }))
+  tab.store(:unsent, "issue", json.encode(Issue { title: "", lineup: Lineup(kinds), job }))
   tab
 }
 

@@ -35,7 +35,7 @@ test "the bars are flat when everything is free" {
 
   tab = open_tab("/")
   tab.click("Price steps")
-  tab.store(:local, "issue", json.encode(Issue { title: "", lineup: Lineup([]), job }))
+  tab.store(:unsent, "issue", json.encode(Issue { title: "", lineup: Lineup([]), job }))
   expect tab.texts(css(".bar[data-verdict=chosen]")) == ["160"]
   expect tab.attribute(css(".bar[data-verdict=chosen] .printing"), "style") == "height: 0%;"
 }
