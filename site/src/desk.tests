@@ -101,3 +101,12 @@ test "an issue that can't be read gets a warning, and its text is kept" {
   tab.click("Add Giant maze")
   expect not tab.is_visible(warning) and tab.stored(area, kept_as) == "damaged"
 }
+
+test "a tab that missed another's save doesn't write over it" {
+  tab = open_tab("/")
+  theirs = Issue { title: "Winter", lineup: Lineup([:half_ad]) }
+  tab.store(:unsent, "issue", json.encode(theirs), is_heard: false)
+  tab.click("Add Giant maze")
+  tab.reload()
+  expect tab.texts(css(".receipt hgroup p")) == ["Winter · 8 pages"] and piece_count(tab) == 2
+}
