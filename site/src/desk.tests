@@ -110,3 +110,80 @@ test "a tab that missed another's save doesn't write over it" {
   tab.reload()
   expect tab.texts(css(".receipt hgroup p")) == ["Winter · 8 pages"] and piece_count(tab) == 2
 }
+
+type Control = add | remove | count | fill | drop | clear | sample | title | price | undo | redo
+
+// Uses a control, and makes the change that's expected of it to `issue`.
+fn use_control(tab: BrowserTab, control: Control, edit issue: Issue) {
+  match control {
+    :add => {
+      tab.click("Add Pocket maze")
+      issue.lineup.add(:pocket_maze)
+    }
+    :remove => {
+      tab.click("Remove Half-page ad")
+      issue.lineup.remove_last(:half_ad)
+    }
+    :count => {
+      tab.type("Half-page ad count", "7")
+      tab.press("enter")
+      issue.lineup.set_count(:half_ad, 7)
+    }
+    :fill => {
+      tab.click("Fill the spare room")
+      issue.lineup = room.filled(issue.lineup, Tariff(issue.job))
+    }
+    // The piece that's showing isn't in the other tab's issue, though its id is.
+    :drop => {
+      tab.click("Pieces")
+      tab.click("Drop Jumbo crossword 1")
+    }
+    :clear => {
+      tab.click("Issue")
+      tab.click("Remove every piece")
+      issue.lineup = Lineup([])
+    }
+    :sample => {
+      tab.click("Issue")
+      tab.click("Use the sample's pieces")
+      issue.lineup = sample.lineup
+    }
+    :title => {
+      tab.type("Title", "Spring")
+      tab.press("enter")
+      issue.title = "Spring"
+    }
+    :price => {
+      tab.type("Plates $ each", "12")
+      tab.press("enter")
+      issue.job.printer.plate = 12
+    }
+    :undo => tab.click("Undo")
+    :redo => tab.click("Redo")
+  }
+}
+
+test "every control acts on the issue that's saved, even if this tab hasn't heard of it" {
+  set_time_limit(120s)
+  control = Control.all[each(0..Control.all.size)]
+  tab = open_tab("/")
+  for label in ["Order and prices", "Add Pocket maze", "Add Half-page ad", "Undo"] {
+    tab.click(label)
+  }
+
+  var theirs = Issue { title: "Winter", lineup: Lineup([:half_ad, :giant_maze]), ad_page_price: 9 }
+  tab.store(:unsent, "issue", json.encode(theirs), is_heard: false)
+  use_control(tab, control, edit theirs)
+  expect tab.stored(:unsent, "issue") == json.encode(theirs)
+  expect tab.has_text(css(".receipt hgroup"), theirs.title)
+}
+
+test "after a missed save, Undo takes back this tab's change and no more" {
+  tab = open_tab("/")
+  tab.click("Add Pocket maze")
+  theirs = json.encode(Issue { title: "Winter", lineup: Lineup([:half_ad]) })
+  tab.store(:unsent, "issue", theirs, is_heard: false)
+  tab.click("Add Giant maze")
+  tab.click("Undo")
+  expect tab.stored(:unsent, "issue") == theirs and tab.is_disabled("Undo")
+}
