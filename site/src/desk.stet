@@ -49,20 +49,27 @@ fn follow_other_tab() {
   @opened_id = none
 }
 
+// A tab that was frozen or busy may not have heard of another's save, and mustn't write over it.
+fn newest() -> Issue {
+  @saved.read_again()
+  @earlier.read_again()
+  @current
+}
+
 // Every change comes through here, so that it's saved and can be undone.
 pub fn change(make_change: fn(edit Issue)) {
-  var changed = copy @current
+  var changed = newest()
   @history.change(edit changed, it => make_change(edit it))
   @saved.set(changed)
 }
 
 pub fn step_back() {
-  var changed = copy @current
+  var changed = newest()
   if @history.undo(edit changed) { @saved.set(changed) }
 }
 
 pub fn step_forward() {
-  var changed = copy @current
+  var changed = newest()
   if @history.redo(edit changed) { @saved.set(changed) }
 }
 
@@ -70,7 +77,11 @@ pub fn change_job(make_change: fn(edit Job)) { change(it => make_change(edit it.
 
 pub fn add(kind: Kind) { change(it => it.lineup.add(kind)) }
 
-pub fn remove(id: Int) { change(it => it.lineup.remove(id)) }
+// If another tab has changed the pieces since they were drawn, the id may be another piece's.
+pub fn remove(id: Int) {
+  drawn = copy @lineup
+  change(it => if it.lineup == drawn { it.lineup.remove(id) })
+}
 
 pub fn fill() {
   change(it => it.lineup = room.filled(it.lineup, Tariff(it.job)))

@@ -187,3 +187,16 @@ test "after a missed save, Undo takes back this tab's change and no more" {
   tab.click("Undo")
   expect tab.stored(:unsent, "issue") == theirs and tab.is_disabled("Undo")
 }
+
+test "changes that couldn't be saved aren't given up for the older issue that was" {
+  tab = open_tab("/")
+  tab.click("Add Giant maze")
+  tab.set_storage_full(true)
+  for label in ["Add Giant maze", "Add Giant maze", "Add Giant maze", "Undo"] { tab.click(label) }
+  expect piece_count(tab) == 31
+
+  tab.set_storage_full(false)
+  tab.click("Add Giant maze")
+  tab.reload()
+  expect piece_count(tab) == 32
+}
