@@ -200,3 +200,11 @@ test "changes that couldn't be saved aren't given up for the older issue that wa
   tab.reload()
   expect piece_count(tab) == 32
 }
+
+test "the browser asks before a title that's still being typed is lost" {
+  tab = open_tab("/")
+  tab.click("Order and prices")
+  tab.type("Title", "Spring")
+  tab.reload()
+  expect tab.browser_messages() == ["Leave site?"]
+}
