@@ -208,3 +208,48 @@ test "the browser asks before a title that's still being typed is lost" {
   tab.reload()
   expect tab.browser_messages() == ["Leave site?"]
 }
+
+type Ending = still_typing | entered | left_field | storage_full
+
+test "leaving the page asks first just when an entry would be lost" {
+  set_time_limit(120s)
+  field = each("Giant maze count", "Title", "Copies to post", "Plates $ each")
+  ending = Ending.all[each(0..Ending.all.size)]
+  text = if field == "Plates $ each" { "7.25" } else { "7" }
+
+  tab = open_tab("/")
+  tab.click("Order and prices")
+  tab.set_storage_full(ending == :storage_full)
+  tab.type(field, text)
+  match ending {
+    :still_typing => {}
+    :entered | :storage_full => tab.press("enter")
+    :left_field => tab.press("tab")
+  }
+
+  tab.reload()
+  tab.click("Order and prices")
+  is_kept = tab.value(field) == text
+  expect is_kept == (ending is :entered | :left_field)
+  expect tab.browser_messages().has("Leave site?") == not is_kept
+}
+
+test "nothing is asked after a choice, a tick or an entry that was refused" {
+  tab = open_tab("/")
+  tab.click("Order and prices")
+  match each(0..4) {
+    0 => tab.type("Inks", "Full color")
+    1 => tab.click("4-page batch")
+    2 => {
+      tab.type("Copies to post", "lots")
+      tab.press("tab")
+    }
+    else => {
+      tab.type("Copies to post", "3000")  // It's unchanged, so the field has no change to report.
+      tab.press("tab")
+    }
+  }
+
+  tab.reload()
+  expect tab.browser_messages().is_empty()
+}
