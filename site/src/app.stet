@@ -1,4 +1,5 @@
 // A costing sheet for one issue of a puzzle magazine.
+import router
 import widgets/shortcuts { Command, Listener }
 import widgets/toasts { ToastList }
 import widgets/tooltips { Tooltips }
@@ -20,6 +21,16 @@ const commands: List<Command<Shortcut>> = [
 view Page() {
   var listener = Listener()
 
+  // An entry isn't saved until Enter is pressed or its field is left, since half of a count could
+  // drop pieces.
+  var is_typing = false
+
+  task guard_unsaved_work {
+    run while @is_typing or desk.has_save_failed
+
+    await router.ask_before_leaving("Leave without saving?")
+  }
+
   fn hear(key: KeyEvent) {
     shortcut = @listener.press(key, commands) else return
     match shortcut {
@@ -28,7 +39,13 @@ view Page() {
     }
   }
 
-  <div class="app" on.keydown={hear(event)}>
+  <div
+    class="app"
+    on.keydown={hear(event)}
+    on.input={@is_typing = true}
+    on.change={@is_typing = false}
+    on.focusout={@is_typing = false}
+  >
     <Masthead/>
     if desk.is_unreadable {
       <p class="alert warning" role="alert">
