@@ -253,3 +253,15 @@ test "nothing is asked after a choice, a tick or an entry that was refused" {
   tab.reload()
   expect tab.browser_messages().is_empty()
 }
+
+test "a piece can be added to a saved issue whose ids have run out" {
+  tab = open_tab("/")
+  pieces = `[{"id":5,"kind":"half_ad"}]`
+  tab.store(
+    :unsent,
+    "issue",
+    `{"title":"","lineup":{"next_id":72057594037927936,"pieces":` + pieces + `}}`,
+  )
+  tab.click("Add Giant maze")
+  expect piece_count(tab) == 2
+}
