@@ -2,7 +2,7 @@
 import storage
 import extra/undo { History }
 import ./flatplan { Flatplan }
-import ./issue { Issue, sample }
+import ./issue { Issue, read_saved, sample }
 import ./job { Job }
 import ./kinds { Kind }
 import ./lineup { Lineup }
@@ -15,10 +15,16 @@ var history = History<Issue>.new(max_steps: 200)
 var opened_id: Int? = none
 
 // Only the area :unsent outlasts a browser that's killed.
-live saved = storage.slot("issue", sample, area: :unsent, on.outside_change: follow_other_tab())
+live saved = storage.slot(
+  "issue",
+  sample,
+  from_text: read_saved,
+  area: :unsent,
+  on.outside_change: follow_other_tab(),
+)
 
 // Earlier versions of the page saved in :local. Their issue stands in until the first change.
-live earlier = storage.slot("issue", sample)
+live earlier = storage.slot("issue", sample, from_text: read_saved)
 live has_saved = @saved.found is not none or @saved.is_unreadable
 live current = if @has_saved { @saved.value } else { @earlier.value }
 

@@ -7,6 +7,13 @@ import ./lineup { Lineup }
 pub data Issue { title: Text, lineup: Lineup, job: Job = Job {}, ad_page_price: Price = 450 }
 pub Issue is Json
 
+pub fn read_saved(text: Str) -> Issue? {
+  // Whatever was saved, pieces can be added to it.
+  claim if result is some(issue) { issue.lineup.has_ids_to_spare() }
+
+  json.try_decode<Issue>(text)
+}
+
 // Advertisers pay by the page. That's kept off the bill, whose total a free piece mustn't change.
 pub fn Issue.ad_income(self) -> Usd {
   spec adverts = @lineup.pieces.filter(piece => piece.kind.family == :advert)

@@ -46,6 +46,11 @@ pub fn Lineup.new(kinds: [Kind]) -> Lineup {
   lineup
 }
 
+// Half of all the ids that there are. Nobody could use up the rest in one visit.
+const many_ids = 1 << 55
+
+pub fn Lineup.has_ids_to_spare(self) -> Bool { @next_id <= many_ids + @pieces.size }
+
 pub fn Lineup.space(self) -> Space {
   claim result.answers >= @pieces.count(piece => piece.kind.is_puzzle())
 
