@@ -11,7 +11,19 @@ pub fn read_saved(text: Str) -> Issue? {
   // Whatever was saved, pieces can be added to it.
   claim if result is some(issue) { issue.lineup.has_ids_to_spare() }
 
-  json.try_decode<Issue>(text)
+  // It's all there, and only if the ids were running out do the pieces get new ones.
+  claim match json.try_decode<Issue>(text) {
+    none => result is none
+    some(saved) => result is some(issue)
+      and issue == Issue { ..saved, lineup: issue.lineup }
+      and issue.lineup.pieces.map(piece => piece.kind)
+        == saved.lineup.pieces.map(piece => piece.kind)
+      and if saved.lineup.has_ids_to_spare() { issue == saved }
+  }
+
+  issue = try json.try_decode<Issue>(text)
+  if issue.lineup.has_ids_to_spare() { return issue }
+  Issue { ..issue, lineup: Lineup(issue.lineup.pieces.map(piece => piece.kind)) }
 }
 
 // Advertisers pay by the page. That's kept off the bill, whose total a free piece mustn't change.

@@ -40,6 +40,7 @@ pub Lineup is Json
 
 pub fn Lineup.new(kinds: [Kind]) -> Lineup {
   claim result.pieces.map(piece => piece.kind) == kinds
+  claim result.has_ids_to_spare()
 
   var lineup = Lineup { pieces: [], next_id: 1 }
   for kind in kinds { lineup.add(kind) }

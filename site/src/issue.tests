@@ -1,0 +1,5 @@
+test "an issue reads back as it was saved, with the ids that its pictures depend on" {
+  var issue = copy sample
+  issue.lineup.remove(2)
+  expect read_saved(json.encode(issue)) == issue
+}
