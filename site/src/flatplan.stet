@@ -64,6 +64,15 @@ pub fn Flatplan.new(lineup: Lineup, pages: Int) -> Flatplan {
     (result.roles[at] == :answers) == (pages - 1 - answer_pages <= at < pages - 1)
   }
 
+  // The covers and the contents keep their pages, and just the pages that nothing needs are spare.
+  spec body_pages = pages_for(lineup.pieces.sum(piece => piece.kind.share.cells))
+  claim result.roles[0] == :front_cover
+    and result.roles[1] == :contents
+    and result.roles[pages - 1] == :back_cover
+  claim every at in 0..pages {
+    (result.roles[at] == :spare) == (2 + body_pages <= at < pages - 1 - answer_pages)
+  }
+
   space = lineup.space()
   var roles: List<Role> = [:front_cover, :contents]
   roles.grow_by(space.body_pages(), :body)
