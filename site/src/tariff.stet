@@ -1,11 +1,14 @@
 // A quote for every page count that the printer can make, and the choice among them.
 import ./batch { Batch, on_offer }
-import ./job { Job }
+import ./job { Fold, Job }
 import ./mix { are_among, cents_for, cheapest_mixes, pages_in }
 import ./quote { Finishing, Quote }
 
-// The thickest magazine that the printer binds. Every batch divides it.
+// The thickest magazine that the printer binds.
 pub const max_pages = 160
+
+// Any one size of batch can make it, so whatever fits the limit can be printed.
+claim every fold: Fold { max_pages % fold.pages == 0 }
 
 // A tariff knows nothing about the content. That's why filling spare space can't move a price.
 pub type Tariff { pub readonly job: Job, pub readonly quotes: List<Quote> }
