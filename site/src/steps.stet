@@ -33,15 +33,32 @@ pub fn steps_around(tariff: Tariff, needed: Int) -> List<Step> {
     tariff.quotes.has(step.quote) and is_judged_fairly(step, tariff, needed)
   }
 
+  // The chosen page count is listed, and none is skipped between two that are.
+  claim if tariff.quote_for(needed) is some(best) {
+    any step in result { step.quote == best }
+  }
+
+  claim every at in 1..result.size {
+    every other in tariff.quotes {
+      not (result[at - 1].quote.pages() < other.pages() < result[at].quote.pages())
+    }
+  }
+
+  claim result.is_empty() or result.size == min(steps_shown, tariff.quotes.size)
+
   quotes = tariff.quotes
   chosen = tariff.quote_for(needed) else return []
-  thinner = quotes.count(quote => quote.pages() < chosen.pages())
+  thinner = quotes.find(chosen) else panic("the chosen quote is one of the tariff's")
   start = max(min(thinner - steps_shown / 2, quotes.size - steps_shown), 0)
 
-  quotes[start..min(start + steps_shown, quotes.size)].map(quote => Step {
+  steps = quotes[start..min(start + steps_shown, quotes.size)].map(quote => Step {
     quote,
     verdict: verdict(tariff, needed, quote),
   })
+
+  prove steps[thinner - start].quote == chosen
+  prove every at in 0..steps.size { steps[at].quote == quotes[start + at] }
+  steps
 }
 
 fn verdict(tariff: Tariff, needed: Int, quote: Quote) -> Verdict {
