@@ -140,3 +140,26 @@ test "no piece or solution is drawn over another, or off its page" {
     }
   }
 }
+
+test "the whole bill is printed from every view, without the catalog or the commands" {
+  set_time_limit(120s)
+  tab = open_tab("/")
+  tab.resize(718, 1000)  // This is as wide as A4, inside its margins.
+  figures = css(".receipt dt, .receipt dd, .room li")
+  on_screen = tab.texts(figures)
+  expect on_screen.size == 2 * 9 + 6
+
+  controls = ["Add Giant maze", "Undo", "Fill the spare room", "See the bill"]
+  for name in ["Pages", "Pieces", "Press sheets", "Price steps", "Order and prices"] {
+    tab.click(name)
+    expect controls.all(label => tab.is_visible(label))
+
+    tab.set_printing(true)
+    expect tab.texts(figures) == on_screen and not controls.any(label => tab.is_visible(label))
+    bill = tab.bounding_box(css("#bill"))
+    expect 0.0 <= bill.x and bill.x + bill.width <= 718.0
+    expect not tab.overflows_horizontally(css("#bill"))
+    expect not bill.overlaps(tab.bounding_box(css(".workbench")))
+    tab.set_printing(false)
+  }
+}
