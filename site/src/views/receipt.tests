@@ -136,3 +136,48 @@ test "the largest bills are right to the cent" {
 
   try_edits(job, List.filled(28, Kind.full_ad), [:add(:half_ad)])
 }
+
+// Every entry is at its dearest. Each of the 40 batches takes 1,500,000 sheets of 399.168 g, and a
+// copy weighs 6,996 g in its wrapper.
+test "every view can show the dearest bill that there is" {
+  set_time_limit(120s)
+  dearest = Offer { setup_sheets: 1_000_000, folding: 100_000 }
+  off = Offer { ..dearest, is_offered: false }
+  job = Job {
+    order: Order {
+      posted_copies: 1_000_000,
+      shop_copies: 1_000_000,
+      trim: :large,
+      grammage: 400,
+      inks: :full,
+    },
+    printer: Printer {
+      of_32: off,
+      of_16: off,
+      of_8: off,
+      of_4: dearest,
+      plate: 100_000,
+      paper_per_kg: 100_000,
+      spoilage: 100,
+      press: 100_000,
+      gluing: 100_000,
+    },
+    post: Post {
+      first_grams: 0,
+      first_price: 100_000,
+      step_grams: 1,
+      step_price: 100_000,
+      wrapper_grams: 5000,
+    },
+  }
+
+  tab = open_issue(job, [Kind.jumbo_crossword] + List.filled(155, Kind.full_ad))
+  expect tab.texts(css(".totals dd")) == ["$702,109,240,000,000.00", "$351,054,620.00"]
+  tab.click("Pieces")
+  expect tab.texts(css("tbody td"))[3] == "$6,729,481,533,546.32"  // It takes 24 of 2,504 cells.
+  tab.click("Press sheets")
+  expect tab.count(css(".batch header b", text: "$60,226,000,000.00")) == 40
+  tab.click("Price steps")
+  expect tab.texts(css("tbody tr")).last()
+    == "160 40 × 4 6996 g $702,109,240,000,000.00 $0.00 Best price"
+}
