@@ -11,6 +11,22 @@ been tried only in Chromium.
     stet prove --thorough               # proves the claims
     stet test --thorough --scripts      # runs the tests, which need Node 22.15 and Chromium
 
+## Questions for the owner
+
+- **Are the fixed figures your printer's?** The sizes of pieces, answers and batches, the covers on
+  the same paper and the limit of 160 pages can't be changed on the page, and the proofs take them
+  as given. If your answers need more room, a puzzle that's called free may not be. They could be
+  fields.
+- **Are whole cents fine enough?** A rate such as $0.523 a copy is refused, and entering $0.52 puts
+  the bill $9 out on 3,000 copies. Rates could have more decimals.
+- **Should the CSV list what fits for free?** It has the charges and the total. The bill on the
+  screen and on paper has both.
+- **Should "Print the bill" print only the bill?** It prints the open view beside it. From Pieces
+  that's just the rows that are showing, and from Price steps the sheet is shrunk to fit.
+- **Should an unreadable issue be offered as a download?** The page warns and shows the sample, and
+  the warning goes at the first change. The text is still in the browser's storage, but no control
+  gets it back.
+
 ## Using it
 
 Add and remove pieces in the catalog, or type a count. Each says how many more are free, or what the
@@ -23,9 +39,14 @@ next would add. **Fill the spare room** uses up the pages that you're paying for
 - **Order and prices** has the print run, the batches on offer and every price. These start as
   made-up figures.
 
-The issue is saved in the browser. Changes can be undone, with Ctrl+Z too, until the page is
-reloaded or another tab changes the issue. The Issue menu prints the bill or downloads it as CSV.
-The puzzles that are drawn can be solved, but only stand in for your own.
+The issue is saved in the browser, where it outlasts a crash. An entry is saved when you press Enter
+or leave its field. If you close or reload the page before that, or after a save has failed, the
+browser asks first, though a phone's may not. The last 200 changes can be undone, with Ctrl+Z too,
+until the page is reloaded or another tab changes the issue. Tabs share the issue, but if two save
+within a few milliseconds, one change may be lost.
+
+The Issue menu prints the bill or downloads it as CSV. The puzzles that are drawn can be solved, but
+only stand in for your own.
 
 ## What was decided, where the brief is silent
 
@@ -49,7 +70,7 @@ These are proved, for every calculation that finishes. The files are in site/src
 | Rule | Claims in |
 |-|-|
 | Every puzzle has space counted for its solution. The pieces and the answers each get whole pages of their own, enough to hold them and not one more. | kinds.stet, lineup.stet |
-| The layout gives every piece its full space on a body page, and every solution its full space on an answer page, just before the back cover. Nothing overlaps or runs off its page. | flatplan.stet, packing.stet |
+| The layout gives every piece its full space on a body page, and every solution its full space on an answer page, just before the back cover. Nothing overlaps or runs off its page. The covers and the contents keep their pages, and just the pages that nothing needs are spare. | flatplan.stet, packing.stet |
 | The page count is made of whole batches that the printer offers, and is never less than is needed. | mix.stet, tariff.stet |
 | Every batch on offer is priced. If any combination of them holds the content within the printer's limit, there's a quote, and that combination is no cheaper, binding and postage included. | batch.stet, mix.stet, tariff.stet |
 | Adding what's called free leaves the whole quote unchanged. One more than the free count would outgrow the pages. | room.stet, lineup.stet |
@@ -61,7 +82,8 @@ These are proved, for every calculation that finishes. The files are in site/src
 | The bill has each charge once, with its own amount, and the lines add up to the total. | bill.stet |
 | If there are any pieces, their shares add up to the total, and each is within a cent of its exact proportion. | bill.stet |
 | The income is the advertisements' space at the price for a page, to the nearest cent. | issue.stet |
-| Each page count that's listed under Price steps has a true verdict. | steps.stet |
+| If there's a bill, Price steps has the chosen page count, skips none between those that it lists, and gives each a true verdict. | steps.stet |
+| Reading a saved issue leaves ids to spare for new pieces. It changes nothing in what the JSON holds, except to renumber the pieces if the ids were running out. | issue.stet |
 
 The proofs stop short of these, which are only tested:
 
@@ -73,13 +95,15 @@ The proofs stop short of these, which are only tested:
 - **What the page shows and does.** No claim covers desk.stet, which passes the issue to the proved
   functions, or the views that draw their answers. The page count, the bill and the free counts are
   read back and compared with the plain costing, after generated edits. Examples cover the rest:
-  the drawn layout, the pieces' names and shares, the bill's wording, the CSV, saving, undo, two
-  tabs, bad entries, a count that's too large, and a phone's width.
+  the drawn layout, the pieces' names and shares, the bill's wording, the CSV, the printed bill,
+  undo, bad entries, a count that's too large, and a phone's width.
+- **That work isn't lost** to a reload, another tab, an unfinished entry or full storage, and that an
+  earlier version's issue is carried on. test/killed-browser.mjs kills a real browser.
 - **That the calculations finish,** and don't overflow at the largest entries. Pricing a single
   batch is proved never to overflow.
 - **The press sheets.** Each page is on them once, backs onto its own leaf, and meets the right page
   at the spine.
-- **Which page counts are listed under Price steps,** and that the chosen one is among them.
+- **Where the list under Price steps starts,** which is about five counts below the chosen one.
 - **That the generated mazes and crosswords match their solutions.**
 
 These are checked as the page runs:
@@ -87,8 +111,6 @@ These are checked as the page runs:
 - An entry that's out of range is refused. So is a saved issue with such a figure, or with two
   pieces that have the same id.
 - The layout is never asked for fewer pages than the content needs.
-
-The printed layout has only been looked at.
 
 ## Stet's parts
 
