@@ -11,22 +11,6 @@ been tried only in Chromium.
     stet prove --thorough               # proves the claims
     stet test --thorough --scripts      # runs the tests, which need Node 22.15 and Chromium
 
-## Questions for the owner
-
-- **Are the fixed figures your printer's?** The sizes of pieces, answers and batches, the covers on
-  the same paper and the limit of 160 pages can't be changed on the page, and the proofs take them
-  as given. If your answers need more room, a puzzle that's called free may not be. They could be
-  fields.
-- **Are whole cents fine enough?** A rate such as $0.523 a copy is refused, and entering $0.52 puts
-  the bill $9 out on 3,000 copies. Rates could have more decimals.
-- **Should the CSV list what fits for free?** It has the charges and the total. The bill on the
-  screen and on paper has both.
-- **Should "Print the bill" print only the bill?** It prints the open view beside it. From Pieces
-  that's just the rows that are showing, and from Price steps the sheet is shrunk to fit.
-- **Should an unreadable issue be offered as a download?** The page warns and shows the sample, and
-  the warning goes at the first change. The text is still in the browser's storage, but no control
-  gets it back.
-
 ## Using it
 
 Add and remove pieces in the catalog, or type a count. Each says how many more are free, or what the
@@ -48,19 +32,51 @@ within a few milliseconds, one change may be lost.
 The Issue menu prints the bill or downloads it as CSV. The puzzles that are drawn can be solved, but
 only stand in for your own.
 
+## What the owner decided
+
+- **The sizes are fixed,** and so is the limit of 160 pages. These are shares of a page:
+
+  | Kind | The piece | Its answer |
+  |-|-|-|
+  | Mini crossword | 1/4 | 1/8 |
+  | Classic crossword | 1/2 | 1/4 |
+  | Jumbo crossword | 1 | 1/2 |
+  | Pocket maze | 1/4 | 1/16 |
+  | Garden maze | 1/2 | 1/8 |
+  | Giant maze | 1 | 1/4 |
+  | Quarter-page ad | 1/4 | none |
+  | Half-page ad | 1/2 | none |
+  | Full-page ad | 1 | none |
+
+- **Some rates are finer than a cent.** Basic postage, Each further step and the price of paper take
+  three decimals. Spoiled while running and the other prices take two. A rate in dollars, or one
+  copy's postage, is shown with two decimals, and a third if that isn't zero.
+- **Postage is rounded once.** One copy's isn't rounded. It's multiplied by the posted copies, and
+  that goes to the nearest cent, with a half going up. Every charge and the total are whole cents.
+- **Paper and Spoiled sheets give their sheets, their weight and the price a kg.** The weight is the
+  sum of the grams charged for each batch.
+- **A refused number names its field and says what's allowed.** It changes nothing, and is never
+  rounded to fit.
+- **The CSV lists what's free,** after Total, in a row for each kind of puzzle. If none is free, one
+  row says so.
+- **Printing gives just the summary and the bill,** with its free puzzles, on one A4 or Letter sheet.
+  If there's no bill, it gives the reason.
+- **An unreadable saved issue needs no download.** The page warns and shows the sample.
+
 ## What was decided, where the brief is silent
 
 - The two covers and a contents page take three pages, on the same paper as the rest. The answers
-  start on a fresh page. The sizes of the pieces and their answers are fixed.
+  start on a fresh page.
 - A press sheet holds 32 pages, so batches are of 32, 16, 8 or 4, and a smaller one repeats across
-  its sheet. Each batch takes a plate for each ink on each side. The printer binds up to 160 pages.
+  its sheet. Each batch takes a plate for each ink on each side.
 - The best page count is the one with the lowest total, postage included. A tie goes to more pages.
 - Each free count is for that kind alone, and can't be added to the others.
 - Income from advertisements is shown beside the total and is never taken off it. Otherwise an
   advertisement that fits for free would change the total.
-- Prices are in dollars and whole cents. Each charge is rounded to the nearest cent for each batch,
-  paper is weighed to the nearest gram, and a half goes up. Sheets are rounded up, and so is a copy's
-  weight, to a gram.
+- For each batch, good and spoiled sheets are each weighed to the nearest gram, and paper, spoiled
+  sheets, presswork and folding are each rounded to the nearest cent. So a line can differ from its
+  whole quantity times its rate by up to half a cent a batch. Binding is rounded once. A half always
+  goes up. Sheets are rounded up, and so is a copy's weight, to a gram.
 - Lowering a count drops the newest pieces of that kind.
 
 ## The rules, and how they're checked
