@@ -163,3 +163,11 @@ test "the whole bill is printed from every view, without the catalog or the comm
     tab.set_printing(false)
   }
 }
+
+test "the list of pieces isn't printed with the bill" {
+  tab = open_tab("/")
+  tab.click("Pieces")
+  expect tab.texts(css("tbody tr")).size == 25
+  tab.set_printing(true)
+  expect tab.texts(css("tbody tr")).size == 0
+}
