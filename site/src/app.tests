@@ -1,4 +1,9 @@
-import test_tabs { becomes_true, css, open_tab, wait }
+import json
+import test_tabs { BrowserTab, becomes_true, css, open_tab, wait }
+import ./issue { Issue }
+import ./job { Fold }
+import ./kinds { Kind }
+import ./lineup { Lineup }
 
 with test_tabs
 
@@ -170,4 +175,76 @@ test "the list of pieces isn't printed with the bill" {
   expect tab.texts(css("tbody tr")).size == 25
   tab.set_printing(true)
   expect tab.texts(css("tbody tr")).size == 0
+}
+
+// Both A4 and Letter have this many pixels inside margins of an inch.
+const sheet_width = 601
+const sheet_height = 864
+
+// Returns all that's printed, which has to fit one sheet and have no controls.
+fn printout(tab: BrowserTab) -> Text {
+  tab.resize(sheet_width, sheet_height)
+  tab.set_printing(true)
+  expect not tab.is_visible(css("button, input, select, svg"))
+  expect not tab.overflows_horizontally(css("html"))
+  box = tab.bounding_box(css(".app"))
+  expect box.height <= F64(sheet_height)
+  tab.texts(css("body")).join(" ")
+}
+
+// The words of the summary and the bill, as the screen has them.
+fn summary_and_bill(tab: BrowserTab) -> Text {
+  tab.texts(css(".summary, #bill")).join(" ").replace(" Fill the spare room", "")
+}
+
+test "every view prints just the summary and the bill, on one sheet" {
+  set_time_limit(120s)
+  tab = open_tab("/")
+  expected = summary_and_bill(tab)
+  tab.click(each("Pages", "Pieces", "Press sheets", "Price steps", "Order and prices"))
+  expect printout(tab) == expected
+}
+
+type Overlay = menu | closeup | tooltip | toast | refusal | warning
+
+test "nothing that comes up over the page is printed" {
+  set_time_limit(120s)
+  tab = open_tab("/")
+  expected = summary_and_bill(tab)
+  match Overlay.all[each(0..Overlay.all.size)] {
+    :menu => tab.click("Issue")
+    :closeup => tab.click("Garden maze 1")
+    :tooltip => {
+      tab.hover("Garden maze 1")
+      wait(2s)
+    }
+    :toast => {
+      tab.type("Giant maze count", "999")
+      tab.press("enter")
+    }
+    :refusal => {
+      tab.type("Giant maze count", "lots")
+      tab.press("enter")
+    }
+    :warning => tab.store(:unsent, "issue", "damaged")
+  }
+
+  expect printout(tab) == expected
+}
+
+test "if there's no bill, printing gives just the reason" {
+  set_time_limit(120s)
+  var issue = Issue { title: "", lineup: Lineup([Kind.full_ad; 158]) }
+  var reason = "This issue needs 161 pages, and the printer binds at most 160."
+  if each(false, true) {
+    for fold in Fold.all { issue.job.printer.offer(fold).is_offered = false }
+    reason =
+      "There's no bill, because the printer offers no batches. Tick one under Order and prices."
+  }
+
+  tab = open_tab("/")
+  tab.store(:unsent, "issue", json.encode(issue))
+  for label in ["Order and prices", "Issue"] { tab.click(label) }
+  expect tab.is_visible("Print the bill")
+  expect printout(tab) == reason
 }
