@@ -39,7 +39,8 @@ h2, h3 { font-family: var(--font-heading) }
 .ledger td { height: 2.1rem; padding-block: 0.2rem }
 .ledger tr:has([data-verdict=chosen]) { --row-background: color-mix(in srgb, var(--free) 12%, var(--card)) }
 
+/* Only the summary and the bill are printed, or else the reason that there's no bill. */
 @media print {
   :root { --desk: white }
-  .commands, .hint, .room button, [role=tablist], [role=menu] { display: none }
+  body > :not(.app), .app > :not(main), .picking, .aspects, .room button { display: none }
 }

@@ -28,7 +28,6 @@ main {
 
 @media print {
   .app { padding: 0 4px; print-color-adjust: exact }
-  main { grid-template: "billing workbench" / 21rem minmax(0, 1fr); gap: 1rem }
-  .picking { display: none }
+  main { grid-template: "workbench" "billing" / minmax(0, 1fr); gap: 1.25rem }
   .billing { position: static }
 }

@@ -24,8 +24,8 @@ pub view Masthead() {
       </button>
       <Menu class="ghost">
         view label() { "Issue" <Icon name={icons.chevron_down}/> }
+        <MenuItem on.click={Window.print()}>"Print the bill"</MenuItem>
         if desk.quote is some(quote) {
-          <MenuItem on.click={Window.print()}>"Print the bill"</MenuItem>
           <MenuItem
             on.click={Files.download(File([bill.spreadsheet(quote, desk.job)], "print-bill.csv"))}
           >

@@ -21,7 +21,7 @@ pub view Workbench() {
   var aspect = Aspect.pages
 
   if desk.quote is some(quote) { <Summary quote={quote}/> } else { <NoQuote/> }
-  <div>
+  <div class="aspects">
     <Tabs
       id="aspects"
       aria-label="Views of the issue"
