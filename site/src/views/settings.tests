@@ -95,3 +95,9 @@ test "the income from 2 3/4 pages of ads is shown beside the total, and isn't ta
     == ["Advertisers pay you $3,300.00, which covers the bill with $361.06 left."]
   expect tab.texts(css(".total dd")) == ["$2,938.94"]
 }
+
+test "12.5 copies are refused, with what to type" {
+  tab = open_settings()
+  enter(tab, "Copies to post", "12.5")
+  expect tab.is_visible("Copies to post: Enter a whole number from 0 to 1,000,000.")
+}
