@@ -1,0 +1,84 @@
+import test_tabs { BrowserTab, css, open_tab }
+
+with test_tabs
+
+// What a field allows, and the nearest entries on each side that it doesn't.
+data Limits { words: Text, too_low: Text = "-1", too_high: Text, too_fine: Text = "20.5" }
+
+fn whole(least: Int, most: Int) -> Limits {
+  Limits {
+    words: "Enter a whole number from {least} to {most.with_commas()}.",
+    too_low: "{least - 1}",
+    too_high: "{most + 1}",
+  }
+}
+
+fn count(most: Int) -> Limits {
+  Limits {
+    words: "Enter a whole number from 0 to {most}. More won't fit in 160 pages, the most that the printer binds.",
+    too_high: "{most + 1}",
+  }
+}
+
+const price = Limits {
+  words: "Enter a price from 0 to 100,000, with at most 2 decimals.",
+  too_low: "-0.01",
+  too_high: "100000.01",
+  too_fine: "55.001",
+}
+
+// The sample has 216 cells of pieces and 63 of answers, and they can have 157 pages between them.
+const number_fields: List<(Text, Limits)> = [
+  ("Mini crossword count", count(374)),
+  ("Classic crossword count", count(189)),
+  ("Jumbo crossword count", count(94)),
+  ("Pocket maze count", count(451)),
+  ("Garden maze count", count(228)),
+  ("Giant maze count", count(113)),
+  ("Quarter-page ad count", count(561)),
+  ("Half-page ad count", count(281)),
+  ("Full-page ad count", count(140)),
+  ("Copies to post", whole(0, 1_000_000)),
+  ("Copies for shops", whole(0, 1_000_000)),
+  ("Paper weight g/m²", whole(20, 400)),
+  ("Advertisers pay you $ a page", price),
+  ("Spoiled in setup sheets (32-page batch)", whole(0, 1_000_000)),
+  ("Spoiled in setup sheets (16-page batch)", whole(0, 1_000_000)),
+  ("Spoiled in setup sheets (8-page batch)", whole(0, 1_000_000)),
+  ("Spoiled in setup sheets (4-page batch)", whole(0, 1_000_000)),
+  ("Folding $ per 1,000 (32-page batch)", price),
+  ("Folding $ per 1,000 (16-page batch)", price),
+  ("Folding $ per 1,000 (8-page batch)", price),
+  ("Folding $ per 1,000 (4-page batch)", price),
+  ("Plates $ each", price),
+  ("Paper $ a kg", price),
+  ("Presswork $ per 1,000", price),
+  ("Stapling $ per 1,000", price),
+  ("Staples hold up to pages", whole(0, 1_000_000)),
+  ("Gluing, if thicker $ per 1,000", price),
+  ("Spoiled while running %", whole(0, 100)),
+  ("Basic postage $", price),
+  ("That covers up to g", whole(0, 5000)),
+  ("The wrapper weighs g", whole(0, 5000)),
+  ("Each further step $", price),
+  ("A step covers g", whole(1, 5000)),
+]
+
+test "every refused number names its field, says what's allowed, and changes nothing" {
+  set_time_limit(120s)
+  (name, limits) = number_fields[each(0..number_fields.size)]
+  tab = open_tab("/")
+  tab.click("Order and prices")
+  expect tab.count(css("input[inputmode]")) == number_fields.size
+
+  before = tab.value(name)
+  refusal = "{name}: {limits.words}"
+  for text in [limits.too_low, limits.too_high, limits.too_fine, "abc", "9".repeat(20), ""] {
+    expect not tab.is_visible(refusal)
+    tab.type(name, text)
+    tab.press("tab")
+    expect tab.is_visible(refusal)
+    expect tab.value(name) == before and tab.stored(:unsent, "issue") is none
+    tab.click("Dismiss")
+  }
+}
