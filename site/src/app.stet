@@ -8,6 +8,7 @@ import ./views/catalog { Catalog }
 import ./views/closeup { Closeup }
 import ./views/masthead { Masthead }
 import ./views/receipt { Receipt }
+import ./views/refusals { Refusals }
 import ./views/ticker { Ticker }
 import ./views/workbench { Workbench }
 
@@ -61,6 +62,7 @@ view Page() {
     </main>
     if desk.quote is some(quote) { <Ticker quote={quote}/> }
     if desk.opened is some(placed) { <Closeup key={placed.piece.id} placed={placed}/> }
+    <Refusals/>
     <ToastList/>
     <Tooltips/>
   </div>

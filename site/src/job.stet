@@ -5,7 +5,9 @@ import json { Json }
 pub type Usd = Decimal(2)
 
 // The upper limits are far beyond any real magazine's, and keep the sums from overflowing.
-pub type Price = Usd where 0 <= it <= 100_000, "Enter a price from 0 to 100,000."
+pub type Price = Usd
+  where 0 <= it <= 100_000, "Enter a price from 0 to 100,000, with at most 2 decimals."
+
 pub type Quantity = Int where 0 <= it <= 1_000_000, "Enter a whole number from 0 to 1,000,000."
 pub type Percent = Int where 0 <= it <= 100, "Enter a whole number from 0 to 100."
 pub type Grams = Int where 0 <= it <= 5000, "Enter a whole number from 0 to 5,000."

@@ -2,7 +2,7 @@
 import ./job { Usd }
 import ./kinds { Kind, page_cells }
 import ./lineup { Lineup, Piece, Space }
-import ./tariff { Tariff }
+import ./tariff { Tariff, max_pages }
 
 // What adding more of one kind would do to the bill.
 pub type Outlook = free(count: Size) | costs(extra: Usd) | unprintable
@@ -100,6 +100,22 @@ fn count_fitting(space: Space, kind: Kind, pages: Int) -> Size {
   var count: Size = 0
   while space.plus(kind, count + 1).pages() <= pages { count += 1 }
   count
+}
+
+// The most of one kind that the issue may have, at any price.
+pub fn largest_count(lineup: Lineup, kind: Kind) -> Int {
+  // A count can always be kept or lowered, and can be raised just as far as the printer binds.
+  claim result >= lineup.count(kind)
+  claim every added: u32 {
+    if added > 0 {
+      (lineup.count(kind) + added <= result)
+        == (lineup.space().plus(kind, added).pages() <= max_pages)
+    }
+  }
+
+  space = lineup.space()
+  if space.pages() > max_pages { return lineup.count(kind) }
+  lineup.count(kind) + count_fitting(space, kind, max_pages)
 }
 
 // The largest puzzles go first, and the small ones use up what they leave.

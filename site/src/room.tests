@@ -68,3 +68,8 @@ test "dropping a piece saves what was said" (job: Job, kinds: List<Kind>) {
     expect saving(tariff, lineup, piece.id) == before - after
   }
 }
+
+test "in an issue that's too thick to bind, a count can only be kept or lowered" {
+  lineup = Lineup([Kind.full_ad; 170])
+  expect largest_count(lineup, :full_ad) == 170 and largest_count(lineup, :pocket_maze) == 0
+}

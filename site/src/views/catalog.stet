@@ -1,11 +1,11 @@
 // The pieces to pick from, each with how many are in the issue and what the next would cost.
 import icons { Icon }
-import widgets/toasts
 import ../desk
 import ../job { Quantity }
 import ../kinds { Family, Kind }
-import ../tariff { max_pages }
+import ../room
 import ../wording { dollars, space_taken }
+import ./refusals { count_label, refuse }
 
 pub view Catalog() {
   <div class="catalog">
@@ -24,14 +24,11 @@ view Entry(kind: Kind) {
   live count: Quantity = desk.lineup.count(kind)
   live outlook = desk.outlook(kind)
 
-  fn set_count(wanted: Quantity) {
-    if wanted > @count and desk.space.plus(kind, wanted - @count).pages() > max_pages {
-      toasts.show(
-        "That many won't fit in {max_pages} pages, the most that the printer binds.",
-        kind: :warning,
-      )
-    } else {
+  fn set_count(entered: Quantity?) {
+    if entered is some(wanted) and wanted <= room.largest_count(desk.lineup, kind) {
       desk.change(it => it.lineup.set_count(kind, wanted))
+    } else {
+      refuse(count_label(kind))
     }
   }
 
@@ -60,8 +57,8 @@ view Entry(kind: Kind) {
       <input
         class="count"
         inputmode="numeric"
-        aria-label="{kind.label} count"
-        value={@count}
+        aria-label={count_label(kind)}
+        value={some(@count)}
         on.change={set_count(value)}
       />
       <button

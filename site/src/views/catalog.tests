@@ -27,7 +27,9 @@ test "a count that's left unentered is taken before the button beside it" {
 test "the issue can't outgrow what the printer binds" {
   tab = open_tab("/")
   enter_count(tab, "Full-page ad", "141")
-  expect tab.is_visible("That many won't fit in 160 pages, the most that the printer binds.")
+  expect tab.is_visible(
+    "Full-page ad count: Enter a whole number from 0 to 140. More won't fit in 160 pages, the most that the printer binds."
+  )
   expect tab.value("Full-page ad count") == "1"
 
   enter_count(tab, "Full-page ad", "140")

@@ -1,4 +1,4 @@
-import test_tabs { BrowserTab, css, open_tab }
+import test_tabs { BrowserTab, css, open_blank_tab, open_tab, wait }
 
 with test_tabs
 
@@ -81,4 +81,29 @@ test "every refused number names its field, says what's allowed, and changes not
     expect tab.value(name) == before and tab.stored(:unsent, "issue") is none
     tab.click("Dismiss")
   }
+}
+
+test "a refusal stays until the entry is put right" {
+  tab = open_tab("/")
+  tab.click("Order and prices")
+  tab.type("Plates $ each", "abc")
+  tab.press("enter")
+  wait(1m)
+  expect tab.texts(css(".refusals p")) == ["Plates $ each: {price.words}"]
+
+  tab.type("Plates $ each", "1,000.50")
+  tab.press("enter")
+  expect tab.count(css(".refusals p")) == 0 and tab.is_visible("4 plates at $1,000.50")
+}
+
+test "an entry that could be two numbers is told so too" {
+  tab = open_blank_tab()
+  tab.set_language("de")
+  tab.visit("/")
+  tab.click("Order and prices")
+  tab.type("Copies to post", "1.000")
+  tab.press("enter")
+  expect tab.texts(css(".refusals p")) == [
+    "Copies to post: That could be two numbers. Write 1000 or 1. Enter a whole number from 0 to 1,000,000.",
+  ]
 }

@@ -1,7 +1,9 @@
 // The fields for the order, and for what the printer and the post office charge. Each figure's type
 // says what may be entered, so a handler never hears of anything else.
 import ../desk { change_job }
+import ../figures { Figure }
 import ../job { Fold, Inks, Trim }
+import ./refusals { refuse }
 
 pub view Settings() {
   <p class="hint">
@@ -31,14 +33,14 @@ view OrderFields() {
         on.change={desk.change(it => it.title = value.trim())}
       />
     </label>
-    <Field label="Copies to post">
+    <Field figure={:posted_copies}>
       <input
         inputmode="numeric"
         value={@order.posted_copies}
         on.change={change_job(it => it.order.posted_copies = value)}
       />
     </Field>
-    <Field label="Copies for shops">
+    <Field figure={:shop_copies}>
       <input
         inputmode="numeric"
         value={@order.shop_copies}
@@ -53,7 +55,7 @@ view OrderFields() {
         }
       </select>
     </label>
-    <Field label="Paper weight" unit="g/m²">
+    <Field figure={:grammage}>
       <input
         inputmode="numeric"
         value={@order.grammage}
@@ -66,7 +68,7 @@ view OrderFields() {
         for inks in Inks.all { <option value={inks.name}>{inks.label}</option> }
       </select>
     </label>
-    <Field label="Advertisers pay you" unit="$ a page">
+    <Field figure={:ad_page_price}>
       <input
         inputmode="decimal"
         value={desk.ad_page_price}
@@ -88,14 +90,14 @@ view OfferFields(fold: Fold) {
       />
       "{fold.pages}-page batch"
     </label>
-    <Field label="Spoiled in setup" unit="sheets">
+    <Field figure={:setup_sheets} fold={fold}>
       <input
         inputmode="numeric"
         value={@offer.setup_sheets}
         on.change={change_job(it => it.printer.offer(fold).setup_sheets = value)}
       />
     </Field>
-    <Field label="Folding" unit="$ per 1,000">
+    <Field figure={:folding} fold={fold}>
       <input
         inputmode="decimal"
         value={@offer.folding}
@@ -110,49 +112,49 @@ view PrinterFields() {
 
   <section>
     <h3>"Printing and binding"</h3>
-    <Field label="Plates" unit="$ each">
+    <Field figure={:plate}>
       <input
         inputmode="decimal"
         value={@printer.plate}
         on.change={change_job(it => it.printer.plate = value)}
       />
     </Field>
-    <Field label="Paper" unit="$ a kg">
+    <Field figure={:paper_per_kg}>
       <input
         inputmode="decimal"
         value={@printer.paper_per_kg}
         on.change={change_job(it => it.printer.paper_per_kg = value)}
       />
     </Field>
-    <Field label="Presswork" unit="$ per 1,000">
+    <Field figure={:press}>
       <input
         inputmode="decimal"
         value={@printer.press}
         on.change={change_job(it => it.printer.press = value)}
       />
     </Field>
-    <Field label="Stapling" unit="$ per 1,000">
+    <Field figure={:stapling}>
       <input
         inputmode="decimal"
         value={@printer.stapling}
         on.change={change_job(it => it.printer.stapling = value)}
       />
     </Field>
-    <Field label="Staples hold up to" unit="pages">
+    <Field figure={:max_stapled_pages}>
       <input
         inputmode="numeric"
         value={@printer.max_stapled_pages}
         on.change={change_job(it => it.printer.max_stapled_pages = value)}
       />
     </Field>
-    <Field label="Gluing, if thicker" unit="$ per 1,000">
+    <Field figure={:gluing}>
       <input
         inputmode="decimal"
         value={@printer.gluing}
         on.change={change_job(it => it.printer.gluing = value)}
       />
     </Field>
-    <Field label="Spoiled while running" unit="%">
+    <Field figure={:spoilage}>
       <input
         inputmode="numeric"
         value={@printer.spoilage}
@@ -167,35 +169,35 @@ view PostFields() {
 
   <section>
     <h3>"Postage for one copy"</h3>
-    <Field label="Basic postage" unit="$">
+    <Field figure={:first_price}>
       <input
         inputmode="decimal"
         value={@post.first_price}
         on.change={change_job(it => it.post.first_price = value)}
       />
     </Field>
-    <Field label="That covers up to" unit="g">
+    <Field figure={:first_grams}>
       <input
         inputmode="numeric"
         value={@post.first_grams}
         on.change={change_job(it => it.post.first_grams = value)}
       />
     </Field>
-    <Field label="The wrapper weighs" unit="g">
+    <Field figure={:wrapper_grams}>
       <input
         inputmode="numeric"
         value={@post.wrapper_grams}
         on.change={change_job(it => it.post.wrapper_grams = value)}
       />
     </Field>
-    <Field label="Each further step" unit="$">
+    <Field figure={:step_price}>
       <input
         inputmode="decimal"
         value={@post.step_price}
         on.change={change_job(it => it.post.step_price = value)}
       />
     </Field>
-    <Field label="A step covers" unit="g">
+    <Field figure={:step_grams}>
       <input
         inputmode="numeric"
         value={@post.step_grams}
@@ -205,12 +207,15 @@ view PostFields() {
   </section>
 }
 
-view Field(label: Str, unit: Str = "", children: view()) {
-  <label>
-    "{label} "
+view Field(figure: Figure, fold: Fold? = none, children: view()) {
+  live batch = fold.map(it => " ({it.pages}-page batch)") else ""
+
+  <label on.change={if value.is_blank() { refuse("{figure.caption()}{@batch}") }}>
+    "{figure.label} "
     <span class="input">
       children()
-      <span class="unit">{unit}</span>
+      <span class="unit">{figure.unit}</span>
     </span>
+    if fold is not none { <span class="sr-only">{@batch}</span> }
   </label>
 }

@@ -1,0 +1,21 @@
+/* They stay in sight above the ticker. Being sticky, they let the last fields be scrolled clear. */
+.refusals {
+  position: sticky;
+  bottom: 3.75rem;
+  z-index: 6;
+  display: grid;
+  gap: 0.4rem;
+  max-width: 40rem;
+  margin: 1rem auto 0;
+}
+
+.alert {
+  display: flex;
+  align-items: center;
+  gap: 0.75rem;
+  margin: 0;
+  padding-block: 0.4rem;
+  box-shadow: 0 2px 8px #0004;
+}
+
+p { flex: 1; margin: 0 }
