@@ -24,11 +24,12 @@ pub type Batch {
     and @press_cost >= 0
     and @folding_cost >= 0
 
-// Paper is sold by the kilogram, and weighed to the nearest gram. A sheet has 16 leaves.
+// Paper is sold by the kilogram, and weighed to the nearest gram. A sheet has 16 leaves, and the
+// price's units are tenths of a cent.
 pub spec fn paper_cents(job: Job, sheets: Int) -> Int {
   leaf_micrograms = job.order.trim.width * job.order.trim.height * job.order.grammage
   grams = nearest(sheets * 16 * leaf_micrograms, 1_000_000)
-  nearest(job.printer.paper_per_kg.units * grams, 1000)
+  nearest(job.printer.paper_per_kg.units * grams, 10 * 1000)
 }
 
 pub fn Batch.new(job: Job, fold: Fold) -> Batch {
@@ -42,7 +43,8 @@ pub fn Batch.new(job: Job, fold: Fold) -> Batch {
 
   // Beyond those for setup, a percentage of the good sheets is spoiled, rounded up.
   spec running = result.spoiled_sheets - job.printer.offer(fold).setup_sheets
-  claim (running - 1) * 100 < result.good_sheets * job.printer.spoilage <= running * 100
+  spec per_10_000 = job.printer.spoilage.units
+  claim (running - 1) * 10_000 < result.good_sheets * per_10_000 <= running * 10_000
 
   // Each charge is for its own quantity, at its own rate. Spoiled sheets go through the press too.
   spec sheets = result.good_sheets + result.spoiled_sheets
@@ -58,7 +60,7 @@ pub fn Batch.new(job: Job, fold: Fold) -> Batch {
   // Each side of the sheet takes a plate for each ink.
   plates = 2 * job.order.inks.count
   good_sheets = job.order.copies().ceil_div(fold.per_sheet)
-  spoiled_sheets = offer.setup_sheets + (good_sheets * printer.spoilage).ceil_div(100)
+  spoiled_sheets = offer.setup_sheets + (good_sheets * printer.spoilage.units).ceil_div(10_000)
 
   plate_cost = printer.plate * plates
   paper_cost = paper_price(job, good_sheets)
@@ -84,7 +86,7 @@ pub fn Batch.new(job: Job, fold: Fold) -> Batch {
 // Paper is sold by weight, which is rounded to the nearest gram.
 fn paper_price(job: Job, sheets: Int) -> Usd {
   grams = (sheets * job.order.micrograms(sheet_pages) + 500_000) / 1_000_000
-  per_thousand(job.printer.paper_per_kg, grams)
+  Usd.units((job.printer.paper_per_kg.units * grams + 5000) / 10_000)
 }
 
 // Prices each batch that the printer offers, from the largest down.

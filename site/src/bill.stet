@@ -5,7 +5,7 @@ import ./job { Job, Usd }
 import ./lineup { Piece }
 import ./mix { cents_for }
 import ./quote { Quote }
-import ./wording { batch_sizes, dollars }
+import ./wording { batch_sizes, dollars, fine_dollars }
 
 pub table Charge | label: Str {
   plates         | "Plates"
@@ -91,13 +91,12 @@ pub fn Charge.detail(self, quote: Quote, job: Job) -> Text {
 
   match self {
     :plates => "{batches.sum(batch => batch.plates)} plates at {dollars(printer.plate)}"
-    :paper => "{sheet_count(good)} at {dollars(printer.paper_per_kg)} a kg"
+    :paper => "{sheet_count(good)} at {fine_dollars(printer.paper_per_kg)} a kg"
     :spoilage => "{sheet_count(spoiled)} lost in setup and running"
     :press => "{sheet_count(good + spoiled)} at {dollars(printer.press)} per 1,000"
     :folding => "{batches.size.with_noun("batch", "batches")} for {copies}"
     :binding => "{finishing.binding.label}, {copies}"
-    :postage =>
-      "{copy_count(job.order.posted_copies)} of {finishing.grams} g at {dollars(finishing.stamp)}"
+    :postage => "{copy_count(job.order.posted_copies)} of {finishing.grams} g at {fine_dollars(finishing.stamp)}"
   }
 }
 

@@ -265,3 +265,25 @@ test "a piece can be added to a saved issue whose ids have run out" {
   tab.click("Add Giant maze")
   expect piece_count(tab) == 2
 }
+
+// The last build with whole cents saved this, and gave the bill that's below.
+const whole_cents_issue: Str = embed "whole-cents-issue.json"
+
+test "an issue that was saved in whole cents has the same pieces, figures and total" {
+  tab = open_tab("/")
+  tab.store(each(TabStorageArea.local, TabStorageArea.unsent), "issue", whole_cents_issue)
+  tab.reload()
+  expect tab.texts(css(".charges dd, .total dd"))
+    == ["$98.72", "$80.22", "$59.01", "$53.92", "$34.14", "$46.69", "$768.96", "$1,141.66"]
+
+  // Saved again, it differs only in its version and its trailing zeros.
+  for label in ["Add Pocket maze", "Undo"] { tab.click(label) }
+  expect tab.stored(:unsent, "issue")?.replace(`"stet_version":2,`, "")
+    == whole_cents_issue.trim()
+      .replace(":1.37,", ":1.370,")
+      .replace(`"spoilage":7,`, `"spoilage":7.00,`)
+      .replace(":0.57,", ":0.570,")
+      .replace(":0.13,", ":0.130,")
+  tab.reload()
+  expect piece_count(tab) == 28 and tab.texts(css(".total dd")) == ["$1,141.66"]
+}

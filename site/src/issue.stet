@@ -5,7 +5,7 @@ import ./kinds { page_cells }
 import ./lineup { Lineup }
 
 pub data Issue { title: Text, lineup: Lineup, job: Job = Job {}, ad_page_price: Price = 450 }
-pub Issue is Json
+pub Issue is Json { is_saved = true }
 
 pub fn read_saved(text: Str) -> Issue? {
   // Whatever was saved, pieces can be added to it.

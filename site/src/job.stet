@@ -4,12 +4,22 @@ import json { Json }
 
 pub type Usd = Decimal(2)
 
+// Paper and postage are quoted in tenths of a cent, though every charge is in whole cents.
+pub type FineUsd = Decimal(3)
+
+pub type Hundredths = Decimal(2)
+
 // The upper limits are far beyond any real magazine's, and keep the sums from overflowing.
 pub type Price = Usd
   where 0 <= it <= 100_000, "Enter a price from 0 to 100,000, with at most 2 decimals."
 
+pub type FinePrice = FineUsd
+  where 0 <= it <= 100_000, "Enter a price from 0 to 100,000, with at most 3 decimals."
+
+pub type Percent = Hundredths
+  where 0 <= it <= 100, "Enter a number from 0 to 100, with at most 2 decimals."
+
 pub type Quantity = Int where 0 <= it <= 1_000_000, "Enter a whole number from 0 to 1,000,000."
-pub type Percent = Int where 0 <= it <= 100, "Enter a whole number from 0 to 100."
 pub type Grams = Int where 0 <= it <= 5000, "Enter a whole number from 0 to 5,000."
 pub type StepGrams = Int where 1 <= it <= 5000, "Enter a whole number from 1 to 5,000."
 pub type Grammage = Int where 20 <= it <= 400, "Enter a whole number from 20 to 400."
@@ -53,7 +63,7 @@ pub data Printer {
   of_8: Offer = Offer { setup_sheets: 200, folding: 14 },
   of_4: Offer = Offer { setup_sheets: 150, folding: 10 },
   plate: Price = 55,
-  paper_per_kg: Price = 1.40,
+  paper_per_kg: FinePrice = 1.40,
   spoilage: Percent = 3,
   press: Price = 40,
   stapling: Price = 45,
@@ -64,9 +74,9 @@ pub data Printer {
 // A copy pays `first_price` up to `first_grams`, and `step_price` for each step begun beyond that.
 pub data Post {
   first_grams: Grams = 60,
-  first_price: Price = 0.52,
+  first_price: FinePrice = 0.52,
   step_grams: StepGrams = 20,
-  step_price: Price = 0.11,
+  step_price: FinePrice = 0.11,
   wrapper_grams: Grams = 8,
 }
 
@@ -93,8 +103,8 @@ spec fn Post.covers(self, steps: Int, grams: Int) -> Bool {
   grams <= @first_grams + steps * @step_grams
 }
 
-// Returns the price of posting one copy of this weight.
-pub fn Post.stamp(self, grams: Int) -> Usd {
+// Returns the price of posting one copy of this weight, which isn't rounded.
+pub fn Post.stamp(self, grams: Int) -> FineUsd {
   // It pays for the fewest steps that cover the weight.
   claim every steps: Size {
     if @covers(steps, grams) and (steps == 0 or not @covers(steps - 1, grams)) {
@@ -125,3 +135,67 @@ pub fn per_thousand(price: Price, count: Int) -> Usd {
 
   Usd.units((price.units * count + 500) / 1000)
 }
+
+// An issue may have been saved with all its rates in whole cents, and its spoilage in whole
+// percent.
+pub Printer is Json {
+  version = 2
+  fn upgrade(take saved: PrinterV1) -> Printer {
+    Printer {
+      of_32: saved.of_32,
+      of_16: saved.of_16,
+      of_8: saved.of_8,
+      of_4: saved.of_4,
+      plate: saved.plate,
+      paper_per_kg: as_fine(saved.paper_per_kg),
+      spoilage: Hundredths(saved.spoilage),
+      press: saved.press,
+      stapling: saved.stapling,
+      gluing: saved.gluing,
+      max_stapled_pages: saved.max_stapled_pages,
+    }
+  }
+}
+
+pub Post is Json {
+  version = 2
+  fn upgrade(take saved: PostV1) -> Post {
+    Post {
+      first_grams: saved.first_grams,
+      first_price: as_fine(saved.first_price),
+      step_grams: saved.step_grams,
+      step_price: as_fine(saved.step_price),
+      wrapper_grams: saved.wrapper_grams,
+    }
+  }
+}
+
+fn as_fine(price: Price) -> FinePrice { FineUsd.units(price.units * 10) }
+
+type PercentV1 = Int where 0 <= it <= 100
+
+data PrinterV1 {
+  of_32: Offer = Offer { setup_sheets: 400, folding: 30 },
+  of_16: Offer = Offer { setup_sheets: 300, folding: 20 },
+  of_8: Offer = Offer { setup_sheets: 200, folding: 14 },
+  of_4: Offer = Offer { setup_sheets: 150, folding: 10 },
+  plate: Price = 55,
+  paper_per_kg: Price = 1.40,
+  spoilage: PercentV1 = 3,
+  press: Price = 40,
+  stapling: Price = 45,
+  gluing: Price = 140,
+  max_stapled_pages: Quantity = 64,
+}
+
+pub PrinterV1 is Json
+
+data PostV1 {
+  first_grams: Grams = 60,
+  first_price: Price = 0.52,
+  step_grams: StepGrams = 20,
+  step_price: Price = 0.11,
+  wrapper_grams: Grams = 8,
+}
+
+pub PostV1 is Json

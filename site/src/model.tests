@@ -64,7 +64,7 @@ pub fn price(job: Job, sizes: [Int]) -> Costing {
   var charges = List.filled(5, 0)
   for size in sizes {
     good = up(copies * size, 32)
-    spoiled = offer(job, size).setup_sheets + up(good * printer.spoilage, 100)
+    spoiled = offer(job, size).setup_sheets + up(good * printer.spoilage.units, 100 * 100)
     charges[0] += plates * printer.plate.units
     charges[1] += paper(job, good)
     charges[2] += paper(job, spoiled)
@@ -78,13 +78,14 @@ pub fn price(job: Job, sizes: [Int]) -> Costing {
 
   excess = up(pages / 2 * leaf_micrograms(job), 1_000_000) + post.wrapper_grams - post.first_grams
   steps = if excess > 0 { up(excess, post.step_grams) } else { 0 }
-  charges.push(order.posted_copies * (post.first_price.units + steps * post.step_price.units))
+  tenths_of_a_cent = post.first_price.units + steps * post.step_price.units
+  charges.push(rounded(order.posted_copies * tenths_of_a_cent, 10))
   Costing { pages, charges }
 }
 
 fn paper(job: Job, sheets: Int) -> Int {
   grams = rounded(sheets * 16 * leaf_micrograms(job), 1_000_000)
-  rounded(grams * job.printer.paper_per_kg.units, 1000)
+  rounded(grams * job.printer.paper_per_kg.units, 1000 * 10)
 }
 
 // Prices every combination of the batches on offer, up to 160 pages.

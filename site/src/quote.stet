@@ -1,5 +1,5 @@
 // The price of a whole magazine: its batches, and then binding and postage.
-import ./job { Job, Usd, nearest, per_thousand }
+import ./job { FineUsd, Job, Usd, nearest, per_thousand }
 import ./mix { Mix }
 
 pub table Binding | label: Str {
@@ -8,16 +8,17 @@ pub table Binding | label: Str {
 }
 
 // What's done to the folded batches. `grams` and `stamp` are for one copy, in its wrapper.
-pub data Finishing { binding: Binding, binding_cost: Usd, grams: Int, stamp: Usd, postage: Usd }
+pub data Finishing { binding: Binding, binding_cost: Usd, grams: Int, stamp: FineUsd, postage: Usd }
 
 pub fn Finishing.new(job: Job, pages: Int) -> Finishing {
   claim (result.binding == :stapled) == (pages <= job.printer.max_stapled_pages)
 
-  // Every copy is bound, but only those that are posted pay postage.
+  // Every copy is bound, but only those that are posted pay postage. The stamp is in tenths of a
+  // cent, and only the whole charge is rounded.
   spec copies = job.order.posted_copies + job.order.shop_copies
   spec price = if result.binding == :stapled { job.printer.stapling } else { job.printer.gluing }
   claim result.binding_cost.units == nearest(price.units * copies, 1000)
-  claim result.postage.units == result.stamp.units * job.order.posted_copies
+  claim result.postage.units == nearest(result.stamp.units * job.order.posted_copies, 10)
 
   // The stamp is for the wrapper and the leaves, whose weight is rounded up to a gram.
   spec micrograms = pages / 2 * job.order.trim.width * job.order.trim.height * job.order.grammage
@@ -40,7 +41,7 @@ pub fn Finishing.new(job: Job, pages: Int) -> Finishing {
     binding_cost: per_thousand(rate, job.order.copies()),
     grams,
     stamp,
-    postage: stamp * job.order.posted_copies,
+    postage: Usd.units((stamp.units * job.order.posted_copies + 5) / 10),
   }
 }
 

@@ -1,5 +1,5 @@
 // How figures are put into words, wherever the page shows them.
-import ./job { Fold, Usd }
+import ./job { FineUsd, Fold, Usd }
 import ./kinds { Kind }
 import ./mix { Mix }
 
@@ -7,6 +7,14 @@ pub fn dollars(amount: Usd) -> Text {
   cents = amount.units.abs()
   sign = if amount < 0 { "−" } else { "" }
   "{sign}${(cents / 100).with_commas()}.{(cents % 100).zero_pad(2)}"
+}
+
+// The third decimal is left out if it's zero.
+pub fn fine_dollars(rate: FineUsd) -> Text {
+  require rate >= 0
+
+  (cents, tenths) = (Usd.units(rate.units / 10), rate.units % 10)
+  if tenths == 0 { dollars(cents) } else { "{dollars(cents)}{tenths}" }
 }
 
 pub fn page_count(pages: Int) -> Text { pages.with_noun("page", "pages") }
@@ -33,5 +41,8 @@ pub fn space_taken(kind: Kind) -> Text {
 
 expect dollars(1234.05) == "$1,234.05"
 expect dollars(-0.5) == "−$0.50"
+expect fine_dollars(1.4) == "$1.40"
+expect fine_dollars(0.005) == "$0.005"
+expect fine_dollars(1999.999) == "$1,999.999"
 expect space_taken(:garden_maze) == "1/2 page + 1/8 for its answer"
 expect space_taken(:full_ad) == "1 page"

@@ -126,12 +126,12 @@ test "the largest bills are right to the cent" {
       of_8: off,
       of_4: off,
       plate: 99_999.99,
-      paper_per_kg: 99_999.99,
-      spoilage: 99,
+      paper_per_kg: 99_999.999,
+      spoilage: 99.99,
       press: 99_999.99,
       stapling: 99_999.99,
     },
-    post: Post { first_grams: 1, step_grams: 1, step_price: 99_999.99, wrapper_grams: 4999 },
+    post: Post { first_grams: 1, step_grams: 1, step_price: 99_999.999, wrapper_grams: 4999 },
   }
 
   try_edits(job, List.filled(28, Kind.full_ad), [:add(:half_ad)])

@@ -27,6 +27,20 @@ const price = Limits {
   too_fine: "55.001",
 }
 
+const fine_price = Limits {
+  words: "Enter a price from 0 to 100,000, with at most 3 decimals.",
+  too_low: "-0.001",
+  too_high: "100000.001",
+  too_fine: "0.5235",
+}
+
+const percent = Limits {
+  words: "Enter a number from 0 to 100, with at most 2 decimals.",
+  too_low: "-0.01",
+  too_high: "100.01",
+  too_fine: "2.555",
+}
+
 // The sample has 216 cells of pieces and 63 of answers, and they can have 157 pages between them.
 const number_fields: List<(Text, Limits)> = [
   ("Mini crossword count", count(374)),
@@ -51,16 +65,16 @@ const number_fields: List<(Text, Limits)> = [
   ("Folding $ per 1,000 (8-page batch)", price),
   ("Folding $ per 1,000 (4-page batch)", price),
   ("Plates $ each", price),
-  ("Paper $ a kg", price),
+  ("Paper $ a kg", fine_price),
   ("Presswork $ per 1,000", price),
   ("Stapling $ per 1,000", price),
   ("Staples hold up to pages", whole(0, 1_000_000)),
   ("Gluing, if thicker $ per 1,000", price),
-  ("Spoiled while running %", whole(0, 100)),
-  ("Basic postage $", price),
+  ("Spoiled while running %", percent),
+  ("Basic postage $", fine_price),
   ("That covers up to g", whole(0, 5000)),
   ("The wrapper weighs g", whole(0, 5000)),
-  ("Each further step $", price),
+  ("Each further step $", fine_price),
   ("A step covers g", whole(1, 5000)),
 ]
 

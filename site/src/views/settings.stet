@@ -156,7 +156,7 @@ view PrinterFields() {
     </Field>
     <Field figure={:spoilage}>
       <input
-        inputmode="numeric"
+        inputmode="decimal"
         value={@printer.spoilage}
         on.change={change_job(it => it.printer.spoilage = value)}
       />

@@ -20,16 +20,16 @@ test "each field sets its own figure, and the bill follows" {
     ("Copies for shops", "200"),
     ("Paper weight g/m²", "100"),
     ("Plates $ each", "10.00"),
-    ("Paper $ a kg", "2.00"),
+    ("Paper $ a kg", "2.000"),
     ("Presswork $ per 1,000", "50.00"),
     ("Stapling $ per 1,000", "33.00"),
     ("Staples hold up to pages", "20"),
     ("Gluing, if thicker $ per 1,000", "99.00"),
-    ("Spoiled while running %", "10"),
-    ("Basic postage $", "0.30"),
+    ("Spoiled while running %", "10.00"),
+    ("Basic postage $", "0.300"),
     ("That covers up to g", "25"),
     ("The wrapper weighs g", "5"),
-    ("Each further step $", "0.25"),
+    ("Each further step $", "0.250"),
     ("A step covers g", "7"),
   ]
   for (label, text) in entries { enter(tab, label, text) }
@@ -100,4 +100,45 @@ test "12.5 copies are refused, with what to type" {
   tab = open_settings()
   enter(tab, "Copies to post", "12.5")
   expect tab.is_visible("Copies to post: Enter a whole number from 0 to 1,000,000.")
+}
+
+fn charges(tab: BrowserTab) -> List<Text> { tab.texts(css(".charges div")) }
+
+test "postage can be in tenths of a cent, which are saved" {
+  tab = open_settings()
+  enter(tab, "Basic postage $", "0.523")
+  if each(false, true) { tab.reload() }
+  expect charges(tab)[6] == "Postage 3,000 copies of 54 g at $0.523 $1,569.00"
+  expect tab.texts(css(".total dd")) == ["$2,947.94"]
+}
+
+test "postage is rounded once, for all the copies, and a half goes up" {
+  tab = open_settings()
+  enter(tab, "Basic postage $", "0.523")
+  enter(tab, "That covers up to g", "50")
+  enter(tab, "Each further step $", "0.112")
+  enter(tab, "Copies to post", "3001")
+  expect tab.texts(css(".summary h2")) == ["32 pages in one batch"]
+  expect charges(tab)[6] == "Postage 3,001 copies of 69 g at $0.635 $1,905.64"
+  expect tab.texts(css(".total dd")) == ["$3,192.89"]
+
+  tab.click("Fill the spare room")
+  expect tab.texts(css(".total dd")) == ["$3,192.89"]
+}
+
+test "spoilage takes two decimals, and paper three" {
+  tab = open_settings()
+  enter(tab, "Spoiled while running %", "2.5")
+  expect charges(tab)[2..4] == [
+    "Spoiled sheets 595 sheets lost in setup and running $50.38",
+    "Presswork 4,345 sheets at $40.00 per 1,000 $173.80",
+  ]
+  expect tab.texts(css(".total dd")) == ["$2,936.70"]
+
+  enter(tab, "Paper $ a kg", "1.385")
+  expect charges(tab)[1..3] == [
+    "Paper 3,750 sheets at $1.385 a kg $314.12",
+    "Spoiled sheets 595 sheets lost in setup and running $49.84",
+  ]
+  expect tab.texts(css(".total dd")) == ["$2,932.76"]
 }
