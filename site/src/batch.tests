@@ -6,6 +6,8 @@ test "a batch of 32 pages, worked out by hand" {
     plates: 4,
     good_sheets: 5000,
     spoiled_sheets: 550,  // 400 + 3% of 5,000
+    good_grams: 302_400,
+    spoiled_grams: 33_264,
     plate_cost: 220,
     paper_cost: 423.36,    // 302.4 kg at $1.40
     spoilage_cost: 46.57,  // 33.264 kg

@@ -87,12 +87,16 @@ pub fn Charge.detail(self, quote: Quote, job: Job) -> Text {
   (batches, finishing, printer) = (quote.mix.batches, quote.finishing, job.printer)
   good = batches.sum(batch => batch.good_sheets)
   spoiled = batches.sum(batch => batch.spoiled_sheets)
+  good_weight = kilograms(batches.sum(batch => batch.good_grams))
+  spoiled_weight = kilograms(batches.sum(batch => batch.spoiled_grams))
+  paper_rate = "{fine_dollars(printer.paper_per_kg)} a kg"
   copies = copy_count(job.order.copies())
 
   match self {
     :plates => "{batches.sum(batch => batch.plates)} plates at {dollars(printer.plate)}"
-    :paper => "{sheet_count(good)} at {fine_dollars(printer.paper_per_kg)} a kg"
-    :spoilage => "{sheet_count(spoiled)} lost in setup and running"
+    :paper => "{sheet_count(good)}, {good_weight} at {paper_rate}"
+    :spoilage =>
+      "{sheet_count(spoiled)} lost in setup and running, {spoiled_weight} at {paper_rate}"
     :press => "{sheet_count(good + spoiled)} at {dollars(printer.press)} per 1,000"
     :folding => "{batches.size.with_noun("batch", "batches")} for {copies}"
     :binding => "{finishing.binding.label}, {copies}"
@@ -109,6 +113,10 @@ pub fn spreadsheet(quote: Quote, job: Job) -> Text {
 
   writer.write_row(["Total", "{quote.pages()} pages ({batch_sizes(quote.mix)})", "{quote.total}"])
   writer.take_text()
+}
+
+fn kilograms(grams: Int) -> Text {
+  "{(grams / 1000).with_commas()}.{(grams % 1000).zero_pad(3)} kg"
 }
 
 fn sheet_count(sheets: Int) -> Text { sheets.with_noun("sheet", "sheets") }

@@ -8,8 +8,8 @@ test "the bill for batches of 32 and 8, worked out by hand" {
   printed = lines(quote).map(line => "{line.charge.detail(quote, Job {})}: {line.amount}")
   expect printed == [
     "8 plates at $55.00: 440.00",
-    "6,250 sheets at $1.40 a kg: 529.20",
-    "788 sheets lost in setup and running: 66.72",
+    "6,250 sheets, 378.000 kg at $1.40 a kg: 529.20",
+    "788 sheets lost in setup and running, 47.658 kg at $1.40 a kg: 66.72",
     "7,038 sheets at $40.00 per 1,000: 281.52",
     "2 batches for 5,000 copies: 220.00",
     "Stapled, 5,000 copies: 225.00",
@@ -17,6 +17,17 @@ test "the bill for batches of 32 and 8, worked out by hand" {
   ]
   expect quote.total == 3982.44
 }
+
+// Each batch takes one sheet of 60.48 g. Weighed together, the two would come to 121 g.
+test "the weight is the sum of the grams that each batch is charged for" {
+  var job = Job { order: Order { posted_copies: 1, shop_copies: 0 } }
+  job.printer.paper_per_kg = 1000
+  quote = Tariff(job).quote_for(64) else panic("it fits")
+  expect Charge.paper.detail(quote, job) == "2 sheets, 0.120 kg at $1,000.00 a kg"
+  expect lines(quote)[1].amount == 120
+}
+
+expect kilograms(1_234_005) == "1,234.005 kg"
 
 test "a cent that's left over goes to the first of equal pieces" {
   expect shares(1, Lineup([:half_ad, :half_ad, :half_ad]).pieces) == [0.34, 0.33, 0.33]
