@@ -5,6 +5,7 @@ import ./job { Job, Usd }
 import ./lineup { Piece }
 import ./mix { cents_for }
 import ./quote { Quote }
+import ./room { Lot }
 import ./wording { batch_sizes, dollars, fine_dollars }
 
 pub table Charge | label: Str {
@@ -104,7 +105,7 @@ pub fn Charge.detail(self, quote: Quote, job: Job) -> Text {
   }
 }
 
-pub fn spreadsheet(quote: Quote, job: Job) -> Text {
+pub fn spreadsheet(quote: Quote, job: Job, free_lots: [Lot]) -> Text {
   var writer = csv.Writer.for_people(',')
   writer.write_row(["Charge", "Detail", "Amount"])
   for line in lines(quote) {
@@ -112,6 +113,10 @@ pub fn spreadsheet(quote: Quote, job: Job) -> Text {
   }
 
   writer.write_row(["Total", "{quote.pages()} pages ({batch_sizes(quote.mix)})", "{quote.total}"])
+
+  free = "At no extra cost (any one lot)"
+  for lot in free_lots { writer.write_row([free, "{lot.count} more: {lot.kind.label}", ""]) }
+  if free_lots.is_empty() { writer.write_row([free, "No other puzzle fits", ""]) }
   writer.take_text()
 }
 

@@ -43,6 +43,7 @@ pub live tariff = Tariff(@job)
 pub live space = @lineup.space()
 pub live needed = @lineup.pages_needed()
 pub live quote = @tariff.quote_for(@needed)
+pub live free_lots = room.free_lots(@tariff, @space)
 pub live plan = @quote.map(chosen => Flatplan(@lineup, chosen.pages()))
 pub live opened = @plan?.placed.first_where(placed => placed.piece.id == @opened_id)
 

@@ -71,6 +71,30 @@ proof fn same_kind_adds_up(pieces: [Piece], kind: Kind) {
   if pieces.size > 0 { same_kind_adds_up(pieces[..pieces.size - 1], kind) }
 }
 
+pub data Lot { key kind: Kind, count: Size }
+
+// The puzzles that the bill lists as free.
+pub fn free_lots(tariff: Tariff, space: Space) -> List<Lot> {
+  // It has just the kinds of puzzle that are free, in the catalog's order, each with its own count.
+  claim result.map(lot => lot.kind)
+    == Kind.all.filter(kind => kind.is_puzzle() and outlook(tariff, space, kind) is :free(_))
+  claim every lot in result { outlook(tariff, space, lot.kind) == :free(lot.count) }
+
+  // Adding any one lot leaves the whole quote as it is.
+  claim every lot in result {
+    tariff.quote_for(space.plus(lot.kind, lot.count).pages()) == tariff.quote_for(space.pages())
+  }
+
+  var lots = List<Lot>()
+  for kind in Kind.all {
+    if kind.is_puzzle() and outlook(tariff, space, kind) is :free(count) {
+      lots.push(Lot { kind, count })
+    }
+  }
+
+  lots
+}
+
 // Returns what the bill would fall by without this piece, or none if there's no bill.
 pub fn saving(tariff: Tariff, lineup: Lineup, id: Int) -> Usd? {
   // Dropping a piece never makes the bill go up.

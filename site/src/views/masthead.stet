@@ -5,6 +5,11 @@ import widgets/menus { Menu, MenuItem }
 import ../bill
 import ../desk
 import ../issue { sample }
+import ../quote { Quote }
+
+fn download(quote: Quote) {
+  Files.download(File([bill.spreadsheet(quote, desk.job, desk.free_lots)], "print-bill.csv"))
+}
 
 pub view Masthead() {
   <header>
@@ -26,11 +31,7 @@ pub view Masthead() {
         view label() { "Issue" <Icon name={icons.chevron_down}/> }
         <MenuItem on.click={Window.print()}>"Print the bill"</MenuItem>
         if desk.quote is some(quote) {
-          <MenuItem
-            on.click={Files.download(File([bill.spreadsheet(quote, desk.job)], "print-bill.csv"))}
-          >
-            "Download the bill as CSV"
-          </MenuItem>
+          <MenuItem on.click={download(quote)}>"Download the bill as CSV"</MenuItem>
           <hr/>
         }
         <MenuItem on.click={desk.clear()}>"Remove every piece"</MenuItem>

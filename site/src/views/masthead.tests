@@ -1,26 +1,45 @@
 import csv
-import test_tabs { open_tab }
+import test_tabs { BrowserTab, open_tab }
 
-data Row { charge: Text, amount: Text }
+with test_tabs
+
+data Row { charge: Text, detail: Text, amount: Text }
 
 Row is csv.Csv {
   charge as "Charge"
+  detail as "Detail"
   amount as "Amount"
 }
 
-test "the download has each line of the bill, and the total" with test_tabs {
-  tab = open_tab("/")
+fn downloaded_rows(tab: BrowserTab) -> List<Text> {
   tab.click("Issue")
   tab.click("Download the bill as CSV")
   [file] = tab.downloads() else panic("there's one download")
-  expect csv.decode<Row>(file.text(), ',').map(row => "{row.charge} {row.amount}") == [
-    "Plates 440.00",
-    "Paper 317.52",
-    "Spoiled sheets 51.90",
-    "Presswork 174.52",
-    "Folding 170.00",
-    "Binding 225.00",
-    "Postage 1560.00",
-    "Total 2938.94",
+  csv.decode<Row>(file.text(), ',').map(row => "{row.charge}|{row.detail}|{row.amount}")
+}
+
+test "the download has each line of the bill, the total, and what's free" {
+  expect downloaded_rows(open_tab("/")) == [
+    "Plates|8 plates at $55.00|440.00",
+    "Paper|3,750 sheets, 226.800 kg at $1.40 a kg|317.52",
+    "Spoiled sheets|613 sheets lost in setup and running, 37.074 kg at $1.40 a kg|51.90",
+    "Presswork|4,363 sheets at $40.00 per 1,000|174.52",
+    "Folding|2 batches for 5,000 copies|170.00",
+    "Binding|Stapled, 5,000 copies|225.00",
+    "Postage|3,000 copies of 54 g at $0.52|1560.00",
+    "Total|24 pages (16 + 8)|2938.94",
+    "At no extra cost (any one lot)|8 more: Mini crossword|",
+    "At no extra cost (any one lot)|4 more: Classic crossword|",
+    "At no extra cost (any one lot)|2 more: Jumbo crossword|",
+    "At no extra cost (any one lot)|10 more: Pocket maze|",
+    "At no extra cost (any one lot)|5 more: Garden maze|",
+    "At no extra cost (any one lot)|2 more: Giant maze|",
   ]
+}
+
+test "once the spare room is filled, the download says that nothing else fits" {
+  tab = open_tab("/")
+  tab.click("Fill the spare room")
+  expect downloaded_rows(tab)[7..]
+    == ["Total|24 pages (16 + 8)|2938.94", "At no extra cost (any one lot)|No other puzzle fits|"]
 }

@@ -1,7 +1,6 @@
 // The itemized bill, and what else would fit without changing it.
 import ../bill
 import ../desk
-import ../kinds { Kind }
 import ../quote { Quote }
 import ../wording { dollars, page_count }
 
@@ -45,18 +44,14 @@ pub view Receipt(quote: Quote) {
 }
 
 view FreeRoom() {
-  live fitting = Kind.all.filter_map(kind => {
-    if kind.is_puzzle() and desk.outlook(kind) is :free(count) { some((kind, count)) } else { none }
-  })
-
-  <div class="room" class.full={@fitting.is_empty()} tabindex="-1">
+  <div class="room" class.full={desk.free_lots.is_empty()} tabindex="-1">
     <h3>"At no extra cost"</h3>
-    if @fitting.is_empty() {
+    if desk.free_lots.is_empty() {
       <p>"No other puzzle fits in these pages with its answer."</p>
     } else {
       <p>"There's room for any one of these lots, answers included."</p>
       <ul>
-        for (kind, count) in @fitting key kind { <li><b>{count}</b> " × {kind.label}"</li> }
+        for lot in desk.free_lots { <li><b>{lot.count}</b> " × {lot.kind.label}"</li> }
       </ul>
       <button class="primary" on.click={desk.fill()}>"Fill the spare room"</button>
     }

@@ -5,11 +5,12 @@ import ../issue { Issue }
 import ../job { Fold, Job, Offer, Order, Post, Printer }
 import ../lineup { Lineup }
 import ../model
+import ../kinds
 
 with test_tabs
 
 // Drawing puzzles is slow, so the pieces only arrive once the settings are showing in their place.
-fn open_issue(job: Job, kinds: [Kind]) -> BrowserTab {
+fn open_issue(job: Job, kinds: [kinds.Kind]) -> BrowserTab {
   tab = open_blank_tab()
   tab.store(:local, "issue", json.encode(Issue { title: "", lineup: Lineup([]) }))
   tab.visit("/")
@@ -21,8 +22,8 @@ fn open_issue(job: Job, kinds: [Kind]) -> BrowserTab {
 fn money(cents: Int) -> Text { "${(cents / 100).with_commas()}.{(cents % 100).zero_pad(2)}" }
 
 // Reads the page count, the bill, and each promise about what more would cost.
-fn compare_with_model(tab: BrowserTab, job: Job, kinds: [Kind]) {
-  for kind in Kind.all {
+fn compare_with_model(tab: BrowserTab, job: Job, kinds: [kinds.Kind]) {
+  for kind in kinds.Kind.all {
     expect tab.value("{kind.label} count") == "{kinds.count(it => it == kind)}"
   }
 
@@ -40,7 +41,7 @@ fn compare_with_model(tab: BrowserTab, job: Job, kinds: [Kind]) {
   expect tied.map(it => it.charges.map(money)).has(tab.texts(css(".charges dd")))
 
   var outlooks = List<Text>(), lots = List<Text>()
-  for kind in Kind.all {
+  for kind in kinds.Kind.all {
     var free = 0
     while model.pages_needed(kinds + List.filled(free + 1, kind)) <= best.pages { free += 1 }
     if free > 0 {
@@ -58,11 +59,11 @@ fn compare_with_model(tab: BrowserTab, job: Job, kinds: [Kind]) {
 }
 
 type Few = Int where 0 <= it <= 9
-type Kinds = List<Kind> where it.size <= 12
-type Edit = add(Kind) | remove(Kind) | set_count(Kind, Few) | toggle(Fold)
+type Kinds = List<kinds.Kind> where it.size <= 12
+type Edit = add(kinds.Kind) | remove(kinds.Kind) | set_count(kinds.Kind, Few) | toggle(Fold)
 type Edits = List<Edit> where it.size <= 6
 
-fn try_edits(take job: Job, take kinds: List<Kind>, edits: [Edit]) {
+fn try_edits(take job: Job, take kinds: List<kinds.Kind>, edits: [Edit]) {
   tab = open_issue(job, kinds)
   compare_with_model(tab, job, kinds)
 
@@ -103,7 +104,7 @@ test "the page agrees with a plain costing after each edit" (job: Job, kinds: Ki
 
 test "it agrees as the thickest magazine fills up" {
   set_time_limit(120s)
-  try_edits(Job {}, List.filled(155, Kind.full_ad), [
+  try_edits(Job {}, List.filled(155, kinds.Kind.full_ad), [
     :add(:classic_crossword), :add(:giant_maze), :add(:half_ad), :add(:pocket_maze),
     :remove(:full_ad),
   ])
@@ -134,7 +135,7 @@ test "the largest bills are right to the cent" {
     post: Post { first_grams: 1, step_grams: 1, step_price: 99_999.999, wrapper_grams: 4999 },
   }
 
-  try_edits(job, List.filled(28, Kind.full_ad), [:add(:half_ad)])
+  try_edits(job, List.filled(28, kinds.Kind.full_ad), [:add(:half_ad)])
 }
 
 // Every entry is at its dearest. Each of the 40 batches takes 1,500,000 sheets of 399.168 g, and a
@@ -171,7 +172,7 @@ test "every view can show the dearest bill that there is" {
     },
   }
 
-  tab = open_issue(job, [Kind.jumbo_crossword] + List.filled(155, Kind.full_ad))
+  tab = open_issue(job, [kinds.Kind.jumbo_crossword] + List.filled(155, kinds.Kind.full_ad))
   expect tab.texts(css(".totals dd")) == ["$702,109,240,000,000.00", "$351,054,620.00"]
   tab.click("Pieces")
   expect tab.texts(css("tbody td"))[3] == "$6,729,481,533,546.32"  // It takes 24 of 2,504 cells.
