@@ -115,7 +115,10 @@ pub fn spreadsheet(quote: Quote, job: Job, free_lots: [Lot]) -> Text {
   writer.write_row(["Total", "{quote.pages()} pages ({batch_sizes(quote.mix)})", "{quote.total}"])
 
   free = "At no extra cost (any one lot)"
-  for lot in free_lots { writer.write_row([free, "{lot.count} more: {lot.kind.label}", ""]) }
+  for lot in free_lots {
+    writer.write_row([free, "{lot.count} more: {lot.kind.label}", ""])
+  }
+
   if free_lots.is_empty() { writer.write_row([free, "No other puzzle fits", ""]) }
   writer.take_text()
 }

@@ -86,7 +86,10 @@ pub fn free_lots(tariff: Tariff, space: Space) -> List<Lot> {
   }
 
   var lots = List<Lot>()
-  for kind in Kind.all {
+  for at, kind in Kind.all {
+    invariant lots.map(lot => lot.kind)
+      == Kind.all[..at].filter(it => it.is_puzzle() and outlook(tariff, space, it) is :free(_))
+
     if kind.is_puzzle() and outlook(tariff, space, kind) is :free(count) {
       lots.push(Lot { kind, count })
     }
