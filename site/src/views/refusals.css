@@ -1,7 +1,7 @@
-/* They stay in sight above the ticker. Being sticky, they let the last fields be scrolled clear. */
+/* Being sticky and not fixed, they let the last fields be scrolled clear, however many there are. */
 .refusals {
   position: sticky;
-  bottom: 3.75rem;
+  bottom: 0.5rem;
   z-index: 6;
   display: grid;
   gap: 0.4rem;

@@ -121,3 +121,34 @@ test "an entry that could be two numbers is told so too" {
     "Copies to post: That could be two numbers. Write 1000 or 1. Enter a whole number from 0 to 1,000,000.",
   ]
 }
+
+test "a refusal is in sight, and doesn't cover the last field on the page" {
+  set_time_limit(120s)
+  tab = open_tab("/")
+  tab.resize(each(1280, 360), 740)
+  tab.click("Order and prices")
+  tab.type("A step covers g", "abc")
+  tab.press("enter")
+  refusal = tab.bounding_box(css(".refusals"))
+  expect 0.0 <= refusal.y and refusal.y + refusal.height <= 740.0
+  expect not refusal.overlaps(tab.bounding_box("A step covers g"))
+}
+
+test "one bad entry after another is refused, and the total stays" {
+  tab = open_tab("/")
+  tab.click("Order and prices")
+  entries = [
+    ("Basic postage $", "0.5235", fine_price),
+    ("Spoiled while running %", "2.555", percent),
+    ("Plates $ each", "55.001", price),
+    ("Plates $ each", "abc", price),
+    ("Copies to post", "12.5", whole(0, 1_000_000)),
+    ("Mini crossword count", "1.5", count(374)),
+  ]
+  for (name, text, limits) in entries {
+    tab.type(name, text)
+    tab.press("enter")
+    expect tab.is_visible("{name}: {limits.words}")
+    expect tab.texts(css(".total dd")) == ["$2,938.94"]
+  }
+}
