@@ -16,7 +16,7 @@ test "the sample's pages and bill, worked out by hand" {
   expect tab.texts(css(".charges dt")) == [
     "Plates 8 plates at $55.00",
     "Paper 3,750 sheets, 226.800 kg at $1.40 a kg",
-    "Spoiled sheets 613 sheets lost in setup and running, 37.074 kg at $1.40 a kg",
+    "Spoiled sheets 613 sheets, 37.074 kg at $1.40 a kg",
     "Presswork 4,363 sheets at $40.00 per 1,000",
     "Folding 2 batches for 5,000 copies",
     "Binding Stapled, 5,000 copies",

@@ -96,8 +96,7 @@ pub fn Charge.detail(self, quote: Quote, job: Job) -> Text {
   match self {
     :plates => "{batches.sum(batch => batch.plates)} plates at {dollars(printer.plate)}"
     :paper => "{sheet_count(good)}, {good_weight} at {paper_rate}"
-    :spoilage =>
-      "{sheet_count(spoiled)} lost in setup and running, {spoiled_weight} at {paper_rate}"
+    :spoilage => "{sheet_count(spoiled)}, {spoiled_weight} at {paper_rate}"
     :press => "{sheet_count(good + spoiled)} at {dollars(printer.press)} per 1,000"
     :folding => "{batches.size.with_noun("batch", "batches")} for {copies}"
     :binding => "{finishing.binding.label}, {copies}"

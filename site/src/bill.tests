@@ -9,7 +9,7 @@ test "the bill for batches of 32 and 8, worked out by hand" {
   expect printed == [
     "8 plates at $55.00: 440.00",
     "6,250 sheets, 378.000 kg at $1.40 a kg: 529.20",
-    "788 sheets lost in setup and running, 47.658 kg at $1.40 a kg: 66.72",
+    "788 sheets, 47.658 kg at $1.40 a kg: 66.72",
     "7,038 sheets at $40.00 per 1,000: 281.52",
     "2 batches for 5,000 copies: 220.00",
     "Stapled, 5,000 copies: 225.00",

@@ -22,7 +22,7 @@ test "the download has each line of the bill, the total, and what's free" {
   expect downloaded_rows(open_tab("/")) == [
     "Plates|8 plates at $55.00|440.00",
     "Paper|3,750 sheets, 226.800 kg at $1.40 a kg|317.52",
-    "Spoiled sheets|613 sheets lost in setup and running, 37.074 kg at $1.40 a kg|51.90",
+    "Spoiled sheets|613 sheets, 37.074 kg at $1.40 a kg|51.90",
     "Presswork|4,363 sheets at $40.00 per 1,000|174.52",
     "Folding|2 batches for 5,000 copies|170.00",
     "Binding|Stapled, 5,000 copies|225.00",

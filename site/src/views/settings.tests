@@ -50,7 +50,7 @@ test "a batch's own prices change the mix" {
   tab = open_settings()
   tab.type(css("[data-fold=of_8] label:nth-child(2) input"), "300")
   tab.press("enter")
-  expect tab.is_visible("713 sheets lost in setup and running, 43.122 kg at $1.40 a kg")
+  expect tab.is_visible("713 sheets, 43.122 kg at $1.40 a kg")
   tab.type(css("[data-fold=of_8] label:nth-child(3) input"), "100")
   tab.press("enter")
   expect tab.texts(css(".summary h2")) == ["32 pages in one batch"]
@@ -130,7 +130,7 @@ test "spoilage takes two decimals, and paper three" {
   tab = open_settings()
   enter(tab, "Spoiled while running %", "2.5")
   expect charges(tab)[2..4] == [
-    "Spoiled sheets 595 sheets lost in setup and running, 35.985 kg at $1.40 a kg $50.38",
+    "Spoiled sheets 595 sheets, 35.985 kg at $1.40 a kg $50.38",
     "Presswork 4,345 sheets at $40.00 per 1,000 $173.80",
   ]
   expect tab.texts(css(".total dd")) == ["$2,936.70"]
@@ -138,7 +138,7 @@ test "spoilage takes two decimals, and paper three" {
   enter(tab, "Paper $ a kg", "1.385")
   expect charges(tab)[1..3] == [
     "Paper 3,750 sheets, 226.800 kg at $1.385 a kg $314.12",
-    "Spoiled sheets 595 sheets lost in setup and running, 35.985 kg at $1.385 a kg $49.84",
+    "Spoiled sheets 595 sheets, 35.985 kg at $1.385 a kg $49.84",
   ]
   expect tab.texts(css(".total dd")) == ["$2,932.76"]
 }
