@@ -77,7 +77,12 @@ only stand in for your own.
   sheets, presswork and folding are each rounded to the nearest cent. So a line can differ from its
   whole quantity times its rate by up to half a cent a batch. Binding is rounded once. A half always
   goes up. Sheets are rounded up, and so is a copy's weight, to a gram.
-- Lowering a count drops the newest pieces of that kind.
+- Lowering a count drops the newest pieces of that kind. The range that a refused count gives is
+  what would fit in 160 pages, beside the other pieces.
+- A blank number is refused too. So is one that could be two numbers, as 1,385 could in a field that
+  takes three decimals, and the refusal says how to write each.
+- An issue that was saved in whole cents is upgraded as it's read. Once it's saved again, a build
+  that only takes whole cents can't read it.
 
 ## The rules, and how they're checked
 
@@ -90,11 +95,13 @@ These are proved, for every calculation that finishes. The files are in site/src
 | The page count is made of whole batches that the printer offers, and is never less than is needed. | mix.stet, tariff.stet |
 | Every batch on offer is priced. If any combination of them holds the content within the printer's limit, there's a quote, and that combination is no cheaper, binding and postage included. | batch.stet, mix.stet, tariff.stet |
 | Adding what's called free leaves the whole quote unchanged. One more than the free count would outgrow the pages. | room.stet, lineup.stet |
+| The free lots are just the kinds of puzzle that are free, in the catalog's order, each with its free count. | room.stet |
+| The largest count that's allowed is never below the present one, and goes just as far above it as fits the printer's limit. | room.stet |
 | Filling the spare room leaves the quote unchanged, keeps all your pieces, adds only puzzles, and leaves room for no other puzzle. | room.stet |
 | A piece that isn't free raises the total by just the amount given. Dropping one lowers it by just the amount given, and never raises it. | room.stet |
 | Adding or dropping a piece keeps all the others, in their order. Setting a count gives just that many, drops the newest first, and leaves the other kinds alone. | lineup.stet |
-| There are enough good sheets for every copy, and no more. Each charge is its own quantity at its own price, rounded as above, and none is negative. | batch.stet, quote.stet, job.stet |
-| Postage is for the posted copies, by the weight of all the printed pages and the wrapper, in the fewest steps that cover it. A heavier copy is never cheaper to post. | job.stet, quote.stet, tariff.stet |
+| There are enough good sheets for every copy, and no more. Each batch's paper is weighed to the nearest gram. Each charge is its own quantity at its own rate, rounded as above, and none is negative. | batch.stet, quote.stet, job.stet |
+| Postage is for the posted copies, by the weight of all the printed pages and the wrapper, in the fewest steps that cover it, and is rounded once. A heavier copy is never cheaper to post. | job.stet, quote.stet, tariff.stet |
 | The bill has each charge once, with its own amount, and the lines add up to the total. | bill.stet |
 | If there are any pieces, their shares add up to the total, and each is within a cent of its exact proportion. | bill.stet |
 | The income is the advertisements' space at the price for a page, to the nearest cent. | issue.stet |
@@ -111,10 +118,13 @@ The proofs stop short of these, which are only tested:
 - **What the page shows and does.** No claim covers desk.stet, which passes the issue to the proved
   functions, or the views that draw their answers. The page count, the bill and the free counts are
   read back and compared with the plain costing, after generated edits. Examples cover the rest:
-  the drawn layout, the pieces' names and shares, the bill's wording, the CSV, the printed bill,
-  undo, bad entries, a count that's too large, and a phone's width.
+  the drawn layout, the pieces' names and shares, the bill's wording with its rates and summed
+  weights, the CSV, undo and a phone's width. The whole printout is read back from each view.
+- **That what's typed becomes the rate, or is refused.** Stet reads the entries, and its own notice
+  is given each field's limits. Every number field is tried with each kind of bad entry.
 - **That work isn't lost** to a reload, another tab, an unfinished entry or full storage, and that an
-  earlier version's issue is carried on. test/killed-browser.mjs kills a real browser.
+  earlier version's issue is carried on, with the same pieces, figures and total.
+  test/killed-browser.mjs kills a real browser.
 - **That the calculations finish,** and don't overflow at the largest entries. Pricing a single
   batch is proved never to overflow.
 - **The press sheets.** Each page is on them once, backs onto its own leaf, and meets the right page
