@@ -34,7 +34,7 @@ only stand in for your own.
 
 ## What the owner decided
 
-- **The sizes are fixed,** and so is the limit of 160 pages. These are shares of a page:
+- **The nine built-in kinds are fixed,** and so is the limit of 160 pages. These are shares of a page:
 
   | Kind | The piece | Its answer |
   |-|-|-|
@@ -48,6 +48,26 @@ only stand in for your own.
   | Half-page ad | 1/2 | none |
   | Full-page ad | 1 | none |
 
+- **You can create up to 12 kinds of your own.** They follow the nine, oldest first, and start with
+  no pieces. Each has a name of 1 to 24 characters, once trimmed, that differs from every other
+  kind's, ignoring case. It's a puzzle, an advertisement or editorial, and takes 1/8, 1/4, 1/2 or
+  1 page, or a spread. A puzzle's answers go 1, 2, 3, 4, 6, 8, 9, 12 or 16 to a page.
+- **Changing a kind changes all its pieces,** and is refused if the issue would need over 160 pages.
+  Deleting one removes its pieces. A refusal says why, changes nothing and leaves what was typed.
+  Creating, changing and deleting are each saved, and are one step of Undo. "Remove every piece" and
+  "Use the sample's pieces" keep your kinds.
+- **An answer page is ruled in one grid.** Answers at 1, 2, 4, 8 and 16 to a page share pages, then
+  come those at 3, 6 and 12, and then those at 9. Each grid is rounded up to whole pages.
+- **A spread takes an even page and the next.** If every piece is a spread, page 3 stays empty and
+  counts among the pieces' pages. Otherwise a spread never costs an empty page, and pieces move out
+  of order to avoid one.
+- **Every kind of puzzle has a tick, "Use for filling",** which starts ticked, is saved and can be
+  undone. Filling goes round the ticked kinds, larger pieces first and then in the catalog's order,
+  adding one of each that fits until none does. If only unticked puzzles fit, the bill says so in
+  place of the button. Ticks don't affect what's listed as free.
+- **Only advertisements earn income,** and a spread earns for two pages. Every piece shares in the
+  bill by its exact space, answer included.
+- **An issue that any earlier version saved** opens with the same pieces, layout, figures and total.
 - **Some rates are finer than a cent.** Basic postage, Each further step and the price of paper take
   three decimals. Spoiled while running and the other prices take two. A rate in dollars, or one
   copy's postage, is shown with two decimals, and a third if that isn't zero.
