@@ -65,7 +65,9 @@ proof fn costs_add_up(batches: [Batch]) {
   if batches.size > 0 { costs_add_up(batches[..batches.size - 1]) }
 }
 
-pub spec fn cells_taken(piece: Piece) -> Int { piece.kind.share.cells + piece.kind.answer_cells() }
+pub spec fn cells_taken(piece: Piece) -> Int {
+  piece.kind.share().cells + piece.kind.answer_cells()
+}
 
 // Divides a total among the pieces by the space that each takes, counting its answer.
 pub fn shares(total: Usd, pieces: [Piece]) -> List<Usd> {
@@ -79,7 +81,7 @@ pub fn shares(total: Usd, pieces: [Piece]) -> List<Usd> {
   }
 
   if pieces.is_empty() { return [] }
-  weights: List<Int> = pieces.map(piece => piece.kind.share.cells + piece.kind.answer_cells())
+  weights: List<Int> = pieces.map(piece => piece.kind.share().cells + piece.kind.answer_cells())
   total.split_by_weights(weights) else panic("every piece takes some space")
 }
 
@@ -115,7 +117,7 @@ pub fn spreadsheet(quote: Quote, job: Job, free_lots: [Lot]) -> Text {
 
   free = "At no extra cost (any one lot)"
   for lot in free_lots {
-    writer.write_row([free, "{lot.count} more: {lot.kind.label}", ""])
+    writer.write_row([free, "{lot.count} more: {lot.kind.label()}", ""])
   }
 
   if free_lots.is_empty() { writer.write_row([free, "No other puzzle fits", ""]) }

@@ -10,7 +10,7 @@ pub type Role = front_cover | contents | body | spare | answers | back_cover
 // `number` counts the pieces of the same kind, so that each has a name.
 pub data Placed { piece: Piece, number: Int, slot: Slot, answer: Slot? }
 
-pub fn Placed.name(self) -> Text { "{@piece.kind.label} {@number}" }
+pub fn Placed.name(self) -> Text { "{@piece.kind.label()} {@number}" }
 
 // The slot has this many cells, and lies within one of the `count` pages that start at `first`.
 spec fn fits(slot: Slot, cells: Int, first: Int, count: Int) -> Bool {
@@ -48,7 +48,7 @@ pub fn Flatplan.new(lineup: Lineup, pages: Int) -> Flatplan {
   // Every piece is drawn at its full size in the body, and every puzzle's solution among the
   // answers.
   claim result.placed.map(it => it.piece) == lineup.pieces
-  claim every it in result.placed { result.holds(it.slot, it.piece.kind.share.cells, :body) }
+  claim every it in result.placed { result.holds(it.slot, it.piece.kind.share().cells, :body) }
   claim every it in result.placed {
     match it.answer {
       some(slot) => result.holds(slot, it.piece.kind.answer_cells(), :answers)
@@ -65,7 +65,7 @@ pub fn Flatplan.new(lineup: Lineup, pages: Int) -> Flatplan {
   }
 
   // The covers and the contents keep their pages, and just the pages that nothing needs are spare.
-  spec body_pages = pages_for(lineup.pieces.sum(piece => piece.kind.share.cells))
+  spec body_pages = pages_for(lineup.pieces.sum(piece => piece.kind.share().cells))
   claim result.roles[0] == :front_cover
     and result.roles[1] == :contents
     and result.roles[pages - 1] == :back_cover
@@ -84,11 +84,11 @@ pub fn Flatplan.new(lineup: Lineup, pages: Int) -> Flatplan {
 }
 
 fn place_all(pieces: [Piece], first_answer_page: Int) -> List<Placed> {
-  spec body_pages = pages_for(pieces.sum(piece => piece.kind.share.cells))
+  spec body_pages = pages_for(pieces.sum(piece => piece.kind.share().cells))
   spec answer_pages = pages_for(pieces.sum(piece => piece.kind.answer_cells()))
   claim result.map(it => it.piece) == pieces and none_overlap(result)
   claim every it in result {
-    fits(it.slot, it.piece.kind.share.cells, first_body_page, body_pages)
+    fits(it.slot, it.piece.kind.share().cells, first_body_page, body_pages)
   }
 
   claim every it in result {
@@ -103,9 +103,9 @@ fn place_all(pieces: [Piece], first_answer_page: Int) -> List<Placed> {
   for at, piece in pieces {
     invariant placed.map(it => it.piece) == pieces[..at]
     invariant body.first_page == first_body_page and answers.first_page == first_answer_page
-    invariant body.cells_used() == pieces[..at].sum(it => it.kind.share.cells)
+    invariant body.cells_used() == pieces[..at].sum(it => it.kind.share().cells)
     invariant answers.cells_used() == pieces[..at].sum(it => it.kind.answer_cells())
-    invariant every it in placed { is_from(body, it.slot, it.piece.kind.share.cells) }
+    invariant every it in placed { is_from(body, it.slot, it.piece.kind.share().cells) }
     invariant every it in placed {
       match it.answer {
         some(slot) => is_from(answers, slot, it.piece.kind.answer_cells())
@@ -118,8 +118,8 @@ fn place_all(pieces: [Piece], first_answer_page: Int) -> List<Placed> {
     placed.push(Placed {
       piece,
       number: pieces[..at].count(earlier => earlier.kind == piece.kind) + 1,
-      slot: body.place(piece.kind.share),
-      answer: piece.kind.answer.map(share => answers.place(share)),
+      slot: body.place(piece.kind.share()),
+      answer: piece.kind.answer().map(share => answers.place(share)),
     })
   }
 

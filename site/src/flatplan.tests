@@ -30,7 +30,7 @@ test "every piece and solution has its own space, in the pages counted for it" (
   var used = Set<(Int, Int, Int)>()
   for placed in plan.placed {
     kind = placed.piece.kind
-    expect placed.slot.cells() == kind.share.cells and plan.roles[placed.slot.page - 1] == :body
+    expect placed.slot.cells() == kind.share().cells and plan.roles[placed.slot.page - 1] == :body
     occupy(edit used, placed.slot)
 
     expect (placed.answer is not none) == kind.is_puzzle()

@@ -28,12 +28,12 @@ pub fn read_saved(text: Str) -> Issue? {
 
 // Advertisers pay by the page. That's kept off the bill, whose total a free piece mustn't change.
 pub fn Issue.ad_income(self) -> Usd {
-  spec adverts = @lineup.pieces.filter(piece => piece.kind.family == :advert)
-  spec sold = adverts.sum(piece => piece.kind.share.cells)
+  spec adverts = @lineup.pieces.filter(piece => piece.kind.family() == :advert)
+  spec sold = adverts.sum(piece => piece.kind.share().cells)
   claim result.units == nearest(@ad_page_price.units * sold, page_cells)
 
   cells =
-    @lineup.pieces.sum(piece => if piece.kind.is_puzzle() { 0 } else { piece.kind.share.cells })
+    @lineup.pieces.sum(piece => if piece.kind.is_puzzle() { 0 } else { piece.kind.share().cells })
   (@ad_page_price * cells).div(page_cells, :half_up)
 }
 

@@ -21,26 +21,48 @@ pub table Family | label: Str {
   advert         | "Advertisements"
 }
 
-// `answer` is the share of a page that a puzzle's solution takes in the back.
-pub table Kind      | label: Str          | family: Family | share: Share | answer: Share? {
-  mini_crossword    | "Mini crossword"    | :crossword     | :quarter     | :eighth
-  classic_crossword | "Classic crossword" | :crossword     | :half        | :quarter
-  jumbo_crossword   | "Jumbo crossword"   | :crossword     | :whole       | :half
-  pocket_maze       | "Pocket maze"       | :maze          | :quarter     | :sixteenth
-  garden_maze       | "Garden maze"       | :maze          | :half        | :eighth
-  giant_maze        | "Giant maze"        | :maze          | :whole       | :quarter
-  quarter_ad        | "Quarter-page ad"   | :advert        | :quarter     | none
-  half_ad           | "Half-page ad"      | :advert        | :half        | none
-  full_ad           | "Full-page ad"      | :advert        | :whole       | none
-}
+pub type Kind =
+  | mini_crossword
+  | classic_crossword
+  | jumbo_crossword
+  | pocket_maze
+  | garden_maze
+  | giant_maze
+  | quarter_ad
+  | half_ad
+  | full_ad
 
 pub Kind is Json
 
-pub fn Kind.is_puzzle(self) -> Bool { @family != :advert }
+pub const built_in: List<Kind> = [
+  :mini_crossword, :classic_crossword, :jumbo_crossword, :pocket_maze, :garden_maze, :giant_maze,
+  :quarter_ad, :half_ad, :full_ad,
+]
+
+table traits(kind: Kind) -> (Str, Family, Share, Share?) {
+  :mini_crossword    => ("Mini crossword", :crossword, :quarter, :eighth)
+  :classic_crossword => ("Classic crossword", :crossword, :half, :quarter)
+  :jumbo_crossword   => ("Jumbo crossword", :crossword, :whole, :half)
+  :pocket_maze       => ("Pocket maze", :maze, :quarter, :sixteenth)
+  :garden_maze       => ("Garden maze", :maze, :half, :eighth)
+  :giant_maze        => ("Giant maze", :maze, :whole, :quarter)
+  :quarter_ad        => ("Quarter-page ad", :advert, :quarter, none)
+  :half_ad           => ("Half-page ad", :advert, :half, none)
+  :full_ad           => ("Full-page ad", :advert, :whole, none)
+}
+
+pub fn Kind.label(self) -> Str { traits(self).0 }
+pub fn Kind.family(self) -> Family { traits(self).1 }
+pub fn Kind.share(self) -> Share { traits(self).2 }
+
+// The share of a page that a puzzle's solution takes in the back.
+pub fn Kind.answer(self) -> Share? { traits(self).3 }
+
+pub fn Kind.is_puzzle(self) -> Bool { @family() != :advert }
 
 pub fn Kind.answer_cells(self) -> Cells {
   // Every puzzle has space for its solution, and nothing else does.
   claim (result > 0) == @is_puzzle()
 
-  @answer?.cells else 0
+  @answer()?.cells else 0
 }

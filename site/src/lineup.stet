@@ -23,7 +23,10 @@ pub fn Space.pages(self) -> Int { fixed_pages + @body_pages() + @answer_pages() 
 
 // Returns the space that would be taken with `count` more of this kind.
 pub fn Space.plus(self, kind: Kind, count: Size = 1) -> Space {
-  Space { body: @body + count * kind.share.cells, answers: @answers + count * kind.answer_cells() }
+  Space {
+    body: @body + count * kind.share().cells,
+    answers: @answers + count * kind.answer_cells(),
+  }
 }
 
 pub data Piece { key id: Size, kind: Kind }
@@ -56,7 +59,7 @@ pub fn Lineup.space(self) -> Space {
   claim result.answers >= @pieces.count(piece => piece.kind.is_puzzle())
 
   Space {
-    body: @pieces.sum(piece => piece.kind.share.cells),
+    body: @pieces.sum(piece => piece.kind.share().cells),
     answers: @pieces.sum(piece => piece.kind.answer_cells()),
   }
 }
@@ -64,13 +67,13 @@ pub fn Lineup.space(self) -> Space {
 pub fn Lineup.pages_needed(self) -> Int {
   // Beside the fixed pages, there's room for every piece and every solution.
   claim (result - fixed_pages) * page_cells
-    >= @pieces.sum(piece => piece.kind.share.cells)
+    >= @pieces.sum(piece => piece.kind.share().cells)
       + @pieces.sum(piece => piece.kind.answer_cells())
 
   // The answers start on a fresh page, and neither they nor the pieces get a page too many.
   claim result
     == fixed_pages
-      + pages_for(@pieces.sum(piece => piece.kind.share.cells))
+      + pages_for(@pieces.sum(piece => piece.kind.share().cells))
       + pages_for(@pieces.sum(piece => piece.kind.answer_cells()))
 
   @space().pages()

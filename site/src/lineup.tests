@@ -1,3 +1,5 @@
+import ./kinds { built_in }
+
 expect Lineup([]).pages_needed() == 3
 
 test "a puzzle brings an answer page with it, and an advertisement doesn't" {
@@ -12,8 +14,8 @@ test "solutions share a page until it's full" {
 
 // The claims take these sizes as given, so only a test can notice a slip in the table.
 test "each kind has its size, and so has its solution" {
-  spaces = Kind.all.map(kind => (kind, Lineup([kind]).space()))
-  expect spaces.map(((kind, space)) => "{kind.label}: {space.body} + {space.answers}") == [
+  spaces = built_in.map(kind => (kind, Lineup([kind]).space()))
+  expect spaces.map(((kind, space)) => "{kind.label()}: {space.body} + {space.answers}") == [
     "Mini crossword: 4 + 2",
     "Classic crossword: 8 + 4",
     "Jumbo crossword: 16 + 8",
@@ -27,8 +29,8 @@ test "each kind has its size, and so has its solution" {
 }
 
 test "one of everything" {
-  expect Lineup(Kind.all).space() == Space { body: 84, answers: 21 }
-  expect Lineup(Kind.all).pages_needed() == 3 + 6 + 2
+  expect Lineup(built_in).space() == Space { body: 84, answers: 21 }
+  expect Lineup(built_in).pages_needed() == 3 + 6 + 2
 }
 
 test "removing a kind takes its newest piece, and that id isn't used again" {

@@ -1,6 +1,6 @@
 // What else would fit in the pages that are already paid for.
 import ./job { Usd }
-import ./kinds { Kind, page_cells }
+import ./kinds { Kind, built_in, page_cells }
 import ./lineup { Lineup, Piece, Space }
 import ./tariff { Tariff, max_pages }
 
@@ -58,14 +58,14 @@ pub proof fn free_pieces_cost_nothing(
   }
 
   same_kind_adds_up(added, kind)
-  prove after.space().body == before.space().body + added.size * kind.share.cells
+  prove after.space().body == before.space().body + added.size * kind.share().cells
   prove after.space().answers == before.space().answers + added.size * kind.answer_cells()
   prove after.space() == before.space().plus(kind, added.size)
 }
 
 proof fn same_kind_adds_up(pieces: [Piece], kind: Kind) {
   require every piece in pieces { piece.kind == kind }
-  claim pieces.sum(piece => piece.kind.share.cells) == pieces.size * kind.share.cells
+  claim pieces.sum(piece => piece.kind.share().cells) == pieces.size * kind.share().cells
   claim pieces.sum(piece => piece.kind.answer_cells()) == pieces.size * kind.answer_cells()
 
   if pieces.size > 0 { same_kind_adds_up(pieces[..pieces.size - 1], kind) }
@@ -77,7 +77,7 @@ pub data Lot { key kind: Kind, count: Size }
 pub fn free_lots(tariff: Tariff, space: Space) -> List<Lot> {
   // It has just the kinds of puzzle that are free, in the catalog's order, each with its own count.
   claim result.map(lot => lot.kind)
-    == Kind.all.filter(kind => kind.is_puzzle() and outlook(tariff, space, kind) is :free(_))
+    == built_in.filter(kind => kind.is_puzzle() and outlook(tariff, space, kind) is :free(_))
   claim every lot in result { outlook(tariff, space, lot.kind) == :free(lot.count) }
 
   // Adding any one lot leaves the whole quote as it is.
@@ -86,9 +86,9 @@ pub fn free_lots(tariff: Tariff, space: Space) -> List<Lot> {
   }
 
   var lots = List<Lot>()
-  for at, kind in Kind.all {
+  for at, kind in built_in {
     invariant lots.map(lot => lot.kind)
-      == Kind.all[..at].filter(it => it.is_puzzle() and outlook(tariff, space, it) is :free(_))
+      == built_in[..at].filter(it => it.is_puzzle() and outlook(tariff, space, it) is :free(_))
 
     if kind.is_puzzle() and outlook(tariff, space, kind) is :free(count) {
       lots.push(Lot { kind, count })

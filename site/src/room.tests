@@ -55,7 +55,7 @@ test "filling only adds puzzles, and leaves room for no other" (job: Job, kinds:
   full = filled(Lineup(kinds), tariff)
   expect full.pieces[..kinds.size] == Lineup(kinds).pieces
   expect full.pieces[kinds.size..].all(piece => piece.kind.is_puzzle())
-  for kind in Kind.all.filter(kind => kind.is_puzzle()) {
+  for kind in built_in.filter(kind => kind.is_puzzle()) {
     expect outlook(tariff, full.space(), kind) is not :free(_)
   }
 }

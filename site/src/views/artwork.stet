@@ -4,7 +4,7 @@ import ../art/maze { Maze }
 import ../lineup { Piece }
 
 pub view Artwork(piece: Piece, is_solved: Bool = false) {
-  match piece.kind.family {
+  match piece.kind.family() {
     :crossword => <CrosswordGrid grid={crossword_for(piece)} is_solved={is_solved}/>
     :maze => <MazeGrid maze={maze_for(piece)} is_solved={is_solved}/>
     :advert => <Advert id={piece.id}/>
@@ -12,7 +12,7 @@ pub view Artwork(piece: Piece, is_solved: Bool = false) {
 }
 
 pub fn crossword_for(piece: Piece) -> Crossword {
-  side = match piece.kind.share {
+  side = match piece.kind.share() {
     :whole => 15
     :half => 11
     else => 7
@@ -22,7 +22,7 @@ pub fn crossword_for(piece: Piece) -> Crossword {
 }
 
 fn maze_for(piece: Piece) -> Maze {
-  (width, height) = match piece.kind.share {
+  (width, height) = match piece.kind.share() {
     :whole => (16, 22)
     :half => (15, 10)
     else => (7, 10)

@@ -2,7 +2,7 @@
 import icons { Icon }
 import ../desk
 import ../job { Quantity }
-import ../kinds { Family, Kind }
+import ../kinds { Family, Kind, built_in }
 import ../room
 import ../wording { dollars, space_taken }
 import ./refusals { count_label, refuse }
@@ -13,7 +13,7 @@ pub view Catalog() {
       <section data-family={family}>
         <h2>{family.label}</h2>
         <ul>
-          for kind in Kind.all.filter(kind => kind.family == family) { <Entry kind={kind}/> }
+          for kind in built_in.filter(kind => kind.family() == family) { <Entry kind={kind}/> }
         </ul>
       </section>
     }
@@ -33,9 +33,9 @@ view Entry(kind: Kind) {
   }
 
   <li>
-    <span class="glyph" data-share={kind.share}></span>
+    <span class="glyph" data-share={kind.share()}></span>
     <div class="words">
-      <strong>{kind.label}</strong>
+      <strong>{kind.label()}</strong>
       <small>{space_taken(kind)}</small>
       <small class="outlook" class.free={@outlook is :free(_)}>
         match @outlook {
@@ -48,7 +48,7 @@ view Entry(kind: Kind) {
     <div class="stepper">
       <button
         class="icon small ghost"
-        aria-label="Remove {kind.label}"
+        aria-label="Remove {kind.label()}"
         disabled={@count == 0}
         on.click={desk.change(it => it.lineup.remove_last(kind))}
       >
@@ -63,7 +63,7 @@ view Entry(kind: Kind) {
       />
       <button
         class="icon small"
-        aria-label="Add {kind.label}"
+        aria-label="Add {kind.label()}"
         disabled={@outlook is :unprintable}
         on.click={desk.add(kind)}
       >

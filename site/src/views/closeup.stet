@@ -27,8 +27,8 @@ pub view Closeup(placed: Placed) {
         ". Dropping it alone would save nothing."
       }
     </p>
-    <div class="proof" data-family={@piece.kind.family}>
-      if @piece.kind.family == :crossword {
+    <div class="proof" data-family={@piece.kind.family()}>
+      if @piece.kind.family() == :crossword {
         grid = crossword_for(@piece)
         <div class="picture">
           <CrosswordGrid grid={grid} is_solved={@is_solved} has_numbers={true}/>

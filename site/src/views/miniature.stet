@@ -50,7 +50,7 @@ view Tile(placed: Placed, slot: Slot, is_answer: Bool = false) {
     class.strip={slot.columns > slot.rows}
     style.grid-row="{slot.row + 1} / span {slot.rows}"
     style.grid-column="{slot.column + 1} / span {slot.columns}"
-    data-family={@piece.kind.family}
+    data-family={@piece.kind.family()}
     data-tip={@name}
     aria-label={@name}
     on.click={desk.open(@piece.id)}
@@ -60,6 +60,6 @@ view Tile(placed: Placed, slot: Slot, is_answer: Bool = false) {
     on.blur={@pointed_id = none}
   >
     <Artwork piece={@piece} is_solved={is_answer}/>
-    if @piece.kind.family == :crossword and not is_answer { <span class="small-print"></span> }
+    if @piece.kind.family() == :crossword and not is_answer { <span class="small-print"></span> }
   </button>
 }

@@ -51,7 +51,7 @@ view FreeRoom() {
     } else {
       <p>"There's room for any one of these lots, answers included."</p>
       <ul>
-        for lot in desk.free_lots { <li><b>{lot.count}</b> " × {lot.kind.label}"</li> }
+        for lot in desk.free_lots { <li><b>{lot.count}</b> " × {lot.kind.label()}"</li> }
       </ul>
       <button class="primary" on.click={desk.fill()}>"Fill the spare room"</button>
     }

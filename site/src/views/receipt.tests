@@ -5,7 +5,7 @@ import ../issue { Issue }
 import ../job { Fold, Job, Offer, Order, Post, Printer }
 import ../lineup { Lineup }
 import ../model
-import ../kinds
+import ../kinds { built_in }
 
 with test_tabs
 
@@ -23,8 +23,8 @@ fn money(cents: Int) -> Text { "${(cents / 100).with_commas()}.{(cents % 100).ze
 
 // Reads the page count, the bill, and each promise about what more would cost.
 fn compare_with_model(tab: BrowserTab, job: Job, kinds: [kinds.Kind]) {
-  for kind in kinds.Kind.all {
-    expect tab.value("{kind.label} count") == "{kinds.count(it => it == kind)}"
+  for kind in built_in {
+    expect tab.value("{kind.label()} count") == "{kinds.count(it => it == kind)}"
   }
 
   costings = model.every_costing(job)
@@ -41,12 +41,12 @@ fn compare_with_model(tab: BrowserTab, job: Job, kinds: [kinds.Kind]) {
   expect tied.map(it => it.charges.map(money)).has(tab.texts(css(".charges dd")))
 
   var outlooks = List<Text>(), lots = List<Text>()
-  for kind in kinds.Kind.all {
+  for kind in built_in {
     var free = 0
     while model.pages_needed(kinds + List.filled(free + 1, kind)) <= best.pages { free += 1 }
     if free > 0 {
       outlooks.push("{free} more for free")
-      if kind.family != :advert { lots.push("{free} × {kind.label}") }
+      if kind.family() != :advert { lots.push("{free} × {kind.label()}") }
     } else if model.best(costings, model.pages_needed(kinds + [kind])) is some(next) {
       outlooks.push("Next adds {money(next.cents() - best.cents())}")
     } else {
@@ -71,19 +71,19 @@ fn try_edits(take job: Job, take kinds: List<kinds.Kind>, edits: [Edit]) {
     match step {
       :add(kind) => if model.best(model.every_costing(job), model.pages_needed(kinds + [kind]))
           is none {
-        expect tab.is_disabled("Add {kind.label}")
+        expect tab.is_disabled("Add {kind.label()}")
       } else {
-        tab.click("Add {kind.label}")
+        tab.click("Add {kind.label()}")
         kinds.push(kind)
       }
       :remove(kind) => if kinds.find(kind) is some(at) {
-        tab.click("Remove {kind.label}")
+        tab.click("Remove {kind.label()}")
         _ = kinds.remove(at)
       } else {
-        expect tab.is_disabled("Remove {kind.label}")
+        expect tab.is_disabled("Remove {kind.label()}")
       }
       :set_count(kind, count) => {
-        tab.type("{kind.label} count", "{count}")
+        tab.type("{kind.label()} count", "{count}")
         tab.press("enter")
         kinds = kinds.filter(it => it != kind) + List.filled(count, kind)
       }

@@ -3,15 +3,15 @@ import notices { Notices }
 import widgets/toasts
 import ../desk
 import ../figures { Figure }
-import ../kinds { Kind }
+import ../kinds { Kind, built_in }
 import ../room
 import ../tariff { max_pages }
 
-pub fn count_label(kind: Kind) -> Text { "{kind.label} count" }
+pub fn count_label(kind: Kind) -> Text { "{kind.label()} count" }
 
 // Finds the field whose label begins the text, since a notice has nothing else to say which it is.
 fn allowed_in(text: Str) -> Text? {
-  if Kind.all.first_where(kind => text.starts_with(count_label(kind))) is some(kind) {
+  if built_in.first_where(kind => text.starts_with(count_label(kind))) is some(kind) {
     most = room.largest_count(desk.lineup, kind)
     return "Enter a whole number from 0 to {most}. More won't fit in {max_pages} pages, the most that the printer binds."
   }
