@@ -5,7 +5,6 @@ import ./flatplan { Flatplan }
 import ./issue { Issue, read_saved, sample }
 import ./job { Job }
 import ./kinds { Kind }
-import ./lineup { Lineup }
 import ./room
 import ./tariff { Tariff }
 
@@ -96,4 +95,8 @@ pub fn fill() {
 }
 
 // The order and the prices stay, since the next issue is likely to have the same ones.
-pub fn clear() { change(it => it.lineup = Lineup([])) }
+pub fn clear() { change(it => it.lineup.start_over([])) }
+
+pub fn use_sample() {
+  change(it => it.lineup.start_over(sample.lineup.pieces.map(piece => piece.kind)))
+}

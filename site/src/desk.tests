@@ -1,5 +1,6 @@
 import json
 import test_tabs { BrowserTab, TabStorageArea, css, open_blank_tab, open_tab }
+import ./lineup { Lineup }
 
 with test_tabs
 
@@ -276,10 +277,11 @@ test "an issue that was saved in whole cents has the same pieces, figures and to
   expect tab.texts(css(".charges dd, .total dd"))
     == ["$98.72", "$80.22", "$59.01", "$53.92", "$34.14", "$46.69", "$768.96", "$1,141.66"]
 
-  // Saved again, it differs only in its version and its trailing zeros.
+  // Saved again, it differs only in its version, its trailing zeros and its empty catalog.
   for label in ["Add Pocket maze", "Undo"] { tab.click(label) }
   expect tab.stored(:unsent, "issue")?.replace(`"stet_version":2,`, "")
     == whole_cents_issue.trim()
+      .replace(`"next_id":29`, `"next_id":29,"catalog":{"designs":[]}`)
       .replace(":1.37,", ":1.370,")
       .replace(`"spoilage":7,`, `"spoilage":7.00,`)
       .replace(":0.57,", ":0.570,")

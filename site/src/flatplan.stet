@@ -119,7 +119,7 @@ fn place_all(pieces: [Piece], first_answer_page: Int) -> List<Placed> {
       piece,
       number: pieces[..at].count(earlier => earlier.kind == piece.kind) + 1,
       slot: body.place(piece.kind.share()),
-      answer: piece.kind.answer().map(share => answers.place(share)),
+      answer: piece.kind.answer().map(density => answers.place(density.share)),
     })
   }
 

@@ -1,4 +1,4 @@
-import ./kinds { Kind }
+import ./specimens { Sketch }
 
 test "a small piece goes back to fill an earlier gap" {
   plan = Flatplan(Lineup([:mini_crossword, :giant_maze, :half_ad, :pocket_maze]), 8)
@@ -20,10 +20,10 @@ fn occupy(edit used: Set<(Int, Int, Int)>, slot: Slot) {
 }
 
 test "every piece and solution has its own space, in the pages counted for it" (
-  kinds: List<Kind>,
+  sketch: Sketch,
   spare: u8,
 ) {
-  lineup = Lineup(kinds)
+  lineup = sketch.lineup()
   plan = Flatplan(lineup, lineup.pages_needed() + spare)
   expect plan.placed.map(placed => placed.piece) == lineup.pieces
 

@@ -16,6 +16,7 @@ pub fn read_saved(text: Str) -> Issue? {
     none => result is none
     some(saved) => result is some(issue)
       and issue == Issue { ..saved, lineup: issue.lineup }
+      and issue.lineup.catalog == saved.lineup.catalog
       and issue.lineup.pieces.map(piece => piece.kind)
         == saved.lineup.pieces.map(piece => piece.kind)
       and if saved.lineup.has_ids_to_spare() { issue == saved }
@@ -23,17 +24,22 @@ pub fn read_saved(text: Str) -> Issue? {
 
   issue = try json.try_decode<Issue>(text)
   if issue.lineup.has_ids_to_spare() { return issue }
-  Issue { ..issue, lineup: Lineup(issue.lineup.pieces.map(piece => piece.kind)) }
+  kinds = issue.lineup.pieces.map(piece => piece.kind)
+  Issue { ..issue, lineup: Lineup(kinds, catalog: issue.lineup.catalog) }
 }
 
 // Advertisers pay by the page. That's kept off the bill, whose total a free piece mustn't change.
 pub fn Issue.ad_income(self) -> Usd {
-  spec adverts = @lineup.pieces.filter(piece => piece.kind.family() == :advert)
+  spec adverts = @lineup.pieces.filter(piece => piece.kind.purpose() == :advert)
   spec sold = adverts.sum(piece => piece.kind.share().cells)
   claim result.units == nearest(@ad_page_price.units * sold, page_cells)
 
-  cells =
-    @lineup.pieces.sum(piece => if piece.kind.is_puzzle() { 0 } else { piece.kind.share().cells })
+  cells = @lineup.pieces.sum(piece => if piece.kind.purpose() == :advert {
+    piece.kind.share().cells
+  } else {
+    0
+  })
+
   (@ad_page_price * cells).div(page_cells, :half_up)
 }
 

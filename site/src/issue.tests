@@ -1,3 +1,6 @@
+import ./kinds { Design }
+import ./specimens { Sketch, anagram, letters, lineup_of }
+
 test "an issue reads back as it was saved, with the ids that its pictures depend on" {
   var issue = copy sample
   issue.lineup.remove(2)
@@ -7,4 +10,27 @@ test "an issue reads back as it was saved, with the ids that its pictures depend
 test "any rates read back exactly" (job: Job) {
   issue = Issue { ..sample, job }
   expect read_saved(json.encode(issue)) == issue
+}
+
+test "any kinds read back, with their pieces" (sketch: Sketch) {
+  issue = Issue { title: "", lineup: sketch.lineup() }
+  expect read_saved(json.encode(issue)) == issue
+}
+
+test "the publisher's kinds are kept when the pieces get new ids" {
+  issue = Issue { title: "", lineup: lineup_of([:own(letters)]) }
+  text = json.encode(issue).replace(`"next_id":2`, `"next_id":72057594037927936`)
+  expect text != json.encode(issue) and read_saved(text) == issue
+}
+
+test "a saved issue whose kinds break a rule can't be read" {
+  text = json.encode(Issue { title: "", lineup: lineup_of([:own(letters), :own(anagram)]) })
+  expect read_saved(text.replace("Letters", each("", "ANAGRAM", "Giant maze"))) is none
+  expect read_saved(text.replace(`{"own":{"name":"Letters"`, `{"own":{"name":"Stray"`)) is none
+}
+
+test "only advertisements earn income" {
+  small_ad = Design { name: "Small ad", purpose: :advert, share: :eighth }
+  lineup = lineup_of([:own(letters), :own(anagram), :own(small_ad)])
+  expect Issue { title: "", lineup }.ad_income() == 56.25
 }

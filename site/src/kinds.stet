@@ -15,10 +15,29 @@ pub table Share | cells: Cells | label: Str {
   whole         | 16           | "1"
 }
 
+// Only an answer can be as small as a sixteenth.
+pub type PieceShare = Share where it != :sixteenth
+
+// How many answers go to a page.
+pub table Density | count: Int | share: Share {
+  one             | 1          | :whole
+  two             | 2          | :half
+  four            | 4          | :quarter
+  eight           | 8          | :eighth
+  sixteen         | 16         | :sixteenth
+}
+
+pub type Purpose = puzzle(Density) | advert | editorial
+
+// A kind that the publisher has defined.
+pub data Design { name: Text, purpose: Purpose, share: PieceShare }
+
+// How a kind is drawn, and where it's listed.
 pub table Family | label: Str {
   crossword      | "Crosswords"
   maze           | "Mazes"
   advert         | "Advertisements"
+  own            | "My kinds"
 }
 
 pub type Kind =
@@ -31,6 +50,7 @@ pub type Kind =
   | quarter_ad
   | half_ad
   | full_ad
+  | own(Design)
 
 pub Kind is Json
 
@@ -39,30 +59,33 @@ pub const built_in: List<Kind> = [
   :quarter_ad, :half_ad, :full_ad,
 ]
 
-table traits(kind: Kind) -> (Str, Family, Share, Share?) {
-  :mini_crossword    => ("Mini crossword", :crossword, :quarter, :eighth)
-  :classic_crossword => ("Classic crossword", :crossword, :half, :quarter)
-  :jumbo_crossword   => ("Jumbo crossword", :crossword, :whole, :half)
-  :pocket_maze       => ("Pocket maze", :maze, :quarter, :sixteenth)
-  :garden_maze       => ("Garden maze", :maze, :half, :eighth)
-  :giant_maze        => ("Giant maze", :maze, :whole, :quarter)
-  :quarter_ad        => ("Quarter-page ad", :advert, :quarter, none)
-  :half_ad           => ("Half-page ad", :advert, :half, none)
-  :full_ad           => ("Full-page ad", :advert, :whole, none)
+table traits(kind: Kind) -> (Str, Family, PieceShare, Purpose) {
+  :mini_crossword    => ("Mini crossword", :crossword, :quarter, :puzzle(:eight))
+  :classic_crossword => ("Classic crossword", :crossword, :half, :puzzle(:four))
+  :jumbo_crossword   => ("Jumbo crossword", :crossword, :whole, :puzzle(:two))
+  :pocket_maze       => ("Pocket maze", :maze, :quarter, :puzzle(:sixteen))
+  :garden_maze       => ("Garden maze", :maze, :half, :puzzle(:eight))
+  :giant_maze        => ("Giant maze", :maze, :whole, :puzzle(:four))
+  :quarter_ad        => ("Quarter-page ad", :advert, :quarter, :advert)
+  :half_ad           => ("Half-page ad", :advert, :half, :advert)
+  :full_ad           => ("Full-page ad", :advert, :whole, :advert)
+  :own(design)       => (design.name, :own, design.share, design.purpose)
 }
 
 pub fn Kind.label(self) -> Str { traits(self).0 }
 pub fn Kind.family(self) -> Family { traits(self).1 }
-pub fn Kind.share(self) -> Share { traits(self).2 }
+pub fn Kind.share(self) -> PieceShare { traits(self).2 }
+pub fn Kind.purpose(self) -> Purpose { traits(self).3 }
 
-// The share of a page that a puzzle's solution takes in the back.
-pub fn Kind.answer(self) -> Share? { traits(self).3 }
+pub fn Kind.is_puzzle(self) -> Bool { @purpose() is :puzzle(_) }
 
-pub fn Kind.is_puzzle(self) -> Bool { @family() != :advert }
+pub fn Kind.answer(self) -> Density? {
+  if @purpose() is :puzzle(density) { density } else { none }
+}
 
 pub fn Kind.answer_cells(self) -> Cells {
   // Every puzzle has space for its solution, and nothing else does.
   claim (result > 0) == @is_puzzle()
 
-  @answer()?.cells else 0
+  @answer()?.share.cells else 0
 }

@@ -1,6 +1,8 @@
 // The pieces that the publisher has picked, and the pages that they need.
 import json { Json }
-import ./kinds { Kind, page_cells }
+import ./catalog { Catalog, Refusal, is_free }
+import ./kinds { Design, Kind, page_cells }
+import ./tariff { max_pages }
 
 // Every issue has a front cover, a contents page and a back cover.
 pub const fixed_pages = 3
@@ -31,21 +33,28 @@ pub fn Space.plus(self, kind: Kind, count: Size = 1) -> Space {
 
 pub data Piece { key id: Size, kind: Kind }
 
-pub type Lineup { pub readonly pieces: List<Piece>, next_id: Size }
+pub type Lineup {
+  pub readonly pieces: List<Piece>,
+  next_id: Size,
+  pub readonly catalog: Catalog = Catalog(),
+}
+  // No piece is left with a kind that has since been changed or deleted.
+  claim every piece in @pieces { @catalog.has(piece.kind) }
   // No two pieces have the same id.
   claim every piece in @pieces { piece.id < @next_id }
-  // allow(slow-guard): The thickest magazine holds only a few hundred pieces.
+  // allow(slow-guard): The thickest magazine holds only 1,256 pieces.
   claim every later in 0..@pieces.size {
     every earlier in 0..later { @pieces[earlier].id < @pieces[later].id }
   }
 
 pub Lineup is Json
 
-pub fn Lineup.new(kinds: [Kind]) -> Lineup {
-  claim result.pieces.map(piece => piece.kind) == kinds
+pub fn Lineup.new(kinds: [Kind], take catalog: Catalog = Catalog()) -> Lineup {
+  require every kind in kinds { catalog.has(kind) }
+  claim result.pieces.map(piece => piece.kind) == kinds and result.catalog == catalog
   claim result.has_ids_to_spare()
 
-  var lineup = Lineup { pieces: [], next_id: 1 }
+  var lineup = Lineup { pieces: [], next_id: 1, catalog }
   for kind in kinds { lineup.add(kind) }
   lineup
 }
@@ -95,6 +104,8 @@ pub spec fn of_kind(pieces: [Piece], kind: Kind) -> [Piece] {
 }
 
 pub fn Lineup.add(edit self, kind: Kind) {
+  require @catalog.has(kind)
+  claim @catalog == old @catalog
   claim @pieces == old @pieces + [Piece { id: old @next_id, kind }]
   claim @space() == (old @space()).plus(kind)
 
@@ -109,12 +120,15 @@ pub fn Lineup.remove(edit self, id: Int) {
 
   // All the other pieces stay, in their order.
   claim @pieces == (old @pieces).filter(piece => piece.id != id)
+  claim @catalog == old @catalog
 
   at = @pieces.find_where(piece => piece.id == id) else return
   _ = @pieces.remove(at)
 }
 
 pub fn Lineup.set_count(edit self, kind: Kind, wanted: Size) {
+  require @catalog.has(kind)
+  claim @catalog == old @catalog
   claim @count(kind) == wanted
   claim apart_from(@pieces, kind) == apart_from(old @pieces, kind)
 
@@ -140,10 +154,65 @@ pub fn Lineup.set_count(edit self, kind: Kind, wanted: Size) {
 }
 
 pub fn Lineup.remove_last(edit self, kind: Kind) {
+  claim @catalog == old @catalog
   claim @count(kind) == max(old @count(kind) - 1, 0)
   claim apart_from(@pieces, kind) == apart_from(old @pieces, kind)
   claim of_kind(@pieces, kind).is_prefix_of(of_kind(old @pieces, kind))
 
   id = @pieces.last_where(piece => piece.kind == kind)?.id else return
   @remove(id)
+}
+
+// The publisher's own kinds stay, since the next issue is likely to use them too.
+pub fn Lineup.start_over(edit self, kinds: [Kind]) {
+  require every kind in kinds { @catalog.has(kind) }
+  claim @pieces.map(piece => piece.kind) == kinds and @catalog == old @catalog
+
+  self = Lineup(kinds, catalog: @catalog)
+}
+
+pub fn Lineup.create_kind(edit self, design: Design) fails Refusal {
+  claim @pieces == old @pieces
+  claim if fails {
+    self == old self
+  } else {
+    @catalog.designs == old @catalog.designs + [design] and @count(:own(design)) == 0
+  }
+
+  @catalog.create(design)
+}
+
+// The same pieces, where those of one kind have become another.
+pub spec fn recast(pieces: [Piece], before: Kind, after: Kind) -> [Piece] {
+  pieces.map(piece => if piece.kind == before { Piece { ..piece, kind: after } } else { piece })
+}
+
+pub fn Lineup.change_kind(edit self, before: Design, after: Design) fails Refusal {
+  claim if fails { self == old self }
+  claim if succeeds { @pages_needed() <= max_pages }
+
+  // The kind keeps its place in the catalog, and its pieces keep theirs.
+  claim if succeeds {
+    @pieces == recast(old @pieces, :own(before), :own(after))
+      and (old @catalog.designs).find(before) is some(at)
+      and @catalog.designs == (old @catalog.designs).with_item_at(at, after)
+  }
+
+  var catalog = @catalog
+  catalog.change(@catalog.designs.find(before) else fail Refusal.gone, after)
+  pieces = @pieces.map(piece => {
+    if piece.kind == :own(before) { Piece { ..piece, kind: :own(after) } } else { piece }
+  })
+
+  changed = Lineup { pieces, next_id: @next_id, catalog }
+  if changed.pages_needed() > max_pages { fail Refusal.too_thick(changed.pages_needed()) }
+  self = changed
+}
+
+pub fn Lineup.delete_kind(edit self, design: Design) {
+  claim @pieces == apart_from(old @pieces, :own(design))
+  claim @catalog.designs == (old @catalog.designs).filter(other => other != design)
+
+  @pieces.retain(piece => piece.kind != :own(design))
+  @catalog.delete(design)
 }

@@ -1,4 +1,5 @@
 import ./kinds { built_in }
+import ./specimens { anagram, letters, lineup_of }
 
 expect Lineup([]).pages_needed() == 3
 
@@ -48,4 +49,22 @@ test "a lower count drops the newest of that kind, and a higher one adds at the 
   expect lineup.pieces.map(piece => piece.id) == [1, 2, 4]
   lineup.set_count(:giant_maze, 3)
   expect lineup.pieces.map(piece => piece.id) == [1, 2, 4, 6, 7]
+}
+
+test "changing a kind changes all its pieces, and deleting it removes them" {
+  var lineup = lineup_of([:own(anagram), :half_ad, :own(anagram)])
+  lineup.change_kind(anagram, letters)
+  expect lineup == lineup_of([:own(letters), :half_ad, :own(letters)])
+  expect lineup.change_kind(anagram, letters) fails Refusal.gone
+
+  lineup.delete_kind(letters)
+  expect lineup.pieces == [Piece { id: 2, kind: :half_ad }] and lineup.catalog == Catalog()
+}
+
+test "a change may need 160 pages, but not 161" {
+  var lineup = lineup_of(List.filled(158, Kind.own(anagram)))
+  expect lineup.change_kind(anagram, letters) fails Refusal.too_thick(161)
+  lineup.remove_last(:own(anagram))
+  lineup.change_kind(anagram, letters)
+  expect lineup.pages_needed() == 160
 }

@@ -27,6 +27,7 @@ table sixteenths(kind: Kind) -> (Int, Int) {
   :quarter_ad        => (4, 0)
   :half_ad           => (8, 0)
   :full_ad           => (16, 0)
+  :own(_)            => panic("the page doesn't offer these yet")
 }
 
 pub fn pages_needed(kinds: [Kind]) -> Int {

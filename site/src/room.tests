@@ -1,4 +1,5 @@
 import ./job { Job }
+import ./specimens { Sketch, picked }
 
 const usual = Tariff(Job {})
 
@@ -26,12 +27,14 @@ fn total(tariff: Tariff, lineup: Lineup) -> Usd? { tariff.quote_for(lineup.pages
 
 test "adding pieces does what the outlook said" (
   job: Job,
-  kinds: List<Kind>,
-  kind: Kind,
+  sketch: Sketch,
+  pick: u8,
   full_pages: u8,
 ) {
   tariff = Tariff(job)
-  var lineup = Lineup(kinds + List.filled(full_pages, Kind.full_ad))
+  var lineup = sketch.lineup()
+  for _ in 0..full_pages { lineup.add(:full_ad) }
+  kind = picked(lineup, pick)
   before = total(tariff, lineup)
   said = outlook(tariff, lineup.space(), kind)
   lineup.add(kind)
@@ -50,21 +53,23 @@ test "adding pieces does what the outlook said" (
   }
 }
 
-test "filling only adds puzzles, and leaves room for no other" (job: Job, kinds: List<Kind>) {
-  tariff = Tariff(job)
-  full = filled(Lineup(kinds), tariff)
-  expect full.pieces[..kinds.size] == Lineup(kinds).pieces
-  expect full.pieces[kinds.size..].all(piece => piece.kind.is_puzzle())
+test "filling only adds puzzles, and leaves room for no other" (job: Job, sketch: Sketch) {
+  (tariff, lineup) = (Tariff(job), sketch.lineup())
+  full = filled(lineup, tariff)
+  expect full.pieces[..lineup.pieces.size] == lineup.pieces
+  expect full.pieces[lineup.pieces.size..].all(piece => piece.kind.is_puzzle())
   for kind in built_in.filter(kind => kind.is_puzzle()) {
     expect outlook(tariff, full.space(), kind) is not :free(_)
   }
 }
 
-test "dropping a piece saves what was said" (job: Job, kinds: List<Kind>) {
-  (tariff, lineup) = (Tariff(job), Lineup(kinds))
+test "dropping a piece saves what was said" (job: Job, sketch: Sketch) {
+  (tariff, lineup) = (Tariff(job), sketch.lineup())
+  kinds = lineup.pieces.map(piece => piece.kind)
   before = total(tariff, lineup) else return
   for at, piece in lineup.pieces {
-    after = total(tariff, Lineup(kinds[..at] + kinds[at + 1..])) else panic("fewer pieces fit too")
+    others = Lineup(kinds[..at] + kinds[at + 1..], catalog: lineup.catalog)
+    after = total(tariff, others) else panic("fewer pieces fit too")
     expect saving(tariff, lineup, piece.id) == before - after
   }
 }

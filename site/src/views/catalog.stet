@@ -9,11 +9,13 @@ import ./refusals { count_label, refuse }
 
 pub view Catalog() {
   <div class="catalog">
-    for family in Family.all {
+    for family in Family.all.filter(family => family != :own) {
       <section data-family={family}>
         <h2>{family.label}</h2>
         <ul>
-          for kind in built_in.filter(kind => kind.family() == family) { <Entry kind={kind}/> }
+          for kind in built_in.filter(kind => kind.family() == family) key kind.label() {
+            <Entry kind={kind}/>
+          }
         </ul>
       </section>
     }

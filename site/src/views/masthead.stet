@@ -4,7 +4,6 @@ import icons { Icon }
 import widgets/menus { Menu, MenuItem }
 import ../bill
 import ../desk
-import ../issue { sample }
 import ../quote { Quote }
 
 fn download(quote: Quote) {
@@ -35,9 +34,7 @@ pub view Masthead() {
           <hr/>
         }
         <MenuItem on.click={desk.clear()}>"Remove every piece"</MenuItem>
-        <MenuItem on.click={desk.change(it => it.lineup = sample.lineup)}>
-          "Use the sample's pieces"
-        </MenuItem>
+        <MenuItem on.click={desk.use_sample()}>"Use the sample's pieces"</MenuItem>
       </Menu>
     </div>
   </header>

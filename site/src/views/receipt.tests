@@ -59,8 +59,9 @@ fn compare_with_model(tab: BrowserTab, job: Job, kinds: [kinds.Kind]) {
 }
 
 type Few = Int where 0 <= it <= 9
-type Kinds = List<kinds.Kind> where it.size <= 12
-type Edit = add(kinds.Kind) | remove(kinds.Kind) | set_count(kinds.Kind, Few) | toggle(Fold)
+type BuiltIn = kinds.Kind where it is not :own(_)
+type Kinds = List<BuiltIn> where it.size <= 12
+type Edit = add(BuiltIn) | remove(BuiltIn) | set_count(BuiltIn, Few) | toggle(Fold)
 type Edits = List<Edit> where it.size <= 6
 
 fn try_edits(take job: Job, take kinds: List<kinds.Kind>, edits: [Edit]) {

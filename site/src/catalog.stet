@@ -1,0 +1,102 @@
+// The kinds that the publisher can pick from: the nine that are built in, and then their own.
+import json { Json }
+import unicode
+import ./kinds { Design, Kind, built_in }
+
+pub const max_designs = 12
+pub const max_name_length = 24
+
+// Why a kind can't be created or changed.
+pub type Refusal =
+  | no_name
+  | long_name
+  | name_taken(by: Text)
+  | catalog_full
+  | too_thick(pages: Int)
+  | gone
+
+pub fn has_fair_length(name: Str) -> Bool { 1 <= unicode.grapheme_count(name) <= max_name_length }
+
+pub fn are_alike(name: Str, other: Str) -> Bool {
+  unicode.name_key(name) == unicode.name_key(other)
+}
+
+// The oldest design is first.
+pub type Catalog { pub readonly designs: List<Design> = [] }
+  claim @designs.size <= max_designs
+  claim every design in @designs { has_fair_length(design.name) }
+  // No two kinds have the same name, ignoring case.
+  claim every design in @designs {
+    every kind in built_in { not are_alike(kind.label(), design.name) }
+  }
+  // allow(slow-guard): There are only twelve.
+  claim every later in 0..@designs.size {
+    every earlier in 0..later { not are_alike(@designs[earlier].name, @designs[later].name) }
+  }
+
+pub Catalog is Json
+
+pub fn Catalog.new() -> Catalog { Catalog {} }
+
+pub fn Catalog.kinds(self) -> List<Kind> {
+  claim result == built_in + @designs.map(design => Kind.own(design))
+  claim every kind: Kind { result.has(kind) == @has(kind) }
+
+  built_in + @designs.map(design => Kind.own(design))
+}
+
+pub fn Catalog.has(self, kind: Kind) -> Bool {
+  if kind is :own(design) { @designs.has(design) } else { true }
+}
+
+pub fn Catalog.named(self, name: Str) -> Kind? {
+  @kinds().first_where(kind => kind.label() == name)
+}
+
+pub fn Catalog.create(edit self, design: Design) fails Refusal {
+  claim succeeds == (old @designs.size < max_designs and is_free(design.name, old @designs))
+  claim if fails { self == old self } else { @designs == old @designs + [design] }
+
+  if @designs.size == max_designs { fail Refusal.catalog_full }
+  check_name(design.name, @designs)
+  @designs.push(design)
+}
+
+pub fn Catalog.change(edit self, at: Size, design: Design) fails Refusal {
+  require at < @designs.size
+  claim succeeds == is_free(design.name, (old @designs).without(at))
+  claim if fails { self == old self } else { @designs == (old @designs).with_item_at(at, design) }
+
+  check_name(design.name, @designs[..at] + @designs[at + 1..])
+  @designs[at] = design
+}
+
+pub fn Catalog.delete(edit self, design: Design) {
+  claim @designs == (old @designs).filter(other => other != design)
+
+  at = @designs.find(design) else return
+  _ = @designs.remove(at)
+}
+
+// A kind may have this name, beside the built-in ones and these others.
+pub spec fn is_free(name: Str, others: [Design]) -> Bool {
+  has_fair_length(name)
+    and (every kind in built_in { not are_alike(kind.label(), name) })
+    and every other in others { not are_alike(other.name, name) }
+}
+
+fn check_name(name: Str, others: [Design]) fails Refusal {
+  claim succeeds == is_free(name, others)
+
+  if not has_fair_length(name) {
+    fail if name.is_empty() { Refusal.no_name } else { Refusal.long_name }
+  }
+
+  for kind in built_in {
+    if are_alike(kind.label(), name) { fail Refusal.name_taken(kind.label()) }
+  }
+
+  for other in others {
+    if are_alike(other.name, name) { fail Refusal.name_taken(other.name) }
+  }
+}

@@ -1,0 +1,43 @@
+import ./specimens { anagram, letters }
+
+fn named(name: Str) -> Design { Design { ..letters, name } }
+
+fn catalog_of(names: [Str]) -> Catalog {
+  var catalog = Catalog()
+  for name in names { catalog.create(named(name)) }
+  catalog
+}
+
+test "the publisher's kinds follow the nine, oldest first, and a changed one keeps its place" {
+  var catalog = catalog_of(["Zebra", "Middle", "Apple"])
+  catalog.change(0, anagram)
+  catalog.delete(named("Middle"))
+  expect catalog.kinds()[8..].map(kind => kind.label()) == ["Full-page ad", "Anagram", "Apple"]
+}
+
+test "a name has 1 to 24 characters, however many bytes they take" {
+  letter = each("W", "é", "e\u{301}", "数", "🧩")
+  expect catalog_of([letter, letter.repeat(24)]).designs.size == 2
+  expect catalog_of([letter.repeat(25)]) fails Refusal.long_name
+  expect catalog_of([""]) fails Refusal.no_name
+}
+
+test "a name differs from every other kind's, ignoring case" {
+  expect catalog_of(["giant MAZE"]) fails Refusal.name_taken("Giant maze")
+  expect catalog_of(["Rätsel", each("RÄTSEL", "Ra\u{308}tsel")]) fails Refusal.name_taken("Rätsel")
+
+  var catalog = catalog_of(["Rätsel", "Ratsel"])
+  expect catalog.change(1, named("rätsel")) fails Refusal.name_taken("Rätsel")
+  catalog.change(0, named("rätsel"))
+  expect catalog == catalog_of(["rätsel", "Ratsel"])
+}
+
+test "there's no thirteenth kind until one is deleted" {
+  var catalog = Catalog()
+  for number in 1..=12 { catalog.create(named("{number}")) }
+  expect catalog.create(letters) fails Refusal.catalog_full
+  catalog.change(11, anagram)
+  catalog.delete(named("3"))
+  catalog.create(letters)
+  expect catalog.designs[10..] == [anagram, letters]
+}

@@ -1,0 +1,38 @@
+// Kinds of a publisher's own, for tests to use.
+import ./kinds { Design, Kind, PieceShare, Purpose }
+import ./lineup { Lineup }
+
+pub const anagram = Design { name: "Anagram", purpose: :puzzle(:sixteen), share: :eighth }
+pub const letters = Design { name: "Letters", purpose: :editorial, share: :whole }
+
+pub type Shapes = List<(Purpose, PieceShare)> where it.size <= 12
+
+// Any lineup, in a form that can be generated. Each pick stands for a kind in the catalog.
+pub data Sketch { shapes: Shapes, picks: List<u8> }
+
+pub fn Sketch.lineup(self) -> Lineup {
+  var lineup = Lineup([])
+  for at, (purpose, share) in @shapes {
+    lineup.create_kind(Design { name: "Kind {at + 1}", purpose, share })
+  }
+
+  for pick in @picks { lineup.add(picked(lineup, pick)) }
+  lineup
+}
+
+// Small picks are the commonest, so they stand for the publisher's own kinds.
+pub fn picked(lineup: Lineup, pick: u8) -> Kind {
+  kinds = lineup.catalog.kinds().reversed()
+  kinds[pick % kinds.size]
+}
+
+// Creates each kind where it's first named.
+pub fn lineup_of(kinds: [Kind]) -> Lineup {
+  var lineup = Lineup([])
+  for kind in kinds {
+    if kind is :own(design) and not lineup.catalog.has(kind) { lineup.create_kind(design) }
+    lineup.add(kind)
+  }
+
+  lineup
+}
