@@ -65,23 +65,19 @@ proof fn costs_add_up(batches: [Batch]) {
   if batches.size > 0 { costs_add_up(batches[..batches.size - 1]) }
 }
 
-pub spec fn cells_taken(piece: Piece) -> Int {
-  piece.kind.share().cells + piece.kind.answer_cells()
-}
-
 // Divides a total among the pieces by the space that each takes, counting its answer.
 pub fn shares(total: Usd, pieces: [Piece]) -> List<Usd> {
   claim result.size == pieces.size
   claim pieces.is_empty() or result.sum(share => share.units) == total.units
 
   // Each share is less than a cent from the exact proportion.
-  spec whole = pieces.sum(cells_taken)
+  spec whole = pieces.sum(piece => piece.kind.parts())
   claim every at in 0..pieces.size {
-    -whole < result[at].units * whole - total.units * cells_taken(pieces[at]) < whole
+    -whole < result[at].units * whole - total.units * pieces[at].kind.parts() < whole
   }
 
   if pieces.is_empty() { return [] }
-  weights: List<Int> = pieces.map(piece => piece.kind.share().cells + piece.kind.answer_cells())
+  weights: List<Int> = pieces.map(piece => piece.kind.parts())
   total.split_by_weights(weights) else panic("every piece takes some space")
 }
 

@@ -1,6 +1,7 @@
 import ./job { Order, Printer }
 import ./lineup { Lineup }
 import ./model
+import ./specimens { kakuro, letters, lineup_of, sudoku }
 import ./tariff { Tariff }
 
 test "the bill for batches of 32 and 8, worked out by hand" {
@@ -33,6 +34,12 @@ test "a cent that's left over goes to the first of equal pieces" {
   expect shares(1, Lineup([:half_ad, :half_ad, :half_ad]).pieces) == [0.34, 0.33, 0.33]
   expect shares(0, Lineup([:half_ad, :giant_maze]).pieces) == [0, 0]
   expect shares(1, []).is_empty()
+}
+
+// These take 1/2 + 1/9, 1/4 + 1/12 and 1 page, which is as 11 to 6 to 18.
+test "a ninth is a ninth" {
+  pieces = lineup_of([:own(sudoku), :own(kakuro), :own(letters)]).pieces
+  expect shares(35_000, pieces) == [11_000, 6000, 18_000]
 }
 
 fn compare_with_model(job: Job) {

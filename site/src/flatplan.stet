@@ -1,21 +1,18 @@
 // The flatplan, which is a publisher's map of what goes on each page.
-import ./lineup { Lineup, Piece, pages_for }
-import ./packing { Packer, Slot, are_apart }
+import ./answers { is_in_grid, place_answers }
+import ./kinds { Density, Grid }
+import ./lineup { Lineup, Piece, answer_pages_for, grid_pages_for, pages_for }
+import ./packing { Slot, are_apart, pack }
 
 // The body follows the front cover and the contents.
 const first_body_page = 3
 
-pub type Role = front_cover | contents | body | spare | answers | back_cover
+pub type Role = front_cover | contents | body | spare | answers(Grid) | back_cover
 
 // `number` counts the pieces of the same kind, so that each has a name.
 pub data Placed { piece: Piece, number: Int, slot: Slot, answer: Slot? }
 
 pub fn Placed.name(self) -> Text { "{@piece.kind.label()} {@number}" }
-
-// The slot has this many cells, and lies within one of the `count` pages that start at `first`.
-spec fn fits(slot: Slot, cells: Int, first: Int, count: Int) -> Bool {
-  slot.is_on_its_page() and slot.area() == cells and first <= slot.page < first + count
-}
 
 // No two pieces overlap, and no two solutions do.
 pub spec fn none_overlap(placed: [Placed]) -> Bool {
@@ -40,6 +37,23 @@ pub spec fn Flatplan.holds(self, slot: Slot, cells: Int, role: Role) -> Bool {
     and @roles[slot.page - 1] == role
 }
 
+// The slot is just the share of a page that such an answer takes, on a page of its own grid.
+pub spec fn Flatplan.holds_answer(self, slot: Slot, density: Density) -> Bool {
+  is_in_grid(slot, density.grid)
+    and slot.area() * density.count == density.grid.cells()
+    and 1 <= slot.page <= @roles.size
+    and @roles[slot.page - 1] == :answers(density.grid)
+}
+
+// The grids follow one another, and the last ends just before the back cover.
+pub spec fn first_page_of(grid: Grid, pieces: [Piece], pages: Int) -> Int {
+  match grid {
+    :plain => pages - answer_pages_for(pieces)
+    :thirds => pages - grid_pages_for(pieces, :thirds) - grid_pages_for(pieces, :ninths)
+    :ninths => pages - grid_pages_for(pieces, :ninths)
+  }
+}
+
 // The spare pages go between the body and the answers, so that the answers stay in the back.
 pub fn Flatplan.new(lineup: Lineup, pages: Int) -> Flatplan {
   require pages >= lineup.pages_needed()
@@ -51,7 +65,7 @@ pub fn Flatplan.new(lineup: Lineup, pages: Int) -> Flatplan {
   claim every it in result.placed { result.holds(it.slot, it.piece.kind.share().cells, :body) }
   claim every it in result.placed {
     match it.answer {
-      some(slot) => result.holds(slot, it.piece.kind.answer_cells(), :answers)
+      some(slot) => it.piece.kind.answer() is some(density) and result.holds_answer(slot, density)
       none => not it.piece.kind.is_puzzle()
     }
   }
@@ -59,9 +73,14 @@ pub fn Flatplan.new(lineup: Lineup, pages: Int) -> Flatplan {
   claim none_overlap(result.placed)
 
   // The answer pages are the last before the back cover.
-  spec answer_pages = pages_for(lineup.pieces.sum(piece => piece.kind.answer_cells()))
-  claim every at in 0..pages {
-    (result.roles[at] == :answers) == (pages - 1 - answer_pages <= at < pages - 1)
+  spec answer_pages = answer_pages_for(lineup.pieces)
+  claim every grid: Grid {
+    every at in 0..pages {
+      (result.roles[at] == :answers(grid))
+        == (0
+          <= at + 1 - first_page_of(grid, lineup.pieces, pages)
+          < grid_pages_for(lineup.pieces, grid))
+    }
   }
 
   // The covers and the contents keep their pages, and just the pages that nothing needs are spare.
@@ -77,58 +96,31 @@ pub fn Flatplan.new(lineup: Lineup, pages: Int) -> Flatplan {
   var roles: List<Role> = [:front_cover, :contents]
   roles.grow_by(space.body_pages(), :body)
   roles.grow_by(pages - space.pages(), :spare)
-  roles.grow_by(space.answer_pages(), :answers)
+
+  pieces = lineup.pieces
+  var answers = List<List<Slot?>>()
+  for grid in Grid.all {
+    answers.push(place_answers(pieces, grid, roles.size + 1))
+    roles.grow_by(space.grid_pages(grid), :answers(grid))
+  }
+
   roles.push(:back_cover)
 
-  Flatplan { roles, placed: place_all(lineup.pieces, pages - space.answer_pages()) }
-}
-
-fn place_all(pieces: [Piece], first_answer_page: Int) -> List<Placed> {
-  spec body_pages = pages_for(pieces.sum(piece => piece.kind.share().cells))
-  spec answer_pages = pages_for(pieces.sum(piece => piece.kind.answer_cells()))
-  claim result.map(it => it.piece) == pieces and none_overlap(result)
-  claim every it in result {
-    fits(it.slot, it.piece.kind.share().cells, first_body_page, body_pages)
-  }
-
-  claim every it in result {
-    match it.answer {
-      some(slot) => fits(slot, it.piece.kind.answer_cells(), first_answer_page, answer_pages)
-      none => not it.piece.kind.is_puzzle()
-    }
-  }
-
-  var body = Packer(first_body_page), answers = Packer(first_answer_page)
-  var placed = List<Placed>()
-  for at, piece in pieces {
-    invariant placed.map(it => it.piece) == pieces[..at]
-    invariant body.first_page == first_body_page and answers.first_page == first_answer_page
-    invariant body.cells_used() == pieces[..at].sum(it => it.kind.share().cells)
-    invariant answers.cells_used() == pieces[..at].sum(it => it.kind.answer_cells())
-    invariant every it in placed { is_from(body, it.slot, it.piece.kind.share().cells) }
-    invariant every it in placed {
-      match it.answer {
-        some(slot) => is_from(answers, slot, it.piece.kind.answer_cells())
-        none => not it.piece.kind.is_puzzle()
-      }
-    }
-
-    invariant none_overlap(placed)
-
-    placed.push(Placed {
+  slots = pack(pieces.map(piece => some(piece.kind.share())))
+  placed = List.filled_by(pieces.size, at => {
+    piece = pieces[at]
+    slot = slots[at] else panic("every piece has a share")
+    Placed {
       piece,
       number: pieces[..at].count(earlier => earlier.kind == piece.kind) + 1,
-      slot: body.place(piece.kind.share()),
-      answer: piece.kind.answer().map(density => answers.place(density.share)),
-    })
-  }
+      slot: Slot { ..slot, page: first_body_page + slot.page },
+      answer: if piece.kind.answer() is some(density) {
+        answers[Int(density.grid)][at]
+      } else {
+        none
+      },
+    }
+  })
 
-  placed
-}
-
-spec fn is_from(packer: Packer, slot: Slot, cells: Int) -> Bool {
-  slot.is_on_its_page()
-    and slot.area() == cells
-    and slot.page >= packer.first_page
-    and packer.is_taken(slot)
+  Flatplan { roles, placed }
 }

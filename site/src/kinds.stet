@@ -15,17 +15,40 @@ pub table Share | cells: Cells | label: Str {
   whole         | 16           | "1"
 }
 
+pub fn cells_of(share: Share?) -> Cells { share?.cells else 0 }
+
 // Only an answer can be as small as a sixteenth.
 pub type PieceShare = Share where it != :sixteenth
 
-// How many answers go to a page.
-pub table Density | count: Int | share: Share {
-  one             | 1          | :whole
-  two             | 2          | :half
-  four            | 4          | :quarter
-  eight           | 8          | :eighth
-  sixteen         | 16         | :sixteenth
+// An answer page is ruled in one grid of equal panels, and each panel has cells as a page does. The
+// grids go in the back in this order.
+pub table Grid | across: Int | down: Int {
+  plain        | 1           | 1
+  thirds       | 1           | 3
+  ninths       | 3           | 3
 }
+
+pub table Grid.cells(self) -> Int {
+  :plain  => page_cells
+  :thirds => 3 * page_cells
+  :ninths => 9 * page_cells
+}
+
+// How many answers go to a page. Each takes `share` of one of its grid's panels.
+pub table Density | count: Int | grid: Grid | share: Share {
+  one             | 1          | :plain     | :whole
+  two             | 2          | :plain     | :half
+  three           | 3          | :thirds    | :whole
+  four            | 4          | :plain     | :quarter
+  six             | 6          | :thirds    | :half
+  eight           | 8          | :plain     | :eighth
+  nine            | 9          | :ninths    | :whole
+  twelve          | 12         | :thirds    | :quarter
+  sixteen         | 16         | :plain     | :sixteenth
+}
+
+claim every grid: Grid { grid.cells() == grid.across * grid.down * page_cells }
+claim every density: Density { density.count * density.share.cells == density.grid.cells() }
 
 pub type Purpose = puzzle(Density) | advert | editorial
 
@@ -83,9 +106,34 @@ pub fn Kind.answer(self) -> Density? {
   if @purpose() is :puzzle(density) { density } else { none }
 }
 
-pub fn Kind.answer_cells(self) -> Cells {
-  // Every puzzle has space for its solution, and nothing else does.
-  claim (result > 0) == @is_puzzle()
+// The share of a panel that its answer takes, if it has one in this grid.
+pub fn Kind.answer_share(self, grid: Grid) -> Share? {
+  if @answer() is some(density) and density.grid == grid { density.share } else { none }
+}
 
-  @answer()?.share.cells else 0
+pub fn Kind.answer_cells(self, grid: Grid) -> Cells {
+  // Every puzzle has space for its solution, in its own grid alone, and nothing else does.
+  claim if @purpose() is :puzzle(density) and density.grid == grid {
+    result * density.count == grid.cells()
+  } else {
+    result == 0
+  }
+
+  cells_of(@answer_share(grid))
+}
+
+// Every piece and every answer is a whole number of these parts of a page.
+pub const page_parts = 144
+
+// All the space that one piece takes, with its answer.
+pub fn Kind.parts(self) -> Int {
+  // Nothing is rounded, so a ninth is a ninth.
+  spec for_answer = result - @share().cells * page_parts / page_cells
+  claim if @purpose() is :puzzle(density) {
+    for_answer * density.count == page_parts
+  } else {
+    for_answer == 0
+  }
+
+  9 * (@share().cells + @answer_cells(:plain)) + 3 * @answer_cells(:thirds) + @answer_cells(:ninths)
 }

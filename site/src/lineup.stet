@@ -1,14 +1,14 @@
 // The pieces that the publisher has picked, and the pages that they need.
 import json { Json }
 import ./catalog { Catalog, Refusal, is_free }
-import ./kinds { Design, Kind, page_cells }
+import ./kinds { Design, Grid, Kind, page_cells, page_parts }
 import ./tariff { max_pages }
 
 // Every issue has a front cover, a contents page and a back cover.
 pub const fixed_pages = 3
 
-// The cells that the pieces take in the body of the magazine, and their solutions in the back.
-pub data Space { body: Size, answers: Size }
+// The cells that the pieces take in the body of the magazine, and their solutions in each grid.
+pub data Space { body: Size, plain: Size, thirds: Size, ninths: Size }
 
 // The whole pages that these cells take. They hold them all, and one page fewer wouldn't.
 pub spec fn pages_for(cells: Int) -> Int {
@@ -17,8 +17,33 @@ pub spec fn pages_for(cells: Int) -> Int {
   (cells + page_cells - 1) / page_cells
 }
 
+// The same for the answers that are in one grid.
+pub spec fn grid_pages_for(pieces: [Piece], grid: Grid) -> Int {
+  spec taken = pieces.sum(piece => piece.kind.answer_cells(grid))
+  claim result >= 0 and (result - 1) * grid.cells() < taken <= result * grid.cells()
+
+  (pieces.sum(piece => piece.kind.answer_cells(grid)) + grid.cells() - 1) / grid.cells()
+}
+
+pub spec fn answer_pages_for(pieces: [Piece]) -> Int {
+  grid_pages_for(pieces, :plain) + grid_pages_for(pieces, :thirds) + grid_pages_for(pieces, :ninths)
+}
+
 pub fn Space.body_pages(self) -> Size { @body.ceil_div(page_cells) }
-pub fn Space.answer_pages(self) -> Size { @answers.ceil_div(page_cells) }
+
+pub fn Space.grid_pages(self, grid: Grid) -> Size {
+  cells = match grid {
+    :plain => @plain
+    :thirds => @thirds
+    :ninths => @ninths
+  }
+
+  cells.ceil_div(grid.cells())
+}
+
+pub fn Space.answer_pages(self) -> Int {
+  @grid_pages(:plain) + @grid_pages(:thirds) + @grid_pages(:ninths)
+}
 
 // The answers start on a fresh page, so that no solution shares a page with a puzzle.
 pub fn Space.pages(self) -> Int { fixed_pages + @body_pages() + @answer_pages() }
@@ -27,7 +52,9 @@ pub fn Space.pages(self) -> Int { fixed_pages + @body_pages() + @answer_pages() 
 pub fn Space.plus(self, kind: Kind, count: Size = 1) -> Space {
   Space {
     body: @body + count * kind.share().cells,
-    answers: @answers + count * kind.answer_cells(),
+    plain: @plain + count * kind.answer_cells(:plain),
+    thirds: @thirds + count * kind.answer_cells(:thirds),
+    ninths: @ninths + count * kind.answer_cells(:ninths),
   }
 }
 
@@ -65,25 +92,26 @@ const many_ids = 1 << 55
 pub fn Lineup.has_ids_to_spare(self) -> Bool { @next_id <= many_ids + @pieces.size }
 
 pub fn Lineup.space(self) -> Space {
-  claim result.answers >= @pieces.count(piece => piece.kind.is_puzzle())
+  claim result.plain + result.thirds + result.ninths
+    >= @pieces.count(piece => piece.kind.is_puzzle())
 
   Space {
     body: @pieces.sum(piece => piece.kind.share().cells),
-    answers: @pieces.sum(piece => piece.kind.answer_cells()),
+    plain: @pieces.sum(piece => piece.kind.answer_cells(:plain)),
+    thirds: @pieces.sum(piece => piece.kind.answer_cells(:thirds)),
+    ninths: @pieces.sum(piece => piece.kind.answer_cells(:ninths)),
   }
 }
 
 pub fn Lineup.pages_needed(self) -> Int {
   // Beside the fixed pages, there's room for every piece and every solution.
-  claim (result - fixed_pages) * page_cells
-    >= @pieces.sum(piece => piece.kind.share().cells)
-      + @pieces.sum(piece => piece.kind.answer_cells())
+  claim (result - fixed_pages) * page_parts >= @pieces.sum(piece => piece.kind.parts())
 
-  // The answers start on a fresh page, and neither they nor the pieces get a page too many.
+  // Each grid of answers starts on a fresh page, and neither they nor the pieces get one too many.
   claim result
     == fixed_pages
       + pages_for(@pieces.sum(piece => piece.kind.share().cells))
-      + pages_for(@pieces.sum(piece => piece.kind.answer_cells()))
+      + answer_pages_for(@pieces)
 
   @space().pages()
 }

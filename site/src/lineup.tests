@@ -1,4 +1,4 @@
-import ./kinds { built_in }
+import ./kinds { Density, built_in }
 import ./specimens { anagram, letters, lineup_of }
 
 expect Lineup([]).pages_needed() == 3
@@ -16,7 +16,7 @@ test "solutions share a page until it's full" {
 // The claims take these sizes as given, so only a test can notice a slip in the table.
 test "each kind has its size, and so has its solution" {
   spaces = built_in.map(kind => (kind, Lineup([kind]).space()))
-  expect spaces.map(((kind, space)) => "{kind.label()}: {space.body} + {space.answers}") == [
+  expect spaces.map(((kind, space)) => "{kind.label()}: {space.body} + {space.plain}") == [
     "Mini crossword: 4 + 2",
     "Classic crossword: 8 + 4",
     "Jumbo crossword: 16 + 8",
@@ -30,7 +30,7 @@ test "each kind has its size, and so has its solution" {
 }
 
 test "one of everything" {
-  expect Lineup(built_in).space() == Space { body: 84, answers: 21 }
+  expect Lineup(built_in).space() == Space { body: 84, plain: 21, thirds: 0, ninths: 0 }
   expect Lineup(built_in).pages_needed() == 3 + 6 + 2
 }
 
@@ -68,3 +68,11 @@ test "a change may need 160 pages, but not 161" {
   lineup.change_kind(anagram, letters)
   expect lineup.pages_needed() == 160
 }
+
+test "an answer page holds just as many as the kind says" (density: Density) {
+  kind = Kind.own(Design { ..anagram, purpose: :puzzle(density) })
+  expect lineup_of(List.filled(density.count, kind)).space().answer_pages() == 1
+  expect lineup_of(List.filled(density.count + 1, kind)).space().answer_pages() == 2
+}
+
+expect Density.all.map(density => density.count) == [1, 2, 3, 4, 6, 8, 9, 12, 16]

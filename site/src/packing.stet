@@ -3,7 +3,7 @@
 // A piece takes the smallest gap that holds it, and halves that until it fits. So there's never
 // more than one gap of each size, all of them together are less than a page, and the pieces fill
 // exactly the pages that adding up their cells would predict.
-import ./kinds { Share, page_cells }
+import ./kinds { Share, cells_of, page_cells }
 
 // A rectangle of cells on one page. Rows and columns count from 0.
 pub data Slot { page: Int, row: Int, column: Int, rows: Int, columns: Int }
@@ -23,6 +23,50 @@ pub spec fn are_apart(a: Slot, b: Slot) -> Bool {
     or b.row + b.rows <= a.row
     or a.column + a.columns <= b.column
     or b.column + b.columns <= a.column
+}
+
+pub spec fn all_apart(slots: [Slot?]) -> Bool {
+  every later in 0..slots.size {
+    every earlier in 0..later {
+      if slots[earlier] is some(a) and slots[later] is some(b) { are_apart(a, b) }
+    }
+  }
+}
+
+// Returns a slot for each share that isn't none, on pages that count from 0.
+pub fn pack(shares: [Share?]) -> List<Slot?> {
+  claim result.size == shares.size and all_apart(result)
+  claim every at in 0..shares.size {
+    match result[at] {
+      some(slot) => slot.is_on_its_page()
+        and slot.area() == cells_of(shares[at])
+        and 0 <= slot.page * page_cells < shares.sum(cells_of)
+      none => shares[at] is none
+    }
+  }
+
+  var packer = Packer(0), slots = List<Slot?>()
+  for at, wanted in shares {
+    invariant slots.size == at and all_apart(slots)
+    invariant packer.first_page == 0 and packer.cells_used() == shares[..at].sum(cells_of)
+    invariant every done in 0..at {
+      match slots[done] {
+        some(slot) => is_from(packer, slot, cells_of(shares[done]))
+        none => shares[done] is none
+      }
+    }
+
+    slots.push(wanted.map(share => packer.place(share)))
+  }
+
+  slots
+}
+
+spec fn is_from(packer: Packer, slot: Slot, cells: Int) -> Bool {
+  slot.is_on_its_page()
+    and slot.area() == cells
+    and slot.page >= packer.first_page
+    and packer.is_taken(slot)
 }
 
 // The shapes that come of halving a page.

@@ -1,6 +1,6 @@
 // What else would fit in the pages that are already paid for.
 import ./job { Usd }
-import ./kinds { Kind, built_in, page_cells }
+import ./kinds { Grid, Kind, built_in, page_cells }
 import ./lineup { Lineup, Piece, Space }
 import ./tariff { Tariff, max_pages }
 
@@ -57,18 +57,22 @@ pub proof fn free_pieces_cost_nothing(
     }
   }
 
-  same_kind_adds_up(added, kind)
+  same_kind_adds_up(added, kind, :plain)
+  same_kind_adds_up(added, kind, :thirds)
+  same_kind_adds_up(added, kind, :ninths)
   prove after.space().body == before.space().body + added.size * kind.share().cells
-  prove after.space().answers == before.space().answers + added.size * kind.answer_cells()
+  prove after.space().plain == before.space().plain + added.size * kind.answer_cells(:plain)
+  prove after.space().thirds == before.space().thirds + added.size * kind.answer_cells(:thirds)
+  prove after.space().ninths == before.space().ninths + added.size * kind.answer_cells(:ninths)
   prove after.space() == before.space().plus(kind, added.size)
 }
 
-proof fn same_kind_adds_up(pieces: [Piece], kind: Kind) {
+proof fn same_kind_adds_up(pieces: [Piece], kind: Kind, grid: Grid) {
   require every piece in pieces { piece.kind == kind }
   claim pieces.sum(piece => piece.kind.share().cells) == pieces.size * kind.share().cells
-  claim pieces.sum(piece => piece.kind.answer_cells()) == pieces.size * kind.answer_cells()
+  claim pieces.sum(piece => piece.kind.answer_cells(grid)) == pieces.size * kind.answer_cells(grid)
 
-  if pieces.size > 0 { same_kind_adds_up(pieces[..pieces.size - 1], kind) }
+  if pieces.size > 0 { same_kind_adds_up(pieces[..pieces.size - 1], kind, grid) }
 }
 
 pub data Lot { key kind: Kind, count: Size }

@@ -3,6 +3,9 @@ import ./kinds { Design, Kind, PieceShare, Purpose }
 import ./lineup { Lineup }
 
 pub const anagram = Design { name: "Anagram", purpose: :puzzle(:sixteen), share: :eighth }
+pub const sudoku = Design { name: "Sudoku", purpose: :puzzle(:nine), share: :half }
+pub const word_search = Design { name: "Word search", purpose: :puzzle(:six), share: :whole }
+pub const kakuro = Design { name: "Kakuro", purpose: :puzzle(:twelve), share: :quarter }
 pub const letters = Design { name: "Letters", purpose: :editorial, share: :whole }
 
 pub type Shapes = List<(Purpose, PieceShare)> where it.size <= 12

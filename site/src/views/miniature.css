@@ -2,7 +2,7 @@
 
 .page {
   display: grid;
-  grid-template: repeat(4, minmax(0, 1fr)) / repeat(4, minmax(0, 1fr));
+  grid-template: repeat(var(--rows), minmax(0, 1fr)) / repeat(var(--columns), minmax(0, 1fr));
   padding: 3cqw;
   overflow: hidden;
   background: var(--spare-hatch) content-box, var(--paper);

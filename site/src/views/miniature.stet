@@ -1,6 +1,7 @@
 // One page of the magazine, in miniature.
 import ../desk
 import ../flatplan { Flatplan, Placed }
+import ../kinds { Grid }
 import ../lineup { Piece }
 import ../packing { Slot }
 import ./artwork { Artwork }
@@ -10,12 +11,15 @@ var pointed_id: Int? = none
 
 pub view Miniature(plan: Flatplan, number: Int) {
   live trim = desk.job.order.trim
+  live grid = if plan.roles[number - 1] is :answers(ruled) { ruled } else { Grid.plain }
 
   <div class="frame">
     <div
       class="page"
       class.right={number % 2 == 1}
       style.aspect-ratio="{@trim.width} / {@trim.height}"
+      style.--rows={4 * @grid.down}
+      style.--columns={4 * @grid.across}
     >
       <PageBody plan={plan} number={number}/>
     </div>

@@ -10,7 +10,7 @@ pub view Spreads(plan: Flatplan) {
     // A page is known by its place in its section, so the answers move without being drawn again.
     for at, role in plan.roles key (role, plan.roles[..at].count(earlier => earlier == role)) {
       number = at + 1
-      <figure class.right={number % 2 == 1} data-page={number} data-role={role}>
+      <figure class.right={number % 2 == 1} data-page={number} data-role={name(role)}>
         <Miniature plan={plan} number={number}/>
         <figcaption><b>{number}</b> " {caption(role)}"</figcaption>
       </figure>
@@ -23,6 +23,15 @@ table caption(role: Role) -> Str {
   :contents    => "Contents"
   :body        => ""
   :spare       => "Spare"
-  :answers     => "Answers"
+  :answers(_)  => "Answers"
   :back_cover  => "Back"
+}
+
+table name(role: Role) -> Str {
+  :front_cover => "front_cover"
+  :contents    => "contents"
+  :body        => "body"
+  :spare       => "spare"
+  :answers(_)  => "answers"
+  :back_cover  => "back_cover"
 }
