@@ -1,11 +1,9 @@
 // The flatplan, which is a publisher's map of what goes on each page.
 import ./answers { is_in_grid, place_answers }
-import ./kinds { Density, Grid }
-import ./lineup { Lineup, Piece, answer_pages_for, grid_pages_for, pages_for }
-import ./packing { Slot, are_apart, pack }
-
-// The body follows the front cover and the contents.
-const first_body_page = 3
+import ./body { are_clear, has_size, last_page, place_pieces }
+import ./kinds { Density, Extent, Grid }
+import ./lineup { Lineup, Piece, answer_pages_for, body_pages_for, grid_pages_for }
+import ./packing { Slot, are_apart }
 
 pub type Role = front_cover | contents | body | spare | answers(Grid) | back_cover
 
@@ -18,7 +16,7 @@ pub fn Placed.name(self) -> Text { "{@piece.kind.label()} {@number}" }
 pub spec fn none_overlap(placed: [Placed]) -> Bool {
   every later in 0..placed.size {
     every earlier in 0..later {
-      are_apart(placed[earlier].slot, placed[later].slot)
+      are_clear(placed[earlier].slot, placed[later].slot)
         and if placed[earlier].answer is some(a) and placed[later].answer is some(b) {
           are_apart(a, b)
         }
@@ -29,12 +27,12 @@ pub spec fn none_overlap(placed: [Placed]) -> Bool {
 // Pages are numbered from 1, so the first of the `roles` is that of page 1.
 pub data Flatplan { roles: List<Role>, placed: List<Placed> }
 
-// The slot has this many cells, and lies within a page that's kept for this role.
-pub spec fn Flatplan.holds(self, slot: Slot, cells: Int, role: Role) -> Bool {
-  slot.is_on_its_page()
-    and slot.area() == cells
-    and 1 <= slot.page <= @roles.size
-    and @roles[slot.page - 1] == role
+// The slot has this size, and lies within the pages that are kept for the pieces.
+pub spec fn Flatplan.holds(self, slot: Slot, size: Extent) -> Bool {
+  has_size(slot, size)
+    and 1 <= slot.page <= last_page(slot) <= @roles.size
+    and @roles[slot.page - 1] == :body
+    and @roles[last_page(slot) - 1] == :body
 }
 
 // The slot is just the share of a page that such an answer takes, on a page of its own grid.
@@ -62,7 +60,7 @@ pub fn Flatplan.new(lineup: Lineup, pages: Int) -> Flatplan {
   // Every piece is drawn at its full size in the body, and every puzzle's solution among the
   // answers.
   claim result.placed.map(it => it.piece) == lineup.pieces
-  claim every it in result.placed { result.holds(it.slot, it.piece.kind.share().cells, :body) }
+  claim every it in result.placed { result.holds(it.slot, it.piece.kind.size()) }
   claim every it in result.placed {
     match it.answer {
       some(slot) => it.piece.kind.answer() is some(density) and result.holds_answer(slot, density)
@@ -84,7 +82,7 @@ pub fn Flatplan.new(lineup: Lineup, pages: Int) -> Flatplan {
   }
 
   // The covers and the contents keep their pages, and just the pages that nothing needs are spare.
-  spec body_pages = pages_for(lineup.pieces.sum(piece => piece.kind.share().cells))
+  spec body_pages = body_pages_for(lineup.pieces)
   claim result.roles[0] == :front_cover
     and result.roles[1] == :contents
     and result.roles[pages - 1] == :back_cover
@@ -106,14 +104,13 @@ pub fn Flatplan.new(lineup: Lineup, pages: Int) -> Flatplan {
 
   roles.push(:back_cover)
 
-  slots = pack(pieces.map(piece => some(piece.kind.share())))
+  slots = place_pieces(pieces)
   placed = List.filled_by(pieces.size, at => {
     piece = pieces[at]
-    slot = slots[at] else panic("every piece has a share")
     Placed {
       piece,
       number: pieces[..at].count(earlier => earlier.kind == piece.kind) + 1,
-      slot: Slot { ..slot, page: first_body_page + slot.page },
+      slot: slots[at],
       answer: if piece.kind.answer() is some(density) {
         answers[Int(density.grid)][at]
       } else {

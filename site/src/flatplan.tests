@@ -1,4 +1,6 @@
-import ./specimens { Sketch, kakuro, lineup_of, sudoku, word_search }
+import ./issue { sample }
+import ./kinds { Kind }
+import ./specimens { Sketch, kakuro, lineup_of, monster, sudoku, word_search }
 
 test "a small piece goes back to fill an earlier gap" {
   plan = Flatplan(Lineup([:mini_crossword, :giant_maze, :half_ad, :pocket_maze]), 8)
@@ -30,8 +32,16 @@ test "every piece and solution has its own space, in the pages counted for it" (
   var used = Set<(Int, Int, Int)>()
   for placed in plan.placed {
     kind = placed.piece.kind
-    expect placed.slot.cells() == kind.share().cells and plan.roles[placed.slot.page - 1] == :body
-    occupy(edit used, placed.slot, 4, 4)
+    expect placed.slot.cells() == kind.size().cells and plan.roles[placed.slot.page - 1] == :body
+    if kind.size() == :spread {
+      left = placed.slot.page
+      expect left % 2 == 0 and plan.roles[left] == :body
+      for page in [left, left + 1] {
+        occupy(edit used, Slot { ..placed.slot, page, columns: 4 }, 4, 4)
+      }
+    } else {
+      occupy(edit used, placed.slot, 4, 4)
+    }
 
     expect (placed.answer is not none) == kind.is_puzzle()
     answer = placed.answer else continue
@@ -57,4 +67,41 @@ test "pieces are numbered within their kind" {
 test "each grid has its own answer pages, in order" {
   lineup = lineup_of([:own(sudoku), :own(word_search), :mini_crossword, :own(kakuro)])
   expect Flatplan(lineup, 8).placed.filter_map(it => it.answer?.page) == [7, 6, 5, 6]
+}
+
+// Returns the page that each piece starts on, and how many pages they take.
+fn body_of(kinds: [Kind]) -> (List<Int>, Int) {
+  plan = Flatplan(lineup_of(kinds), 32)
+  (plan.placed.map(it => it.slot.page), plan.roles.count(role => role == :body))
+}
+
+test "page 3 stays empty only if every piece is a spread" {
+  spread = Kind.own(monster)
+  expect body_of([spread, spread]) == ([4, 6], 5)
+  expect body_of([spread, spread, :quarter_ad]) == ([4, 6, 3], 5)
+  expect body_of([]) == ([], 0)
+}
+
+test "pieces keep their order, unless a spread would then cost an empty page" {
+  spread = Kind.own(monster)
+  expect body_of([:full_ad, spread, :full_ad]) == ([3, 4, 6], 4)
+  expect body_of([:full_ad, :full_ad, :full_ad, spread]) == ([3, 4, 5, 6], 5)
+  expect body_of([:full_ad, :half_ad, spread]) == ([3, 6, 4], 4)
+  expect body_of([:full_ad, :half_ad, spread, :full_ad, :half_ad]) == ([3, 4, 6, 5, 4], 5)
+}
+
+fn corner(slot: Slot) -> Text { "{slot.page}:{slot.row}{slot.column}" }
+
+test "the sample is laid out as it was by the last build that had only nine kinds" {
+  corners = Flatplan(sample.lineup, 24).placed.map(it => {
+    if it.answer is some(answer) { "{corner(it.slot)}/{corner(answer)}" } else { corner(it.slot) }
+  })
+
+  expect corners == [
+    "3:00/20:00", "4:00/20:20", "4:20/20:30", "4:22", "5:00/20:22", "6:00/21:00",
+    "6:20/21:02", "6:22/21:03", "7:00", "8:00/21:12", "8:20/21:20", "9:00/21:22",
+    "9:02/21:32", "9:20", "10:00/22:00", "11:00/22:20", "11:20", "11:22/22:30",
+    "12:00/22:22", "12:20/23:00", "13:00/23:02", "14:00", "14:20/23:20", "15:00/21:33",
+    "15:02/23:10", "15:20", "15:22/23:22", "16:00/23:32",
+  ]
 }

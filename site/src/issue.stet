@@ -31,11 +31,11 @@ pub fn read_saved(text: Str) -> Issue? {
 // Advertisers pay by the page. That's kept off the bill, whose total a free piece mustn't change.
 pub fn Issue.ad_income(self) -> Usd {
   spec adverts = @lineup.pieces.filter(piece => piece.kind.purpose() == :advert)
-  spec sold = adverts.sum(piece => piece.kind.share().cells)
+  spec sold = adverts.sum(piece => piece.kind.size().cells)
   claim result.units == nearest(@ad_page_price.units * sold, page_cells)
 
   cells = @lineup.pieces.sum(piece => if piece.kind.purpose() == :advert {
-    piece.kind.share().cells
+    piece.kind.size().cells
   } else {
     0
   })

@@ -1,5 +1,5 @@
 import ./kinds { Design }
-import ./specimens { Sketch, anagram, letters, lineup_of }
+import ./specimens { Sketch, anagram, double_ad, letters, lineup_of }
 
 test "an issue reads back as it was saved, with the ids that its pictures depend on" {
   var issue = copy sample
@@ -30,7 +30,11 @@ test "a saved issue whose kinds break a rule can't be read" {
 }
 
 test "only advertisements earn income" {
-  small_ad = Design { name: "Small ad", purpose: :advert, share: :eighth }
+  small_ad = Design { name: "Small ad", purpose: :advert, size: :eighth }
   lineup = lineup_of([:own(letters), :own(anagram), :own(small_ad)])
   expect Issue { title: "", lineup }.ad_income() == 56.25
+}
+
+test "a spread earns for two pages, and nothing for the empty one before it" {
+  expect Issue { title: "", lineup: lineup_of([:own(double_ad)]) }.ad_income() == 900
 }

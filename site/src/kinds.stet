@@ -7,18 +7,26 @@ pub const page_cells = 16
 pub type Cells = Int where 0 <= it <= page_cells
 
 // Each share is half of the next, which is what lets any mix of them fill pages without gaps.
-pub table Share | cells: Cells | label: Str {
-  sixteenth     | 1            | "1/16"
-  eighth        | 2            | "1/8"
-  quarter       | 4            | "1/4"
-  half          | 8            | "1/2"
-  whole         | 16           | "1"
+pub table Share | cells: Cells {
+  sixteenth     | 1
+  eighth        | 2
+  quarter       | 4
+  half          | 8
+  whole         | 16
 }
 
 pub fn cells_of(share: Share?) -> Cells { share?.cells else 0 }
 
-// Only an answer can be as small as a sixteenth.
-pub type PieceShare = Share where it != :sixteenth
+pub type PieceCells = Int where 1 <= it <= 2 * page_cells
+
+// The size of a piece. `share` is what it takes of one page, unless it's a spread across two.
+pub table Extent | cells: PieceCells | share: Share? | label: Str {
+  eighth         | 2                 | :eighth       | "1/8 page"
+  quarter        | 4                 | :quarter      | "1/4 page"
+  half           | 8                 | :half         | "1/2 page"
+  whole          | 16                | :whole        | "1 page"
+  spread         | 32                | none          | "2-page spread"
+}
 
 // An answer page is ruled in one grid of equal panels, and each panel has cells as a page does. The
 // grids go in the back in this order.
@@ -53,7 +61,7 @@ claim every density: Density { density.count * density.share.cells == density.gr
 pub type Purpose = puzzle(Density) | advert | editorial
 
 // A kind that the publisher has defined.
-pub data Design { name: Text, purpose: Purpose, share: PieceShare }
+pub data Design { name: Text, purpose: Purpose, size: Extent }
 
 // How a kind is drawn, and where it's listed.
 pub table Family | label: Str {
@@ -82,7 +90,7 @@ pub const built_in: List<Kind> = [
   :quarter_ad, :half_ad, :full_ad,
 ]
 
-table traits(kind: Kind) -> (Str, Family, PieceShare, Purpose) {
+table traits(kind: Kind) -> (Str, Family, Extent, Purpose) {
   :mini_crossword    => ("Mini crossword", :crossword, :quarter, :puzzle(:eight))
   :classic_crossword => ("Classic crossword", :crossword, :half, :puzzle(:four))
   :jumbo_crossword   => ("Jumbo crossword", :crossword, :whole, :puzzle(:two))
@@ -92,15 +100,16 @@ table traits(kind: Kind) -> (Str, Family, PieceShare, Purpose) {
   :quarter_ad        => ("Quarter-page ad", :advert, :quarter, :advert)
   :half_ad           => ("Half-page ad", :advert, :half, :advert)
   :full_ad           => ("Full-page ad", :advert, :whole, :advert)
-  :own(design)       => (design.name, :own, design.share, design.purpose)
+  :own(design)       => (design.name, :own, design.size, design.purpose)
 }
 
 pub fn Kind.label(self) -> Str { traits(self).0 }
 pub fn Kind.family(self) -> Family { traits(self).1 }
-pub fn Kind.share(self) -> PieceShare { traits(self).2 }
+pub fn Kind.size(self) -> Extent { traits(self).2 }
 pub fn Kind.purpose(self) -> Purpose { traits(self).3 }
 
 pub fn Kind.is_puzzle(self) -> Bool { @purpose() is :puzzle(_) }
+pub fn Kind.is_spread(self) -> Bool { @size() == :spread }
 
 pub fn Kind.answer(self) -> Density? {
   if @purpose() is :puzzle(density) { density } else { none }
@@ -128,12 +137,12 @@ pub const page_parts = 144
 // All the space that one piece takes, with its answer.
 pub fn Kind.parts(self) -> Int {
   // Nothing is rounded, so a ninth is a ninth.
-  spec for_answer = result - @share().cells * page_parts / page_cells
+  spec for_answer = result - @size().cells * page_parts / page_cells
   claim if @purpose() is :puzzle(density) {
     for_answer * density.count == page_parts
   } else {
     for_answer == 0
   }
 
-  9 * (@share().cells + @answer_cells(:plain)) + 3 * @answer_cells(:thirds) + @answer_cells(:ninths)
+  9 * (@size().cells + @answer_cells(:plain)) + 3 * @answer_cells(:thirds) + @answer_cells(:ninths)
 }

@@ -8,7 +8,8 @@ import ./tariff { max_pages }
 pub const fixed_pages = 3
 
 // The cells that the pieces take in the body of the magazine, and their solutions in each grid.
-pub data Space { body: Size, plain: Size, thirds: Size, ninths: Size }
+// `spreads` counts the pieces that take two pages, whose cells are among the body's.
+pub data Space { body: Size, spreads: Size, plain: Size, thirds: Size, ninths: Size }
 
 // The whole pages that these cells take. They hold them all, and one page fewer wouldn't.
 pub spec fn pages_for(cells: Int) -> Int {
@@ -17,7 +18,13 @@ pub spec fn pages_for(cells: Int) -> Int {
   (cells + page_cells - 1) / page_cells
 }
 
-// The same for the answers that are in one grid.
+// If every piece is a spread, page 3 stays empty. Otherwise a spread never costs an empty page.
+pub spec fn body_pages_for(pieces: [Piece]) -> Int {
+  are_all_spreads = pieces.size > 0 and every piece in pieces { piece.kind.is_spread() }
+  pages_for(pieces.sum(piece => piece.kind.size().cells)) + (if are_all_spreads { 1 } else { 0 })
+}
+
+// The whole pages that the answers in one grid take.
 pub spec fn grid_pages_for(pieces: [Piece], grid: Grid) -> Int {
   spec taken = pieces.sum(piece => piece.kind.answer_cells(grid))
   claim result >= 0 and (result - 1) * grid.cells() < taken <= result * grid.cells()
@@ -29,7 +36,11 @@ pub spec fn answer_pages_for(pieces: [Piece]) -> Int {
   grid_pages_for(pieces, :plain) + grid_pages_for(pieces, :thirds) + grid_pages_for(pieces, :ninths)
 }
 
-pub fn Space.body_pages(self) -> Size { @body.ceil_div(page_cells) }
+// No spread can use page 3, so that counts even if nothing else is on it.
+pub fn Space.body_pages(self) -> Int {
+  filled = @body.ceil_div(page_cells)
+  if @spreads > 0 { max(filled, 2 * @spreads + 1) } else { filled }
+}
 
 pub fn Space.grid_pages(self, grid: Grid) -> Size {
   cells = match grid {
@@ -51,7 +62,8 @@ pub fn Space.pages(self) -> Int { fixed_pages + @body_pages() + @answer_pages() 
 // Returns the space that would be taken with `count` more of this kind.
 pub fn Space.plus(self, kind: Kind, count: Size = 1) -> Space {
   Space {
-    body: @body + count * kind.share().cells,
+    body: @body + count * kind.size().cells,
+    spreads: if kind.is_spread() { @spreads + count } else { @spreads },
     plain: @plain + count * kind.answer_cells(:plain),
     thirds: @thirds + count * kind.answer_cells(:thirds),
     ninths: @ninths + count * kind.answer_cells(:ninths),
@@ -96,7 +108,8 @@ pub fn Lineup.space(self) -> Space {
     >= @pieces.count(piece => piece.kind.is_puzzle())
 
   Space {
-    body: @pieces.sum(piece => piece.kind.share().cells),
+    body: @pieces.sum(piece => piece.kind.size().cells),
+    spreads: @pieces.count(piece => piece.kind.is_spread()),
     plain: @pieces.sum(piece => piece.kind.answer_cells(:plain)),
     thirds: @pieces.sum(piece => piece.kind.answer_cells(:thirds)),
     ninths: @pieces.sum(piece => piece.kind.answer_cells(:ninths)),
@@ -108,10 +121,7 @@ pub fn Lineup.pages_needed(self) -> Int {
   claim (result - fixed_pages) * page_parts >= @pieces.sum(piece => piece.kind.parts())
 
   // Each grid of answers starts on a fresh page, and neither they nor the pieces get one too many.
-  claim result
-    == fixed_pages
-      + pages_for(@pieces.sum(piece => piece.kind.share().cells))
-      + answer_pages_for(@pieces)
+  claim result == fixed_pages + body_pages_for(@pieces) + answer_pages_for(@pieces)
 
   @space().pages()
 }

@@ -30,7 +30,7 @@ test "each kind has its size, and so has its solution" {
 }
 
 test "one of everything" {
-  expect Lineup(built_in).space() == Space { body: 84, plain: 21, thirds: 0, ninths: 0 }
+  expect Lineup(built_in).space() == Space { body: 84, spreads: 0, plain: 21, thirds: 0, ninths: 0 }
   expect Lineup(built_in).pages_needed() == 3 + 6 + 2
 }
 

@@ -60,7 +60,7 @@ pub proof fn free_pieces_cost_nothing(
   same_kind_adds_up(added, kind, :plain)
   same_kind_adds_up(added, kind, :thirds)
   same_kind_adds_up(added, kind, :ninths)
-  prove after.space().body == before.space().body + added.size * kind.share().cells
+  prove after.space().body == before.space().body + added.size * kind.size().cells
   prove after.space().plain == before.space().plain + added.size * kind.answer_cells(:plain)
   prove after.space().thirds == before.space().thirds + added.size * kind.answer_cells(:thirds)
   prove after.space().ninths == before.space().ninths + added.size * kind.answer_cells(:ninths)
@@ -69,7 +69,7 @@ pub proof fn free_pieces_cost_nothing(
 
 proof fn same_kind_adds_up(pieces: [Piece], kind: Kind, grid: Grid) {
   require every piece in pieces { piece.kind == kind }
-  claim pieces.sum(piece => piece.kind.share().cells) == pieces.size * kind.share().cells
+  claim pieces.sum(piece => piece.kind.size().cells) == pieces.size * kind.size().cells
   claim pieces.sum(piece => piece.kind.answer_cells(grid)) == pieces.size * kind.answer_cells(grid)
 
   if pieces.size > 0 { same_kind_adds_up(pieces[..pieces.size - 1], kind, grid) }

@@ -1,22 +1,24 @@
 // Kinds of a publisher's own, for tests to use.
-import ./kinds { Design, Kind, PieceShare, Purpose }
+import ./kinds { Design, Kind, Extent, Purpose }
 import ./lineup { Lineup }
 
-pub const anagram = Design { name: "Anagram", purpose: :puzzle(:sixteen), share: :eighth }
-pub const sudoku = Design { name: "Sudoku", purpose: :puzzle(:nine), share: :half }
-pub const word_search = Design { name: "Word search", purpose: :puzzle(:six), share: :whole }
-pub const kakuro = Design { name: "Kakuro", purpose: :puzzle(:twelve), share: :quarter }
-pub const letters = Design { name: "Letters", purpose: :editorial, share: :whole }
+pub const anagram = Design { name: "Anagram", purpose: :puzzle(:sixteen), size: :eighth }
+pub const sudoku = Design { name: "Sudoku", purpose: :puzzle(:nine), size: :half }
+pub const word_search = Design { name: "Word search", purpose: :puzzle(:six), size: :whole }
+pub const kakuro = Design { name: "Kakuro", purpose: :puzzle(:twelve), size: :quarter }
+pub const monster = Design { name: "Monster", purpose: :puzzle(:one), size: :spread }
+pub const double_ad = Design { name: "Double ad", purpose: :advert, size: :spread }
+pub const letters = Design { name: "Letters", purpose: :editorial, size: :whole }
 
-pub type Shapes = List<(Purpose, PieceShare)> where it.size <= 12
+pub type Shapes = List<(Purpose, Extent)> where it.size <= 12
 
 // Any lineup, in a form that can be generated. Each pick stands for a kind in the catalog.
 pub data Sketch { shapes: Shapes, picks: List<u8> }
 
 pub fn Sketch.lineup(self) -> Lineup {
   var lineup = Lineup([])
-  for at, (purpose, share) in @shapes {
-    lineup.create_kind(Design { name: "Kind {at + 1}", purpose, share })
+  for at, (purpose, size) in @shapes {
+    lineup.create_kind(Design { name: "Kind {at + 1}", purpose, size })
   }
 
   for pick in @picks { lineup.add(picked(lineup, pick)) }

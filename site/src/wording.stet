@@ -35,9 +35,9 @@ pub fn batch_sizes(mix: Mix) -> Text {
 }
 
 pub fn space_taken(kind: Kind) -> Text {
-  answer = kind.answer() else return "{kind.share().label} page"
+  answer = kind.answer() else return "{kind.size().label}"
   fraction = if answer.count == 1 { "1" } else { "1/{answer.count}" }
-  "{kind.share().label} page + {fraction} for its answer"
+  "{kind.size().label} + {fraction} for its answer"
 }
 
 expect dollars(1234.05) == "$1,234.05"

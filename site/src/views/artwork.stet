@@ -13,7 +13,7 @@ pub view Artwork(piece: Piece, is_solved: Bool = false) {
 }
 
 pub fn crossword_for(piece: Piece) -> Crossword {
-  side = match piece.kind.share() {
+  side = match piece.kind.size() {
     :whole => 15
     :half => 11
     else => 7
@@ -23,7 +23,7 @@ pub fn crossword_for(piece: Piece) -> Crossword {
 }
 
 fn maze_for(piece: Piece) -> Maze {
-  (width, height) = match piece.kind.share() {
+  (width, height) = match piece.kind.size() {
     :whole => (16, 22)
     :half => (15, 10)
     else => (7, 10)

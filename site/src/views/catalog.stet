@@ -35,7 +35,7 @@ view Entry(kind: Kind) {
   }
 
   <li>
-    <span class="glyph" data-share={kind.share()}></span>
+    <span class="glyph" data-share={kind.size()}></span>
     <div class="words">
       <strong>{kind.label()}</strong>
       <small>{space_taken(kind)}</small>
