@@ -42,5 +42,5 @@ h2, h3 { font-family: var(--font-heading) }
 /* Only the summary and the bill are printed, or else the reason that there's no bill. */
 @media print {
   :root { --desk: white }
-  body > :not(.app), .app > :not(main), .picking, .aspects, .room button { display: none }
+  body > :not(.app), .app > :not(main), .picking, .aspects, .room button, .unticked { display: none }
 }

@@ -11,9 +11,16 @@ main {
 .workbench { grid-area: workbench; display: grid; grid-template-columns: minmax(0, 1fr); gap: 1rem }
 .billing { grid-area: billing }
 
-/* Where they fit in the window, the catalog and the bill stay in view beside a long magazine. */
-@media (width >= 78rem) and (height >= 48rem) {
-  .picking, .billing { position: sticky; top: 0.75rem }
+/* In a large window, the catalog and the bill stay in view beside a long magazine. Many kinds can
+   make either taller than the window, and then it scrolls by itself. */
+@media screen and (width >= 78rem) and (height >= 48rem) {
+  .picking, .billing {
+    position: sticky;
+    top: 0.75rem;
+    max-height: calc(100dvh - 1.5rem);
+    overflow-y: auto;
+    scrollbar-width: thin;
+  }
 }
 
 @media (width < 78rem) {

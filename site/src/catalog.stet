@@ -21,8 +21,12 @@ pub fn are_alike(name: Str, other: Str) -> Bool {
   unicode.name_key(name) == unicode.name_key(other)
 }
 
-// The oldest design is first.
-pub type Catalog { pub readonly designs: List<Design> = [] }
+// The oldest design is first. The kinds that are `unticked` aren't used for filling.
+pub type Catalog { pub readonly designs: List<Design> = [], unticked: List<Kind> = [] }
+  // allow(slow-guard): There are only twelve.
+  claim every kind in @unticked {
+    if kind is :own(design) { @designs.has(design) }
+  }
   claim @designs.size <= max_designs
   claim every design in @designs { has_fair_length(design.name) }
   // No two kinds have the same name, ignoring case.
@@ -53,9 +57,36 @@ pub fn Catalog.named(self, name: Str) -> Kind? {
   @kinds().first_where(kind => kind.label() == name)
 }
 
+pub fn Catalog.is_ticked(self, kind: Kind) -> Bool { not @unticked.has(kind) }
+
+pub fn Catalog.set_tick(edit self, kind: Kind, is_ticked: Bool) {
+  require @has(kind)
+  claim @is_ticked(kind) == is_ticked and @designs == old @designs
+  claim every other: Kind {
+    other == kind or @is_ticked(other) == (old self).is_ticked(other)
+  }
+
+  @unticked.retain(other => other != kind)
+  if not is_ticked { @unticked.push(kind) }
+}
+
+// The largest puzzles go first, and the small ones use up what they leave. Those of one size stay
+// in the catalog's order.
+pub fn Catalog.filling_order(self) -> List<Kind> {
+  claim every kind: Kind {
+    result.has(kind) == (@has(kind) and kind.is_puzzle() and @is_ticked(kind))
+  }
+
+  claim every at in 1..result.size { result[at - 1].size().cells >= result[at].size().cells }
+
+  ticked = @kinds().filter(kind => kind.is_puzzle() and @is_ticked(kind))
+  ticked.sorted_by(kind => -kind.size().cells)
+}
+
 pub fn Catalog.create(edit self, design: Design) fails Refusal {
   claim succeeds == (old @designs.size < max_designs and is_free(design.name, old @designs))
   claim if fails { self == old self } else { @designs == old @designs + [design] }
+  claim if succeeds { @is_ticked(:own(design)) }
 
   if @designs.size == max_designs { fail Refusal.catalog_full }
   check_name(design.name, @designs)
@@ -68,6 +99,11 @@ pub fn Catalog.change(edit self, at: Size, design: Design) fails Refusal {
   claim if fails { self == old self } else { @designs == (old @designs).with_item_at(at, design) }
 
   check_name(design.name, @designs[..at] + @designs[at + 1..])
+  if @unticked.has(:own(@designs[at])) {
+    @unticked.retain(kind => kind != :own(@designs[at]))
+    @unticked.push(:own(design))
+  }
+
   @designs[at] = design
 }
 
@@ -75,6 +111,7 @@ pub fn Catalog.delete(edit self, design: Design) {
   claim @designs == (old @designs).filter(other => other != design)
 
   at = @designs.find(design) else return
+  @unticked.retain(kind => kind != :own(design))
   _ = @designs.remove(at)
 }
 

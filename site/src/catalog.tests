@@ -41,3 +41,16 @@ test "there's no thirteenth kind until one is deleted" {
   catalog.create(letters)
   expect catalog.designs[10..] == [anagram, letters]
 }
+
+test "a tick follows its kind through a change, and goes when the kind is deleted" {
+  renamed = Design { ..anagram, name: "Jumble" }
+  var catalog = Catalog()
+  catalog.create(anagram)
+  catalog.set_tick(:own(anagram), false)
+  catalog.change(0, renamed)
+  expect not catalog.is_ticked(:own(renamed))
+
+  catalog.delete(renamed)
+  for design in [anagram, renamed] { catalog.create(design) }
+  expect catalog.kinds().all(kind => catalog.is_ticked(kind))
+}

@@ -5,6 +5,7 @@ import ./flatplan { Flatplan }
 import ./issue { Issue, read_saved, sample }
 import ./job { Job }
 import ./kinds { Kind }
+import ./lineup { Lineup }
 import ./room
 import ./tariff { Tariff }
 
@@ -34,6 +35,7 @@ pub live can_redo = @history.can_redo()
 
 pub live title = @current.title
 pub live lineup = @current.lineup
+pub live kinds = @lineup.catalog.kinds()
 pub live job = @current.job
 pub live ad_page_price = @current.ad_page_price
 pub live ad_income = @current.ad_income()
@@ -42,7 +44,7 @@ pub live tariff = Tariff(@job)
 pub live space = @lineup.space()
 pub live needed = @lineup.pages_needed()
 pub live quote = @tariff.quote_for(@needed)
-pub live free_lots = room.free_lots(@tariff, @space)
+pub live free_lots = room.free_lots(@tariff, @space, @kinds)
 pub live plan = @quote.map(chosen => Flatplan(@lineup, chosen.pages()))
 pub live opened = @plan?.placed.first_where(placed => placed.piece.id == @opened_id)
 
@@ -82,7 +84,12 @@ pub fn step_forward() {
 
 pub fn change_job(make_change: fn(edit Job)) { change(it => make_change(edit it.job)) }
 
-pub fn add(kind: Kind) { change(it => it.lineup.add(kind)) }
+// Another tab may have changed or deleted the kind since it was drawn, so it's found by its name.
+pub fn with_kind(name: Text, make_change: fn(edit Lineup, Kind)) {
+  change(it => {
+    if it.lineup.catalog.named(name) is some(kind) { make_change(edit it.lineup, kind) }
+  })
+}
 
 // If another tab has changed the pieces since they were drawn, the id may be another piece's.
 pub fn remove(id: Int) {

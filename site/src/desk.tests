@@ -1,6 +1,5 @@
 import json
 import test_tabs { BrowserTab, TabStorageArea, css, open_blank_tab, open_tab }
-import ./lineup { Lineup }
 
 with test_tabs
 
@@ -281,7 +280,7 @@ test "an issue that was saved in whole cents has the same pieces, figures and to
   for label in ["Add Pocket maze", "Undo"] { tab.click(label) }
   expect tab.stored(:unsent, "issue")?.replace(`"stet_version":2,`, "")
     == whole_cents_issue.trim()
-      .replace(`"next_id":29`, `"next_id":29,"catalog":{"designs":[]}`)
+      .replace(`"next_id":29`, `"next_id":29,"catalog":{"designs":[],"unticked":[]}`)
       .replace(":1.37,", ":1.370,")
       .replace(`"spoilage":7,`, `"spoilage":7.00,`)
       .replace(":0.57,", ":0.570,")

@@ -254,3 +254,11 @@ pub fn Lineup.delete_kind(edit self, design: Design) {
   @pieces.retain(piece => piece.kind != :own(design))
   @catalog.delete(design)
 }
+
+pub fn Lineup.set_tick(edit self, kind: Kind, is_ticked: Bool) {
+  require @catalog.has(kind)
+  claim @catalog.is_ticked(kind) == is_ticked
+  claim @pieces == old @pieces and @catalog.designs == old @catalog.designs
+
+  @catalog.set_tick(kind, is_ticked)
+}

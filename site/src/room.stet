@@ -1,6 +1,6 @@
 // What else would fit in the pages that are already paid for.
 import ./job { Usd }
-import ./kinds { Grid, Kind, built_in, page_cells }
+import ./kinds { Grid, Kind, page_cells }
 import ./lineup { Lineup, Piece, Space }
 import ./tariff { Tariff, max_pages }
 
@@ -78,10 +78,10 @@ proof fn same_kind_adds_up(pieces: [Piece], kind: Kind, grid: Grid) {
 pub data Lot { key kind: Kind, count: Size }
 
 // The puzzles that the bill lists as free.
-pub fn free_lots(tariff: Tariff, space: Space) -> List<Lot> {
+pub fn free_lots(tariff: Tariff, space: Space, kinds: [Kind]) -> List<Lot> {
   // It has just the kinds of puzzle that are free, in the catalog's order, each with its own count.
   claim result.map(lot => lot.kind)
-    == built_in.filter(kind => kind.is_puzzle() and outlook(tariff, space, kind) is :free(_))
+    == kinds.filter(kind => kind.is_puzzle() and outlook(tariff, space, kind) is :free(_))
   claim every lot in result { outlook(tariff, space, lot.kind) == :free(lot.count) }
 
   // Adding any one lot leaves the whole quote as it is.
@@ -90,9 +90,9 @@ pub fn free_lots(tariff: Tariff, space: Space) -> List<Lot> {
   }
 
   var lots = List<Lot>()
-  for at, kind in built_in {
+  for at, kind in kinds {
     invariant lots.map(lot => lot.kind)
-      == built_in[..at].filter(it => it.is_puzzle() and outlook(tariff, space, it) is :free(_))
+      == kinds[..at].filter(it => it.is_puzzle() and outlook(tariff, space, it) is :free(_))
 
     if kind.is_puzzle() and outlook(tariff, space, kind) is :free(count) {
       lots.push(Lot { kind, count })
@@ -149,29 +149,29 @@ pub fn largest_count(lineup: Lineup, kind: Kind) -> Int {
   lineup.count(kind) + count_fitting(space, kind, max_pages)
 }
 
-// The largest puzzles go first, and the small ones use up what they leave.
-const filling_order: List<Kind> = [
-  :jumbo_crossword, :giant_maze, :classic_crossword, :garden_maze, :mini_crossword, :pocket_maze,
-]
-
-// Returns the lineup with an assortment of puzzles added, until no more fit for free.
+// Returns the lineup with an assortment of the ticked puzzles added, until no more fit for free.
 pub fn filled(lineup: Lineup, tariff: Tariff) -> Lineup {
   claim tariff.quote_for(result.pages_needed()) == tariff.quote_for(lineup.pages_needed())
 
-  // The publisher's own pieces all stay where they were, and only puzzles are added.
-  claim lineup.pieces.is_prefix_of(result.pieces)
-  claim every at in lineup.pieces.size..result.pieces.size { result.pieces[at].kind.is_puzzle() }
+  // The publisher's own pieces all stay where they were, and only ticked puzzles are added.
+  claim lineup.pieces.is_prefix_of(result.pieces) and result.catalog == lineup.catalog
+  claim every at in lineup.pieces.size..result.pieces.size {
+    result.pieces[at].kind.is_puzzle() and lineup.catalog.is_ticked(result.pieces[at].kind)
+  }
 
-  // No other puzzle would fit in those pages. Without a bill, nothing is added.
+  // No other ticked puzzle would fit in those pages. Without a bill, nothing is added.
   claim if tariff.quote_for(lineup.pages_needed()) is some(paid) {
     every kind: Kind {
-      if kind.is_puzzle() { result.space().plus(kind).pages() > paid.pages() }
+      if lineup.catalog.has(kind) and kind.is_puzzle() and lineup.catalog.is_ticked(kind) {
+        result.space().plus(kind).pages() > paid.pages()
+      }
     }
   } else {
     result == lineup
   }
 
   quote = tariff.quote_for(lineup.pages_needed()) else return lineup
+  filling_order = lineup.catalog.filling_order()
   var fuller = lineup
   loop {
     size_before = fuller.pieces.size

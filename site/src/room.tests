@@ -1,5 +1,5 @@
 import ./job { Job }
-import ./specimens { Sketch, picked }
+import ./specimens { Sketch, anagram, letters, lineup_of, monster, picked, sudoku }
 
 const usual = Tariff(Job {})
 
@@ -58,7 +58,7 @@ test "filling only adds puzzles, and leaves room for no other" (job: Job, sketch
   full = filled(lineup, tariff)
   expect full.pieces[..lineup.pieces.size] == lineup.pieces
   expect full.pieces[lineup.pieces.size..].all(piece => piece.kind.is_puzzle())
-  for kind in built_in.filter(kind => kind.is_puzzle()) {
+  for kind in lineup.catalog.kinds().filter(kind => kind.is_puzzle()) {
     expect outlook(tariff, full.space(), kind) is not :free(_)
   }
 }
@@ -77,4 +77,16 @@ test "dropping a piece saves what was said" (job: Job, sketch: Sketch) {
 test "in an issue that's too thick to bind, a count can only be kept or lowered" {
   lineup = Lineup([Kind.full_ad; 170])
   expect largest_count(lineup, :full_ad) == 170 and largest_count(lineup, :pocket_maze) == 0
+}
+
+test "filling goes round the ticked puzzles, larger first and then in the catalog's order" {
+  var lineup = lineup_of(List.filled(22, Kind.own(letters)))
+  for design in [anagram, sudoku, monster] { lineup.create_kind(design) }
+  for kind in [Kind.jumbo_crossword, :giant_maze, :classic_crossword, :mini_crossword] {
+    lineup.set_tick(kind, false)
+  }
+
+  // Seven pages are spare. One round takes 3 3/8 for the puzzles, and 2 + 1 for their answers.
+  expect filled(lineup, usual).pieces[22..].map(piece => piece.kind.label())
+    == ["Monster", "Garden maze", "Sudoku", "Pocket maze", "Anagram", "Garden maze", "Anagram"]
 }

@@ -13,10 +13,12 @@ ul {
 li { display: flex; align-items: center; gap: 0.6rem; padding: 0.55rem 0.6rem }
 li + li { border-top: 1px solid var(--border) }
 
-.words { flex: 1; display: grid; line-height: 1.3 }
+.words { flex: 1; display: grid; line-height: 1.3; overflow-wrap: anywhere }
 small { color: var(--muted-foreground); font-size: 0.72rem }
 .outlook { color: var(--primary-text); font-weight: 600 }
 .outlook.free { color: var(--free) }
+
+.tick { justify-self: start; gap: 0.35rem; min-height: 1.5rem; margin: 0; font-size: 0.75rem; font-weight: 400 }
 
 .stepper { display: flex; align-items: center; gap: 3px }
 .count { width: 2.1rem; height: 1.75rem; min-height: 0; padding: 0; text-align: center; font-weight: 700 }

@@ -2,18 +2,18 @@
 import icons { Icon }
 import ../desk
 import ../job { Quantity }
-import ../kinds { Family, Kind, built_in }
+import ../kinds { Family, Kind }
 import ../room
 import ../wording { dollars, space_taken }
 import ./refusals { count_label, refuse }
 
 pub view Catalog() {
   <div class="catalog">
-    for family in Family.all.filter(family => family != :own) {
+    for family in Family.all {
       <section data-family={family}>
         <h2>{family.label}</h2>
         <ul>
-          for kind in built_in.filter(kind => kind.family() == family) key kind.label() {
+          for kind in desk.kinds.filter(kind => kind.family() == family) key kind.label() {
             <Entry kind={kind}/>
           }
         </ul>
@@ -28,7 +28,7 @@ view Entry(kind: Kind) {
 
   fn set_count(entered: Quantity?) {
     if entered is some(wanted) and wanted <= room.largest_count(desk.lineup, kind) {
-      desk.change(it => it.lineup.set_count(kind, wanted))
+      desk.with_kind(kind.label(), (lineup, it) => lineup.set_count(it, wanted))
     } else {
       refuse(count_label(kind))
     }
@@ -46,13 +46,24 @@ view Entry(kind: Kind) {
           :unprintable => "No more can be printed"
         }
       </small>
+      if kind.is_puzzle() {
+        <label class="tick">
+          <input
+            type="checkbox"
+            aria-label="Use for filling: {kind.label()}"
+            checked={desk.lineup.catalog.is_ticked(kind)}
+            on.change={desk.with_kind(kind.label(), (lineup, it) => lineup.set_tick(it, checked))}
+          />
+          "Use for filling"
+        </label>
+      }
     </div>
     <div class="stepper">
       <button
         class="icon small ghost"
         aria-label="Remove {kind.label()}"
         disabled={@count == 0}
-        on.click={desk.change(it => it.lineup.remove_last(kind))}
+        on.click={desk.with_kind(kind.label(), (lineup, it) => lineup.remove_last(it))}
       >
         <Icon name={icons.minus}/>
       </button>
@@ -67,7 +78,7 @@ view Entry(kind: Kind) {
         class="icon small"
         aria-label="Add {kind.label()}"
         disabled={@outlook is :unprintable}
-        on.click={desk.add(kind)}
+        on.click={desk.with_kind(kind.label(), (lineup, it) => lineup.add(it))}
       >
         <Icon name={icons.plus}/>
       </button>

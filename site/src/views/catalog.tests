@@ -1,4 +1,8 @@
+import json
 import test_tabs { BrowserTab, css, open_tab }
+import ../issue { sample }
+import ../kinds { Design }
+import ../specimens { sudoku }
 
 with test_tabs
 
@@ -37,4 +41,33 @@ test "the issue can't outgrow what the printer binds" {
   expect tab.is_disabled("Add Full-page ad") and not tab.is_disabled("Add Half-page ad")
   expect tab.texts(css(".outlook"))[6..]
     == ["2 more for free", "1 more for free", "No more can be printed"]
+}
+
+fn open_with(design: Design) -> BrowserTab {
+  var issue = copy sample
+  issue.lineup.create_kind(design)
+  tab = open_tab("/")
+  tab.store(:unsent, "issue", json.encode(issue))
+  tab
+}
+
+test "every puzzle starts ticked, and a tick is saved and can be undone" {
+  tab = open_with(sudoku)
+  expect tab.count(css(".tick input")) == 7 and tab.count(css(".tick input:checked")) == 7
+
+  tick = "Use for filling: {each("Giant maze", "Sudoku")}"
+  tab.click(tick)
+  tab.click("Undo")
+  expect tab.is_checked(tick)
+  tab.click("Redo")
+  tab.reload()
+  expect not tab.is_checked(tick) and tab.count(css(".tick input:checked")) == 6
+}
+
+test "a refused count gives its own kind's range, whatever that's named" {
+  name = each("Giant maze count", "Copies to post", "Two  spaces", "No\u{a0}break", "Odd: * one:")
+  tab = open_with(Design { ..sudoku, name })
+  tab.type(css("[data-family=own] .count"), each("228", "lots"))
+  tab.press("enter")
+  expect tab.has_text(css("body"), "count: Enter a whole number from 0 to 227.")
 }

@@ -53,7 +53,13 @@ view FreeRoom() {
       <ul>
         for lot in desk.free_lots { <li><b>{lot.count}</b> " × {lot.kind.label()}"</li> }
       </ul>
-      <button class="primary" on.click={desk.fill()}>"Fill the spare room"</button>
+      if desk.free_lots.any(lot => desk.lineup.catalog.is_ticked(lot.kind)) {
+        <button class="primary" on.click={desk.fill()}>"Fill the spare room"</button>
+      } else {
+        <p class="unticked">
+          "Only unticked puzzles fit. To fill the spare room, tick “Use for filling” on one of these."
+        </p>
+      }
     }
   </div>
 }

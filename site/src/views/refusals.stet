@@ -3,7 +3,7 @@ import notices { Notices }
 import widgets/toasts
 import ../desk
 import ../figures { Figure }
-import ../kinds { Kind, built_in }
+import ../kinds { Kind }
 import ../room
 import ../tariff { max_pages }
 
@@ -11,7 +11,9 @@ pub fn count_label(kind: Kind) -> Text { "{kind.label()} count" }
 
 // Finds the field whose label begins the text, since a notice has nothing else to say which it is.
 fn allowed_in(text: Str) -> Text? {
-  if built_in.first_where(kind => text.starts_with(count_label(kind))) is some(kind) {
+  // The longest wins, since a kind can be named "Giant maze count".
+  counted = desk.kinds.filter(kind => text.starts_with(count_label(kind)))
+  if counted.max_by(kind => kind.label().size) is some(kind) {
     most = room.largest_count(desk.lineup, kind)
     return "Enter a whole number from 0 to {most}. More won't fit in {max_pages} pages, the most that the printer binds."
   }
