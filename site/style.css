@@ -25,7 +25,11 @@ h2, h3 { font-family: var(--font-heading) }
 /* Each family of pieces has one of the printer's inks. */
 [data-family=crossword] { --tone: #0b76a8; --tint: #d5ecf7 }
 [data-family=maze] { --tone: #b82a6e; --tint: #fbe0ec }
-[data-family=advert] { --tone: #d99a00; --tint: #ffe9a3 }
+[data-family=advert], [data-type=advert] { --tone: #d99a00; --tint: #ffe9a3 }
+
+/* The publisher's own kinds are colored by their type. */
+[data-family=own], [data-type=puzzle] { --tone: #7250c0; --tint: #dccff7 }
+[data-type=editorial] { --tone: #66707c; --tint: #dfe2e6 }
 
 .ledger {
   margin-inline: 0;

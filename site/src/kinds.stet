@@ -60,6 +60,19 @@ claim every density: Density { density.count * density.share.cells == density.gr
 
 pub type Purpose = puzzle(Density) | advert | editorial
 
+// A purpose without its details. The page calls this a kind's type.
+pub table Category | label: Str {
+  puzzle           | "Puzzle"
+  advert           | "Advertisement"
+  editorial        | "Editorial"
+}
+
+pub table Purpose.category(self) -> Category {
+  :puzzle(_) => :puzzle
+  :advert    => :advert
+  :editorial => :editorial
+}
+
 // A kind that the publisher has defined.
 pub data Design { name: Text, purpose: Purpose, size: Extent }
 

@@ -8,7 +8,7 @@ pub view Artwork(piece: Piece, is_solved: Bool = false) {
     :crossword => <CrosswordGrid grid={crossword_for(piece)} is_solved={is_solved}/>
     :maze => <MazeGrid maze={maze_for(piece)} is_solved={is_solved}/>
     :advert => <Advert id={piece.id}/>
-    :own => <b>{piece.kind.label()}</b>
+    :own => {}  // These have no artwork, and are drawn by block.stet.
   }
 }
 

@@ -18,7 +18,8 @@ small { color: var(--muted-foreground); font-size: 0.72rem }
 .outlook { color: var(--primary-text); font-weight: 600 }
 .outlook.free { color: var(--free) }
 
-.tick { justify-self: start; gap: 0.35rem; min-height: 1.5rem; margin: 0; font-size: 0.75rem; font-weight: 400 }
+.tick { justify-self: start; align-items: center; gap: 0.35rem; margin: 0; padding-top: 0.25rem; font-size: 0.75rem; font-weight: 400 }
+.tick input { margin: 0 }
 
 .stepper { display: flex; align-items: center; gap: 3px }
 .count { width: 2.1rem; height: 1.75rem; min-height: 0; padding: 0; text-align: center; font-weight: 700 }
@@ -34,5 +35,11 @@ small { color: var(--muted-foreground); font-size: 0.72rem }
   background-clip: border-box;
 }
 
+.glyph[data-share=eighth] { background-size: 50% 25% }
 .glyph[data-share=quarter] { background-size: 50% 50% }
 .glyph[data-share=half] { background-size: 100% 50% }
+
+.glyph[data-share=spread] {
+  height: 1.2rem;
+  background-image: linear-gradient(90deg, var(--tone) 47%, #0000 0 53%, var(--tone) 0);
+}

@@ -24,6 +24,7 @@ pub view Catalog() {
 
 view Entry(kind: Kind) {
   live count: Quantity = desk.lineup.count(kind)
+  live category = if kind is :own(design) { some(design.purpose.category()) } else { none }
   live outlook = desk.outlook(kind)
 
   fn set_count(entered: Quantity?) {
@@ -35,9 +36,10 @@ view Entry(kind: Kind) {
   }
 
   <li>
-    <span class="glyph" data-share={kind.size()}></span>
+    <span class="glyph" data-share={kind.size()} data-type={@category}></span>
     <div class="words">
       <strong>{kind.label()}</strong>
+      if @category is some(category) { <small>{category.label}</small> }
       <small>{space_taken(kind)}</small>
       <small class="outlook" class.free={@outlook is :free(_)}>
         match @outlook {

@@ -13,6 +13,6 @@ h2 { font-size: 1.5rem }
   color: var(--ink);
 }
 
-.picture { flex: 1 1 25rem; height: min(26rem, 70vw, 60vh); container-type: size }
+.picture { flex: 1 1 25rem; height: min(26rem, 70vw, 60vh); container-type: size; align-content: center }
 .clues { flex: 1 1 19rem; display: grid; grid-template-columns: 1fr 1fr; gap: 0.75rem; font-size: 0.76rem }
 h3 { margin-bottom: 0.25rem; color: var(--tone) }

@@ -6,6 +6,7 @@ import ../flatplan { Placed }
 import ../room
 import ../wording { dollars }
 import ./artwork { Artwork, CrosswordGrid, crossword_for }
+import ./block { BlockOnPage }
 
 pub view Closeup(placed: Placed) {
   var is_solved = false
@@ -34,6 +35,8 @@ pub view Closeup(placed: Placed) {
           <CrosswordGrid grid={grid} is_solved={@is_solved} has_numbers={true}/>
         </div>
         <Clues grid={grid}/>
+      } else if @piece.kind is :own(_) {
+        <div class="picture"><BlockOnPage placed={placed} is_answer={@is_solved}/></div>
       } else {
         <div class="picture"><Artwork piece={@piece} is_solved={@is_solved}/></div>
       }

@@ -29,6 +29,10 @@
 .tile.strip:has(.small-print) { grid-template: minmax(0, 1fr) / minmax(0, 2fr) 1fr }
 .tile.lit { z-index: 1; outline: 2px solid var(--ink); outline-offset: -1px; background: #fff06a }
 
+/* The halves of a spread run into the spine, and meet there. */
+.left-half { --edges: 1px 0 1px 1px; margin-right: -3cqw; padding-right: 0 }
+.right-half { --edges: 1px 1px 1px 0; margin-left: -3cqw; padding-left: 0 }
+
 .small-print { background: repeating-linear-gradient(#0000 0 1px, #a9a398 0 2px, #0000 0 3.5px) }
 
 .cover, .contents { grid-area: 1 / 1 / -1 / -1; display: grid; gap: 4cqw; text-align: center }

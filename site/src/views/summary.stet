@@ -11,6 +11,11 @@ table Use | label: Str {
   spare   | "Spare"
 }
 
+fn caption(use: Use) -> Text {
+  has_editorial = desk.lineup.pieces.any(piece => piece.kind.purpose() == :editorial)
+  if use == :body and has_editorial { "Puzzles, ads and editorial" } else { use.label }
+}
+
 pub view Summary(quote: Quote) {
   live uses: List<(Use, Int)> = [
     (:fixed, fixed_pages),
@@ -36,7 +41,7 @@ pub view Summary(quote: Quote) {
       }
     </div>
     <ul>
-      for (use, pages) in @uses key use { <li data-use={use}>"{use.label} " <b>{pages}</b></li> }
+      for (use, pages) in @uses key use { <li data-use={use}>"{caption(use)} " <b>{pages}</b></li> }
     </ul>
   </section>
 }
