@@ -1,10 +1,11 @@
 // The issue that's being worked on, what follows from it, and the changes that can be made to it.
 import storage
 import extra/undo { History }
+import ./catalog { Refusal }
 import ./flatplan { Flatplan }
 import ./issue { Issue, read_saved, sample }
 import ./job { Job }
-import ./kinds { Kind }
+import ./kinds { Design, Kind }
 import ./lineup { Lineup }
 import ./room
 import ./tariff { Tariff }
@@ -89,6 +90,24 @@ pub fn with_kind(name: Text, make_change: fn(edit Lineup, Kind)) {
   change(it => {
     if it.lineup.catalog.named(name) is some(kind) { make_change(edit it.lineup, kind) }
   })
+}
+
+// Creates a kind, or changes the one that has this name. Returns why it was refused, if it was.
+pub fn save_kind(name: Text?, design: Design) -> Refusal? {
+  var changed = newest().lineup
+  if name is some(changing) {
+    some(:own(before)) = changed.catalog.named(changing) else return :gone
+    changed.change_kind(before, design) catch refusal { return refusal }
+  } else {
+    changed.create_kind(design) catch refusal { return refusal }
+  }
+
+  change(it => it.lineup = copy changed)
+  none
+}
+
+pub fn delete_kind(name: Text) {
+  with_kind(name, (lineup, kind) => if kind is :own(design) { lineup.delete_kind(design) })
 }
 
 // If another tab has changed the pieces since they were drawn, the id may be another piece's.

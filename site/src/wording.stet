@@ -1,7 +1,9 @@
 // How figures are put into words, wherever the page shows them.
+import ./catalog { Refusal, max_designs, max_name_length }
 import ./job { FineUsd, Fold, Usd }
 import ./kinds { Kind }
 import ./mix { Mix }
+import ./tariff { max_pages }
 
 pub fn dollars(amount: Usd) -> Text {
   cents = amount.units.abs()
@@ -38,6 +40,17 @@ pub fn space_taken(kind: Kind) -> Text {
   answer = kind.answer() else return "{kind.size().label}"
   fraction = if answer.count == 1 { "1" } else { "1/{answer.count}" }
   "{kind.size().label} + {fraction} for its answer"
+}
+
+pub fn reason(refusal: Refusal) -> Text {
+  match refusal {
+    :no_name => "Enter a name of 1 to {max_name_length} characters."
+    :long_name => "That name is too long. Enter one of 1 to {max_name_length} characters."
+    :name_taken(other) => "There's already a kind named “{other}”. Enter a different name."
+    :catalog_full => "You have {max_designs} kinds of your own, which is the most allowed. Delete one to create another."
+    :too_thick(pages) => "That change would need {pages.with_commas()} pages, and the printer binds at most {max_pages}."
+    :gone => "This kind has been renamed or deleted in another tab."
+  }
 }
 
 expect dollars(1234.05) == "$1,234.05"

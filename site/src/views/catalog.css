@@ -15,6 +15,7 @@ li + li { border-top: 1px solid var(--border) }
 
 .words { flex: 1; display: grid; line-height: 1.3; overflow-wrap: anywhere }
 small { color: var(--muted-foreground); font-size: 0.72rem }
+.link { min-height: 1.5rem; font-size: inherit; text-decoration: underline }
 .outlook { color: var(--primary-text); font-weight: 600 }
 .outlook.free { color: var(--free) }
 

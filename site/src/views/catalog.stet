@@ -1,28 +1,58 @@
 // The pieces to pick from, each with how many are in the issue and what the next would cost.
 import icons { Icon }
+import ../catalog { max_designs }
 import ../desk
 import ../job { Quantity }
-import ../kinds { Family, Kind }
+import ../kinds { Design, Family, Kind }
 import ../room
-import ../wording { dollars, space_taken }
+import ../wording { dollars, reason, space_taken }
+import ./designer { Designer }
 import ./refusals { count_label, refuse }
 
 pub view Catalog() {
+  var is_creating = false
+  var changing: Design? = none
+
   <div class="catalog">
     for family in Family.all {
-      <section data-family={family}>
+      <section data-family={family} tabindex="-1">
         <h2>{family.label}</h2>
         <ul>
-          for kind in desk.kinds.filter(kind => kind.family() == family) key kind.label() {
-            <Entry kind={kind}/>
+          // A row is known by its place, so that it keeps the focus when its kind is renamed.
+          for at, kind in desk.kinds.filter(kind => kind.family() == family) key at {
+            <Entry kind={kind} on.redesign={@changing = value}/>
           }
+          if family == :own { <NewKind on.create={@is_creating = true}/> }
         </ul>
       </section>
     }
   </div>
+  if @is_creating {
+    <Designer existing={none} on.close={@is_creating = false}/>
+  }
+  if @changing is some(design) {
+    <Designer existing={design} on.close={@changing = none}/>
+  }
 }
 
-view Entry(kind: Kind) {
+view NewKind(on.create) {
+  live defined = desk.lineup.catalog.designs.size
+
+  <li>
+    <small class="words">
+      if @defined == max_designs {
+        {reason(:catalog_full)}
+      } else {
+        "Define a puzzle, an advertisement or an editorial piece of your own."
+      }
+    </small>
+    <button class="small" disabled={@defined == max_designs} on.click={on.create()}>
+      <Icon name={icons.plus}/>"New kind"
+    </button>
+  </li>
+}
+
+view Entry(kind: Kind, on.redesign: Design) {
   live count: Quantity = desk.lineup.count(kind)
   live category = if kind is :own(design) { some(design.purpose.category()) } else { none }
   live outlook = desk.outlook(kind)
@@ -39,7 +69,18 @@ view Entry(kind: Kind) {
     <span class="glyph" data-share={kind.size()} data-type={@category}></span>
     <div class="words">
       <strong>{kind.label()}</strong>
-      if @category is some(category) { <small>{category.label}</small> }
+      if kind is :own(design) {
+        <small>
+          "{design.purpose.category().label} · "
+          <button
+            class="link"
+            aria-label="Change or delete {design.name}"
+            on.click={on.redesign(design)}
+          >
+            "Change or delete"
+          </button>
+        </small>
+      }
       <small>{space_taken(kind)}</small>
       <small class="outlook" class.free={@outlook is :free(_)}>
         match @outlook {
@@ -70,6 +111,7 @@ view Entry(kind: Kind) {
         <Icon name={icons.minus}/>
       </button>
       <input
+        key={kind.label()}
         class="count"
         inputmode="numeric"
         aria-label={count_label(kind)}
