@@ -1,17 +1,7 @@
 import test_tabs { BrowserTab, css, open_tab }
+import ./driving { create }
 
 with test_tabs
-
-// Fills in the form as the publisher would. `answers` is blank for anything but a puzzle.
-pub fn create(tab: BrowserTab, name: Str, category: Str, size: Str, answers: Str = "") {
-  tab.click("New kind")
-  tab.type("Name", name)
-  tab.type("Type", category)
-  tab.type("Size", size)
-  expect tab.is_visible("Answers to a page") == (answers != "")
-  if answers != "" { tab.type("Answers to a page", answers) }
-  tab.click("Create")
-}
 
 fn with_sudoku() -> BrowserTab {
   tab = open_tab("/")

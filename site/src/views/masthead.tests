@@ -1,22 +1,7 @@
-import csv
-import test_tabs { BrowserTab, open_tab }
+import test_tabs { open_tab }
+import ./driving { downloaded_rows }
 
 with test_tabs
-
-data Row { charge: Text, detail: Text, amount: Text }
-
-Row is csv.Csv {
-  charge as "Charge"
-  detail as "Detail"
-  amount as "Amount"
-}
-
-fn downloaded_rows(tab: BrowserTab) -> List<Text> {
-  tab.click("Issue")
-  tab.click("Download the bill as CSV")
-  [file] = tab.downloads() else panic("there's one download")
-  csv.decode<Row>(file.text(), ',').map(row => "{row.charge}|{row.detail}|{row.amount}")
-}
 
 test "the download has each line of the bill, the total, and what's free" {
   expect downloaded_rows(open_tab("/")) == [

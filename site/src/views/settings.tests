@@ -1,4 +1,5 @@
 import test_tabs { BrowserTab, css, open_tab }
+import ./driving { enter }
 
 with test_tabs
 
@@ -6,11 +7,6 @@ fn open_settings() -> BrowserTab {
   tab = open_tab("/")
   tab.click("Order and prices")
   tab
-}
-
-fn enter(tab: BrowserTab, label: Str, text: Str) {
-  tab.type(label, text)
-  tab.press("enter")
 }
 
 test "each field sets its own figure, and the bill follows" {

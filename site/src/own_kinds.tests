@@ -1,0 +1,216 @@
+// The owner's worked examples of issues with kinds of their own. Each starts from the sample.
+import test_tabs { BrowserTab, css, open_tab }
+import ./views/driving { create, downloaded_rows, enter }
+
+with test_tabs
+
+fn create_sudoku(tab: BrowserTab) { create(tab, "Sudoku", "Puzzle", "1/2 page", answers: "9") }
+
+fn add(tab: BrowserTab, name: Str, count: Int = 1) {
+  for _ in 0..count { tab.click("Add {name}") }
+}
+
+fn choose(tab: BrowserTab, command: Str) {
+  tab.click("Issue")
+  tab.click(command)
+}
+
+fn bill(tab: BrowserTab) -> Text {
+  tab.texts(css(".receipt hgroup p, .total dd")).join(", ").replace("Twists & Clues · ", "")
+}
+
+// The pages that the pieces take, those that the answers do, and those that are spare.
+fn pages(tab: BrowserTab) -> List<Text> { tab.texts(css(".summary li b"))[1..] }
+
+fn outlook(tab: BrowserTab, name: Text) -> Text {
+  at = tab.texts(css(".catalog strong")).find(name) else panic("it's in the catalog")
+  tab.texts(css(".outlook"))[at]
+}
+
+fn on_page(tab: BrowserTab, number: Int) -> List<Text> {
+  tiles = "[data-page='{number}'] .tile"
+  List.filled_by(tab.count(css(tiles)), at => {
+    tab.attribute(css("{tiles}:nth-of-type({at + 1})"), "aria-label") else panic("it has a name")
+  })
+}
+
+test "five Sudoku are free, with an answer page of their own" {
+  set_time_limit(120s)
+  tab = open_tab("/")
+  create_sudoku(tab)
+  expect outlook(tab, "Sudoku") == "5 more for free"
+  expect downloaded_rows(tab).last() == "At no extra cost (any one lot)|5 more: Sudoku|"
+
+  is_reloaded = each(false, true)
+  add(tab, "Sudoku", count: 5)
+  if is_reloaded { tab.reload() }
+  expect pages(tab) == ["16", "5", "0"] and bill(tab) == "24 pages, $2,938.94"
+  expect on_page(tab, 23) == List.filled_by(5, at => "Answer to Sudoku {at + 1}")
+  expect outlook(tab, "Sudoku") == "Next adds $237.99"
+
+  add(tab, "Sudoku")
+  if is_reloaded { tab.reload() }
+  expect bill(tab) == "32 pages, $3,176.93" and outlook(tab, "Sudoku") == "12 more for free"
+}
+
+test "answers share a page only with those of their own grid" {
+  set_time_limit(120s)
+  tab = open_tab("/")
+  create_sudoku(tab)
+  create(tab, "Word search", "Puzzle", "1 page", answers: "6")
+  create(tab, "Kakuro", "Puzzle", "1/4 page", answers: "12")
+  choose(tab, "Remove every piece")
+  for name in ["Mini crossword", "Sudoku", "Word search"] { add(tab, name) }
+  expect bill(tab) == "8 pages, $2,260.51"
+  expect on_page(tab, 5) == ["Answer to Mini crossword 1"]
+  expect on_page(tab, 6) == ["Answer to Word search 1"]
+  expect on_page(tab, 7) == ["Answer to Sudoku 1"]
+
+  expect outlook(tab, "Kakuro") == "1 more for free"
+  add(tab, "Kakuro")
+  expect on_page(tab, 6) == ["Answer to Word search 1", "Answer to Kakuro 1"]
+}
+
+test "spreads alone leave page 3 empty, until another piece takes it" {
+  set_time_limit(120s)
+  tab = open_tab("/")
+  create(tab, "Monster", "Puzzle", "2-page spread", answers: "1")
+  choose(tab, "Remove every piece")
+  add(tab, "Monster", count: 3)
+  expect on_page(tab, 3).is_empty()
+  for (number, left) in [(1, 4), (2, 6), (3, 8)] {
+    expect on_page(tab, left) == ["Monster {number}"]
+    expect on_page(tab, left + 1) == ["Monster {number}, continued"]
+  }
+
+  expect pages(tab) == ["7", "3", "3"] and bill(tab) == "16 pages, $2,463.43"
+  expect outlook(tab, "Monster") == "1 more for free"
+  expect outlook(tab, "Full-page ad") == "4 more for free"
+
+  add(tab, "Full-page ad")
+  expect on_page(tab, 3) == ["Full-page ad 1"] and pages(tab) == ["7", "3", "3"]
+}
+
+test "a spread earns for two pages, and editorial earns nothing" {
+  set_time_limit(120s)
+  tab = open_tab("/")
+  create(tab, "Letters", "Editorial", "1 page")
+  create(tab, "Double ad", "Advertisement", "2-page spread")
+  for name in ["Letters", "Double ad"] { add(tab, name) }
+  expect pages(tab) == ["17", "4", "0"] and bill(tab) == "24 pages, $2,938.94"
+  expect tab.is_visible("Puzzles, ads and editorial 17")
+  expect on_page(tab, 18) == ["Double ad 1"]
+  expect tab.has_text(css(".income"), "Advertisers pay you $2,137.50,")
+  expect tab.texts(css(".room li")) == ["1 × Pocket maze"]
+
+  tab.click("Change or delete Letters")
+  tab.type("Type", "Advertisement")
+  tab.click("Save")
+  expect tab.has_text(css(".income"), "Advertisers pay you $2,587.50,")
+}
+
+test "filling uses just the ticked puzzles" {
+  set_time_limit(120s)
+  tab = open_tab("/")
+  create_sudoku(tab)
+  for name in [
+    "Mini crossword", "Classic crossword", "Jumbo crossword", "Garden maze", "Giant maze",
+  ] {
+    tab.click("Use for filling: {name}")
+  }
+
+  tab.click("Fill the spare room")
+  expect tab.value("Sudoku count") == "2" and tab.value("Pocket maze count") == "7"
+  expect tab.count(css("[data-role=body] .tile")) == 28 + 4
+  expect pages(tab) == ["15", "6", "0"] and bill(tab) == "24 pages, $2,938.94"
+
+  tab.click("Undo")
+  for name in ["Sudoku", "Pocket maze"] { tab.click("Use for filling: {name}") }
+  expect tab.count(css(".room li")) == 7 and not tab.is_visible("Fill the spare room")
+  expect tab.has_text(css(".room"), "Only unticked puzzles fit.")
+
+  choose(tab, each("Remove every piece", "Use the sample's pieces"))
+  expect tab.value("Sudoku count") == "0" and not tab.is_checked("Use for filling: Sudoku")
+}
+
+test "changing a kind changes its pieces, and one Undo brings back a deleted one" {
+  set_time_limit(120s)
+  tab = open_tab("/")
+  create_sudoku(tab)
+  add(tab, "Sudoku", count: 5)
+  tab.click("Change or delete Sudoku")
+  tab.type("Size", "1 page")
+  tab.click("Save")
+  expect bill(tab) == "32 pages, $3,176.93" and outlook(tab, "Sudoku") == "4 more for free"
+
+  for label in ["Change or delete Sudoku", "Delete"] { tab.click(label) }
+  expect tab.count(css("[data-role=body] .tile")) == 28 and bill(tab) == "24 pages, $2,938.94"
+  tab.click("Undo")
+  expect tab.value("Sudoku count") == "5" and bill(tab) == "32 pages, $3,176.93"
+}
+
+test "a refusal says why, changes nothing, and leaves what was typed" {
+  set_time_limit(120s)
+  tab = open_tab("/")
+  create_sudoku(tab)
+  enter(tab, "Sudoku count", "228")
+  expect tab.has_text(css(".toast"), "Sudoku count: Enter a whole number from 0 to 227.")
+  enter(tab, "Sudoku count", "100")
+  expect bill(tab) == "84 pages, $7,411.28"
+  saved = tab.stored(:unsent, "issue")
+
+  tab.click("Change or delete Sudoku")
+  tab.type("Size", "2-page spread")
+  tab.click("Save")
+  expect tab.is_visible("That change would need 233 pages, and the printer binds at most 160.")
+  expect tab.value("Size") == "spread"
+  tab.click("Cancel")
+
+  refusals = [
+    (" SUDOKU ", "There's already a kind named “Sudoku”. Enter a different name."),
+    ("giant maze", "There's already a kind named “Giant maze”. Enter a different name."),
+    ("", "Enter a name of 1 to 24 characters."),
+    ("   ", "Enter a name of 1 to 24 characters."),
+    ("abcdefghijklmnopqrstuvwxy", "That name is too long. Enter one of 1 to 24 characters."),
+  ]
+  tab.click("New kind")
+  for (name, reason) in refusals {
+    tab.type("Name", name)
+    tab.click("Create")
+    expect tab.texts(css("dialog .alert")) == [reason] and tab.value("Name") == name
+  }
+
+  tab.click("Cancel")
+  expect bill(tab) == "84 pages, $7,411.28" and tab.stored(:unsent, "issue") == saved
+
+  for number in 2..=12 { create(tab, "Kind {number}", "Editorial", "1 page") }
+  expect tab.is_disabled("New kind")
+  expect tab.is_visible(
+    "You have 12 kinds of your own, which is the most allowed. Delete one to create another."
+  )
+}
+
+test "an issue of Codewords is 64 pages, where the nearest built-in kinds make 72" {
+  set_time_limit(120s)
+  tab = open_tab("/")
+  tab.click("Order and prices")
+  enter(tab, "Copies to post", "12000")
+  enter(tab, "Copies for shops", "8000")
+  create(tab, "Codeword", "Puzzle", "1 page", answers: "9")
+  create(tab, "Letters", "Editorial", "1 page")
+  choose(tab, "Remove every piece")
+  for (name, count) in [("Codeword", "50"), ("Letters", "2"), ("Full-page ad", "3")] {
+    enter(tab, "{name} count", count)
+  }
+
+  expect pages(tab) == ["55", "6", "0"] and bill(tab) == "64 pages, $19,296.22"
+  expect tab.is_visible("Stapled, 20,000 copies")
+  expect tab.has_text(css(".income"), "Advertisers pay you $1,350.00,")
+  tab.click("Price steps")
+  expect tab.texts(css(".bar[data-verdict=chosen]")) == ["64"]
+
+  choose(tab, "Remove every piece")
+  enter(tab, "Giant maze count", "50")
+  enter(tab, "Full-page ad count", "5")
+  expect bill(tab) == "72 pages, $23,683.22"
+}

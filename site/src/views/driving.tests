@@ -1,0 +1,34 @@
+// Steps that the tests of several views take.
+import csv
+import test_tabs { BrowserTab }
+
+pub fn enter(tab: BrowserTab, label: Str, text: Str) {
+  tab.type(label, text)
+  tab.press("enter")
+}
+
+// Fills in the form as the publisher would. `answers` is blank for anything but a puzzle.
+pub fn create(tab: BrowserTab, name: Str, category: Str, size: Str, answers: Str = "") {
+  tab.click("New kind")
+  tab.type("Name", name)
+  tab.type("Type", category)
+  tab.type("Size", size)
+  expect tab.is_visible("Answers to a page") == (answers != "")
+  if answers != "" { tab.type("Answers to a page", answers) }
+  tab.click("Create")
+}
+
+data Row { charge: Text, detail: Text, amount: Text }
+
+Row is csv.Csv {
+  charge as "Charge"
+  detail as "Detail"
+  amount as "Amount"
+}
+
+pub fn downloaded_rows(tab: BrowserTab) -> List<Text> {
+  tab.click("Issue")
+  tab.click("Download the bill as CSV")
+  [file] = tab.downloads() else panic("there's one download")
+  csv.decode<Row>(file.text(), ',').map(row => "{row.charge}|{row.detail}|{row.amount}")
+}
