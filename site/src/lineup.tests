@@ -1,5 +1,6 @@
 import ./kinds { Density, built_in }
-import ./specimens { anagram, letters, lineup_of }
+import ./model
+import ./specimens { Sketch, anagram, letters, lineup_of }
 
 expect Lineup([]).pages_needed() == 3
 
@@ -76,3 +77,8 @@ test "an answer page holds just as many as the kind says" (density: Density) {
 }
 
 expect Density.all.map(density => density.count) == [1, 2, 3, 4, 6, 8, 9, 12, 16]
+
+test "the pages needed agree with a plain count" (sketch: Sketch) {
+  lineup = sketch.lineup()
+  expect lineup.pages_needed() == model.pages_needed(lineup.pieces.map(piece => piece.kind))
+}

@@ -1,7 +1,7 @@
 // A slow, plain costing, for tests to compare with. It reads a job's entries but calls none of the
 // program's functions, and has its own copy of each size, so that one slip can't change both.
 import ./job { Job, Offer }
-import ./kinds { Kind }
+import ./kinds { Extent, Kind, Purpose }
 
 // `charges` has the cents for each line of the bill, in the bill's order.
 pub data Costing { pages: Int, charges: List<Int> }
@@ -16,22 +16,54 @@ fn rounded(amount: Int, per: Int) -> Int {
   amount / per + (if amount % per >= per / 2 { 1 } else { 0 })
 }
 
-// The sixteenths of a page that a piece takes, and those that its solution does.
-table sixteenths(kind: Kind) -> (Int, Int) {
-  :mini_crossword    => (4, 2)
+// The sixteenths of a page that a piece takes, and how many of its answers go to a page, or 0.
+table measures(kind: Kind) -> (Int, Int) {
+  :mini_crossword    => (4, 8)
   :classic_crossword => (8, 4)
-  :jumbo_crossword   => (16, 8)
-  :pocket_maze       => (4, 1)
-  :garden_maze       => (8, 2)
+  :jumbo_crossword   => (16, 2)
+  :pocket_maze       => (4, 16)
+  :garden_maze       => (8, 8)
   :giant_maze        => (16, 4)
   :quarter_ad        => (4, 0)
   :half_ad           => (8, 0)
   :full_ad           => (16, 0)
-  :own(_)            => panic("the page doesn't offer these yet")
+  :own(design)       => (sixteenths(design.size), to_a_page(design.purpose))
 }
 
+table sixteenths(size: Extent) -> Int {
+  :eighth  => 2
+  :quarter => 4
+  :half    => 8
+  :whole   => 16
+  :spread  => 32
+}
+
+table to_a_page(purpose: Purpose) -> Int {
+  :puzzle(:one)     => 1
+  :puzzle(:two)     => 2
+  :puzzle(:three)   => 3
+  :puzzle(:four)    => 4
+  :puzzle(:six)     => 6
+  :puzzle(:eight)   => 8
+  :puzzle(:nine)    => 9
+  :puzzle(:twelve)  => 12
+  :puzzle(:sixteen) => 16
+  else              => 0
+}
+
+pub fn is_puzzle(kind: Kind) -> Bool { measures(kind).1 > 0 }
+
 pub fn pages_needed(kinds: [Kind]) -> Int {
-  3 + up(kinds.sum(kind => sixteenths(kind).0), 16) + up(kinds.sum(kind => sixteenths(kind).1), 16)
+  pieces = kinds.map(measures)
+  var pages = 3 + up(pieces.sum(piece => piece.0), 16)
+  if pieces.size > 0 and pieces.all(piece => piece.0 == 32) { pages += 1 }
+
+  grids: List<List<Int>> = [[1, 2, 4, 8, 16], [3, 6, 12], [9]]
+  for grid in grids {
+    pages += up(pieces.filter(piece => grid.has(piece.1)).sum(piece => 144 / piece.1), 144)
+  }
+
+  pages
 }
 
 fn leaf_micrograms(job: Job) -> Int {

@@ -7,14 +7,18 @@ pub fn enter(tab: BrowserTab, label: Str, text: Str) {
   tab.press("enter")
 }
 
-// Fills in the form as the publisher would. `answers` is blank for anything but a puzzle.
-pub fn create(tab: BrowserTab, name: Str, category: Str, size: Str, answers: Str = "") {
-  tab.click("New kind")
-  tab.type("Name", name)
+// Fills in a kind's form. `answers` is blank for anything but a puzzle.
+pub fn describe(tab: BrowserTab, category: Str, size: Str, answers: Str) {
   tab.type("Type", category)
   tab.type("Size", size)
   expect tab.is_visible("Answers to a page") == (answers != "")
   if answers != "" { tab.type("Answers to a page", answers) }
+}
+
+pub fn create(tab: BrowserTab, name: Str, category: Str, size: Str, answers: Str = "") {
+  tab.click("New kind")
+  tab.type("Name", name)
+  describe(tab, category, size, answers)
   tab.click("Create")
 }
 

@@ -5,25 +5,27 @@ import ../issue { Issue }
 import ../job { Fold, Job, Offer, Order, Post, Printer }
 import ../lineup { Lineup }
 import ../model
-import ../kinds { built_in }
+import ../kinds { Design, Extent, Kind, Purpose, built_in }
+import ../specimens { Shapes, Sketch }
+import ./driving { describe }
 
 with test_tabs
 
 // Drawing puzzles is slow, so the pieces only arrive once the settings are showing in their place.
-fn open_issue(job: Job, kinds: [kinds.Kind]) -> BrowserTab {
+fn open_issue(job: Job, lineup: Lineup) -> BrowserTab {
   tab = open_blank_tab()
   tab.store(:local, "issue", json.encode(Issue { title: "", lineup: Lineup([]) }))
   tab.visit("/")
   tab.click("Order and prices")
-  tab.store(:unsent, "issue", json.encode(Issue { title: "", lineup: Lineup(kinds), job }))
+  tab.store(:unsent, "issue", json.encode(Issue { title: "", lineup, job }))
   tab
 }
 
 fn money(cents: Int) -> Text { "${(cents / 100).with_commas()}.{(cents % 100).zero_pad(2)}" }
 
 // Reads the page count, the bill, and each promise about what more would cost.
-fn compare_with_model(tab: BrowserTab, job: Job, kinds: [kinds.Kind]) {
-  for kind in built_in {
+fn compare_with_model(tab: BrowserTab, job: Job, catalog: [Kind], kinds: [Kind]) {
+  for kind in catalog {
     expect tab.value("{kind.label()} count") == "{kinds.count(it => it == kind)}"
   }
 
@@ -41,12 +43,12 @@ fn compare_with_model(tab: BrowserTab, job: Job, kinds: [kinds.Kind]) {
   expect tied.map(it => it.charges.map(money)).has(tab.texts(css(".charges dd")))
 
   var outlooks = List<Text>(), lots = List<Text>()
-  for kind in built_in {
+  for kind in catalog {
     var free = 0
     while model.pages_needed(kinds + List.filled(free + 1, kind)) <= best.pages { free += 1 }
     if free > 0 {
       outlooks.push("{free} more for free")
-      if kind.family() != :advert { lots.push("{free} × {kind.label()}") }
+      if model.is_puzzle(kind) { lots.push("{free} × {kind.label()}") }
     } else if model.best(costings, model.pages_needed(kinds + [kind])) is some(next) {
       outlooks.push("Next adds {money(next.cents() - best.cents())}")
     } else {
@@ -59,31 +61,35 @@ fn compare_with_model(tab: BrowserTab, job: Job, kinds: [kinds.Kind]) {
 }
 
 type Few = Int where 0 <= it <= 9
-type BuiltIn = kinds.Kind where it is not :own(_)
-type Kinds = List<BuiltIn> where it.size <= 12
-type Edit = add(BuiltIn) | remove(BuiltIn) | set_count(BuiltIn, Few) | toggle(Fold)
-type Edits = List<Edit> where it.size <= 6
+type Picks = List<u8> where it.size <= 12
 
-fn try_edits(take job: Job, take kinds: List<kinds.Kind>, edits: [Edit]) {
-  tab = open_issue(job, kinds)
-  compare_with_model(tab, job, kinds)
+type Action = add | remove | set_count(Few) | toggle(Fold) | redesign(Purpose, Extent) | delete
 
-  for step in edits {
+// Each pick stands for a kind in the catalog, counting back from the newest.
+type Edits = List<(u8, Action)> where it.size <= 6
+
+fn try_edits(take job: Job, lineup: Lineup, edits: [(u8, Action)]) {
+  tab = open_issue(job, lineup)
+  var catalog = lineup.catalog.kinds(), kinds = lineup.pieces.map(piece => piece.kind)
+  compare_with_model(tab, job, catalog, kinds)
+
+  for (pick, step) in edits {
+    place = catalog.size - 1 - pick % catalog.size
+    kind = copy catalog[place]
     match step {
-      :add(kind) => if model.best(model.every_costing(job), model.pages_needed(kinds + [kind]))
-          is none {
+      :add => if model.best(model.every_costing(job), model.pages_needed(kinds + [kind])) is none {
         expect tab.is_disabled("Add {kind.label()}")
       } else {
         tab.click("Add {kind.label()}")
         kinds.push(kind)
       }
-      :remove(kind) => if kinds.find(kind) is some(at) {
+      :remove => if kinds.find(kind) is some(at) {
         tab.click("Remove {kind.label()}")
         _ = kinds.remove(at)
       } else {
         expect tab.is_disabled("Remove {kind.label()}")
       }
-      :set_count(kind, count) => {
+      :set_count(count) => {
         tab.type("{kind.label()} count", "{count}")
         tab.press("enter")
         kinds = kinds.filter(it => it != kind) + List.filled(count, kind)
@@ -92,22 +98,49 @@ fn try_edits(take job: Job, take kinds: List<kinds.Kind>, edits: [Edit]) {
         tab.click("{fold.pages}-page batch")
         job.printer.offer(fold).is_offered = not job.printer.offer(fold).is_offered
       }
+      :redesign(purpose, size) => if kind is :own(design) {
+        tab.click("Change or delete {design.name}")
+        changed = Kind.own(Design { ..design, purpose, size })
+        answers = changed.answer().map(it => "{it.count}") else ""
+        describe(tab, purpose.category().label, size.label, answers)
+        tab.click("Save")
+        kinds = kinds.map(it => if it == kind { changed } else { it })
+        catalog[place] = changed
+      }
+      :delete => if kind is :own(design) {
+        tab.click("Change or delete {design.name}")
+        tab.click("Delete")
+        kinds.retain(it => it != kind)
+        _ = catalog.remove(place)
+      }
     }
 
-    compare_with_model(tab, job, kinds)
+    compare_with_model(tab, job, catalog, kinds)
   }
 }
 
-test "the page agrees with a plain costing after each edit" (job: Job, kinds: Kinds, edits: Edits) {
+test "the page agrees with a plain costing after each edit" (
+  job: Job,
+  shapes: Shapes,
+  picks: Picks,
+  edits: Edits,
+) {
   set_time_limit(120s)
-  try_edits(job, kinds, edits)
+  try_edits(job, Sketch { shapes, picks }.lineup(), edits)
+}
+
+fn pick_of(kind: Kind) -> u8 {
+  u8(built_in.reversed().find(kind) else panic("it's built in"))
 }
 
 test "it agrees as the thickest magazine fills up" {
   set_time_limit(120s)
-  try_edits(Job {}, List.filled(155, kinds.Kind.full_ad), [
-    :add(:classic_crossword), :add(:giant_maze), :add(:half_ad), :add(:pocket_maze),
-    :remove(:full_ad),
+  try_edits(Job {}, Lineup([Kind.full_ad; 155]), [
+    (pick_of(:classic_crossword), :add),
+    (pick_of(:giant_maze), :add),
+    (pick_of(:half_ad), :add),
+    (pick_of(:pocket_maze), :add),
+    (pick_of(:full_ad), :remove),
   ])
 }
 
@@ -136,7 +169,7 @@ test "the largest bills are right to the cent" {
     post: Post { first_grams: 1, step_grams: 1, step_price: 99_999.999, wrapper_grams: 4999 },
   }
 
-  try_edits(job, List.filled(28, kinds.Kind.full_ad), [:add(:half_ad)])
+  try_edits(job, Lineup([Kind.full_ad; 28]), [(pick_of(:half_ad), :add)])
 }
 
 // Every entry is at its dearest. Each of the 40 batches takes 1,500,000 sheets of 399.168 g, and a
@@ -173,7 +206,7 @@ test "every view can show the dearest bill that there is" {
     },
   }
 
-  tab = open_issue(job, [kinds.Kind.jumbo_crossword] + List.filled(155, kinds.Kind.full_ad))
+  tab = open_issue(job, Lineup([Kind.jumbo_crossword] + List.filled(155, Kind.full_ad)))
   expect tab.texts(css(".totals dd")) == ["$702,109,240,000,000.00", "$351,054,620.00"]
   tab.click("Pieces")
   expect tab.texts(css("tbody td"))[3] == "$6,729,481,533,546.32"  // It takes 24 of 2,504 cells.
