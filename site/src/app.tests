@@ -2,8 +2,9 @@ import json
 import test_tabs { BrowserTab, becomes_true, css, open_tab, wait }
 import ./issue { Issue }
 import ./job { Fold }
-import ./kinds { Kind }
+import ./kinds { Design, Kind }
 import ./lineup { Lineup }
+import ./specimens { anagram, lineup_of }
 
 with test_tabs
 
@@ -202,6 +203,57 @@ test "every view prints just the summary and the bill, on one sheet" {
   tab = open_tab("/")
   expected = summary_and_bill(tab)
   tab.click(each("Pages", "Pieces", "Press sheets", "Price steps", "Order and prices"))
+  expect printout(tab) == expected
+}
+
+// It has twelve kinds of puzzle with the widest names, and room for some of all eighteen.
+fn open_widest_names() -> BrowserTab {
+  letter = each("W", "数")
+  kinds = List.filled_by(12, at => {
+    Kind.own(Design { ..anagram, name: "{letter.repeat(23)}{Char(u8(65 + at))}" })
+  })
+
+  lineup = lineup_of(kinds + List.filled(19, Kind.full_ad))
+  issue = Issue { title: "W".repeat(40), lineup }
+  tab = open_tab("/")
+  tab.store(:unsent, "issue", json.encode(issue))
+  expect tab.count(css(".room li")) == 18
+  tab
+}
+
+test "eighteen free lots with the widest names are printed on the one sheet" {
+  set_time_limit(120s)
+  tab = open_widest_names()
+  expected = summary_and_bill(tab)
+  expect printout(tab) == expected
+  expect not tab.overflows_horizontally(css(".room"))
+}
+
+test "the widest names fit a phone, in every view and dialog" {
+  set_time_limit(120s)
+  tab = open_widest_names()
+  tab.resize(360, 740)
+  expect not tab.overflows_horizontally(css(".room"))
+  for name in ["Pieces", "Press sheets", "Pages"] {
+    tab.click(name)
+    expect not tab.overflows_horizontally(css("html"))
+  }
+
+  for opener in ["[data-page='3'] .tile:first-of-type", ".catalog li:first-of-type .link"] {
+    tab.click(css(opener))
+    box = tab.bounding_box(css("dialog"))
+    expect 0.0 <= box.x and box.x + box.width <= 360.0
+    expect not tab.overflows_horizontally(css("dialog"))
+    tab.press("escape")
+  }
+}
+
+test "like the button that it replaces, the reason for not filling isn't printed" {
+  set_time_limit(120s)
+  tab = open_tab("/")
+  expected = summary_and_bill(tab)
+  for name in tab.texts(css(".catalog strong"))[..6] { tab.click("Use for filling: {name}") }
+  expect tab.is_visible(css(".unticked"))
   expect printout(tab) == expected
 }
 

@@ -1,4 +1,5 @@
 import ./job { Order, Printer }
+import ./kinds { Design }
 import ./lineup { Lineup }
 import ./model
 import ./specimens { kakuro, letters, lineup_of, sudoku }
@@ -40,6 +41,14 @@ test "a cent that's left over goes to the first of equal pieces" {
 test "a ninth is a ninth" {
   pieces = lineup_of([:own(sudoku), :own(kakuro), :own(letters)]).pieces
   expect shares(35_000, pieces) == [11_000, 6000, 18_000]
+}
+
+test "a spreadsheet can read any name" {
+  quote = Tariff(Job {}).quote_for(8) else panic("it fits")
+  lot = Lot { kind: :own(Design { ..sudoku, name: `Rätsel, "hard"` }), count: 2 }
+  text = spreadsheet(quote, Job {}, [lot])
+  expect text.starts_with("\u{feff}Charge") and text.contains(`,"2 more: Rätsel, ""hard""",`)
+  expect spreadsheet(quote, Job {}, [Lot { kind: :own(sudoku), count: 2 }]).starts_with("Charge")
 }
 
 fn compare_with_model(job: Job) {

@@ -12,6 +12,10 @@ pub data Placed { piece: Piece, number: Int, slot: Slot, answer: Slot? }
 
 pub fn Placed.name(self) -> Text { "{@piece.kind.label()} {@number}" }
 
+pub fn Placed.pages(self) -> Text {
+  if @piece.kind.is_spread() { "{@slot.page}–{@slot.page + 1}" } else { "{@slot.page}" }
+}
+
 // No two pieces overlap, and no two solutions do.
 pub spec fn none_overlap(placed: [Placed]) -> Bool {
   every later in 0..placed.size {

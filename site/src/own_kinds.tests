@@ -103,7 +103,7 @@ test "a spread earns for two pages, and editorial earns nothing" {
   expect tab.has_text(css(".income"), "Advertisers pay you $2,137.50,")
   expect tab.texts(css(".room li")) == ["1 × Pocket maze"]
 
-  tab.click("Change or delete Letters")
+  tab.click("Edit Letters")
   tab.type("Type", "Advertisement")
   tab.click("Save")
   expect tab.has_text(css(".income"), "Advertisers pay you $2,587.50,")
@@ -138,12 +138,12 @@ test "changing a kind changes its pieces, and one Undo brings back a deleted one
   tab = open_tab("/")
   create_sudoku(tab)
   add(tab, "Sudoku", count: 5)
-  tab.click("Change or delete Sudoku")
+  tab.click("Edit Sudoku")
   tab.type("Size", "1 page")
   tab.click("Save")
   expect bill(tab) == "32 pages, $3,176.93" and outlook(tab, "Sudoku") == "4 more for free"
 
-  for label in ["Change or delete Sudoku", "Delete"] { tab.click(label) }
+  for label in ["Edit Sudoku", "Delete"] { tab.click(label) }
   expect tab.count(css("[data-role=body] .tile")) == 28 and bill(tab) == "24 pages, $2,938.94"
   tab.click("Undo")
   expect tab.value("Sudoku count") == "5" and bill(tab) == "32 pages, $3,176.93"
@@ -159,7 +159,7 @@ test "a refusal says why, changes nothing, and leaves what was typed" {
   expect bill(tab) == "84 pages, $7,411.28"
   saved = tab.stored(:unsent, "issue")
 
-  tab.click("Change or delete Sudoku")
+  tab.click("Edit Sudoku")
   tab.type("Size", "2-page spread")
   tab.click("Save")
   expect tab.is_visible("That change would need 233 pages, and the printer binds at most 160.")

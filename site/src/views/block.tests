@@ -66,3 +66,11 @@ test "a piece is listed by name, and opens with its answer" {
   tab.click("Show the answer")
   expect tab.texts(css("dialog .block")) == ["Sudoku 1 Answer"]
 }
+
+test "a spread gives both its pages" {
+  tab = open_with([:own(monster)])
+  tab.click("Pieces")
+  expect tab.texts(css("tbody tr")) == ["Monster 1 4–5 7 $2,260.51"]
+  tab.click("Monster 1")
+  expect tab.has_text(css(".facts"), "On pages 4–5, with its answer on page 7.")
+}

@@ -72,12 +72,8 @@ view Entry(kind: Kind, on.redesign: Design) {
       if kind is :own(design) {
         <small>
           "{design.purpose.category().label} · "
-          <button
-            class="link"
-            aria-label="Change or delete {design.name}"
-            on.click={on.redesign(design)}
-          >
-            "Change or delete"
+          <button class="link" aria-label="Edit {design.name}" on.click={on.redesign(design)}>
+            "Edit"
           </button>
         </small>
       }

@@ -1,6 +1,6 @@
 .closeup { width: 34rem; max-width: calc(100vw - 1.5rem) }
 .closeup:has(.clues) { width: 54rem }
-h2 { font-size: 1.5rem }
+h2 { font-size: 1.5rem; overflow-wrap: anywhere }
 .facts { color: var(--muted-foreground) }
 
 .proof {

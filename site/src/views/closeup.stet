@@ -20,7 +20,8 @@ pub view Closeup(placed: Placed) {
   <Dialog class="closeup" aria-label={placed.name()} on.close={desk.open(none)}>
     <h2>{placed.name()}</h2>
     <p class="facts">
-      "On page {placed.slot.page}"
+      if @piece.kind.is_spread() { "On pages " } else { "On page " }
+      {placed.pages()}
       if placed.answer is some(answer) { ", with its answer on page {answer.page}" }
       if room.saving(desk.tariff, desk.lineup, @piece.id) is some(saved) and saved > 0 {
         ". Dropping it would save {dollars(saved)}."

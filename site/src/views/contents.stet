@@ -8,7 +8,8 @@ import ../flatplan { Flatplan }
 import ../job { Usd }
 import ../wording { dollars }
 
-data Row { id: Int, name: Text, page: Int, answer_page: Int?, share: Usd }
+// Rows are sorted by `page`, which is the first of the `pages` that are shown.
+data Row { id: Int, name: Text, page: Int, pages: Text, answer_page: Int?, share: Usd }
 Row is fields.Fields
 
 const columns = [
@@ -27,6 +28,7 @@ fn rows_of(plan: Flatplan, total: Usd) -> List<Row> {
       id: placed.piece.id,
       name: placed.name(),
       page: placed.slot.page,
+      pages: placed.pages(),
       answer_page: placed.answer?.page,
       share: shares[at],
     }
@@ -49,6 +51,7 @@ pub view Contents(plan: Flatplan, total: Usd) {
     view cell(row, field) {
       match field {
         "name" => <button class="link" on.click={desk.open(row.id)}>{row.name}</button>
+        "page" => "{row.pages}"
         "share" => "{dollars(row.share)}"
         "actions" => <button
           class="icon small ghost"

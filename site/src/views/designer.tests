@@ -23,15 +23,15 @@ test "creating, changing and deleting are each saved, and are one step of Undo" 
   other = open_tab("/")
   expect own_names(other) == ["Sudoku"]
 
-  tab.click("Change or delete Sudoku")
+  tab.click("Edit Sudoku")
   tab.type("Name", "Samurai")
   tab.type("Size", "2-page spread")
   tab.type("Answers to a page", "3")
   tab.press_in("Name", "enter")
   expect own_names(other) == ["Samurai"] and other.is_visible("2-page spread + 1/3 for its answer")
-  expect tab.is_focused("Change or delete Samurai")
+  expect tab.is_focused("Edit Samurai")
 
-  for label in ["Change or delete Samurai", "Delete"] { tab.click(label) }
+  for label in ["Edit Samurai", "Delete"] { tab.click(label) }
   expect own_names(other).is_empty()
 
   for name in ["Samurai", "Sudoku", ""] {
@@ -78,7 +78,7 @@ test "a kind that another tab has deleted doesn't come back, even if this tab ha
   set_time_limit(120s)
   tab = with_sudoku()
   control = each("Save", "Delete", "Add Sudoku", "Use for filling: Sudoku")
-  if control is "Save" | "Delete" { tab.click("Change or delete Sudoku") }
+  if control is "Save" | "Delete" { tab.click("Edit Sudoku") }
   tab.store(:unsent, "issue", `{"title":"","lineup":{"next_id":1,"pieces":[]}}`, is_heard: false)
   tab.click(control)
   expect tab.is_visible("This kind has been renamed or deleted in another tab.")

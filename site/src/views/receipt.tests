@@ -99,7 +99,7 @@ fn try_edits(take job: Job, lineup: Lineup, edits: [(u8, Action)]) {
         job.printer.offer(fold).is_offered = not job.printer.offer(fold).is_offered
       }
       :redesign(purpose, size) => if kind is :own(design) {
-        tab.click("Change or delete {design.name}")
+        tab.click("Edit {design.name}")
         changed = Kind.own(Design { ..design, purpose, size })
         answers = changed.answer().map(it => "{it.count}") else ""
         describe(tab, purpose.category().label, size.label, answers)
@@ -108,7 +108,7 @@ fn try_edits(take job: Job, lineup: Lineup, edits: [(u8, Action)]) {
         catalog[place] = changed
       }
       :delete => if kind is :own(design) {
-        tab.click("Change or delete {design.name}")
+        tab.click("Edit {design.name}")
         tab.click("Delete")
         kinds.retain(it => it != kind)
         _ = catalog.remove(place)
