@@ -50,14 +50,36 @@ pub fn place_pieces(pieces: [Piece]) -> List<Slot> {
 
   packed = pack(pieces.map(piece => piece.kind.size().share))
   folios = number_pages(pieces)
-  var slots = List<Slot>(), spreads = 0
-  for found in packed {
-    if found is some(slot) {
-      slots.push(Slot { ..slot, page: folios.singles[slot.page] })
-    } else {
-      slots.push(Slot { page: folios.spreads[spreads], row: 0, column: 0, rows: 4, columns: 8 })
-      spreads += 1
+  proof count_pages(pieces)
+  prove pieces.map(piece => piece.kind.size().share).sum(cells_of) == single_cells(pieces)
+  prove every at in 0..pieces.size {
+    match packed[at] {
+      some(slot) => has_size(slot, pieces[at].kind.size())
+        and not pieces[at].kind.is_spread()
+        and 0 <= slot.page < folios.singles.size
+      none => pieces[at].kind.is_spread()
     }
+  }
+
+  var slots = List<Slot>(), spreads = 0
+  for at, found in packed {
+    invariant slots.size == at and spreads == spread_count(pieces[..at])
+    invariant every done in 0..at { has_size(slots[done], pieces[done].kind.size()) }
+    invariant every slot in slots { first_page <= slot.page and last_page(slot) < folios.next() }
+    invariant every done in 0..at { folios.has_set(slots[done], packed[done], spreads) }
+    invariant every later in 0..at {
+      every earlier in 0..later { are_clear(slots[earlier], slots[later]) }
+    }
+
+    slot = if found is some(single) {
+      Slot { ..single, page: folios.singles[single.page] }
+    } else {
+      Slot { page: folios.spreads[spreads], row: 0, column: 0, rows: 4, columns: 8 }
+    }
+
+    prove every done in 0..at { are_clear(slots[done], slot) }
+    slots.push(slot)
+    if found is none { spreads += 1 }
   }
 
   slots
@@ -66,22 +88,83 @@ pub fn place_pieces(pieces: [Piece]) -> List<Slot> {
 // The number of each page that the other pieces were packed on, and of each spread's left page.
 type Folios { singles: List<Int>, spreads: List<Int> }
 
+// No page is skipped, so this is the first that hasn't been given out.
+fn Folios.next(self) -> Int { first_page + @singles.size + 2 * @spreads.size }
+
+// No page has been given out twice, and each spread starts on an even one.
+spec fn Folios.are_sound(self) -> Bool {
+  is_rising(@singles)
+    and is_rising(@spreads)
+    and (every page in @singles { first_page <= page < @next() })
+    and (every left in @spreads { left % 2 == 0 and first_page <= left and left + 1 < @next() })
+    and every left in @spreads {
+      every page in @singles { page < left or page > left + 1 }
+    }
+}
+
+spec fn is_rising(pages: [Int]) -> Bool {
+  every later in 0..pages.size {
+    every earlier in 0..later { pages[earlier] < pages[later] }
+  }
+}
+
+// The slot is the packed one on its real page, or else is one of the first `spreads` spreads.
+spec fn Folios.has_set(self, slot: Slot, packed: Slot?, spreads: Int) -> Bool {
+  match packed {
+    some(single) => 0 <= single.page < @singles.size
+      and not is_spread(slot)
+      and slot == Slot { ..single, page: @singles[single.page] }
+    none => is_spread(slot)
+      and any at in 0..min(spreads, @spreads.size) { slot.page == @spreads[at] }
+  }
+}
+
+spec fn single_cells(pieces: [Piece]) -> Int {
+  pieces.sum(piece => cells_of(piece.kind.size().share))
+}
+
+spec fn spread_count(pieces: [Piece]) -> Int { pieces.count(piece => piece.kind.is_spread()) }
+
 fn number_pages(pieces: [Piece]) -> Folios {
+  claim result.are_sound()
+  claim result.singles.size == max(pages_for(single_cells(pieces)), 1)
+  claim result.spreads.size == spread_count(pieces)
+
   wanted = pieces.sum(piece => cells_of(piece.kind.size().share)).ceil_div(page_cells)
-  var singles: List<Int> = [first_page], spreads = List<Int>()
-  var next = first_page + 1, cells = 0
-  for piece in pieces {
+  var folios = Folios { singles: [first_page], spreads: [] }, cells = 0
+  for at, piece in pieces {
+    invariant folios.are_sound() and folios.singles.size % 2 == 1
+    invariant cells == single_cells(pieces[..at])
+      and folios.spreads.size == spread_count(pieces[..at])
+    invariant folios.singles.size <= max(wanted, 1)
+    invariant cells <= folios.singles.size * page_cells or folios.singles.size + 2 > wanted
+
     cells += cells_of(piece.kind.size().share)
+    left = folios.next()
     if piece.kind.is_spread() {
-      spreads.push(next)
-      next += 2
-    } else if cells > singles.size * page_cells and singles.size + 2 <= wanted {
-      singles.push(next)
-      singles.push(next + 1)
-      next += 2
+      folios.spreads.push(left)
+    } else if cells > folios.singles.size * page_cells and folios.singles.size + 2 <= wanted {
+      folios.singles.push(left)
+      folios.singles.push(left + 1)
     }
   }
 
-  if singles.size < wanted { singles.push(next) }
-  Folios { singles, spreads }
+  if folios.singles.size < wanted { folios.singles.push(folios.next()) }
+  folios
+}
+
+// Counting the spreads apart from the other pieces gives the same pages.
+proof fn count_pages(pieces: [Piece]) {
+  claim pieces.is_empty()
+    or body_pages_for(pieces) == max(pages_for(single_cells(pieces)), 1) + 2 * spread_count(pieces)
+
+  count_cells(pieces)
+}
+
+proof fn count_cells(pieces: [Piece]) {
+  claim pieces.sum(piece => piece.kind.size().cells)
+    == single_cells(pieces) + 2 * page_cells * spread_count(pieces)
+  claim (single_cells(pieces) == 0) == every piece in pieces { piece.kind.is_spread() }
+
+  if pieces.size > 0 { count_cells(pieces[..pieces.size - 1]) }
 }

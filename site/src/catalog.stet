@@ -23,7 +23,6 @@ pub fn are_alike(name: Str, other: Str) -> Bool {
 
 // The oldest design is first. The kinds that are `unticked` aren't used for filling.
 pub type Catalog { pub readonly designs: List<Design> = [], unticked: List<Kind> = [] }
-  // allow(slow-guard): There are only twelve.
   claim every kind in @unticked {
     if kind is :own(design) { @designs.has(design) }
   }
@@ -33,12 +32,34 @@ pub type Catalog { pub readonly designs: List<Design> = [], unticked: List<Kind>
   claim every design in @designs {
     every kind in built_in { not are_alike(kind.label(), design.name) }
   }
-  // allow(slow-guard): There are only twelve.
   claim every later in 0..@designs.size {
-    every earlier in 0..later { not are_alike(@designs[earlier].name, @designs[later].name) }
+    every earlier in 0..later {
+      @designs[earlier] != @designs[later]
+        and not are_alike(@designs[earlier].name, @designs[later].name)
+    }
   }
 
-pub Catalog is Json
+pub data SavedCatalog { designs: List<Design>, unticked: List<Kind> = [] }
+pub SavedCatalog is Json
+
+// A saved catalog is read by creating its kinds again, so it has to keep the same rules.
+pub Catalog is StandIn {
+  fn stand_in(self) -> SavedCatalog { SavedCatalog { designs: @designs, unticked: @unticked } }
+
+  fn from_stand_in(take saved: SavedCatalog) -> Catalog? {
+    var catalog = Catalog()
+    for design in saved.designs {
+      catalog.create(design) catch _ { return none }
+    }
+
+    for kind in saved.unticked {
+      if not catalog.has(kind) { return none }
+      catalog.set_tick(kind, false)
+    }
+
+    catalog
+  }
+}
 
 pub fn Catalog.new() -> Catalog { Catalog {} }
 
@@ -46,7 +67,11 @@ pub fn Catalog.kinds(self) -> List<Kind> {
   claim result == built_in + @designs.map(design => Kind.own(design))
   claim every kind: Kind { result.has(kind) == @has(kind) }
 
-  built_in + @designs.map(design => Kind.own(design))
+  own = @designs.map(design => Kind.own(design))
+  prove every at in 0..@designs.size { own[at] == :own(@designs[at]) }
+  prove every design in @designs { own.has(:own(design)) }
+  prove every kind: Kind { kind is :own(_) or built_in.has(kind) }
+  built_in + own
 }
 
 pub fn Catalog.has(self, kind: Kind) -> Bool {
@@ -86,7 +111,7 @@ pub fn Catalog.filling_order(self) -> List<Kind> {
 pub fn Catalog.create(edit self, design: Design) fails Refusal {
   claim succeeds == (old @designs.size < max_designs and is_free(design.name, old @designs))
   claim if fails { self == old self } else { @designs == old @designs + [design] }
-  claim if succeeds { @is_ticked(:own(design)) }
+  claim if succeeds { not (old @designs).has(design) and @is_ticked(:own(design)) }
 
   if @designs.size == max_designs { fail Refusal.catalog_full }
   check_name(design.name, @designs)
@@ -124,6 +149,9 @@ pub spec fn is_free(name: Str, others: [Design]) -> Bool {
 
 fn check_name(name: Str, others: [Design]) fails Refusal {
   claim succeeds == is_free(name, others)
+  claim if succeeds {
+    every other in others { other.name != name }
+  }
 
   if not has_fair_length(name) {
     fail if name.is_empty() { Refusal.no_name } else { Refusal.long_name }

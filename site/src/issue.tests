@@ -1,5 +1,5 @@
 import ./kinds { Design }
-import ./specimens { Sketch, anagram, double_ad, letters, lineup_of }
+import ./specimens { Sketch, anagram, double_ad, letters, lineup_of, picked }
 
 test "an issue reads back as it was saved, with the ids that its pictures depend on" {
   var issue = copy sample
@@ -12,8 +12,9 @@ test "any rates read back exactly" (job: Job) {
   expect read_saved(json.encode(issue)) == issue
 }
 
-test "any kinds read back, with their pieces" (sketch: Sketch) {
-  issue = Issue { title: "", lineup: sketch.lineup() }
+test "any kinds read back, with their pieces and their ticks" (sketch: Sketch, unticked: List<u8>) {
+  var issue = Issue { title: "", lineup: sketch.lineup() }
+  for pick in unticked { issue.lineup.set_tick(picked(issue.lineup, pick), false) }
   expect read_saved(json.encode(issue)) == issue
 }
 

@@ -1,6 +1,6 @@
 // The pieces that the publisher has picked, and the pages that they need.
 import json { Json }
-import ./catalog { Catalog, Refusal, is_free }
+import ./catalog { Catalog, Refusal, is_free, max_designs }
 import ./kinds { Design, Grid, Kind, page_cells, page_parts }
 import ./tariff { max_pages }
 
@@ -161,7 +161,14 @@ pub fn Lineup.remove(edit self, id: Int) {
   claim @catalog == old @catalog
 
   at = @pieces.find_where(piece => piece.id == id) else return
+  spec before = @space()
   _ = @pieces.remove(at)
+  prove @space().body <= before.body and @space().spreads <= before.spreads
+  prove @space().plain <= before.plain
+  prove @space().thirds <= before.thirds
+  prove @space().ninths <= before.ninths
+  prove @space().body_pages() <= before.body_pages()
+  prove @space().answer_pages() <= before.answer_pages()
 }
 
 pub fn Lineup.set_count(edit self, kind: Kind, wanted: Size) {
@@ -210,6 +217,8 @@ pub fn Lineup.start_over(edit self, kinds: [Kind]) {
 }
 
 pub fn Lineup.create_kind(edit self, design: Design) fails Refusal {
+  spec designs = old @catalog.designs
+  claim succeeds == (designs.size < max_designs and is_free(design.name, designs))
   claim @pieces == old @pieces
   claim if fails {
     self == old self
@@ -228,6 +237,13 @@ pub spec fn recast(pieces: [Piece], before: Kind, after: Kind) -> [Piece] {
 pub fn Lineup.change_kind(edit self, before: Design, after: Design) fails Refusal {
   claim if fails { self == old self }
   claim if succeeds { @pages_needed() <= max_pages }
+
+  // It's refused only for its name, for its pages, or because the kind has gone.
+  spec wanted = recast(old @pieces, :own(before), :own(after))
+  claim succeeds
+    == ((old @catalog.designs).find(before) is some(at)
+      and is_free(after.name, (old @catalog.designs).without(at))
+      and fixed_pages + body_pages_for(wanted) + answer_pages_for(wanted) <= max_pages)
 
   // The kind keeps its place in the catalog, and its pieces keep theirs.
   claim if succeeds {
