@@ -51,7 +51,6 @@ pub fn place_pieces(pieces: [Piece]) -> List<Slot> {
   packed = pack(pieces.map(piece => piece.kind.size().share))
   folios = number_pages(pieces)
   proof count_pages(pieces)
-  prove pieces.map(piece => piece.kind.size().share).sum(cells_of) == single_cells(pieces)
   prove every at in 0..pieces.size {
     match packed[at] {
       some(slot) => has_size(slot, pieces[at].kind.size())
@@ -67,6 +66,8 @@ pub fn place_pieces(pieces: [Piece]) -> List<Slot> {
     invariant every done in 0..at { has_size(slots[done], pieces[done].kind.size()) }
     invariant every slot in slots { first_page <= slot.page and last_page(slot) < folios.next() }
     invariant every done in 0..at { folios.has_set(slots[done], packed[done], spreads) }
+
+    // Nothing that's been placed so far overlaps.
     invariant every later in 0..at {
       every earlier in 0..later { are_clear(slots[earlier], slots[later]) }
     }
@@ -136,7 +137,6 @@ fn number_pages(pieces: [Piece]) -> Folios {
     invariant folios.are_sound() and folios.singles.size % 2 == 1
     invariant cells == single_cells(pieces[..at])
       and folios.spreads.size == spread_count(pieces[..at])
-    invariant folios.singles.size <= max(wanted, 1)
     invariant cells <= folios.singles.size * page_cells or folios.singles.size + 2 > wanted
 
     cells += cells_of(piece.kind.size().share)

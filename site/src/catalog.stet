@@ -68,8 +68,6 @@ pub fn Catalog.kinds(self) -> List<Kind> {
   claim every kind: Kind { result.has(kind) == @has(kind) }
 
   own = @designs.map(design => Kind.own(design))
-  prove every at in 0..@designs.size { own[at] == :own(@designs[at]) }
-  prove every design in @designs { own.has(:own(design)) }
   prove every kind: Kind { kind is :own(_) or built_in.has(kind) }
   built_in + own
 }

@@ -35,6 +35,7 @@ pub fn outlook(tariff: Tariff, space: Space, kind: Kind) -> Outlook {
 
   quote = tariff.quote_for(space.pages()) else return :unprintable
   fitting = count_fitting(space, kind, quote.pages())
+  prove fitting + 1 <= space.plus(kind, fitting + 1).body  // So one more is still a Size.
   if fitting > 0 { return :free(fitting) }
 
   thicker = tariff.quote_for(space.plus(kind).pages()) else return :unprintable
