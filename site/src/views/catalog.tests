@@ -57,7 +57,7 @@ test "every puzzle starts ticked, and a tick is saved and can be undone" {
 
   tick = "Use for filling: {each("Giant maze", "Sudoku")}"
   tab.click(tick)
-  tab.click("Undo")
+  if each(false, true) { tab.click("Undo") } else { tab.press("control+z") }
   expect tab.is_checked(tick)
   tab.click("Redo")
   tab.reload()
@@ -65,7 +65,14 @@ test "every puzzle starts ticked, and a tick is saved and can be undone" {
 }
 
 test "a refused count gives its own kind's range, whatever that's named" {
-  name = each("Giant maze count", "Copies to post", "Two  spaces", "No\u{a0}break", "Odd: * one:")
+  name = each(
+    "Giant maze count",
+    "Copies to post",
+    "Two  spaces",
+    "No\u{a0}break",
+    "Odd: * one:",
+    "W".repeat(24),
+  )
   tab = open_with(Design { ..sudoku, name })
   tab.type(css("[data-family=own] .count"), each("228", "lots"))
   tab.press("enter")
