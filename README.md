@@ -1,8 +1,8 @@
 # Puzzle Magazine Print Bill
 
-A costing sheet for one issue of a puzzle magazine. Pick crosswords, mazes and advertisements, and
-the page lays them out with their answers in the back, chooses the cheapest mix of folded batches,
-itemizes the bill, and says how many more puzzles would fit at no extra cost.
+A costing sheet for one issue of a puzzle magazine. Pick crosswords, mazes, advertisements and kinds
+of your own, and the page lays them out with their answers in the back, chooses the cheapest mix of
+folded batches, itemizes the bill, and says how many more puzzles would fit at no extra cost.
 
 It runs in the browser, with no server. It's written in Stet, whose pages are experimental, and has
 been tried only in Chromium.
@@ -15,6 +15,8 @@ been tried only in Chromium.
 
 Add and remove pieces in the catalog, or type a count. Each says how many more are free, or what the
 next would add. **Fill the spare room** uses up the pages that you're paying for anyway.
+**New kind,** under My kinds at the foot of the catalog, defines a kind of your own, and its **Edit**
+changes or deletes it.
 
 - **Pages** shows the whole magazine. Open a piece to see it closely, and what dropping it saves.
 - **Pieces** lists each one with its pages and its share of the bill.
@@ -29,8 +31,9 @@ browser asks first, though a phone's may not. The last 200 changes can be undone
 until the page is reloaded or another tab changes the issue. Tabs share the issue, but if two save
 within a few milliseconds, one change may be lost.
 
-The Issue menu prints the bill or downloads it as CSV. The puzzles that are drawn can be solved, but
-only stand in for your own.
+The Issue menu prints the bill or downloads it as CSV. The crosswords and mazes that are drawn can
+be solved, but only stand in for your own. Your kinds are labeled blocks: violet squares for a
+puzzle, yellow rays for an advertisement, gray lines for editorial, and a dashed edge for an answer.
 
 ## What the owner decided
 
@@ -103,6 +106,20 @@ only stand in for your own.
   takes three decimals, and the refusal says how to write each.
 - An issue that was saved in whole cents is upgraded as it's read. Once it's saved again, a build
   that only takes whole cents can't read it.
+- A build that has only the nine kinds can't read an issue with pieces of your own. If there are
+  none it can, but drops your kinds and ticks when it saves.
+- A name's characters are counted as you see them, so an accented letter or an emoji is one. Case is
+  ignored in any alphabet, but accents aren't.
+- Deleting a kind doesn't ask first, since it can be undone. Its form says how many pieces go too.
+- A tick stays with its kind when that's changed, and outlasts "Remove every piece" and "Use the
+  sample's pieces". For filling, "larger" is the piece alone, without its answer.
+- A spread that would start on an odd page starts on the next, and later pieces take the odd one. If
+  no later piece needs a page, the page before the spread moves to the end of the pieces instead.
+- Answers at 3, 6 and 12 to a page go in three bands across it.
+- The summary's "Puzzles and ads" reads "Puzzles, ads and editorial" if there's any editorial.
+- The reason for not filling isn't printed, since the button isn't. With over six free lots, the
+  printed bill is set closer.
+- The CSV starts with a byte-order mark if a name in it isn't plain ASCII, so that Excel reads it.
 
 ## The rules, and how they're checked
 
@@ -110,14 +127,16 @@ These are proved, for every calculation that finishes. The files are in site/src
 
 | Rule | Claims in |
 |-|-|
-| Every puzzle has space counted for its solution. The pieces and the answers each get whole pages of their own, enough to hold them and not one more. | kinds.stet, lineup.stet |
-| The layout gives every piece its full space on a body page, and every solution its full space on an answer page, just before the back cover. Nothing overlaps or runs off its page. The covers and the contents keep their pages, and just the pages that nothing needs are spare. | flatplan.stet, packing.stet |
+| Every puzzle has its exact share of a page counted for its solution, in one grid. The pieces and each grid get whole pages of their own, enough to hold them and not one more, apart from page 3 if every piece is a spread. | kinds.stet, lineup.stet |
+| The layout gives every piece its full space in the body, and every spread an even page and the next. Every solution has its full space on a page of its own grid, and the grids come in order, just before the back cover. Nothing overlaps or runs off its pages. The covers and the contents keep theirs, and just the pages that nothing needs are spare. | flatplan.stet, body.stet, answers.stet, packing.stet |
+| There are at most 12 kinds of your own, whose names are of a fair length and unlike any other's. Every piece is of a kind that's in the catalog now. | catalog.stet, lineup.stet |
+| A new kind goes last, ticked and with no pieces. Changing one changes just its pieces, and leaves at most 160 pages. Either is refused just when a rule says so, and then nothing changes. Deleting one removes just it and its pieces. | catalog.stet, lineup.stet |
 | The page count is made of whole batches that the printer offers, and is never less than is needed. | mix.stet, tariff.stet |
 | Every batch on offer is priced. If any combination of them holds the content within the printer's limit, there's a quote, and that combination is no cheaper, binding and postage included. | batch.stet, mix.stet, tariff.stet |
 | Adding what's called free leaves the whole quote unchanged. One more than the free count would outgrow the pages. | room.stet, lineup.stet |
-| The free lots are just the kinds of puzzle that are free, in the catalog's order, each with its free count. | room.stet |
+| The free lots are just the puzzles that are free among the kinds that are asked about, in their order, each with its free count. | room.stet |
 | The largest count that's allowed is never below the present one, and goes just as far above it as fits the printer's limit. | room.stet |
-| Filling the spare room leaves the quote unchanged, keeps all your pieces, adds only puzzles, and leaves room for no other puzzle. | room.stet |
+| Filling the spare room leaves the quote unchanged, keeps all your pieces, adds only ticked puzzles, and leaves room for no other ticked puzzle. | room.stet |
 | A piece that isn't free raises the total by just the amount given. Dropping one lowers it by just the amount given, and never raises it. | room.stet |
 | Adding or dropping a piece keeps all the others, in their order. Setting a count gives just that many, drops the newest first, and leaves the other kinds alone. | lineup.stet |
 | There are enough good sheets for every copy, and no more. Each batch's paper is weighed to the nearest gram. Each charge is its own quantity at its own rate, rounded as above, and none is negative. | batch.stet, quote.stet, job.stet |
@@ -131,19 +150,24 @@ These are proved, for every calculation that finishes. The files are in site/src
 The proofs stop short of these, which are only tested:
 
 - **The fixed figures and lookups that the claims share with the code.** Those are the sizes of
-  pieces, pages and batches, the number of inks, the three fixed pages, the limit of 160, and which
-  of the printer's prices go with which batch. model.tests is a plain costing with its own copy of
-  each, which tries every mix. The bill is compared with it on generated prices, and with figures
-  worked out by hand.
+  pieces, pages and batches, which answers share a grid, the number of inks, the three fixed pages,
+  the limit of 160, and which of the printer's prices go with which batch. model.tests is a plain
+  costing with its own copy of each, which tries every mix. The bill is compared with it on
+  generated prices and kinds, and with figures worked out by hand.
+- **How a name is trimmed, counted and compared,** and the limits of 24 characters and 12 kinds.
+- **The order that filling goes in,** and that a tick follows its kind through a change.
+- **Which pieces move** to keep a spread on facing pages.
 - **What the page shows and does.** No claim covers desk.stet, which passes the issue to the proved
   functions, or the views that draw their answers. The page count, the bill and the free counts are
-  read back and compared with the plain costing, after generated edits. Examples cover the rest:
-  the drawn layout, the pieces' names and shares, the bill's wording with its rates and summed
-  weights, the CSV, undo and a phone's width. The whole printout is read back from each view.
+  read back and compared with the plain costing, after generated edits, which include changing and
+  deleting kinds. Examples cover the rest: the drawn layout and its blocks' sizes, the pieces' names
+  and shares, the bill's wording with its rates and summed weights, a kind's refusals, the CSV, undo
+  and a phone's width. The whole printout is read back from each view, and with eighteen free lots.
+  own_kinds.tests has the owner's eight cases.
 - **That what's typed becomes the rate, or is refused.** Stet reads the entries, and its own notice
   is given each field's limits. Every number field is tried with each kind of bad entry.
 - **That work isn't lost** to a reload, another tab, an unfinished entry or full storage, and that an
-  earlier version's issue is carried on, with the same pieces, figures and total.
+  earlier version's issue is carried on, with the same pieces, layout, figures and total.
   test/killed-browser.mjs kills a real browser.
 - **That the calculations finish,** and don't overflow at the largest entries. Pricing a single
   batch is proved never to overflow.
@@ -154,8 +178,9 @@ The proofs stop short of these, which are only tested:
 
 These are checked as the page runs:
 
-- An entry that's out of range is refused. So is a saved issue with such a figure, or with two
-  pieces that have the same id.
+- An entry that's out of range is refused. So is a saved issue with such a figure, with two
+  pieces that have the same id, with a kind that breaks a rule, or with a piece of an unknown kind.
+- A piece is only added, or a tick set, for a kind that's in the catalog.
 - The layout is never asked for fewer pages than the content needs.
 
 ## Stet's parts
@@ -165,6 +190,8 @@ widgets tabs, dialog, menus, toasts, tooltips and shortcuts. It leaves these:
 
 - **extra/data_table, for the bill.** That's seven labels and amounts in a fixed order, with nothing
   to sort or filter, so it's a description list.
+- **widgets/combobox, for a kind's type, size and answers.** Each has a few fixed choices, so it's a
+  plain select, which opens a phone's own picker.
 - **extra/sortable.** The order of the pieces can't change the price, and small ones move up to fill
   gaps, so a piece often wouldn't stay where it was dropped.
 - **extra/zoomable and extra/panes.** A piece opens in a dialog that has its clues, and the page
