@@ -68,9 +68,18 @@ puzzle, yellow rays for an advertisement, gray lines for editorial, and a dashed
   undone. Filling goes round the ticked kinds, larger pieces first and then in the catalog's order,
   adding one of each that fits until none does. If only unticked puzzles fit, the bill says so in
   place of the button. Ticks don't affect what's listed as free.
-- **Only advertisements earn income,** and a spread earns for two pages. Every piece shares in the
-  bill by its exact space, answer included.
-- **An issue that any earlier version saved** opens with the same pieces, layout, figures and total.
+- **Only advertisements earn income,** and a spread earns for two pages.
+- **Every kind of puzzle has a setter's fee** for one puzzle, from 0 to $100,000 in whole cents, which
+  starts at 0. It's refused, saved and undone as other prices are. It stays with a kind that's renamed
+  or resized, outlasts "Remove every piece" and "Use the sample's pieces", and goes when the kind is
+  deleted or stops being a puzzle.
+- **"Setters' fees" follows Postage on the bill,** and counts the puzzles whose fee is above 0. It's
+  left out if it comes to nothing. The fees are in the total wherever that's shown or used, but never
+  change the page count, the batches or the layout of the pieces that you've picked.
+- **Each puzzle bears its own fee.** Every piece shares in the rest of the bill by its exact space,
+  answer included.
+- **An issue that any earlier version saved** opens with the same pieces, layout, figures and total,
+  and with every fee at 0.
 - **Some rates are finer than a cent.** Basic postage, Each further step and the price of paper take
   three decimals. Spoiled while running and the other prices take two. A rate in dollars, or one
   copy's postage, is shown with two decimals, and a third if that isn't zero.
@@ -81,7 +90,8 @@ puzzle, yellow rays for an advertisement, gray lines for editorial, and a dashed
 - **A refused number names its field and says what's allowed.** It changes nothing, and is never
   rounded to fit.
 - **The CSV lists what's free,** after Total, in a row for each kind of puzzle. If none is free, one
-  row says so.
+  row says so. The file starts with a byte-order mark if anything in it isn't plain ASCII, so that
+  Excel reads it.
 - **Printing gives just the summary and the bill,** with its free puzzles, on one A4 or Letter sheet.
   If there's no bill, it gives the reason.
 - **An unreadable saved issue needs no download.** The page warns and shows the sample.
@@ -94,6 +104,9 @@ puzzle, yellow rays for an advertisement, gray lines for editorial, and a dashed
   its sheet. Each batch takes a plate for each ink on each side.
 - The best page count is the one with the lowest total, postage included. A tie goes to more pages.
 - Each free count is for that kind alone, and can't be added to the others.
+- A puzzle with a fee is never free, since the brief says that what's free leaves the total unchanged.
+  So it isn't listed under "At no extra cost", and filling skips it even if it's ticked. "Next adds"
+  and what dropping a piece saves both include its fee.
 - Income from advertisements is shown beside the total and is never taken off it. Otherwise an
   advertisement that fits for free would change the total.
 - For each batch, good and spoiled sheets are each weighed to the nearest gram, and paper, spoiled
@@ -119,7 +132,6 @@ puzzle, yellow rays for an advertisement, gray lines for editorial, and a dashed
 - The summary's "Puzzles and ads" reads "Puzzles, ads and editorial" if there's any editorial.
 - The reason for not filling isn't printed, since the button isn't. With over six free lots, the
   printed bill is set closer.
-- The CSV starts with a byte-order mark if a name in it isn't plain ASCII, so that Excel reads it.
 
 ## The rules, and how they're checked
 
