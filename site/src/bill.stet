@@ -118,9 +118,9 @@ pub fn spreadsheet(quote: Quote, job: Job, free_lots: [Lot]) -> Text {
 
   if free_lots.is_empty() { writer.write_row([free, "No other puzzle fits", ""]) }
 
-  // Without a byte-order mark, Excel garbles a name such as "Rätsel".
-  mark = if free_lots.all(lot => lot.kind.label().is_ascii()) { "" } else { "\u{feff}" }
-  "{mark}{writer.take_text()}"
+  // Without a byte-order mark, Excel garbles "5 × 32", or a name such as "Rätsel".
+  text = writer.take_text()
+  if text.is_ascii() { text } else { "\u{feff}{text}" }
 }
 
 fn kilograms(grams: Int) -> Text {

@@ -1,5 +1,5 @@
 import test_tabs { open_tab }
-import ./driving { downloaded_rows }
+import ./driving { downloaded_rows, enter }
 
 with test_tabs
 
@@ -27,4 +27,18 @@ test "once the spare room is filled, the download says that nothing else fits" {
   tab.click("Fill the spare room")
   expect downloaded_rows(tab)[7..]
     == ["Total|24 pages (16 + 8)|2938.94", "At no extra cost (any one lot)|No other puzzle fits|"]
+}
+
+test "the download starts with a byte-order mark just when it isn't plain ASCII" {
+  set_time_limit(120s)
+  is_thick = each(false, true)
+  tab = open_tab("/")
+  if is_thick {
+    for label in ["Fill the spare room", "Issue", "Remove every piece"] { tab.click(label) }
+    enter(tab, "Full-page ad count", "157")
+  }
+
+  expect downloaded_rows(tab).has("Total|160 pages (5 × 32)|11859.65") == is_thick
+  start = if is_thick { "\u{feff}Charge" } else { "Charge" }
+  expect tab.downloads()[0].body.starts_with(start)
 }
