@@ -1,6 +1,7 @@
 // The kinds that the publisher can pick from: the nine that are built in, and then their own.
 import json { Json }
 import unicode
+import ./job { Price }
 import ./kinds { Design, Kind, built_in }
 
 pub const max_designs = 12
@@ -21,8 +22,17 @@ pub fn are_alike(name: Str, other: Str) -> Bool {
   unicode.name_key(name) == unicode.name_key(other)
 }
 
-// The oldest design is first. The kinds that are `unticked` aren't used for filling.
-pub type Catalog { pub readonly designs: List<Design> = [], unticked: List<Kind> = [] }
+// The oldest design is first. The kinds that are `unticked` aren't used for filling. `fees` has
+// what a setter is paid for one puzzle, and leaves out the kinds whose fee is 0.
+pub type Catalog {
+  pub readonly designs: List<Design> = [],
+  unticked: List<Kind> = [],
+  fees: Map<Kind, Price> = Map(),
+}
+  // Only a puzzle has a fee, and none is left behind by a kind that has gone.
+  claim every kind, _ in @fees {
+    kind.is_puzzle() and if kind is :own(design) { @designs.has(design) }
+  }
   claim every kind in @unticked {
     if kind is :own(design) { @designs.has(design) }
   }
@@ -39,12 +49,22 @@ pub type Catalog { pub readonly designs: List<Design> = [], unticked: List<Kind>
     }
   }
 
-pub data SavedCatalog { designs: List<Design>, unticked: List<Kind> = [] }
+pub data SavedFee { kind: Kind, fee: Price }
+
+pub data SavedCatalog {
+  designs: List<Design>,
+  unticked: List<Kind> = [],
+  fees: List<SavedFee> = [],
+}
+
 pub SavedCatalog is Json
 
 // A saved catalog is read by creating its kinds again, so it has to keep the same rules.
 pub Catalog is StandIn {
-  fn stand_in(self) -> SavedCatalog { SavedCatalog { designs: @designs, unticked: @unticked } }
+  fn stand_in(self) -> SavedCatalog {
+    fees = @fees.map((kind, fee) => SavedFee { kind, fee })
+    SavedCatalog { designs: @designs, unticked: @unticked, fees }
+  }
 
   fn from_stand_in(take saved: SavedCatalog) -> Catalog? {
     var catalog = Catalog()
@@ -55,6 +75,11 @@ pub Catalog is StandIn {
     for kind in saved.unticked {
       if not catalog.has(kind) { return none }
       catalog.set_tick(kind, false)
+    }
+
+    for entry in saved.fees {
+      if not (catalog.has(entry.kind) and entry.kind.is_puzzle()) { return none }
+      catalog.set_fee(entry.kind, entry.fee)
     }
 
     catalog
@@ -85,12 +110,27 @@ pub fn Catalog.is_ticked(self, kind: Kind) -> Bool { not @unticked.has(kind) }
 pub fn Catalog.set_tick(edit self, kind: Kind, is_ticked: Bool) {
   require @has(kind)
   claim @is_ticked(kind) == is_ticked and @designs == old @designs
+  claim every other: Kind { @fee(other) == (old self).fee(other) }
   claim every other: Kind {
     other == kind or @is_ticked(other) == (old self).is_ticked(other)
   }
 
   @unticked.retain(other => other != kind)
   if not is_ticked { @unticked.push(kind) }
+}
+
+pub fn Catalog.fee(self, kind: Kind) -> Price {
+  claim if result > 0 { kind.is_puzzle() and @has(kind) }
+
+  @fees.get(kind) else 0
+}
+
+pub fn Catalog.set_fee(edit self, kind: Kind, fee: Price) {
+  require @has(kind) and kind.is_puzzle()
+  claim @fee(kind) == fee and @designs == old @designs and @unticked == old @unticked
+  claim every other: Kind { other == kind or @fee(other) == (old self).fee(other) }
+
+  if fee == 0 { @fees.swap_remove(kind) } else { @fees[kind] = fee }
 }
 
 // The largest puzzles go first, and the small ones use up what they leave. Those of one size stay
@@ -110,6 +150,8 @@ pub fn Catalog.create(edit self, design: Design) fails Refusal {
   claim succeeds == (old @designs.size < max_designs and is_free(design.name, old @designs))
   claim if fails { self == old self } else { @designs == old @designs + [design] }
   claim if succeeds { not (old @designs).has(design) and @is_ticked(:own(design)) }
+  claim if succeeds { @fee(:own(design)) == 0 }
+  claim every kind: Kind { @fee(kind) == (old self).fee(kind) }
 
   if @designs.size == max_designs { fail Refusal.catalog_full }
   check_name(design.name, @designs)
@@ -121,10 +163,25 @@ pub fn Catalog.change(edit self, at: Size, design: Design) fails Refusal {
   claim succeeds == is_free(design.name, (old @designs).without(at))
   claim if fails { self == old self } else { @designs == (old @designs).with_item_at(at, design) }
 
+  // The kind keeps its fee for as long as it's a puzzle, and no other kind's is touched.
+  spec before = Kind.own((old @designs)[at])
+  spec after = Kind.own(design)
+  claim if succeeds {
+    @fee(after) == (if after.is_puzzle() { (old self).fee(before) } else { 0 })
+  }
+
+  claim every other: Kind {
+    other == before or other == after or @fee(other) == (old self).fee(other)
+  }
+
   check_name(design.name, @designs[..at] + @designs[at + 1..])
   if @unticked.has(:own(@designs[at])) {
     @unticked.retain(kind => kind != :own(@designs[at]))
     @unticked.push(:own(design))
+  }
+
+  if @fees.swap_remove(:own(@designs[at])) is some(fee) and design.purpose is :puzzle(_) {
+    @fees[:own(design)] = fee
   }
 
   @designs[at] = design
@@ -132,9 +189,13 @@ pub fn Catalog.change(edit self, at: Size, design: Design) fails Refusal {
 
 pub fn Catalog.delete(edit self, design: Design) {
   claim @designs == (old @designs).filter(other => other != design)
+  claim every kind: Kind {
+    @fee(kind) == (if kind == :own(design) { 0 } else { (old self).fee(kind) })
+  }
 
   at = @designs.find(design) else return
   @unticked.retain(kind => kind != :own(design))
+  @fees.swap_remove(:own(design))
   _ = @designs.remove(at)
 }
 

@@ -1,3 +1,4 @@
+import ./job { Usd }
 import ./specimens { anagram, letters }
 
 fn named(name: Str) -> Design { Design { ..letters, name } }
@@ -53,4 +54,31 @@ test "a tick follows its kind through a change, and goes when the kind is delete
   catalog.delete(renamed)
   for design in [anagram, renamed] { catalog.create(design) }
   expect catalog.kinds().all(kind => catalog.is_ticked(kind))
+}
+
+test "a fee follows its kind for as long as that's a puzzle" {
+  changed = Design { name: "Jumble", purpose: :puzzle(:nine), size: :spread }
+  var catalog = Catalog()
+  catalog.create(anagram)
+  catalog.set_fee(:own(anagram), 12.50)
+  catalog.set_fee(:giant_maze, 3)
+  catalog.change(0, changed)
+  catalog.change(0, changed)
+  expect catalog.fee(:own(changed)) == 12.50 and catalog.fee(:own(anagram)) == 0
+
+  if each(false, true) {
+    catalog.change(0, Design { ..changed, purpose: each(:advert, :editorial) })
+    catalog.change(0, changed)
+  } else {
+    catalog.delete(changed)
+    catalog.create(changed)
+  }
+
+  expect catalog.fee(:own(changed)) == 0 and catalog.fee(:giant_maze) == 3
+}
+
+test "a fee that's set back to 0 leaves no trace" {
+  var catalog = Catalog()
+  for fee in [0, 40, 0] { catalog.set_fee(:giant_maze, Usd(fee)) }
+  expect catalog == Catalog()
 }

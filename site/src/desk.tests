@@ -280,11 +280,34 @@ test "an issue that was saved in whole cents has the same pieces, figures and to
   for label in ["Add Pocket maze", "Undo"] { tab.click(label) }
   expect tab.stored(:unsent, "issue")?.replace(`"stet_version":2,`, "")
     == whole_cents_issue.trim()
-      .replace(`"next_id":29`, `"next_id":29,"catalog":{"designs":[],"unticked":[]}`)
+      .replace(`"next_id":29`, `"next_id":29,"catalog":{"designs":[],"unticked":[],"fees":[]}`)
       .replace(":1.37,", ":1.370,")
       .replace(`"spoilage":7,`, `"spoilage":7.00,`)
       .replace(":0.57,", ":0.570,")
       .replace(":0.13,", ":0.130,")
   tab.reload()
   expect piece_count(tab) == 28 and tab.texts(css(".total dd")) == ["$1,141.66"]
+}
+
+// The last build without fees saved this, and gave the figures that are below.
+const own_kinds_issue: Str = embed "own-kinds-issue.json"
+
+test "an issue that was saved before there were fees has none, and the same figures" {
+  tab = open_tab("/")
+  tab.click("Pieces")
+  tab.store(:unsent, "issue", own_kinds_issue)
+  expect tab.texts(css(".charges dd, .total dd"))
+    == ["$220.00", "$211.68", "$31.75", "$115.00", "$100.00", "$225.00", "$1,560.00", "$2,463.43"]
+  expect tab.count(css(".room li")) == 7
+    and tab.texts(css("tbody tr")) == [
+      "Sudoku 1 3 15 $378.99",
+      "Sudoku 2 3 15 $378.99",
+      "Letters 1 4 $620.16",
+      "Giant maze 1 5 14 $775.21",
+      "Half-page ad 1 6 $310.08",
+    ]
+
+  for label in ["Add Pocket maze", "Undo"] { tab.click(label) }
+  expect tab.stored(:unsent, "issue")
+    == own_kinds_issue.trim().replace(`"giant_maze"]`, `"giant_maze"],"fees":[]`)
 }

@@ -1,5 +1,5 @@
-import ./kinds { Design }
-import ./specimens { Sketch, anagram, double_ad, letters, lineup_of, picked }
+import ./kinds { Design, Kind }
+import ./specimens { Fees, Sketch, anagram, double_ad, letters, lineup_of, picked, with_fees }
 
 test "an issue reads back as it was saved, with the ids that its pictures depend on" {
   var issue = copy sample
@@ -16,6 +16,25 @@ test "any kinds read back, with their pieces and their ticks" (sketch: Sketch, u
   var issue = Issue { title: "", lineup: sketch.lineup() }
   for pick in unticked { issue.lineup.set_tick(picked(issue.lineup, pick), false) }
   expect read_saved(json.encode(issue)) == issue
+}
+
+test "any fees read back" (sketch: Sketch, fees: Fees) {
+  issue = Issue { title: "", lineup: with_fees(sketch.lineup(), fees) }
+  expect read_saved(json.encode(issue)) == issue
+}
+
+test "a saved fee has to be in range, and for a puzzle that's in the catalog" {
+  text = json.encode(Issue { title: "", lineup: Lineup([]) })
+  fees = `"fees":[{"kind":"giant_maze","fee":40}]`
+  expect read_saved(text.replace(`"fees":[]`, fees))?.lineup.catalog.fee(:giant_maze) == 40
+
+  (good, bad) = each(
+    ("40", "-1"),
+    ("40", "100000.01"),
+    ("giant_maze", "full_ad"),
+    (`"giant_maze"`, json.encode(Kind.own(anagram))),
+  )
+  expect read_saved(text.replace(`"fees":[]`, fees.replace(good, bad))) is none
 }
 
 test "the publisher's kinds are kept when the pieces get new ids" {

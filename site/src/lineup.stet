@@ -1,6 +1,7 @@
 // The pieces that the publisher has picked, and the pages that they need.
 import json { Json }
 import ./catalog { Catalog, Refusal, is_free, max_designs }
+import ./job { Price }
 import ./kinds { Design, Grid, Kind, page_cells, page_parts }
 import ./tariff { max_pages }
 
@@ -277,4 +278,18 @@ pub fn Lineup.set_tick(edit self, kind: Kind, is_ticked: Bool) {
   claim @pieces == old @pieces and @catalog.designs == old @catalog.designs
 
   @catalog.set_tick(kind, is_ticked)
+}
+
+pub fn Lineup.set_fee(edit self, kind: Kind, fee: Price) {
+  require @catalog.has(kind) and kind.is_puzzle()
+  claim @catalog.fee(kind) == fee
+  claim every other: Kind {
+    other == kind or @catalog.fee(other) == (old @catalog).fee(other)
+  }
+
+  // The page count, the batches and the layout all follow from the pieces, which stay as they are.
+  claim @pieces == old @pieces and @pages_needed() == old @pages_needed()
+  claim @catalog.designs == old @catalog.designs
+
+  @catalog.set_fee(kind, fee)
 }

@@ -1,4 +1,5 @@
 // Kinds of a publisher's own, for tests to use.
+import ./job { Price }
 import ./kinds { Design, Kind, Extent, Purpose }
 import ./lineup { Lineup }
 
@@ -22,6 +23,18 @@ pub fn Sketch.lineup(self) -> Lineup {
   }
 
   for pick in @picks { lineup.add(picked(lineup, pick)) }
+  lineup
+}
+
+// Each pick stands for a kind in the catalog, which gets that fee if it's a puzzle.
+pub type Fees = List<(u8, Price)> where it.size <= 6
+
+pub fn with_fees(take lineup: Lineup, fees: [(u8, Price)]) -> Lineup {
+  for (pick, fee) in fees {
+    kind = picked(lineup, pick)
+    if kind.is_puzzle() { lineup.set_fee(kind, fee) }
+  }
+
   lineup
 }
 
