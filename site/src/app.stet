@@ -57,10 +57,10 @@ view Page() {
       <div class="picking"><Catalog/></div>
       <div class="workbench"><Workbench/></div>
       <div class="billing">
-        if desk.quote is some(quote) { <Receipt quote={quote}/> }
+        if desk.bill is some(bill) { <Receipt bill={bill}/> }
       </div>
     </main>
-    if desk.quote is some(quote) { <Ticker quote={quote}/> }
+    if desk.bill is some(bill) { <Ticker bill={bill}/> }
     if desk.opened is some(placed) { <Closeup key={placed.piece.id} placed={placed}/> }
     <Refusals/>
     <ToastList/>

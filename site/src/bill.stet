@@ -1,8 +1,9 @@
-// A quote, set out as the lines of a bill.
+// A quote and the setters' fees, set out as the lines of a bill.
 import csv
 import ./batch { Batch }
 import ./job { Job, Usd }
-import ./lineup { Piece }
+import ./kinds { Kind }
+import ./lineup { Lineup, Piece, fee_cents }
 import ./mix { cents_for }
 import ./quote { Quote }
 import ./room { Lot }
@@ -16,11 +17,31 @@ pub table Charge | label: Str {
   folding        | "Folding"
   binding        | "Binding"
   postage        | "Postage"
+  fees           | "Setters' fees"
 }
+
+// The fees stay out of the quote, so that they have no say in the pages or the batches.
+// `paid_puzzles` counts the puzzles whose fee is above 0.
+pub type Bill { pub readonly quote: Quote, pub readonly fees: Usd, paid_puzzles: Size }
+  claim @fees >= 0
+
+pub fn Bill.new(quote: Quote, lineup: Lineup) -> Bill {
+  claim result.quote == quote
+  claim result.total().units == quote.total.units + fee_cents(lineup.pieces, lineup.catalog)
+
+  // With every fee at 0, the total is the printer's and the post office's alone.
+  claim if (every kind: Kind { lineup.catalog.fee(kind) == 0 }) { result.total() == quote.total }
+
+  paid_puzzles = lineup.pieces.count(piece => lineup.catalog.fee(piece.kind) > 0)
+  Bill { quote, fees: lineup.fees(), paid_puzzles }
+}
+
+pub fn Bill.total(self) -> Usd { @quote.total + @fees }
 
 pub data Line { key charge: Charge, amount: Usd }
 
-pub spec fn cents_charged(quote: Quote, charge: Charge) -> Int {
+pub spec fn cents_charged(bill: Bill, charge: Charge) -> Int {
+  quote = bill.quote
   match charge {
     :plates => quote.mix.batches.sum(batch => batch.plate_cost.units)
     :paper => quote.mix.batches.sum(batch => batch.paper_cost.units)
@@ -29,28 +50,31 @@ pub spec fn cents_charged(quote: Quote, charge: Charge) -> Int {
     :folding => quote.mix.batches.sum(batch => batch.folding_cost.units)
     :binding => quote.finishing.binding_cost.units
     :postage => quote.finishing.postage.units
+    :fees => bill.fees.units
   }
 }
 
-pub fn lines(quote: Quote) -> List<Line> {
-  claim result.sum(line => line.amount.units) == quote.total.units
+pub fn lines(bill: Bill) -> List<Line> {
+  claim result.sum(line => line.amount.units) == bill.total().units
 
-  // Each charge is there once, with its own amount.
-  claim result.map(line => line.charge) == Charge.all
-  claim every line in result { line.amount.units == cents_charged(quote, line.charge) }
+  // Each charge is there once, with its own amount, but the fees only if they come to something.
+  claim result.map(line => line.charge) == Charge.all.filter(it => it != :fees or bill.fees > 0)
+  claim every line in result { line.amount.units == cents_charged(bill, line.charge) }
 
-  batches = quote.mix.batches
+  (batches, finishing) = (bill.quote.mix.batches, bill.quote.finishing)
   proof costs_add_up(batches)
 
-  [
+  var listed: List<Line> = [
     Line { charge: :plates, amount: batches.sum(batch => batch.plate_cost) },
     Line { charge: :paper, amount: batches.sum(batch => batch.paper_cost) },
     Line { charge: :spoilage, amount: batches.sum(batch => batch.spoilage_cost) },
     Line { charge: :press, amount: batches.sum(batch => batch.press_cost) },
     Line { charge: :folding, amount: batches.sum(batch => batch.folding_cost) },
-    Line { charge: :binding, amount: quote.finishing.binding_cost },
-    Line { charge: :postage, amount: quote.finishing.postage },
+    Line { charge: :binding, amount: finishing.binding_cost },
+    Line { charge: :postage, amount: finishing.postage },
   ]
+  if bill.fees > 0 { listed.push(Line { charge: :fees, amount: bill.fees }) }
+  listed
 }
 
 // Adding up by charge gives the same sum as adding up by batch.
@@ -81,9 +105,28 @@ pub fn shares(total: Usd, pieces: [Piece]) -> List<Usd> {
   total.split_by_weights(weights) else panic("every piece takes some space")
 }
 
+// Each puzzle bears its own fee, and only the rest of the bill is shared by space.
+pub fn shares_with_fees(quote: Quote, lineup: Lineup) -> List<Usd> {
+  spec pieces = lineup.pieces
+  claim result.size == pieces.size
+  claim pieces.is_empty() or result.sum(share => share.units) == Bill(quote, lineup).total().units
+
+  // Less its own fee, each share is within a cent of its exact proportion of the quote.
+  spec whole = pieces.sum(piece => piece.kind.parts())
+  claim every at in 0..pieces.size {
+    -whole
+      < (result[at].units - lineup.catalog.fee(pieces[at].kind).units) * whole
+        - quote.total.units * pieces[at].kind.parts()
+      < whole
+  }
+
+  by_space = shares(quote.total, lineup.pieces)
+  List.filled_by(by_space.size, at => by_space[at] + lineup.catalog.fee(lineup.pieces[at].kind))
+}
+
 // Says what's being paid for, so that the amount can be checked.
-pub fn Charge.detail(self, quote: Quote, job: Job) -> Text {
-  (batches, finishing, printer) = (quote.mix.batches, quote.finishing, job.printer)
+pub fn Charge.detail(self, bill: Bill, job: Job) -> Text {
+  (batches, finishing, printer) = (bill.quote.mix.batches, bill.quote.finishing, job.printer)
   good = batches.sum(batch => batch.good_sheets)
   spoiled = batches.sum(batch => batch.spoiled_sheets)
   good_weight = kilograms(batches.sum(batch => batch.good_grams))
@@ -99,17 +142,19 @@ pub fn Charge.detail(self, quote: Quote, job: Job) -> Text {
     :folding => "{batches.size.with_noun("batch", "batches")} for {copies}"
     :binding => "{finishing.binding.label}, {copies}"
     :postage => "{copy_count(job.order.posted_copies)} of {finishing.grams} g at {fine_dollars(finishing.stamp)}"
+    :fees => bill.paid_puzzles.with_noun("puzzle", "puzzles")
   }
 }
 
-pub fn spreadsheet(quote: Quote, job: Job, free_lots: [Lot]) -> Text {
+pub fn spreadsheet(bill: Bill, job: Job, free_lots: [Lot]) -> Text {
   var writer = csv.Writer.for_people(',')
   writer.write_row(["Charge", "Detail", "Amount"])
-  for line in lines(quote) {
-    writer.write_row([line.charge.label, line.charge.detail(quote, job), "{line.amount}"])
+  for line in lines(bill) {
+    writer.write_row([line.charge.label, line.charge.detail(bill, job), "{line.amount}"])
   }
 
-  writer.write_row(["Total", "{quote.pages()} pages ({batch_sizes(quote.mix)})", "{quote.total}"])
+  pages = "{bill.quote.pages()} pages ({batch_sizes(bill.quote.mix)})"
+  writer.write_row(["Total", pages, "{bill.total()}"])
 
   free = "At no extra cost (any one lot)"
   for lot in free_lots {

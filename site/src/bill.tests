@@ -5,9 +5,12 @@ import ./model
 import ./specimens { kakuro, letters, lineup_of, sudoku }
 import ./tariff { Tariff }
 
+fn without_fees(quote: Quote) -> Bill { Bill(quote, Lineup([])) }
+
 test "the bill for batches of 32 and 8, worked out by hand" {
   quote = Tariff(Job {}).quote_for(38) else panic("it fits")
-  printed = lines(quote).map(line => "{line.charge.detail(quote, Job {})}: {line.amount}")
+  bill = without_fees(quote)
+  printed = lines(bill).map(line => "{line.charge.detail(bill, Job {})}: {line.amount}")
   expect printed == [
     "8 plates at $55.00: 440.00",
     "6,250 sheets, 378.000 kg at $1.40 a kg: 529.20",
@@ -17,7 +20,7 @@ test "the bill for batches of 32 and 8, worked out by hand" {
     "Stapled, 5,000 copies: 225.00",
     "3,000 copies of 84 g at $0.74: 2220.00",
   ]
-  expect quote.total == 3982.44
+  expect bill.total() == 3982.44
 }
 
 // Each batch takes one sheet of 60.48 g. Weighed together, the two would come to 121 g.
@@ -25,8 +28,8 @@ test "the weight is the sum of the grams that each batch is charged for" {
   var job = Job { order: Order { posted_copies: 1, shop_copies: 0 } }
   job.printer.paper_per_kg = 1000
   quote = Tariff(job).quote_for(64) else panic("it fits")
-  expect Charge.paper.detail(quote, job) == "2 sheets, 0.120 kg at $1,000.00 a kg"
-  expect lines(quote)[1].amount == 120
+  expect Charge.paper.detail(without_fees(quote), job) == "2 sheets, 0.120 kg at $1,000.00 a kg"
+  expect lines(without_fees(quote))[1].amount == 120
 }
 
 expect kilograms(1_234_005) == "1,234.005 kg"
@@ -43,12 +46,28 @@ test "a ninth is a ninth" {
   expect shares(35_000, pieces) == [11_000, 6000, 18_000]
 }
 
-test "a spreadsheet can read any name" {
+test "the fees' line counts just the puzzles that have a fee, and each bears its own" {
   quote = Tariff(Job {}).quote_for(8) else panic("it fits")
+  var lineup = lineup_of([:own(sudoku), :own(kakuro), :own(letters)])
+  lineup.set_fee(:giant_maze, 99)
+  expect lines(Bill(quote, lineup)).size == 7
+
+  lineup.set_fee(:own(kakuro), 0.01)
+  bill = Bill(quote, lineup)
+  expect lines(bill)[7..] == [Line { charge: :fees, amount: 0.01 }]
+  expect Charge.fees.detail(bill, Job {}) == "1 puzzle" and bill.total() == 2260.52
+
+  // The quote's $2,260.51 is shared as 11 to 6 to 18.
+  lineup.set_fee(:own(kakuro), 1000)
+  expect shares_with_fees(quote, lineup) == [710.45, 1387.51, 1162.55]
+}
+
+test "a spreadsheet can read any name" {
+  bill = without_fees(Tariff(Job {}).quote_for(8) else panic("it fits"))
   lot = Lot { kind: :own(Design { ..sudoku, name: `Rätsel, "hard"` }), count: 2 }
-  text = spreadsheet(quote, Job {}, [lot])
+  text = spreadsheet(bill, Job {}, [lot])
   expect text.starts_with("\u{feff}Charge") and text.contains(`,"2 more: Rätsel, ""hard""",`)
-  expect spreadsheet(quote, Job {}, [Lot { kind: :own(sudoku), count: 2 }]).starts_with("Charge")
+  expect spreadsheet(bill, Job {}, [Lot { kind: :own(sudoku), count: 2 }]).starts_with("Charge")
 }
 
 fn compare_with_model(job: Job) {
@@ -59,7 +78,8 @@ fn compare_with_model(job: Job) {
 
     quote = found else continue
     sizes = quote.mix.batches.map(batch => batch.fold.pages)
-    expect lines(quote).map(line => line.amount.units) == model.price(job, sizes).charges
+    expect lines(without_fees(quote)).map(line => line.amount.units)
+      == model.price(job, sizes).charges
   }
 }
 

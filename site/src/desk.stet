@@ -1,6 +1,7 @@
 // The issue that's being worked on, what follows from it, and the changes that can be made to it.
 import storage
 import extra/undo { History }
+import ./bill { Bill }
 import ./catalog { Refusal }
 import ./flatplan { Flatplan }
 import ./issue { Issue, read_saved, sample }
@@ -45,6 +46,7 @@ pub live tariff = Tariff(@job)
 pub live space = @lineup.space()
 pub live needed = @lineup.pages_needed()
 pub live quote = @tariff.quote_for(@needed)
+pub live bill = @quote.map(chosen => Bill(chosen, @lineup))
 pub live free_lots = room.free_lots(@tariff, @space, @kinds)
 pub live plan = @quote.map(chosen => Flatplan(@lineup, chosen.pages()))
 pub live opened = @plan?.placed.first_where(placed => placed.piece.id == @opened_id)

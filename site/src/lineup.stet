@@ -1,7 +1,7 @@
 // The pieces that the publisher has picked, and the pages that they need.
 import json { Json }
 import ./catalog { Catalog, Refusal, is_free, max_designs }
-import ./job { Price }
+import ./job { Price, Usd }
 import ./kinds { Design, Grid, Kind, page_cells, page_parts }
 import ./tariff { max_pages }
 
@@ -125,6 +125,17 @@ pub fn Lineup.pages_needed(self) -> Int {
   claim result == fixed_pages + body_pages_for(@pieces) + answer_pages_for(@pieces)
 
   @space().pages()
+}
+
+// What the setters are paid for these pieces, at the catalog's fees.
+pub spec fn fee_cents(pieces: [Piece], catalog: Catalog) -> Int {
+  pieces.sum(piece => catalog.fee(piece.kind).units)
+}
+
+pub fn Lineup.fees(self) -> Usd {
+  claim result >= 0 and result.units == fee_cents(@pieces, @catalog)
+
+  Usd.units(@pieces.sum(piece => @catalog.fee(piece.kind).units))
 }
 
 pub fn Lineup.count(self, kind: Kind) -> Size {

@@ -6,6 +6,8 @@ import ../bill
 import ../desk
 import ../flatplan { Flatplan }
 import ../job { Usd }
+import ../lineup { Lineup }
+import ../quote { Quote }
 import ../wording { dollars }
 
 // Rows are sorted by `page`, which is the first of the `pages` that are shown.
@@ -20,8 +22,8 @@ const columns = [
   actions_column("Drop"),
 ]
 
-fn rows_of(plan: Flatplan, total: Usd) -> List<Row> {
-  shares = bill.shares(total, plan.placed.map(placed => placed.piece))
+fn rows_of(plan: Flatplan, quote: Quote, lineup: Lineup) -> List<Row> {
+  shares = bill.shares_with_fees(quote, lineup)
   List.filled_by(shares.size, at => {
     placed = plan.placed[at]
     Row {
@@ -35,12 +37,17 @@ fn rows_of(plan: Flatplan, total: Usd) -> List<Row> {
   })
 }
 
-pub view Contents(plan: Flatplan, total: Usd) {
+pub view Contents(plan: Flatplan, quote: Quote, lineup: Lineup) {
   live table =
-    data_table.table(rows_of(plan, total), row => "{row.id}", columns, default_sort: "page")
+    data_table.table(rows_of(plan, quote, lineup), row => "{row.id}", columns, default_sort: "page")
 
   <p class="hint">
-    "The whole bill is shared out by the space that each piece takes, counting its answer."
+    if lineup.fees() > 0 {
+      "Each puzzle bears its own fee. The rest of the bill"
+    } else {
+      "The whole bill"
+    }
+    " is shared out by the space that each piece takes, counting its answer."
   </p>
   <data_table.Table
     table={@table}

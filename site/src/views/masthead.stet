@@ -2,12 +2,11 @@
 import browser
 import icons { Icon }
 import widgets/menus { Menu, MenuItem }
-import ../bill
+import ../bill { Bill, spreadsheet }
 import ../desk
-import ../quote { Quote }
 
-fn download(quote: Quote) {
-  Files.download(File([bill.spreadsheet(quote, desk.job, desk.free_lots)], "print-bill.csv"))
+fn download(bill: Bill) {
+  Files.download(File([spreadsheet(bill, desk.job, desk.free_lots)], "print-bill.csv"))
 }
 
 pub view Masthead() {
@@ -29,8 +28,8 @@ pub view Masthead() {
       <Menu class="ghost">
         view label() { "Issue" <Icon name={icons.chevron_down}/> }
         <MenuItem on.click={Window.print()}>"Print the bill"</MenuItem>
-        if desk.quote is some(quote) {
-          <MenuItem on.click={download(quote)}>"Download the bill as CSV"</MenuItem>
+        if desk.bill is some(bill) {
+          <MenuItem on.click={download(bill)}>"Download the bill as CSV"</MenuItem>
           <hr/>
         }
         <MenuItem on.click={desk.clear()}>"Remove every piece"</MenuItem>

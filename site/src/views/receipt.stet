@@ -1,41 +1,41 @@
 // The itemized bill, and what else would fit without changing it.
-import ../bill
+import ../bill { Bill, lines }
 import ../desk
-import ../quote { Quote }
 import ../wording { dollars, page_count }
 
-pub view Receipt(quote: Quote) {
+pub view Receipt(bill: Bill) {
   live copies = desk.job.order.copies()
+  live total = bill.total()
 
   <section class="receipt" id="bill">
     <hgroup>
       <h2>"The bill"</h2>
       <p>
         if not desk.title.is_blank() { "{desk.title} · " }
-        {page_count(quote.pages())}
+        {page_count(bill.quote.pages())}
       </p>
     </hgroup>
     <dl class="charges">
-      for line in bill.lines(quote) {
+      for line in lines(bill) {
         <div>
-          <dt>"{line.charge.label} " <small>{line.charge.detail(quote, desk.job)}</small></dt>
+          <dt>"{line.charge.label} " <small>{line.charge.detail(bill, desk.job)}</small></dt>
           <dd>{dollars(line.amount)}</dd>
         </div>
       }
     </dl>
     <dl class="totals">
-      <div class="total"><dt>"Total"</dt><dd aria-live="polite">{dollars(quote.total)}</dd></div>
+      <div class="total"><dt>"Total"</dt><dd aria-live="polite">{dollars(@total)}</dd></div>
       if @copies > 0 {
-        <div><dt>"Average per copy"</dt><dd>{dollars(quote.total.div(@copies, :half_up))}</dd></div>
+        <div><dt>"Average per copy"</dt><dd>{dollars(@total.div(@copies, :half_up))}</dd></div>
       }
     </dl>
     if desk.ad_income > 0 {
       <p class="income">
         "Advertisers pay you {dollars(desk.ad_income)}, "
-        if desk.ad_income < quote.total {
-          "which leaves {dollars(quote.total - desk.ad_income)} for sales to cover."
+        if desk.ad_income < @total {
+          "which leaves {dollars(@total - desk.ad_income)} for sales to cover."
         } else {
-          "which covers the bill with {dollars(desk.ad_income - quote.total)} left."
+          "which covers the bill with {dollars(desk.ad_income - @total)} left."
         }
       </p>
     }

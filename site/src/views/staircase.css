@@ -6,6 +6,7 @@ figure { margin: 0 0 0.9rem }
 .printing { background: light-dark(#2f3b4c, #b9c6d8) }
 .binding { background: #d99a00 }
 .postage { background: #3d97c4 }
+.fees { background: #b82a6e }
 
 .bar[data-verdict=too_thin] span { opacity: 0.35 }
 .bar[data-verdict=chosen] b { border-radius: 1rem; background: var(--free); color: var(--desk) }

@@ -1,30 +1,34 @@
 // What a few pages more or less would cost, as a chart and as a table.
 import fields
 import extra/data_table { column }
+import ../bill { Bill }
 import ../desk
 import ../job { Usd }
-import ../quote { Quote }
 import ../steps { Step, Verdict, steps_around }
 import ../wording { batch_sizes, dollars, page_count }
 
-pub view Staircase(chosen: Quote) {
+pub view Staircase(chosen: Bill) {
   live steps = steps_around(desk.tariff, desk.needed)
 
   <p class="hint">
     "The content needs {page_count(desk.needed)}. Every batch takes its own plates and setup, so a thicker magazine is sometimes the cheaper one."
   </p>
-  <Chart steps={@steps}/>
+  <Chart steps={@steps} fees={chosen.fees}/>
   <StepTable steps={@steps} chosen={chosen}/>
 }
 
-view Chart(steps: [Step]) {
-  live highest = steps.map(step => step.quote.total).max() else 0
+// The setters' fees are the same at any page count.
+view Chart(steps: [Step], fees: Usd) {
+  live highest = steps.map(step => step.quote.total + fees).max() else 0
 
   <figure aria-label="The total for each page count">
     <div class="bars">
       for step in steps key step.quote.pages() {
         quote = step.quote
-        <div class="bar" data-verdict={step.verdict} data-tip={dollars(quote.total)}>
+        <div class="bar" data-verdict={step.verdict} data-tip={dollars(quote.total + fees)}>
+          if fees > 0 {
+            <span class="fees" style.height="{percent(fees, @highest)}%"></span>
+          }
           <span class="postage" style.height="{percent(quote.finishing.postage, @highest)}%"></span>
           <span
             class="binding"
@@ -42,6 +46,10 @@ view Chart(steps: [Step]) {
       "Binding"
       <i class="postage"></i>
       "Postage"
+      if fees > 0 {
+        <i class="fees"></i>
+        "Setters' fees"
+      }
     </figcaption>
   </figure>
 }
@@ -62,13 +70,13 @@ const columns = [
   column("verdict", "Verdict", sortable: false, cell_class: "wrap"),
 ]
 
-view StepTable(steps: [Step], chosen: Quote) {
+view StepTable(steps: [Step], chosen: Bill) {
   live rows = steps.map(step => Row {
     pages: step.quote.pages(),
     batches: batch_sizes(step.quote.mix),
     grams: step.quote.finishing.grams,
-    total: step.quote.total,
-    change: step.quote.total - chosen.total,
+    total: step.quote.total + chosen.fees,
+    change: step.quote.total - chosen.quote.total,
     verdict: step.verdict,
   })
 

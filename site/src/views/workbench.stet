@@ -35,12 +35,12 @@ pub view Workbench() {
       match @aspect {
         :pages => if desk.plan is some(plan) { <Spreads plan={plan}/> }
         :contents => if desk.quote is some(quote) and desk.plan is some(plan) {
-          <Contents plan={plan} total={quote.total}/>
+          <Contents plan={plan} quote={quote} lineup={desk.lineup}/>
         }
         :sheets => if desk.quote is some(quote) and desk.plan is some(plan) {
           <Sheets quote={quote} plan={plan}/>
         }
-        :steps => if desk.quote is some(quote) { <Staircase chosen={quote}/> }
+        :steps => if desk.bill is some(bill) { <Staircase chosen={bill}/> }
         :settings => <Settings/>
       }
     </Panel>
