@@ -146,7 +146,7 @@ pub fn Charge.detail(self, bill: Bill, job: Job) -> Text {
   }
 }
 
-pub fn spreadsheet(bill: Bill, job: Job, free_lots: [Lot]) -> Text {
+pub fn spreadsheet(bill: Bill, job: Job, free_lots: [Lot], fits_at_a_fee: Bool) -> Text {
   var writer = csv.Writer.for_people(',')
   writer.write_row(["Charge", "Detail", "Amount"])
   for line in lines(bill) {
@@ -161,7 +161,10 @@ pub fn spreadsheet(bill: Bill, job: Job, free_lots: [Lot]) -> Text {
     writer.write_row([free, "{lot.count} more: {lot.kind.label()}", ""])
   }
 
-  if free_lots.is_empty() { writer.write_row([free, "No other puzzle fits", ""]) }
+  if free_lots.is_empty() {
+    reason = if fits_at_a_fee { "Only puzzles with a fee fit" } else { "No other puzzle fits" }
+    writer.write_row([free, reason, ""])
+  }
 
   // Without a byte-order mark, Excel garbles "5 × 32", or a name such as "Rätsel".
   text = writer.take_text()

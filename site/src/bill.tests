@@ -65,9 +65,10 @@ test "the fees' line counts just the puzzles that have a fee, and each bears its
 test "a spreadsheet can read any name" {
   bill = without_fees(Tariff(Job {}).quote_for(8) else panic("it fits"))
   lot = Lot { kind: :own(Design { ..sudoku, name: `Rätsel, "hard"` }), count: 2 }
-  text = spreadsheet(bill, Job {}, [lot])
+  text = spreadsheet(bill, Job {}, [lot], false)
   expect text.starts_with("\u{feff}Charge") and text.contains(`,"2 more: Rätsel, ""hard""",`)
-  expect spreadsheet(bill, Job {}, [Lot { kind: :own(sudoku), count: 2 }]).starts_with("Charge")
+  expect spreadsheet(bill, Job {}, [Lot { kind: :own(sudoku), count: 2 }], false)
+    .starts_with("Charge")
 }
 
 fn compare_with_model(job: Job) {

@@ -134,16 +134,16 @@ pub fn Catalog.set_fee(edit self, kind: Kind, fee: Price) {
 }
 
 // The largest puzzles go first, and the small ones use up what they leave. Those of one size stay
-// in the catalog's order.
+// in the catalog's order. Filling is free, so it never uses a puzzle that has a fee.
 pub fn Catalog.filling_order(self) -> List<Kind> {
   claim every kind: Kind {
-    result.has(kind) == (@has(kind) and kind.is_puzzle() and @is_ticked(kind))
+    result.has(kind) == (@has(kind) and kind.is_puzzle() and @is_ticked(kind) and @fee(kind) == 0)
   }
 
   claim every at in 1..result.size { result[at - 1].size().cells >= result[at].size().cells }
 
-  ticked = @kinds().filter(kind => kind.is_puzzle() and @is_ticked(kind))
-  ticked.sorted_by(kind => -kind.size().cells)
+  usable = @kinds().filter(kind => kind.is_puzzle() and @is_ticked(kind) and @fee(kind) == 0)
+  usable.sorted_by(kind => -kind.size().cells)
 }
 
 pub fn Catalog.create(edit self, design: Design) fails Refusal {

@@ -47,11 +47,12 @@ pub live space = @lineup.space()
 pub live needed = @lineup.pages_needed()
 pub live quote = @tariff.quote_for(@needed)
 pub live bill = @quote.map(chosen => Bill(chosen, @lineup))
-pub live free_lots = room.free_lots(@tariff, @space, @kinds)
+pub live free_lots = room.free_lots(@tariff, @space, @lineup.catalog)
+pub live fits_at_a_fee = room.fits_at_a_fee(@tariff, @space, @lineup.catalog)
 pub live plan = @quote.map(chosen => Flatplan(@lineup, chosen.pages()))
 pub live opened = @plan?.placed.first_where(placed => placed.piece.id == @opened_id)
 
-pub fn outlook(kind: Kind) -> room.Outlook { room.outlook(@tariff, @space, kind) }
+pub fn outlook(kind: Kind) -> room.Outlook { room.outlook(@tariff, @space, @lineup.catalog, kind) }
 
 pub fn open(id: Int?) { @opened_id = id }
 

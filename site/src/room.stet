@@ -1,13 +1,23 @@
 // What else would fit in the pages that are already paid for.
+import ./catalog { Catalog }
 import ./job { Usd }
 import ./kinds { Grid, Kind, page_cells }
-import ./lineup { Lineup, Piece, Space }
+import ./lineup { Lineup, Piece, Space, fee_cents }
 import ./tariff { Tariff, max_pages }
 
 // What adding more of one kind would do to the bill.
 pub type Outlook = free(count: Size) | costs(extra: Usd) | unprintable
 
-pub fn outlook(tariff: Tariff, space: Space, kind: Kind) -> Outlook {
+// The bill's total for these pieces, with the setters' fees, or none if there's no bill.
+pub spec fn cents_due(tariff: Tariff, lineup: Lineup) -> Int? {
+  quote = try tariff.quote_for(lineup.pages_needed())
+  quote.total.units + fee_cents(lineup.pieces, lineup.catalog)
+}
+
+pub fn outlook(tariff: Tariff, space: Space, catalog: Catalog, kind: Kind) -> Outlook {
+  // A puzzle with a fee is never free, however much room there is.
+  claim if result is :free(_) { catalog.fee(kind) == 0 }
+
   // Adding any number up to the free count leaves the whole quote as it is.
   claim if result is :free(count) {
     count > 0 and every added in 0..=count {
@@ -26,7 +36,7 @@ pub fn outlook(tariff: Tariff, space: Space, kind: Kind) -> Outlook {
     extra > 0
       and tariff.quote_for(space.pages()) is some(now)
       and tariff.quote_for(space.plus(kind).pages()) is some(next)
-      and next.total.units == now.total.units + extra.units
+      and next.total.units + catalog.fee(kind).units == now.total.units + extra.units
   }
 
   claim (result is :unprintable)
@@ -36,10 +46,13 @@ pub fn outlook(tariff: Tariff, space: Space, kind: Kind) -> Outlook {
   quote = tariff.quote_for(space.pages()) else return :unprintable
   fitting = count_fitting(space, kind, quote.pages())
   prove fitting + 1 <= space.plus(kind, fitting + 1).body  // So one more is still a Size.
-  if fitting > 0 { return :free(fitting) }
+  fee = catalog.fee(kind)
+  if fitting > 0 {
+    return if fee == 0 { :free(fitting) } else { :costs(fee) }
+  }
 
   thicker = tariff.quote_for(space.plus(kind).pages()) else return :unprintable
-  :costs(thicker.total - quote.total)
+  :costs(thicker.total - quote.total + fee)
 }
 
 // The claims above count space as the code does, with `plus`. This one is about real pieces, so it
@@ -52,9 +65,18 @@ pub proof fn free_pieces_cost_nothing(
   kind: Kind,
 ) {
   require after.pieces == before.pieces + added and every piece in added { piece.kind == kind }
-  claim if outlook(tariff, before.space(), kind) returns said {
+  require after.catalog == before.catalog
+  claim if outlook(tariff, before.space(), before.catalog, kind) returns said {
     if said is :free(count) and added.size <= count {
       tariff.quote_for(after.pages_needed()) == tariff.quote_for(before.pages_needed())
+        and cents_due(tariff, after) == cents_due(tariff, before)
+    }
+  }
+
+  // And one that isn't free adds just what was said to the total, with its fee.
+  claim if outlook(tariff, before.space(), before.catalog, kind) returns said {
+    if said is :costs(extra) and added.size == 1 {
+      cents_due(tariff, before) is some(due) and cents_due(tariff, after) == some(due + extra.units)
     }
   }
 
@@ -79,28 +101,39 @@ proof fn same_kind_adds_up(pieces: [Piece], kind: Kind, grid: Grid) {
 pub data Lot { key kind: Kind, count: Size }
 
 // The puzzles that the bill lists as free.
-pub fn free_lots(tariff: Tariff, space: Space, kinds: [Kind]) -> List<Lot> {
+pub fn free_lots(tariff: Tariff, space: Space, catalog: Catalog) -> List<Lot> {
   // It has just the kinds of puzzle that are free, in the catalog's order, each with its own count.
-  claim result.map(lot => lot.kind)
-    == kinds.filter(kind => kind.is_puzzle() and outlook(tariff, space, kind) is :free(_))
-  claim every lot in result { outlook(tariff, space, lot.kind) == :free(lot.count) }
+  claim result.map(lot => lot.kind) == catalog.kinds()
+    .filter(kind => kind.is_puzzle() and outlook(tariff, space, catalog, kind) is :free(_))
+  claim every lot in result {
+    outlook(tariff, space, catalog, lot.kind) == :free(lot.count)
+  }
 
-  // Adding any one lot leaves the whole quote as it is.
+  // Adding any one lot leaves the whole quote as it is, and owes no setter a fee.
+  claim every lot in result { catalog.fee(lot.kind) == 0 }
   claim every lot in result {
     tariff.quote_for(space.plus(lot.kind, lot.count).pages()) == tariff.quote_for(space.pages())
   }
 
+  kinds = catalog.kinds()
   var lots = List<Lot>()
   for at, kind in kinds {
-    invariant lots.map(lot => lot.kind)
-      == kinds[..at].filter(it => it.is_puzzle() and outlook(tariff, space, it) is :free(_))
+    invariant lots.map(lot => lot.kind) == kinds[..at].filter(
+      it => it.is_puzzle() and outlook(tariff, space, catalog, it) is :free(_)
+    )
 
-    if kind.is_puzzle() and outlook(tariff, space, kind) is :free(count) {
+    if kind.is_puzzle() and outlook(tariff, space, catalog, kind) is :free(count) {
       lots.push(Lot { kind, count })
     }
   }
 
   lots
+}
+
+// Whether there's room for a puzzle that only its fee keeps from being free.
+pub fn fits_at_a_fee(tariff: Tariff, space: Space, catalog: Catalog) -> Bool {
+  quote = tariff.quote_for(space.pages()) else return false
+  catalog.kinds().any(kind => catalog.fee(kind) > 0 and space.plus(kind).pages() <= quote.pages())
 }
 
 // Returns what the bill would fall by without this piece, or none if there's no bill.
@@ -114,14 +147,16 @@ pub fn saving(tariff: Tariff, lineup: Lineup, id: Int) -> Usd? {
     if result is some(saved) and others.pieces == lineup.pieces.filter(piece => piece.id != id) {
       tariff.quote_for(lineup.pages_needed()) is some(before)
         and tariff.quote_for(others.pages_needed()) is some(after)
-        and after.total.units == before.total.units - saved.units
+        and after.total.units + fee_cents(others.pieces, lineup.catalog)
+          == before.total.units + fee_cents(lineup.pieces, lineup.catalog) - saved.units
     }
   }
 
   var rest = copy lineup
   rest.remove(id)
   now = try tariff.quote_for(lineup.pages_needed())
-  now.total - (try tariff.quote_for(rest.pages_needed())).total
+  then = try tariff.quote_for(rest.pages_needed())
+  now.total - then.total + lineup.fees() - rest.fees()
 }
 
 fn count_fitting(space: Space, kind: Kind, pages: Int) -> Size {
@@ -153,17 +188,24 @@ pub fn largest_count(lineup: Lineup, kind: Kind) -> Int {
 // Returns the lineup with an assortment of the ticked puzzles added, until no more fit for free.
 pub fn filled(lineup: Lineup, tariff: Tariff) -> Lineup {
   claim tariff.quote_for(result.pages_needed()) == tariff.quote_for(lineup.pages_needed())
+  claim cents_due(tariff, result) == cents_due(tariff, lineup)
 
-  // The publisher's own pieces all stay where they were, and only ticked puzzles are added.
+  // The publisher's own pieces all stay where they were, and only ticked puzzles with no fee are
+  // added.
   claim lineup.pieces.is_prefix_of(result.pieces) and result.catalog == lineup.catalog
   claim every at in lineup.pieces.size..result.pieces.size {
-    result.pieces[at].kind.is_puzzle() and lineup.catalog.is_ticked(result.pieces[at].kind)
+    result.pieces[at].kind.is_puzzle()
+      and lineup.catalog.is_ticked(result.pieces[at].kind)
+      and lineup.catalog.fee(result.pieces[at].kind) == 0
   }
 
-  // No other ticked puzzle would fit in those pages. Without a bill, nothing is added.
+  // No other such puzzle would fit in those pages. Without a bill, nothing is added.
   claim if tariff.quote_for(lineup.pages_needed()) is some(paid) {
     every kind: Kind {
-      if lineup.catalog.has(kind) and kind.is_puzzle() and lineup.catalog.is_ticked(kind) {
+      if lineup.catalog.has(kind)
+          and kind.is_puzzle()
+          and lineup.catalog.is_ticked(kind)
+          and lineup.catalog.fee(kind) == 0 {
         result.space().plus(kind).pages() > paid.pages()
       }
     }

@@ -6,7 +6,8 @@ import ../bill { Bill, spreadsheet }
 import ../desk
 
 fn download(bill: Bill) {
-  Files.download(File([spreadsheet(bill, desk.job, desk.free_lots)], "print-bill.csv"))
+  text = spreadsheet(bill, desk.job, desk.free_lots, desk.fits_at_a_fee)
+  Files.download(File([text], "print-bill.csv"))
 }
 
 pub view Masthead() {

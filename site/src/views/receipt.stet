@@ -46,7 +46,9 @@ pub view Receipt(bill: Bill) {
 view FreeRoom() {
   <div class="room" class.full={desk.free_lots.is_empty()} tabindex="-1">
     <h3>"At no extra cost"</h3>
-    if desk.free_lots.is_empty() {
+    if desk.free_lots.is_empty() and desk.fits_at_a_fee {
+      <p>"Only puzzles with a fee fit in these pages with their answers."</p>
+    } else if desk.free_lots.is_empty() {
       <p>"No other puzzle fits in these pages with its answer."</p>
     } else {
       <p>"There's room for any one of these lots, answers included."</p>
@@ -57,7 +59,9 @@ view FreeRoom() {
         <button class="primary" on.click={desk.fill()}>"Fill the spare room"</button>
       } else {
         <p class="unticked">
-          "Only unticked puzzles fit. To fill the spare room, tick “Use for filling” on one of these."
+          "Only unticked puzzles fit"
+          if desk.fits_at_a_fee { " for free" }
+          ". To fill the spare room, tick “Use for filling” on one of these."
         </p>
       }
     }
