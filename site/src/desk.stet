@@ -5,7 +5,7 @@ import ./bill { Bill }
 import ./catalog { Refusal }
 import ./flatplan { Flatplan }
 import ./issue { Issue, read_saved, sample }
-import ./job { Job }
+import ./job { Job, Price }
 import ./kinds { Design, Kind }
 import ./lineup { Lineup }
 import ./room
@@ -93,6 +93,11 @@ pub fn with_kind(name: Text, make_change: fn(edit Lineup, Kind)) {
   change(it => {
     if it.lineup.catalog.named(name) is some(kind) { make_change(edit it.lineup, kind) }
   })
+}
+
+// Another tab may have made it an advertisement or editorial, which has no fee.
+pub fn set_fee(name: Text, fee: Price) {
+  with_kind(name, (lineup, kind) => if kind.is_puzzle() { lineup.set_fee(kind, fee) })
 }
 
 // Creates a kind, or changes the one that has this name. Returns why it was refused, if it was.

@@ -21,6 +21,7 @@ pub table Figure    | label: Str              | unit: Str     | allowed: Text {
   wrapper_grams     | "The wrapper weighs"    | "g"           | rule_of<Grams>()
   step_price        | "Each further step"     | "$"           | rule_of<FinePrice>()
   step_grams        | "A step covers"         | "g"           | rule_of<StepGrams>()
+  fee               | "fee"                   | "$ each"      | rule_of<Price>()  // This follows a kind's name.
 }
 
 pub fn Figure.caption(self) -> Text { "{@label} {@unit}".trim() }

@@ -11,7 +11,11 @@ pub fn count_label(kind: Kind) -> Text { "{kind.label()} count" }
 
 // Finds the field whose label begins the text, since a notice has nothing else to say which it is.
 fn allowed_in(text: Str) -> Text? {
-  // The longest wins, since a kind can be named "Giant maze count".
+  // Fees come first and then the longest count, since a kind can be named "Giant maze count".
+  if desk.kinds.any(kind => text.starts_with("{kind.label()} {Figure.fee.caption()}:")) {
+    return Figure.fee.allowed
+  }
+
   counted = desk.kinds.filter(kind => text.starts_with(count_label(kind)))
   if counted.max_by(kind => kind.label().size) is some(kind) {
     most = room.largest_count(desk.lineup, kind)
@@ -39,6 +43,6 @@ pub view Refusals() {
 
 // Stet has no notice for a field that's left blank, or for a count that's too large to bind.
 pub fn refuse(label: Str) {
-  allowed = allowed_in(label) else panic("every number field has limits")
+  allowed = allowed_in("{label}:") else panic("every number field has limits")
   toasts.show("{label}: {allowed}", kind: :warning)
 }

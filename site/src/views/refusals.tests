@@ -1,4 +1,5 @@
 import test_tabs { BrowserTab, css, open_blank_tab, open_tab, wait }
+import ./driving { create, enter }
 
 with test_tabs
 
@@ -76,6 +77,12 @@ const number_fields: List<(Text, Limits)> = [
   ("The wrapper weighs g", whole(0, 5000)),
   ("Each further step $", fine_price),
   ("A step covers g", whole(1, 5000)),
+  ("Mini crossword fee $ each", price),
+  ("Classic crossword fee $ each", price),
+  ("Jumbo crossword fee $ each", price),
+  ("Pocket maze fee $ each", price),
+  ("Garden maze fee $ each", price),
+  ("Giant maze fee $ each", price),
 ]
 
 test "every refused number names its field, says what's allowed, and changes nothing" {
@@ -94,6 +101,23 @@ test "every refused number names its field, says what's allowed, and changes not
     expect tab.is_visible(refusal)
     expect tab.value(name) == before and tab.stored(:unsent, "issue") is none
     tab.click("Dismiss")
+  }
+}
+
+test "a fee and a count are told apart, whatever their kind is named" {
+  set_time_limit(120s)
+  name = each("Giant maze count", "Copies to post", "fee $ each", "Two  spaces", "👩‍👩‍👧".repeat(24))
+  tab = open_tab("/")
+  tab.click("Order and prices")
+  create(tab, name, "Puzzle", "1 page", answers: "1")
+
+  shown = name.replace("  ", " ")
+  for (field, limits) in [("{shown} fee $ each", price), ("{shown} count", count(69))] {
+    for text in ["abc", ""] {
+      enter(tab, field, text)
+      expect tab.is_visible("{field}: {limits.words}")
+      tab.click("Dismiss")
+    }
   }
 }
 
@@ -127,11 +151,12 @@ test "a refusal is in sight, and doesn't cover the last field on the page" {
   tab = open_tab("/")
   tab.resize(each(1280, 360), 740)
   tab.click("Order and prices")
-  tab.type("A step covers g", "abc")
+  field = each("A step covers g", "Giant maze fee $ each")
+  tab.type(field, "abc")
   tab.press("enter")
   refusal = tab.bounding_box(css(".refusals"))
   expect 0.0 <= refusal.y and refusal.y + refusal.height <= 740.0
-  expect not refusal.overlaps(tab.bounding_box("A step covers g"))
+  expect not refusal.overlaps(tab.bounding_box(field))
 }
 
 test "one bad entry after another is refused, and the total stays" {

@@ -1,8 +1,9 @@
-// The fields for the order, and for what the printer and the post office charge. Each figure's type
-// says what may be entered, so a handler never hears of anything else.
+// The fields for the order, and for what the printer, the post office and the setters charge. Each
+// figure's type says what may be entered, so a handler never hears of anything else.
 import ../desk { change_job }
 import ../figures { Figure }
 import ../job { Fold, Inks, Trim }
+import ../kinds { Kind }
 import ./refusals { refuse }
 
 pub view Settings() {
@@ -17,6 +18,7 @@ pub view Settings() {
     </section>
     <PrinterFields/>
     <PostFields/>
+    <FeeFields/>
   </div>
 }
 
@@ -207,11 +209,30 @@ view PostFields() {
   </section>
 }
 
-view Field(figure: Figure, fold: Fold? = none, children: view()) {
+view FeeFields() {
+  <section>
+    <h3>"Setters' fees"</h3>
+    <p class="hint">
+      "A puzzle with a fee is never listed as free, or used to fill the spare room."
+    </p>
+    for kind in desk.kinds.filter(kind => kind.is_puzzle()) key kind.label() {
+      <Field figure={:fee} kind={kind}>
+        <input
+          inputmode="decimal"
+          value={desk.lineup.catalog.fee(kind)}
+          on.change={desk.set_fee(kind.label(), value)}
+        />
+      </Field>
+    }
+  </section>
+}
+
+view Field(figure: Figure, fold: Fold? = none, kind: Kind? = none, children: view()) {
+  live name = kind.map(it => "{it.label()} ") else ""
   live batch = fold.map(it => " ({it.pages}-page batch)") else ""
 
-  <label on.change={if value.is_blank() { refuse("{figure.caption()}{@batch}") }}>
-    "{figure.label} "
+  <label on.change={if value.is_blank() { refuse("{@name}{figure.caption()}{@batch}") }}>
+    "{@name}{figure.label} "
     <span class="input">
       children()
       <span class="unit">{figure.unit}</span>

@@ -1,5 +1,5 @@
 import test_tabs { BrowserTab, css, open_tab }
-import ./driving { enter }
+import ./driving { create, enter }
 
 with test_tabs
 
@@ -137,4 +137,25 @@ test "spoilage takes two decimals, and paper three" {
     "Spoiled sheets 595 sheets, 35.985 kg at $1.385 a kg $49.84",
   ]
   expect tab.texts(css(".total dd")) == ["$2,932.76"]
+}
+
+test "a fee goes to its own kind, even if another tab has changed that and this one hasn't heard" {
+  tab = open_settings()
+  create(tab, "Sudoku", "Puzzle", "1/2 page", answers: "9")
+  saved = tab.stored(:unsent, "issue") else panic("creating a kind saves")
+  (before, after, is_kept) = each(
+    (`"half"`, `"spread"`, true),
+    (`{"puzzle":"nine"}`, `"editorial"`, false),
+    ("Sudoku", "Samurai", false),
+  )
+  theirs = saved.replace(before, after)
+  tab.store(:unsent, "issue", theirs, is_heard: false)
+  enter(tab, "Sudoku fee $ each", "15")
+  expect tab.is_visible("Sudoku fee $ each") == is_kept and tab.count(css(".alert")) == 0
+  if is_kept {
+    expect tab.has_text(css(".catalog"), "2-page spread")
+    expect tab.texts(css(".outlook")).last() == "Next adds $15.00"
+  } else {
+    expect tab.stored(:unsent, "issue") == theirs
+  }
 }
