@@ -1,6 +1,6 @@
 import ./issue { sample }
 import ./kinds { Kind }
-import ./specimens { Sketch, kakuro, lineup_of, monster, sudoku, word_search }
+import ./specimens { Fees, Sketch, kakuro, lineup_of, monster, sudoku, with_fees, word_search }
 
 test "a small piece goes back to fill an earlier gap" {
   plan = Flatplan(Lineup([:mini_crossword, :giant_maze, :half_ad, :pocket_maze]), 8)
@@ -56,6 +56,12 @@ test "every piece and solution has its own space, in the pages counted for it" (
     expect plan.roles[answer.page - 1] == :answers(grid)
     occupy(edit used, answer, rows, columns)
   }
+}
+
+test "fees don't change the layout" (sketch: Sketch, fees: Fees, spare: u8) {
+  lineup = sketch.lineup()
+  pages = lineup.pages_needed() + spare
+  expect Flatplan(with_fees(lineup, fees), pages) == Flatplan(lineup, pages)
 }
 
 test "pieces are numbered within their kind" {

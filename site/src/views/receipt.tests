@@ -2,12 +2,12 @@
 import json
 import test_tabs { BrowserTab, css, open_blank_tab }
 import ../issue { Issue }
-import ../job { Fold, Job, Offer, Order, Post, Printer }
+import ../job { Fold, Job, Offer, Order, Post, Price, Printer }
 import ../lineup { Lineup }
 import ../model
 import ../kinds { Design, Extent, Kind, Purpose, built_in }
-import ../specimens { Shapes, Sketch }
-import ./driving { describe }
+import ../specimens { Fees, Shapes, Sketch, with_fees }
+import ./driving { describe, enter }
 
 with test_tabs
 
@@ -24,7 +24,13 @@ fn open_issue(job: Job, lineup: Lineup) -> BrowserTab {
 fn money(cents: Int) -> Text { "${(cents / 100).with_commas()}.{(cents % 100).zero_pad(2)}" }
 
 // Reads the page count, the bill, and each promise about what more would cost.
-fn compare_with_model(tab: BrowserTab, job: Job, catalog: [Kind], kinds: [Kind]) {
+fn compare_with_model(
+  tab: BrowserTab,
+  job: Job,
+  catalog: [Kind],
+  kinds: [Kind],
+  fees: Map<Text, Int>,
+) {
   for kind in catalog {
     expect tab.value("{kind.label()} count") == "{kinds.count(it => it == kind)}"
   }
@@ -35,22 +41,28 @@ fn compare_with_model(tab: BrowserTab, job: Job, catalog: [Kind], kinds: [Kind])
     return
   }
 
+  owed = model.fees_for(kinds, fees)
   expect tab.texts(css(".receipt hgroup p")) == ["{best.pages} pages"]
-  expect tab.texts(css(".total dd")) == [money(best.cents())]
+  expect tab.texts(css(".total dd")) == [money(best.cents() + owed)]
+
+  paid = kinds.count(kind => model.fees_for([kind], fees) > 0).with_noun("puzzle", "puzzles")
+  fee_lines: List<Text> = if owed > 0 { ["Setters' fees {paid} {money(owed)}"] } else { [] }
+  expect tab.texts(css(".charges div"))[7..] == fee_lines
 
   // Mixes that tie can divide the same total differently.
   tied = costings.filter(it => it.pages == best.pages and it.cents() == best.cents())
-  expect tied.map(it => it.charges.map(money)).has(tab.texts(css(".charges dd")))
+  expect tied.map(it => it.charges.map(money)).has(tab.texts(css(".charges dd"))[..7])
 
   var outlooks = List<Text>(), lots = List<Text>()
   for kind in catalog {
     var free = 0
     while model.pages_needed(kinds + List.filled(free + 1, kind)) <= best.pages { free += 1 }
-    if free > 0 {
+    fee = model.fees_for([kind], fees)
+    if free > 0 and fee == 0 {
       outlooks.push("{free} more for free")
       if model.is_puzzle(kind) { lots.push("{free} × {kind.label()}") }
     } else if model.best(costings, model.pages_needed(kinds + [kind])) is some(next) {
-      outlooks.push("Next adds {money(next.cents() - best.cents())}")
+      outlooks.push("Next adds {money(next.cents() - best.cents() + fee)}")
     } else {
       outlooks.push("No more can be printed")
     }
@@ -63,7 +75,14 @@ fn compare_with_model(tab: BrowserTab, job: Job, catalog: [Kind], kinds: [Kind])
 type Few = Int where 0 <= it <= 9
 type Picks = List<u8> where it.size <= 12
 
-type Action = add | remove | set_count(Few) | toggle(Fold) | redesign(Purpose, Extent) | delete
+type Action =
+  | add
+  | remove
+  | set_count(Few)
+  | toggle(Fold)
+  | redesign(Purpose, Extent)
+  | delete
+  | set_fee(Price)
 
 // Each pick stands for a kind in the catalog, counting back from the newest.
 type Edits = List<(u8, Action)> where it.size <= 6
@@ -71,7 +90,9 @@ type Edits = List<(u8, Action)> where it.size <= 6
 fn try_edits(take job: Job, lineup: Lineup, edits: [(u8, Action)]) {
   tab = open_issue(job, lineup)
   var catalog = lineup.catalog.kinds(), kinds = lineup.pieces.map(piece => piece.kind)
-  compare_with_model(tab, job, catalog, kinds)
+  var fees: Map<Text, Int> =
+    Map.of(catalog, kind => (Text(kind.label()), lineup.catalog.fee(kind).units))
+  compare_with_model(tab, job, catalog, kinds, fees)
 
   for (pick, step) in edits {
     place = catalog.size - 1 - pick % catalog.size
@@ -105,6 +126,7 @@ fn try_edits(take job: Job, lineup: Lineup, edits: [(u8, Action)]) {
         describe(tab, purpose.category().label, size.label, answers)
         tab.click("Save")
         kinds = kinds.map(it => if it == kind { changed } else { it })
+        if not model.is_puzzle(changed) { fees[design.name] = 0 }
         catalog[place] = changed
       }
       :delete => if kind is :own(design) {
@@ -113,9 +135,15 @@ fn try_edits(take job: Job, lineup: Lineup, edits: [(u8, Action)]) {
         kinds.retain(it => it != kind)
         _ = catalog.remove(place)
       }
+      :set_fee(fee) => if model.is_puzzle(kind) {
+        enter(tab, "{kind.label()} fee $ each", "{fee}")
+        fees[kind.label()] = fee.units
+      } else {
+        expect not tab.is_visible("{kind.label()} fee $ each")
+      }
     }
 
-    compare_with_model(tab, job, catalog, kinds)
+    compare_with_model(tab, job, catalog, kinds, fees)
   }
 }
 
@@ -123,10 +151,11 @@ test "the page agrees with a plain costing after each edit" (
   job: Job,
   shapes: Shapes,
   picks: Picks,
+  fees: Fees,
   edits: Edits,
 ) {
   set_time_limit(120s)
-  try_edits(job, Sketch { shapes, picks }.lineup(), edits)
+  try_edits(job, with_fees(Sketch { shapes, picks }.lineup(), fees), edits)
 }
 
 fn pick_of(kind: Kind) -> u8 {
@@ -169,7 +198,11 @@ test "the largest bills are right to the cent" {
     post: Post { first_grams: 1, step_grams: 1, step_price: 99_999.999, wrapper_grams: 4999 },
   }
 
-  try_edits(job, Lineup([Kind.full_ad; 28]), [(pick_of(:half_ad), :add)])
+  try_edits(job, Lineup([Kind.full_ad; 28]), [
+    (pick_of(:half_ad), :add),
+    (pick_of(:pocket_maze), :set_fee(99_999.99)),
+    (pick_of(:pocket_maze), :set_count(9)),
+  ])
 }
 
 // Every entry is at its dearest. Each of the 40 batches takes 1,500,000 sheets of 399.168 g, and a
@@ -215,4 +248,10 @@ test "every view can show the dearest bill that there is" {
   tab.click("Price steps")
   expect tab.texts(css("tbody tr")).last()
     == "160 40 × 4 6996 g $702,109,240,000,000.00 $0.00 Best price"
+
+  tab.click("Order and prices")
+  enter(tab, "Jumbo crossword fee $ each", "100000")
+  expect tab.texts(css(".total dd")) == ["$702,109,240,100,000.00"]
+  tab.click("Pieces")
+  expect tab.texts(css("tbody td"))[3] == "$6,729,481,633,546.32"
 }
