@@ -2,7 +2,7 @@ import json
 import test_tabs { BrowserTab, becomes_true, css, open_tab, wait }
 import ./issue { Issue }
 import ./job { Fold }
-import ./kinds { Design, Kind }
+import ./kinds { Design, Kind, built_in }
 import ./lineup { Lineup }
 import ./specimens { anagram, lineup_of }
 
@@ -206,18 +206,20 @@ test "every view prints just the summary and the bill, on one sheet" {
   expect printout(tab) == expected
 }
 
-// It has twelve kinds of puzzle with the widest names, and room for some of all eighteen.
-fn open_widest_names() -> BrowserTab {
+// It has twelve kinds of puzzle with the widest names, and room for some of all eighteen. The first
+// `paid` kinds of puzzle have the largest fee, and so aren't free.
+fn open_widest_names(paid: Int = 0) -> BrowserTab {
   letter = each("W", "数")
   kinds = List.filled_by(12, at => {
     Kind.own(Design { ..anagram, name: "{letter.repeat(23)}{Char(u8(65 + at))}" })
   })
 
-  lineup = lineup_of(kinds + List.filled(19, Kind.full_ad))
+  var lineup = lineup_of(kinds + List.filled(19, Kind.full_ad))
+  for kind in (kinds[..1] + built_in[..6] + kinds[1..])[..paid] { lineup.set_fee(kind, 100_000) }
   issue = Issue { title: "W".repeat(40), lineup }
   tab = open_tab("/")
   tab.store(:unsent, "issue", json.encode(issue))
-  expect tab.count(css(".room li")) == 18
+  expect tab.count(css(".room li")) == 18 - paid
   tab
 }
 
@@ -229,12 +231,29 @@ test "eighteen free lots with the widest names are printed on the one sheet" {
   expect not tab.overflows_horizontally(css(".room"))
 }
 
+// These leave seventeen lots, six with the widest names, and none.
+test "the setters' fees are printed on the one sheet too, beside any lots" {
+  set_time_limit(120s)
+  tab = open_widest_names(paid: each(1, 12, 18))
+  expected = summary_and_bill(tab)
+  expect expected.contains("Setters' fees") and printout(tab) == expected
+}
+
+test "six lots with the widest names are printed on the one sheet, with no line for fees" {
+  set_time_limit(120s)
+  tab = open_widest_names(paid: 12)
+  for name in tab.texts(css(".catalog strong"))[9..15] { tab.click("Remove {name}") }
+  expected = summary_and_bill(tab)
+  expect tab.count(css(".room li")) == 6 and not expected.contains("Setters' fees")
+  expect printout(tab) == expected
+}
+
 test "the widest names fit a phone, in every view and dialog" {
   set_time_limit(120s)
   tab = open_widest_names()
   tab.resize(360, 740)
   expect not tab.overflows_horizontally(css(".room"))
-  for name in ["Pieces", "Press sheets", "Pages"] {
+  for name in ["Pieces", "Press sheets", "Order and prices", "Pages"] {
     tab.click(name)
     expect not tab.overflows_horizontally(css("html"))
   }

@@ -43,10 +43,10 @@ ul { margin: 0 0 0.3rem; padding: 0; columns: 2; column-gap: 0.5rem; list-style:
 li { margin: 0; font-size: 0.78rem; break-inside: avoid; overflow-wrap: anywhere }
 b { color: var(--free); font-size: 0.95rem }
 
-/* With more lots than the built-in six, the bill closes up, so that eighteen fit the sheet. */
+/* With a line for fees, or lots beyond the built-in ones, the bill closes up to fit the sheet. */
 @media print {
-  .receipt:has(li:nth-child(7)) .charges div { padding-block: 0.15rem }
-  .receipt:has(li:nth-child(7)) small { display: inline }
-  .receipt:has(li:nth-child(7)) li { font-size: 0.7rem; line-height: 1.2 }
-  .receipt:has(li:nth-child(7)) b { font-size: inherit }
+  .crowded .charges div { padding-block: 0.15rem }
+  .crowded small { display: inline }
+  .crowded li { font-size: 0.7rem; line-height: 1.2 }
+  .crowded b { font-size: inherit }
 }

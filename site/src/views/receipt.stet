@@ -6,8 +6,9 @@ import ../wording { dollars, page_count }
 pub view Receipt(bill: Bill) {
   live copies = desk.job.order.copies()
   live total = bill.total()
+  live is_crowded = bill.fees > 0 or desk.free_lots.any(lot => lot.kind is :own(_))
 
-  <section class="receipt" id="bill">
+  <section class="receipt" class.crowded={@is_crowded} id="bill">
     <hgroup>
       <h2>"The bill"</h2>
       <p>
