@@ -12,7 +12,7 @@ section {
 }
 
 h3 { grid-column: 1 / -1; margin: 0; font-size: 1.1rem }
-.hint { grid-column: 1 / -1; margin: 0 }
+section .hint { grid-column: 1 / -1; margin: 0 }
 label { margin: 0; overflow-wrap: anywhere }
 .unit { flex: none; font-size: 0.75rem; font-weight: 400 }
 .input:has(:invalid) { outline: 2px solid var(--destructive) }
