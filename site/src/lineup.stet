@@ -264,6 +264,11 @@ pub fn Lineup.change_kind(edit self, before: Design, after: Design) fails Refusa
       and @catalog.designs == (old @catalog.designs).with_item_at(at, after)
   }
 
+  // It keeps its fee for as long as it's a puzzle.
+  claim if succeeds and after.purpose is :puzzle(_) {
+    @catalog.fee(:own(after)) == (old @catalog).fee(:own(before))
+  }
+
   var catalog = @catalog
   catalog.change(@catalog.designs.find(before) else fail Refusal.gone, after)
   pieces = @pieces.map(piece => {
@@ -278,6 +283,9 @@ pub fn Lineup.change_kind(edit self, before: Design, after: Design) fails Refusa
 pub fn Lineup.delete_kind(edit self, design: Design) {
   claim @pieces == apart_from(old @pieces, :own(design))
   claim @catalog.designs == (old @catalog.designs).filter(other => other != design)
+  claim every kind: Kind {
+    kind == :own(design) or @catalog.fee(kind) == (old @catalog).fee(kind)
+  }
 
   @pieces.retain(piece => piece.kind != :own(design))
   @catalog.delete(design)

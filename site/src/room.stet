@@ -88,6 +88,26 @@ pub proof fn free_pieces_cost_nothing(
   prove after.space().thirds == before.space().thirds + added.size * kind.answer_cells(:thirds)
   prove after.space().ninths == before.space().ninths + added.size * kind.answer_cells(:ninths)
   prove after.space() == before.space().plus(kind, added.size)
+
+  same_fee_adds_up(added, kind, before.catalog)
+  same_fees(after.pieces, after.catalog, before.catalog)
+  prove fee_cents(after.pieces, after.catalog)
+    == fee_cents(before.pieces, before.catalog) + added.size * before.catalog.fee(kind).units
+}
+
+proof fn same_fee_adds_up(pieces: [Piece], kind: Kind, catalog: Catalog) {
+  require every piece in pieces { piece.kind == kind }
+  claim fee_cents(pieces, catalog) == pieces.size * catalog.fee(kind).units
+
+  if pieces.size > 0 { same_fee_adds_up(pieces[..pieces.size - 1], kind, catalog) }
+}
+
+// Equal catalogs may hold their fees in different orders.
+proof fn same_fees(pieces: [Piece], catalog: Catalog, other: Catalog) {
+  require catalog == other
+  claim fee_cents(pieces, catalog) == fee_cents(pieces, other)
+
+  if pieces.size > 0 { same_fees(pieces[..pieces.size - 1], catalog, other) }
 }
 
 proof fn same_kind_adds_up(pieces: [Piece], kind: Kind, grid: Grid) {
@@ -220,6 +240,7 @@ pub fn filled(lineup: Lineup, tariff: Tariff) -> Lineup {
     size_before = fuller.pieces.size
     for at, kind in filling_order {
       invariant lineup.pages_needed() <= fuller.pages_needed() <= quote.pages()
+      invariant fee_cents(fuller.pieces, fuller.catalog) == fee_cents(lineup.pieces, lineup.catalog)
       invariant if fuller.pieces.size == size_before {
         every tried in filling_order[..at] { fuller.space().plus(tried).pages() > quote.pages() }
       }
