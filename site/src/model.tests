@@ -66,8 +66,7 @@ pub fn pages_needed(kinds: [Kind]) -> Int {
   pages
 }
 
-// The cents that the setters get for these pieces. `fees` has the cents for one, by the kind's
-// name.
+// The cents that the setters get for these pieces. `fees` has each kind's, by its name.
 pub fn fees_for(kinds: [Kind], fees: Map<Text, Int>) -> Int {
   kinds.filter(is_puzzle).sum(kind => fees.get(kind.label()) else 0)
 }

@@ -80,6 +80,7 @@ pub proof fn free_pieces_cost_nothing(
     }
   }
 
+  // The body and each grid grow by one piece's space for each piece, and so do the fees.
   same_kind_adds_up(added, kind, :plain)
   same_kind_adds_up(added, kind, :thirds)
   same_kind_adds_up(added, kind, :ninths)
