@@ -14,7 +14,8 @@ been tried only in Chromium.
 ## Using it
 
 Add and remove pieces in the catalog, or type a count. Each says how many more are free, or what the
-next would add. **Fill the spare room** uses up the pages that you're paying for anyway.
+next would add. **Fill the spare room** uses up the pages that you're paying for anyway, with puzzles
+that have no fee.
 **New kind,** under My kinds at the foot of the catalog, defines a kind of your own, and its **Edit**
 changes or deletes it.
 
@@ -23,7 +24,7 @@ changes or deletes it.
 - **Press sheets** shows each batch before it's folded.
 - **Price steps** compares the page counts near yours. 32 pages can cost less than 28.
 - **Order and prices** has the print run, the batches on offer and every price. These start as
-  made-up figures.
+  made-up figures. The setters' fees are at its foot.
 
 The issue is saved in the browser, where it outlasts a crash. An entry is saved when you press Enter
 or leave its field. If you close or reload the page before that, or after a save has failed, the
@@ -67,7 +68,7 @@ puzzle, yellow rays for an advertisement, gray lines for editorial, and a dashed
 - **Every kind of puzzle has a tick, "Use for filling",** which starts ticked, is saved and can be
   undone. Filling goes round the ticked kinds, larger pieces first and then in the catalog's order,
   adding one of each that fits until none does. If only unticked puzzles fit, the bill says so in
-  place of the button. Ticks don't affect what's listed as free.
+  place of the button. Ticks don't affect what's listed as free. Fees affect both, as is said below.
 - **Only advertisements earn income,** and a spread earns for two pages.
 - **Every kind of puzzle has a setter's fee** for one puzzle, from 0 to $100,000 in whole cents, which
   starts at 0. It's refused, saved and undone as other prices are. It stays with a kind that's renamed
@@ -106,7 +107,10 @@ puzzle, yellow rays for an advertisement, gray lines for editorial, and a dashed
 - Each free count is for that kind alone, and can't be added to the others.
 - A puzzle with a fee is never free, since the brief says that what's free leaves the total unchanged.
   So it isn't listed under "At no extra cost", and filling skips it even if it's ticked. "Next adds"
-  and what dropping a piece saves both include its fee.
+  and what dropping a piece saves both include its fee. If only such puzzles fit, the bill and the
+  CSV say that.
+- In Price steps, every page count's total has the same fees, even one with too few pages.
+- A kind that becomes a puzzle again starts with a fee of 0, unless that's by Undo.
 - Income from advertisements is shown beside the total and is never taken off it. Otherwise an
   advertisement that fits for free would change the total.
 - For each batch, good and spoiled sheets are each weighed to the nearest gram, and paper, spoiled
@@ -120,7 +124,8 @@ puzzle, yellow rays for an advertisement, gray lines for editorial, and a dashed
 - An issue that was saved in whole cents is upgraded as it's read. Once it's saved again, a build
   that only takes whole cents can't read it.
 - A build that has only the nine kinds can't read an issue with pieces of your own. If there are
-  none it can, but drops your kinds and ticks when it saves.
+  none it can, but drops your kinds and ticks when it saves. A build without fees ignores them, and
+  drops them when it saves.
 - A name's characters are counted as you see them, so an accented letter or an emoji is one. Case is
   ignored in any alphabet, but accents aren't.
 - Deleting a kind doesn't ask first, since it can be undone. Its form says how many pieces go too.
@@ -130,8 +135,8 @@ puzzle, yellow rays for an advertisement, gray lines for editorial, and a dashed
   no later piece needs a page, the page before the spread moves to the end of the pieces instead.
 - Answers at 3, 6 and 12 to a page go in three bands across it.
 - The summary's "Puzzles and ads" reads "Puzzles, ads and editorial" if there's any editorial.
-- The reason for not filling isn't printed, since the button isn't. With over six free lots, the
-  printed bill is set closer.
+- The reason for not filling isn't printed, since the button isn't. If there's a line for fees, or a
+  kind of your own among the free lots, the printed bill is set closer.
 
 ## The rules, and how they're checked
 
@@ -143,18 +148,19 @@ These are proved, for every calculation that finishes. The files are in site/src
 | The layout gives every piece its full space in the body, and every spread an even page and the next. Every solution has its full space on a page of its own grid, and the grids come in order, just before the back cover. Nothing overlaps or runs off its pages. The covers and the contents keep theirs, and just the pages that nothing needs are spare. | flatplan.stet, body.stet, answers.stet, packing.stet |
 | There are at most 12 kinds of your own, whose names are of a fair length and unlike any other's. Every piece is of a kind that's in the catalog now. | catalog.stet, lineup.stet |
 | A new kind goes last, ticked and with no pieces. Changing one changes just its pieces, and leaves at most 160 pages. Either is refused just when a rule says so, and then nothing changes. Deleting one removes just it and its pieces. | catalog.stet, lineup.stet |
+| Only a puzzle that's in the catalog has a fee, and a new kind's is 0. Setting one changes no other, and leaves the pieces and the pages that they need alone. A fee follows its kind through a change for as long as that's a puzzle, goes when it's deleted, and outlasts starting over. | catalog.stet, lineup.stet |
 | The page count is made of whole batches that the printer offers, and is never less than is needed. | mix.stet, tariff.stet |
 | Every batch on offer is priced. If any combination of them holds the content within the printer's limit, there's a quote, and that combination is no cheaper, binding and postage included. | batch.stet, mix.stet, tariff.stet |
-| Adding what's called free leaves the whole quote unchanged. One more than the free count would outgrow the pages. | room.stet, lineup.stet |
-| The free lots are just the puzzles that are free among the kinds that are asked about, in their order, each with its free count. | room.stet |
+| Adding what's called free leaves the printer's quote and the total unchanged, fees included. One more than the free count would outgrow the pages. | room.stet, lineup.stet |
+| The free lots are just the puzzles that are free in the catalog, in its order, each with its free count. None has a fee. | room.stet |
 | The largest count that's allowed is never below the present one, and goes just as far above it as fits the printer's limit. | room.stet |
-| Filling the spare room leaves the quote unchanged, keeps all your pieces, adds only ticked puzzles, and leaves room for no other ticked puzzle. | room.stet |
-| A piece that isn't free raises the total by just the amount given. Dropping one lowers it by just the amount given, and never raises it. | room.stet |
+| Filling the spare room leaves the quote and the total unchanged, keeps all your pieces, adds only ticked puzzles that have no fee, and leaves room for no other such puzzle. | room.stet |
+| A piece that isn't free raises the total by just the amount given. Dropping one lowers it by just the amount given, and never raises it. Both amounts count its fee. | room.stet |
 | Adding or dropping a piece keeps all the others, in their order. Setting a count gives just that many, drops the newest first, and leaves the other kinds alone. | lineup.stet |
 | There are enough good sheets for every copy, and no more. Each batch's paper is weighed to the nearest gram. Each charge is its own quantity at its own rate, rounded as above, and none is negative. | batch.stet, quote.stet, job.stet |
 | Postage is for the posted copies, by the weight of all the printed pages and the wrapper, in the fewest steps that cover it, and is rounded once. A heavier copy is never cheaper to post. | job.stet, quote.stet, tariff.stet |
-| The bill has each charge once, with its own amount, and the lines add up to the total. | bill.stet |
-| If there are any pieces, their shares add up to the total, and each is within a cent of its exact proportion. | bill.stet |
+| The total is the quote plus every puzzle's fee, and with every fee at 0 it's the quote alone. The bill has each charge once, with its own amount, but the fees only if they come to something. The lines add up to the total. | bill.stet |
+| If there are any pieces, their shares add up to the total, and each is its own fee plus, to within a cent, its exact proportion of the rest. | bill.stet |
 | The income is the advertisements' space at the price for a page, to the nearest cent. | issue.stet |
 | If there's a bill, Price steps has the chosen page count, skips none between those that it lists, and gives each a true verdict. | steps.stet |
 | Reading a saved issue leaves ids to spare for new pieces. It changes nothing in what the JSON holds, except to renumber the pieces if the ids were running out. | issue.stet |
@@ -165,17 +171,22 @@ The proofs stop short of these, which are only tested:
   pieces, pages and batches, which answers share a grid, the number of inks, the three fixed pages,
   the limit of 160, and which of the printer's prices go with which batch. model.tests is a plain
   costing with its own copy of each, which tries every mix. The bill is compared with it on
-  generated prices and kinds, and with figures worked out by hand.
+  generated prices, kinds and fees, and with figures worked out by hand.
 - **How a name is trimmed, counted and compared,** and the limits of 24 characters and 12 kinds.
 - **The order that filling goes in,** and that a tick follows its kind through a change.
+- **That fees leave the layout alone.** The quote is chosen without them. The layout is compared with
+  and without generated fees.
+- **The count in the fees' line,** the fees in Price steps, and whether a puzzle with a fee would fit,
+  which only chooses the bill's wording.
 - **Which pieces move** to keep a spread on facing pages.
 - **What the page shows and does.** No claim covers desk.stet, which passes the issue to the proved
   functions, or the views that draw their answers. The page count, the bill and the free counts are
-  read back and compared with the plain costing, after generated edits, which include changing and
-  deleting kinds. Examples cover the rest: the drawn layout and its blocks' sizes, the pieces' names
+  read back and compared with the plain costing, after generated edits, which include setting fees and
+  changing and deleting kinds. Examples cover the rest: the drawn layout and its blocks' sizes, the pieces' names
   and shares, the bill's wording with its rates and summed weights, a kind's refusals, the CSV, undo
-  and a phone's width. The whole printout is read back from each view, and with eighteen free lots.
-  own_kinds.tests has the owner's eight cases.
+  and a phone's width. The whole printout is read back from each view, and with eighteen free lots
+  or the fees' line. own_kinds.tests has the owner's eight cases of kinds. Those of fees are in
+  fees.tests, and that of the byte-order mark in views/masthead.tests.
 - **That what's typed becomes the rate, or is refused.** Stet reads the entries, and its own notice
   is given each field's limits. Every number field is tried with each kind of bad entry.
 - **That work isn't lost** to a reload, another tab, an unfinished entry or full storage, and that an
@@ -191,8 +202,9 @@ The proofs stop short of these, which are only tested:
 These are checked as the page runs:
 
 - An entry that's out of range is refused. So is a saved issue with such a figure, with two
-  pieces that have the same id, with a kind that breaks a rule, or with a piece of an unknown kind.
-- A piece is only added, or a tick set, for a kind that's in the catalog.
+  pieces that have the same id, with a kind that breaks a rule, with a piece of an unknown kind, or
+  with a fee for anything but a puzzle in its catalog.
+- A piece is only added, or a tick or a fee set, for a kind that's in the catalog.
 - The layout is never asked for fewer pages than the content needs.
 
 ## Stet's parts
@@ -200,7 +212,7 @@ These are checked as the page runs:
 The page uses the starter's look, extra/data_table for both tables, extra/undo, icons, and the
 widgets tabs, dialog, menus, toasts, tooltips and shortcuts. It leaves these:
 
-- **extra/data_table, for the bill.** That's seven labels and amounts in a fixed order, with nothing
+- **extra/data_table, for the bill.** That's up to eight labels and amounts in a fixed order, with nothing
   to sort or filter, so it's a description list.
 - **widgets/combobox, for a kind's type, size and answers.** Each has a few fixed choices, so it's a
   plain select, which opens a phone's own picker.
