@@ -140,20 +140,22 @@ puzzle, yellow rays for an advertisement, gray lines for editorial, and a dashed
 
 ## The rules, and how they're checked
 
-These are proved, for every calculation that finishes. The files are in site/src.
+These are proved, for every calculation that finishes. The *quote* is the cost of printing, binding
+and posting the issue, which is the total without the setters' fees. The files are in site/src.
 
 | Rule | Claims in |
 |-|-|
 | Every puzzle has its exact share of a page counted for its solution, in one grid. The pieces and each grid get whole pages of their own, enough to hold them and not one more, apart from page 3 if every piece is a spread. | kinds.stet, lineup.stet |
 | The layout gives every piece its full space in the body, and every spread an even page and the next. Every solution has its full space on a page of its own grid, and the grids come in order, just before the back cover. Nothing overlaps or runs off its pages. The covers and the contents keep theirs, and just the pages that nothing needs are spare. | flatplan.stet, body.stet, answers.stet, packing.stet |
-| There are at most 12 kinds of your own, whose names are of a fair length and unlike any other's. Every piece is of a kind that's in the catalog now. | catalog.stet, lineup.stet |
-| A new kind goes last, ticked and with no pieces. Changing one changes just its pieces, and leaves at most 160 pages. Either is refused just when a rule says so, and then nothing changes. Deleting one removes just it and its pieces. | catalog.stet, lineup.stet |
+| There are at most 12 kinds of your own. Each has a name of 1 to 24 characters that no other kind has. Every piece is of a kind that's in the catalog now. | catalog.stet, lineup.stet |
+| A new kind goes last, ticked and with no pieces. Changing a kind changes all its pieces and no others, and deleting it removes just it and its pieces. | catalog.stet, lineup.stet |
+| Creating or changing a kind is refused just if its name isn't allowed, it would be a thirteenth, the change would need over 160 pages, or the kind has gone. Then nothing changes. | catalog.stet, lineup.stet |
 | Only a puzzle that's in the catalog has a fee, and a new kind's is 0. Setting one changes no other, and leaves the pieces and the pages that they need alone. A fee follows its kind through a change for as long as that's a puzzle, goes when it's deleted, and outlasts starting over. | catalog.stet, lineup.stet |
 | The page count is made of whole batches that the printer offers, and is never less than is needed. | mix.stet, tariff.stet |
 | Every batch on offer is priced. If any combination of them holds the content within the printer's limit, there's a quote, and that combination is no cheaper, binding and postage included. | batch.stet, mix.stet, tariff.stet |
-| Adding what's called free leaves the printer's quote and the total unchanged, fees included. One more than the free count would outgrow the pages. | room.stet, lineup.stet |
-| The free lots are just the puzzles that are free in the catalog, in its order, each with its free count. None has a fee. | room.stet |
-| The largest count that's allowed is never below the present one, and goes just as far above it as fits the printer's limit. | room.stet |
+| Adding what's called free leaves the quote and the total unchanged, fees included. One more than the free count would outgrow the pages. | room.stet, lineup.stet |
+| "At no extra cost" lists just the puzzles that are free, in the catalog's order, each with its free count. None has a fee. | room.stet |
+| A count can always be kept or lowered. The highest that's allowed beyond that is the most that fits in 160 pages. | room.stet |
 | Filling the spare room leaves the quote and the total unchanged, keeps all your pieces, adds only ticked puzzles that have no fee, and leaves room for no other such puzzle. | room.stet |
 | A piece that isn't free raises the total by just the amount given. Dropping one lowers it by just the amount given, and never raises it. Both amounts count its fee. | room.stet |
 | Adding or dropping a piece keeps all the others, in their order. Setting a count gives just that many, drops the newest first, and leaves the other kinds alone. | lineup.stet |
@@ -162,8 +164,8 @@ These are proved, for every calculation that finishes. The files are in site/src
 | The total is the quote plus every puzzle's fee, and with every fee at 0 it's the quote alone. The bill has each charge once, with its own amount, but the fees only if they come to something. The lines add up to the total. | bill.stet |
 | If there are any pieces, their shares add up to the total, and each is its own fee plus, to within a cent, its exact proportion of the rest. | bill.stet |
 | The income is the advertisements' space at the price for a page, to the nearest cent. | issue.stet |
-| If there's a bill, Price steps has the chosen page count, skips none between those that it lists, and gives each a true verdict. | steps.stet |
-| Reading a saved issue leaves ids to spare for new pieces. It changes nothing in what the JSON holds, except to renumber the pieces if the ids were running out. | issue.stet |
+| If there's a bill, Price steps has the chosen page count, and skips none that can be printed between its first row and its last. Each verdict, such as "Best price", is true. | steps.stet |
+| A saved issue never opens with too few ids left for new pieces. If its pieces are renumbered for that, nothing else changes. That it opens as it was saved is only tested. | issue.stet |
 
 The proofs stop short of these, which are only tested:
 
@@ -173,25 +175,28 @@ The proofs stop short of these, which are only tested:
   costing with its own copy of each, which tries every mix. The bill is compared with it on
   generated prices, kinds and fees, and with figures worked out by hand.
 - **How a name is trimmed, counted and compared,** and the limits of 24 characters and 12 kinds.
-- **The order that filling goes in,** and that a tick follows its kind through a change.
+- **The order that filling goes in,** and what happens to ticks when a kind is changed or deleted.
 - **That fees leave the layout alone.** The quote is chosen without them. The layout is compared with
   and without generated fees.
-- **The count in the fees' line,** the fees in Price steps, and whether a puzzle with a fee would fit,
-  which only chooses the bill's wording.
+- **The count in the fees' line,** and whether a puzzle with a fee would fit, which only chooses the
+  bill's wording.
 - **Which pieces move** to keep a spread on facing pages.
 - **What the page shows and does.** No claim covers desk.stet, which passes the issue to the proved
-  functions, or the views that draw their answers. The page count, the bill and the free counts are
-  read back and compared with the plain costing, after generated edits, which include setting fees and
-  changing and deleting kinds. Examples cover the rest: the drawn layout and its blocks' sizes, the pieces' names
-  and shares, the bill's wording with its rates and summed weights, a kind's refusals, the CSV, undo
-  and a phone's width. The whole printout is read back from each view, and with eighteen free lots
-  or the fees' line. own_kinds.tests has the owner's eight cases of kinds. Those of fees are in
-  fees.tests, and that of the byte-order mark in views/masthead.tests.
+  functions, or the views. The views draw the proved answers, and themselves work out the average per
+  copy, what's left for sales to cover, and the totals and changes in Price steps.
+  - The page count, the bill and the free counts are read back and compared with the plain costing,
+    after generated edits, which include setting fees and changing and deleting kinds.
+  - Examples cover the rest: the views' own figures, the drawn layout, the pieces' names and shares,
+    the bill's wording with its rates and weights, a kind's refusals, the CSV, the printout, undo and
+    a phone's width.
+  - The owner's cases are in own_kinds.tests, fees.tests and views/masthead.tests.
 - **That what's typed becomes the rate, or is refused.** Stet reads the entries, and its own notice
   is given each field's limits. Every number field is tried with each kind of bad entry.
-- **That work isn't lost** to a reload, another tab, an unfinished entry or full storage, and that an
-  earlier version's issue is carried on, with the same pieces, layout, figures and total.
-  test/killed-browser.mjs kills a real browser.
+- **That an issue opens as it was saved,** with its pieces, kinds, ticks, fees and prices, even if an
+  earlier version saved it.
+- **That work isn't lost** to a reload, another tab, an unfinished entry or full storage.
+  test/killed-browser.mjs kills a real browser. One case is known to fail: saving a kind's form undoes
+  any change that another tab made to its type, size or answers while the form was open (REVIEWS.md).
 - **That the calculations finish,** and don't overflow at the largest entries. Pricing a single
   batch is proved never to overflow.
 - **The press sheets.** Each page is on them once, backs onto its own leaf, and meets the right page
