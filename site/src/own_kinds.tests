@@ -1,10 +1,8 @@
 // The owner's worked examples of issues with kinds of their own. Each starts from the sample.
 import test_tabs { BrowserTab, css, open_tab }
-import ./views/driving { create, downloaded_rows, enter }
+import ./views/driving { bill, create, create_sudoku, downloaded_rows, enter }
 
 with test_tabs
-
-fn create_sudoku(tab: BrowserTab) { create(tab, "Sudoku", "Puzzle", "1/2 page", answers: "9") }
 
 fn add(tab: BrowserTab, name: Str, count: Int = 1) {
   for _ in 0..count { tab.click("Add {name}") }
@@ -13,10 +11,6 @@ fn add(tab: BrowserTab, name: Str, count: Int = 1) {
 fn choose(tab: BrowserTab, command: Str) {
   tab.click("Issue")
   tab.click(command)
-}
-
-fn bill(tab: BrowserTab) -> Text {
-  tab.texts(css(".receipt hgroup p, .total dd")).join(", ").replace("Twists & Clues · ", "")
 }
 
 // The pages that the pieces take, those that the answers do, and those that are spare.

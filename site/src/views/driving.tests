@@ -1,6 +1,6 @@
 // Steps that the tests of several views take.
 import csv
-import test_tabs { BrowserTab }
+import test_tabs { BrowserTab, css }
 
 pub fn enter(tab: BrowserTab, label: Str, text: Str) {
   tab.type(label, text)
@@ -20,6 +20,12 @@ pub fn create(tab: BrowserTab, name: Str, category: Str, size: Str, answers: Str
   tab.type("Name", name)
   describe(tab, category, size, answers)
   tab.click("Create")
+}
+
+pub fn create_sudoku(tab: BrowserTab) { create(tab, "Sudoku", "Puzzle", "1/2 page", answers: "9") }
+
+pub fn bill(tab: BrowserTab) -> Text {
+  tab.texts(css(".receipt hgroup p, .total dd")).join(", ").replace("Twists & Clues · ", "")
 }
 
 data Row { charge: Text, detail: Text, amount: Text }
