@@ -1,5 +1,8 @@
 // A kind's form that's left open while another tab changes the issue.
-import test_tabs { BrowserTab, css, open_tab }
+import json
+import test_tabs { BrowserTab, css, open_blank_tab, open_tab }
+import ./issue { Issue }
+import ./lineup { Lineup }
 import ./views/driving { bill, create_sudoku, enter }
 
 with test_tabs
@@ -65,4 +68,94 @@ test "Save doesn't lose the fee of a kind that another tab has made a puzzle" {
   first.type("Name", "Number place")
   first.click("Save")
   expect second.is_visible("Setters' fees 12 puzzles $180.00") and refusals(first) == [out_of_date]
+}
+
+// What the other tab does. It has few names, so that a new kind often takes an old one's.
+type Step = rename | resize | retype | delete | create | undo | redo | add | tick | fee | price
+type Steps = List<Step> where it.size <= 4
+
+fn own_kinds(tab: BrowserTab) -> List<Text> {
+  tab.texts(css("section[data-family=own] :is(strong, strong + small, strong + small + small)"))
+}
+
+// A step acts on the oldest kind, and is left out if the page doesn't offer it.
+fn take_step(tab: BrowserTab, step: Step) {
+  names = tab.texts(css("section[data-family=own] strong"))
+  match (step, names.first()) {
+    (:rename, some(name)) => if names.size == 1 {
+      redesign(tab, name, "Name", if name == "Sudoku" { "Kakuro" } else { "Sudoku" })
+    }
+    (:resize, some(name)) => redesign(tab, name, "Size", "1 page")
+    (:retype, some(name)) => redesign(tab, name, "Type", "Editorial")
+    (:delete, some(name)) => for label in ["Edit {name}", "Delete"] { tab.click(label) }
+    (:create, _) => if not names.has("Sudoku") { create_sudoku(tab) }
+    (:undo, _) => if tab.is_enabled("Undo") { tab.click("Undo") }
+    (:redo, _) => if tab.is_enabled("Redo") { tab.click("Redo") }
+    (:add, some(name)) => tab.click("Add {name}")
+    (:tick, some(name)) => if tab.is_visible("{name} fee $ each") {
+      tab.click("Use for filling: {name}")
+    }
+    (:fee, some(name)) => if tab.is_visible("{name} fee $ each") {
+      enter(tab, "{name} fee $ each", "15")
+    }
+    (:price, _) => enter(tab, "Plates $ each", "12")
+    (_, none) => {}
+  }
+}
+
+// Drawing pieces is slow, so there are none, and the settings are showing in their place.
+fn open_empty(browser: Str) -> BrowserTab {
+  tab = open_blank_tab(browser: browser)
+  tab.store(:local, "issue", json.encode(Issue { title: "", lineup: Lineup([]) }))
+  tab.visit("/")
+  tab.click("Order and prices")
+  tab
+}
+
+fn saved(tab: BrowserTab) -> Text { tab.stored(:unsent, "issue") else panic("it has been saved") }
+
+// The tabs are in different browsers, so that the test decides which saves the first one hears of.
+fn leave_form_open(steps: [Step], is_heard: Bool) {
+  (first, second) = (open_empty("first"), open_empty("second"))
+  create_sudoku(second)
+  first.store(:unsent, "issue", saved(second))
+  first.click("Edit Sudoku")
+  first.type("Name", "Number place")
+
+  drawn = own_kinds(second)
+  var are_kinds_changed = false
+  for step in steps {
+    take_step(second, step)
+    first.store(:unsent, "issue", saved(second), is_heard: is_heard)
+    if own_kinds(second) != drawn { are_kinds_changed = true }
+  }
+
+  first.click("Save")
+  if are_kinds_changed {
+    expect saved(first) == saved(second)
+    expect refusals(first).size == 1 and first.value("Name") == "Number place"
+  } else {
+    // It's as if the other tab had gone on to do it.
+    redesign(second, "Sudoku", "Name", "Number place")
+    expect saved(first) == saved(second) and first.count(css("dialog")) == 0
+  }
+}
+
+test "a form is refused just if another tab has changed the kinds, and keeps all that tab's work" (
+  steps: Steps,
+  is_heard: Bool,
+) {
+  set_time_limit(120s)
+  leave_form_open(steps, is_heard)
+}
+
+test "it's refused even if the kinds have come to look as they did" {
+  set_time_limit(120s)
+  histories: List<List<Step>> = [
+    [:delete, :create],
+    [:undo, :create],
+    [:rename, :create, :delete],
+    [:resize, :undo],
+  ]
+  leave_form_open(histories[each(0..histories.size)], is_heard: each(false, true))
 }
