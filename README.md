@@ -60,6 +60,9 @@ puzzle, yellow rays for an advertisement, gray lines for editorial, and a dashed
   Deleting one removes its pieces. A refusal says why, changes nothing and leaves what was typed.
   Creating, changing and deleting are each saved, and are one step of Undo. "Remove every piece" and
   "Use the sample's pieces" keep your kinds.
+- **A kind's form never undoes another tab's change.** Save is refused if another tab has created,
+  changed or deleted any kind of your own since the form was opened, even if that was then undone.
+  Cancel, and open it again. Changes to counts, ticks, fees and prices don't block it, and are kept.
 - **An answer page is ruled in one grid.** Answers at 1, 2, 4, 8 and 16 to a page share pages, then
   come those at 3, 6 and 12, and then those at 9. Each grid is rounded up to whole pages.
 - **A spread takes an even page and the next.** If every piece is a spread, page 3 stays empty and
@@ -195,8 +198,7 @@ The proofs stop short of these, which are only tested:
 - **That an issue opens as it was saved,** with its pieces, kinds, ticks, fees and prices, even if an
   earlier version saved it.
 - **That work isn't lost** to a reload, another tab, an unfinished entry or full storage.
-  test/killed-browser.mjs kills a real browser. One case is known to fail: saving a kind's form undoes
-  any change that another tab made to its type, size or answers while the form was open (REVIEWS.md).
+  test/killed-browser.mjs kills a real browser.
 - **That the calculations finish,** and don't overflow at the largest entries. Pricing a single
   batch is proved never to overflow.
 - **The press sheets.** Each page is on them once, backs onto its own leaf, and meets the right page

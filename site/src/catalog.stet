@@ -15,6 +15,7 @@ pub type Refusal =
   | catalog_full
   | too_thick(pages: Int)
   | gone
+  | out_of_date
 
 pub fn has_fair_length(name: Str) -> Bool { 1 <= unicode.grapheme_count(name) <= max_name_length }
 

@@ -4,7 +4,7 @@ import extra/undo { History }
 import ./bill { Bill }
 import ./catalog { Refusal }
 import ./flatplan { Flatplan }
-import ./issue { Issue, read_saved, sample }
+import ./issue { Issue, Seen, read_saved, sample }
 import ./job { Job, Price }
 import ./kinds { Design, Kind }
 import ./lineup { Lineup }
@@ -54,6 +54,8 @@ pub live opened = @plan?.placed.first_where(placed => placed.piece.id == @opened
 
 pub fn outlook(kind: Kind) -> room.Outlook { room.outlook(@tariff, @space, @lineup.catalog, kind) }
 
+pub fn seen(design: Design) -> Seen { @current.seen(design) }
+
 pub fn open(id: Int?) { @opened_id = id }
 
 // Undoing past another tab's change would erase that tab's work, and the open piece may have gone.
@@ -69,21 +71,23 @@ fn newest() -> Issue {
   @current
 }
 
+fn save(take changed: Issue) { @saved.set(@current.followed_by(changed)) }
+
 // Every change comes through here, so that it's saved and can be undone.
-pub fn change(make_change: fn(edit Issue)) {
+pub fn change<E>(make_change: fn(edit Issue) fails E) fails E {
   var changed = newest()
   @history.change(edit changed, it => make_change(edit it))
-  @saved.set(changed)
+  save(changed)
 }
 
 pub fn step_back() {
   var changed = newest()
-  if @history.undo(edit changed) { @saved.set(changed) }
+  if @history.undo(edit changed) { save(changed) }
 }
 
 pub fn step_forward() {
   var changed = newest()
-  if @history.redo(edit changed) { @saved.set(changed) }
+  if @history.redo(edit changed) { save(changed) }
 }
 
 pub fn change_job(make_change: fn(edit Job)) { change(it => make_change(edit it.job)) }
@@ -100,17 +104,14 @@ pub fn set_fee(name: Text, fee: Price) {
   with_kind(name, (lineup, kind) => if kind.is_puzzle() { lineup.set_fee(kind, fee) })
 }
 
-// Creates a kind, or changes the one that has this name. Returns why it was refused, if it was.
-pub fn save_kind(name: Text?, design: Design) -> Refusal? {
-  var changed = newest().lineup
-  if name is some(changing) {
-    some(:own(before)) = changed.catalog.named(changing) else return :gone
-    changed.change_kind(before, design) catch refusal { return refusal }
+// Creates a kind, or changes `existing`. Returns why it was refused, if it was.
+pub fn save_kind(existing: Seen?, design: Design) -> Refusal? {
+  if existing is some(before) {
+    change(it => it.change_kind(before, design)) catch refusal { return refusal }
   } else {
-    changed.create_kind(design) catch refusal { return refusal }
+    change(it => it.lineup.create_kind(design)) catch refusal { return refusal }
   }
 
-  change(it => it.lineup = copy changed)
   none
 }
 

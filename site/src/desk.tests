@@ -276,11 +276,12 @@ test "an issue that was saved in whole cents has the same pieces, figures and to
   expect tab.texts(css(".charges dd, .total dd"))
     == ["$98.72", "$80.22", "$59.01", "$53.92", "$34.14", "$46.69", "$768.96", "$1,141.66"]
 
-  // Saved again, it differs only in its version, its trailing zeros and its empty catalog.
+  // Saved again, it differs only in its version, its trailing zeros, its catalog and its revision.
   for label in ["Add Pocket maze", "Undo"] { tab.click(label) }
   expect tab.stored(:unsent, "issue")?.replace(`"stet_version":2,`, "")
     == whole_cents_issue.trim()
       .replace(`"next_id":29`, `"next_id":29,"catalog":{"designs":[],"unticked":[],"fees":[]}`)
+      .replace(":333.33", `:333.33,"kinds_revision":0`)
       .replace(":1.37,", ":1.370,")
       .replace(`"spoilage":7,`, `"spoilage":7.00,`)
       .replace(":0.57,", ":0.570,")
@@ -309,5 +310,7 @@ test "an issue that was saved before there were fees has none, and the same figu
 
   for label in ["Add Pocket maze", "Undo"] { tab.click(label) }
   expect tab.stored(:unsent, "issue")
-    == own_kinds_issue.trim().replace(`"giant_maze"]`, `"giant_maze"],"fees":[]`)
+    == own_kinds_issue.trim()
+      .replace(`"giant_maze"]`, `"giant_maze"],"fees":[]`)
+      .replace(":450.00", `:450.00,"kinds_revision":0`)
 }

@@ -1,10 +1,20 @@
 // Everything that the publisher has entered about one issue.
 import json { Json }
+import ./catalog { Refusal }
 import ./job { Job, Price, Usd, nearest }
-import ./kinds { page_cells }
+import ./kinds { Design, page_cells }
 import ./lineup { Lineup }
 
-pub data Issue { title: Text, lineup: Lineup, job: Job = Job {}, ad_page_price: Price = 450 }
+pub data Issue {
+  title: Text,
+  lineup: Lineup,
+  job: Job = Job {},
+  ad_page_price: Price = 450,
+  // This counts the saves that have changed the publisher's kinds. It's all that tells a kind from
+  // one just like it that has taken its place, and is only compared for equality, so it may wrap.
+  kinds_revision: u32 = 0,
+}
+
 pub Issue is Json { is_saved = true }
 
 pub fn read_saved(text: Str) -> Issue? {
@@ -26,6 +36,50 @@ pub fn read_saved(text: Str) -> Issue? {
   if issue.lineup.has_ids_to_spare() { return issue }
   kinds = issue.lineup.pieces.map(piece => piece.kind)
   Issue { ..issue, lineup: Lineup(kinds, catalog: issue.lineup.catalog) }
+}
+
+// Returns what to save in this issue's place. The revision goes forward even if `next` is from
+// Undo.
+pub fn Issue.followed_by(self, take next: Issue) -> Issue {
+  claim result == Issue { ..next, kinds_revision: result.kinds_revision }
+  claim (result.kinds_revision == @kinds_revision)
+    == (next.lineup.catalog.designs == @lineup.catalog.designs)
+
+  are_kinds_changed = next.lineup.catalog.designs != @lineup.catalog.designs
+  Issue { ..next, kinds_revision: @kinds_revision +% (if are_kinds_changed { 1 } else { 0 }) }
+}
+
+// A kind as its form found it. The designs are kept too, since an older build keeps no revision.
+pub data Seen { design: Design, designs: List<Design>, revision: u32 }
+
+pub fn Issue.seen(self, design: Design) -> Seen {
+  claim result.design == design and @is_as_seen(result)
+
+  Seen { design, designs: @lineup.catalog.designs, revision: @kinds_revision }
+}
+
+pub fn Issue.is_as_seen(self, seen: Seen) -> Bool {
+  @kinds_revision == seen.revision and @lineup.catalog.designs == seen.designs
+}
+
+fn Issue.check_seen(self, seen: Seen) fails Refusal {
+  if @lineup.catalog.named(seen.design.name) is none { fail Refusal.gone }
+  if not @is_as_seen(seen) { fail Refusal.out_of_date }
+}
+
+pub fn Issue.change_kind(edit self, seen: Seen, after: Design) fails Refusal {
+  // It never writes over a design that the form didn't show, or touches any but its own.
+  claim if fails {
+    self == old self
+  } else {
+    (old self).is_as_seen(seen)
+      and seen.designs.find(seen.design) is some(at)
+      and @lineup.catalog.designs == seen.designs.with_item_at(at, after)
+      and self == Issue { ..old self, lineup: @lineup }
+  }
+
+  @check_seen(seen)
+  @lineup.change_kind(seen.design, after)
 }
 
 // Advertisers pay by the page. That's kept off the bill, whose total a free piece mustn't change.

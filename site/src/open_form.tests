@@ -1,5 +1,6 @@
 // A kind's form that's left open while another tab changes the issue.
 import json
+import random
 import test_tabs { BrowserTab, css, open_blank_tab, open_tab }
 import ./issue { Issue }
 import ./lineup { Lineup }
@@ -39,7 +40,7 @@ test "Save is refused after another tab has resized the kind, until the form is 
 
   first.click("Cancel")
   redesign(first, "Sudoku", "Name", "Number place")
-  expect first.has_text(css("section[data-family=own]"), "Number place Puzzle · Edit 1 page +")
+  expect own_kinds(first) == ["Number place", "Puzzle · Edit", "1 page + 1/9 for its answer"]
   expect bill(first) == "36 pages, $3,545.92"
 }
 
@@ -67,12 +68,11 @@ test "Save doesn't lose the fee of a kind that another tab has made a puzzle" {
   enter(second, "Sudoku fee $ each", "15")
   first.type("Name", "Number place")
   first.click("Save")
-  expect second.is_visible("Setters' fees 12 puzzles $180.00") and refusals(first) == [out_of_date]
+  expect bill(second) == "32 pages, $3,356.93" and refusals(first) == [out_of_date]
 }
 
 // What the other tab does. It has few names, so that a new kind often takes an old one's.
 type Step = rename | resize | retype | delete | create | undo | redo | add | tick | fee | price
-type Steps = List<Step> where it.size <= 4
 
 fn own_kinds(tab: BrowserTab) -> List<Text> {
   tab.texts(css("section[data-family=own] :is(strong, strong + small, strong + small + small)"))
@@ -141,12 +141,13 @@ fn leave_form_open(steps: [Step], is_heard: Bool) {
   }
 }
 
-test "a form is refused just if another tab has changed the kinds, and keeps all that tab's work" (
-  steps: Steps,
-  is_heard: Bool,
-) {
+// A run takes seconds, so each step is tried alone, and then 24 histories are drawn from seeds.
+test "a form is refused just if another tab has changed the kinds, and keeps all that tab's work" {
   set_time_limit(120s)
-  leave_form_open(steps, is_heard)
+  run = each(0..Step.all.size + 24)
+  var rng = random.new(u64(run))
+  drawn = List.filled_by(2 + run % 3, _ => Step.all[rng.below(Step.all.size)])
+  leave_form_open(if Step.all.get(run) is some(step) { [step] } else { drawn }, run % 2 == 0)
 }
 
 test "it's refused even if the kinds have come to look as they did" {
@@ -158,4 +159,16 @@ test "it's refused even if the kinds have come to look as they did" {
     [:resize, :undo],
   ]
   leave_form_open(histories[each(0..histories.size)], is_heard: each(false, true))
+}
+
+test "it's refused after an older build has changed the kind, though that keeps no revision" {
+  tab = open_empty("first")
+  create_sudoku(tab)
+  older = saved(tab).replace(`,"kinds_revision":1`, "")
+  expect older != saved(tab)
+  tab.store(:unsent, "issue", older)
+  tab.click("Edit Sudoku")
+  tab.store(:unsent, "issue", older.replace(`"half"`, `"whole"`))
+  tab.click("Save")
+  expect refusals(tab) == [out_of_date] and saved(tab).contains(`"whole"`)
 }

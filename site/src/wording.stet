@@ -50,6 +50,8 @@ pub fn reason(refusal: Refusal) -> Text {
     :catalog_full => "You have {max_designs} kinds of your own, which is the most allowed. Delete one to create another."
     :too_thick(pages) => "That change would need {pages.with_commas()} pages, and the printer binds at most {max_pages}."
     :gone => "This kind has been renamed or deleted in another tab."
+    :out_of_date =>
+      "Another tab has changed your kinds since this form was opened. Cancel, and open it again."
   }
 }
 

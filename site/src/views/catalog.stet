@@ -2,6 +2,7 @@
 import icons { Icon }
 import ../catalog { max_designs }
 import ../desk
+import ../issue { Seen }
 import ../job { Quantity }
 import ../kinds { Design, Family, Kind }
 import ../room
@@ -11,7 +12,7 @@ import ./refusals { count_label, refuse }
 
 pub view Catalog() {
   var is_creating = false
-  var changing: Design? = none
+  var changing: Seen? = none
 
   <div class="catalog">
     for family in Family.all {
@@ -20,7 +21,7 @@ pub view Catalog() {
         <ul>
           // A row is known by its place, so that it keeps the focus when its kind is renamed.
           for at, kind in desk.kinds.filter(kind => kind.family() == family) key at {
-            <Entry kind={kind} on.redesign={@changing = value}/>
+            <Entry kind={kind} on.redesign={@changing = desk.seen(value)}/>
           }
           if family == :own { <NewKind on.create={@is_creating = true}/> }
         </ul>
@@ -30,8 +31,8 @@ pub view Catalog() {
   if @is_creating {
     <Designer existing={none} on.close={@is_creating = false}/>
   }
-  if @changing is some(design) {
-    <Designer existing={design} on.close={@changing = none}/>
+  if @changing is some(seen) {
+    <Designer existing={seen} on.close={@changing = none}/>
   }
 }
 

@@ -4,20 +4,21 @@ import unicode
 import widgets/dialog { AlertDialog }
 import ../catalog { Refusal, max_name_length }
 import ../desk
+import ../issue { Seen }
 import ../kinds { Category, Density, Design, Extent }
 import ../wording { reason }
 
 const blank = Design { name: "", purpose: :puzzle(:four), size: :half }
 
-pub view Designer(existing: Design?, on.close) {
-  live start = existing else blank
+pub view Designer(existing: Seen?, on.close) {
+  live start = existing?.design else blank
   var name = @start.name
   var category = @start.purpose.category()
   var size = @start.size
   var density = if @start.purpose is :puzzle(chosen) { chosen } else { Density.four }
   var refusal: Refusal? = none
 
-  live title = if existing is some(it) { "Change {it.name}" } else { "A new kind" }
+  live title = if existing is none { "A new kind" } else { "Change {@start.name}" }
   live design = Design {
     name: unicode.trim(@name),
     purpose: match @category {
@@ -35,7 +36,7 @@ pub view Designer(existing: Design?, on.close) {
   }
 
   fn save() {
-    @refusal = desk.save_kind(existing?.name, @design)
+    @refusal = desk.save_kind(existing, @design)
     if @refusal is none { on.close() }
   }
 
