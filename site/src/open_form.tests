@@ -71,6 +71,33 @@ test "Save doesn't lose the fee of a kind that another tab has made a puzzle" {
   expect bill(second) == "32 pages, $3,356.93" and refusals(first) == [out_of_date]
 }
 
+test "Delete is refused after another tab has renamed the kind, and the form says why" {
+  set_time_limit(120s)
+  (first, second) = open_both()
+  redesign(second, "Sudoku", "Name", "Number place")
+  first.click("Delete")
+  expect refusals(first) == ["This kind has been renamed or deleted in another tab."]
+  expect second.value("Number place count") == "12" and bill(second) == "32 pages, $3,176.93"
+}
+
+test "neither Delete nor Save touches a new kind that has the old name" {
+  set_time_limit(120s)
+  (first, second) = open_both()
+  warning = "Changing or deleting this kind does the same to its 12 pieces."
+  expect first.texts(css("dialog .muted")) == [warning]
+  redesign(second, "Sudoku", "Name", "Number place")
+  create_sudoku(second)
+  enter(second, "Sudoku count", "3")
+  for label in ["Delete", "Save"] {
+    first.click(label)
+    expect second.value("Number place count") == "12" and second.value("Sudoku count") == "3"
+    expect refusals(first) == [out_of_date] and bill(second) == "32 pages, $3,176.93"
+  }
+
+  // Those three pieces aren't this form's to change.
+  expect first.texts(css("dialog .muted")).is_empty()
+}
+
 // What the other tab does. It has few names, so that a new kind often takes an old one's.
 type Step = rename | resize | retype | delete | create | undo | redo | add | tick | fee | price
 
