@@ -142,7 +142,7 @@ fn open_empty(browser: Str) -> BrowserTab {
 fn saved(tab: BrowserTab) -> Text { tab.stored(:unsent, "issue") else panic("it has been saved") }
 
 // The tabs are in different browsers, so that the test decides which saves the first one hears of.
-fn leave_form_open(steps: [Step], is_heard: Bool) {
+fn leave_form_open(steps: [Step], is_heard: Bool, button: Str) {
   (first, second) = (open_empty("first"), open_empty("second"))
   create_sudoku(second)
   first.store(:unsent, "issue", saved(second))
@@ -157,13 +157,15 @@ fn leave_form_open(steps: [Step], is_heard: Bool) {
     if own_kinds(second) != drawn { are_kinds_changed = true }
   }
 
-  first.click("Save")
+  first.click(button)
   if are_kinds_changed {
     expect saved(first) == saved(second)
     expect refusals(first).size == 1 and first.value("Name") == "Number place"
   } else {
     // It's as if the other tab had gone on to do it.
-    redesign(second, "Sudoku", "Name", "Number place")
+    second.click("Edit Sudoku")
+    second.type("Name", "Number place")
+    second.click(button)
     expect saved(first) == saved(second) and first.count(css("dialog")) == 0
   }
 }
@@ -174,7 +176,8 @@ test "a form is refused just if another tab has changed the kinds, and keeps all
   run = each(0..Step.all.size + 24)
   var rng = random.new(u64(run))
   drawn = List.filled_by(2 + run % 3, _ => Step.all[rng.below(Step.all.size)])
-  leave_form_open(if Step.all.get(run) is some(step) { [step] } else { drawn }, run % 2 == 0)
+  steps: List<Step> = if Step.all.get(run) is some(step) { [step] } else { drawn }
+  leave_form_open(steps, run % 2 == 0, each("Save", "Delete"))
 }
 
 test "it's refused even if the kinds have come to look as they did" {
@@ -185,7 +188,7 @@ test "it's refused even if the kinds have come to look as they did" {
     [:rename, :create, :delete],
     [:resize, :undo],
   ]
-  leave_form_open(histories[each(0..histories.size)], is_heard: each(false, true))
+  leave_form_open(histories[each(0..histories.size)], each(false, true), each("Save", "Delete"))
 }
 
 test "it's refused after an older build has changed the kind, though that keeps no revision" {
