@@ -60,9 +60,10 @@ puzzle, yellow rays for an advertisement, gray lines for editorial, and a dashed
   Deleting one removes its pieces. A refusal says why, changes nothing and leaves what was typed.
   Creating, changing and deleting are each saved, and are one step of Undo. "Remove every piece" and
   "Use the sample's pieces" keep your kinds.
-- **A kind's form never undoes another tab's change.** Save is refused if another tab has created,
-  changed or deleted any kind of your own since the form was opened, even if that was then undone.
-  Cancel, and open it again. Changes to counts, ticks, fees and prices don't block it, and are kept.
+- **A kind's form never undoes another tab's change, or touches any kind but its own.** Save and
+  Delete are refused if another tab has created, changed or deleted any kind of your own since the
+  form was opened, even if that was then undone. Cancel, and open it again. Changes to counts, ticks,
+  fees and prices don't block them, and are kept.
 - **An answer page is ruled in one grid.** Answers at 1, 2, 4, 8 and 16 to a page share pages, then
   come those at 3, 6 and 12, and then those at 9. Each grid is rounded up to whole pages.
 - **A spread takes an even page and the next.** If every piece is a spread, page 3 stays empty and

@@ -7,7 +7,7 @@ import ./kinds { Design, Kind, built_in }
 pub const max_designs = 12
 pub const max_name_length = 24
 
-// Why a kind can't be created or changed.
+// Why a kind can't be created, changed or deleted.
 pub type Refusal =
   | no_name
   | long_name

@@ -55,6 +55,7 @@ pub live opened = @plan?.placed.first_where(placed => placed.piece.id == @opened
 pub fn outlook(kind: Kind) -> room.Outlook { room.outlook(@tariff, @space, @lineup.catalog, kind) }
 
 pub fn seen(design: Design) -> Seen { @current.seen(design) }
+pub fn is_as_seen(kind: Seen) -> Bool { @current.is_as_seen(kind) }
 
 pub fn open(id: Int?) { @opened_id = id }
 
@@ -115,8 +116,9 @@ pub fn save_kind(existing: Seen?, design: Design) -> Refusal? {
   none
 }
 
-pub fn delete_kind(name: Text) {
-  with_kind(name, (lineup, kind) => if kind is :own(design) { lineup.delete_kind(design) })
+pub fn delete_kind(existing: Seen) -> Refusal? {
+  change(it => it.delete_kind(existing)) catch refusal { return refusal }
+  none
 }
 
 // If another tab has changed the pieces since they were drawn, the id may be another piece's.

@@ -3,7 +3,7 @@ import json { Json }
 import ./catalog { Refusal }
 import ./job { Job, Price, Usd, nearest }
 import ./kinds { Design, page_cells }
-import ./lineup { Lineup }
+import ./lineup { Lineup, apart_from }
 
 pub data Issue {
   title: Text,
@@ -63,8 +63,8 @@ pub fn Issue.is_as_seen(self, seen: Seen) -> Bool {
 }
 
 fn Issue.check_seen(self, seen: Seen) fails Refusal {
-  if @lineup.catalog.named(seen.design.name) is none { fail Refusal.gone }
-  if not @is_as_seen(seen) { fail Refusal.out_of_date }
+  if @is_as_seen(seen) { return }
+  fail if @lineup.catalog.named(seen.design.name) is none { Refusal.gone } else { Refusal.out_of_date }
 }
 
 pub fn Issue.change_kind(edit self, seen: Seen, after: Design) fails Refusal {
@@ -80,6 +80,20 @@ pub fn Issue.change_kind(edit self, seen: Seen, after: Design) fails Refusal {
 
   @check_seen(seen)
   @lineup.change_kind(seen.design, after)
+}
+
+pub fn Issue.delete_kind(edit self, seen: Seen) fails Refusal {
+  claim succeeds == (old self).is_as_seen(seen)
+  claim if fails {
+    self == old self
+  } else {
+    @lineup.catalog.designs == seen.designs.filter(other => other != seen.design)
+      and @lineup.pieces == apart_from(old @lineup.pieces, :own(seen.design))
+      and self == Issue { ..old self, lineup: @lineup }
+  }
+
+  @check_seen(seen)
+  @lineup.delete_kind(seen.design)
 }
 
 // Advertisers pay by the page. That's kept off the bill, whose total a free piece mustn't change.

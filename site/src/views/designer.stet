@@ -19,6 +19,7 @@ pub view Designer(existing: Seen?, on.close) {
   var refusal: Refusal? = none
 
   live title = if existing is none { "A new kind" } else { "Change {@start.name}" }
+  live count = desk.lineup.count(:own(@start))
   live design = Design {
     name: unicode.trim(@name),
     purpose: match @category {
@@ -35,19 +36,14 @@ pub view Designer(existing: Seen?, on.close) {
     await router.ask_before_leaving("Leave without saving?")
   }
 
-  fn save() {
-    @refusal = desk.save_kind(existing, @design)
-    if @refusal is none { on.close() }
-  }
-
-  fn delete() {
-    desk.delete_kind(@start.name)
-    on.close()
+  fn close_unless(why: Refusal?) {
+    @refusal = why
+    if why is none { on.close() }
   }
 
   <AlertDialog class="designer" aria-label={@title} on.close={on.close()}>
     <h2>{@title}</h2>
-    <form on.submit={save()}>
+    <form on.submit={close_unless(desk.save_kind(existing, @design))}>
       <label>
         "Name"
         <input
@@ -77,14 +73,16 @@ pub view Designer(existing: Seen?, on.close) {
           </select>
         </label>
       }
-      if desk.lineup.catalog.named(@start.name) is some(kind) and desk.lineup.count(kind) > 0 {
-        pieces = desk.lineup.count(kind).with_noun("piece", "pieces")
+      if existing is some(seen) and desk.is_as_seen(seen) and @count > 0 {
+        pieces = @count.with_noun("piece", "pieces")
         <p class="muted">"Changing or deleting this kind does the same to its {pieces}."</p>
       }
       if @refusal is some(why) { <p class="alert warning" role="alert">{reason(why)}</p> }
       <div class="row">
-        if existing is not none {
-          <button type="button" class="danger" on.click={delete()}>"Delete"</button>
+        if existing is some(seen) {
+          <button type="button" class="danger" on.click={close_unless(desk.delete_kind(seen))}>
+            "Delete"
+          </button>
         }
         <button type="button" class="end" on.click={on.close()}>"Cancel"</button>
         <button class="primary">

@@ -82,7 +82,7 @@ test "a kind that another tab has deleted doesn't come back, even if this tab ha
   tab.store(:unsent, "issue", `{"title":"","lineup":{"next_id":1,"pieces":[]}}`, is_heard: false)
   tab.click(control)
   expect tab.is_visible("This kind has been renamed or deleted in another tab.")
-    == (control == "Save")
+    == (control is "Save" | "Delete")
   expect tab.stored(:unsent, "issue")?.contains("Sudoku") == false
 }
 
