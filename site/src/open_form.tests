@@ -1,10 +1,7 @@
 // A kind's form that's left open while another tab changes the issue.
-import json
 import random
-import test_tabs { BrowserTab, css, open_blank_tab, open_tab }
-import ./issue { Issue }
-import ./lineup { Lineup }
-import ./views/driving { bill, create_sudoku, enter }
+import test_tabs { BrowserTab, css, open_tab }
+import ./views/driving { bill, create_sudoku, enter, open_empty, redesign }
 
 with test_tabs
 
@@ -19,12 +16,6 @@ fn open_both() -> (BrowserTab, BrowserTab) {
   expect bill(first) == "32 pages, $3,176.93"
   first.click("Edit Sudoku")
   (first, open_tab("/"))
-}
-
-fn redesign(tab: BrowserTab, name: Str, field: Str, text: Str) {
-  tab.click("Edit {name}")
-  tab.type(field, text)
-  tab.click("Save")
 }
 
 fn refusals(tab: BrowserTab) -> List<Text> { tab.texts(css("dialog .alert")) }
@@ -130,20 +121,11 @@ fn take_step(tab: BrowserTab, step: Step) {
   }
 }
 
-// Drawing pieces is slow, so there are none, and the settings are showing in their place.
-fn open_empty(browser: Str) -> BrowserTab {
-  tab = open_blank_tab(browser: browser)
-  tab.store(:local, "issue", json.encode(Issue { title: "", lineup: Lineup([]) }))
-  tab.visit("/")
-  tab.click("Order and prices")
-  tab
-}
-
 fn saved(tab: BrowserTab) -> Text { tab.stored(:unsent, "issue") else panic("it has been saved") }
 
 // The tabs are in different browsers, so that the test decides which saves the first one hears of.
 fn leave_form_open(steps: [Step], is_heard: Bool, button: Str) {
-  (first, second) = (open_empty("first"), open_empty("second"))
+  (first, second) = (open_empty(), open_empty(browser: "other"))
   create_sudoku(second)
   first.store(:unsent, "issue", saved(second))
   first.click("Edit Sudoku")
@@ -192,7 +174,7 @@ test "it's refused even if the kinds have come to look as they did" {
 }
 
 test "it's refused after an older build has changed the kind, though that keeps no revision" {
-  tab = open_empty("first")
+  tab = open_empty()
   create_sudoku(tab)
   older = saved(tab).replace(`,"kinds_revision":1`, "")
   expect older != saved(tab)

@@ -1,6 +1,18 @@
 // Steps that the tests of several views take.
 import csv
-import test_tabs { BrowserTab, css }
+import json
+import test_tabs { BrowserTab, css, open_blank_tab }
+import ../issue { Issue }
+import ../lineup { Lineup }
+
+// Drawing pieces is slow, so there are none, and the settings are showing in their place.
+pub fn open_empty(browser: Str = "tab") -> BrowserTab {
+  tab = open_blank_tab(browser: browser)
+  tab.store(:local, "issue", json.encode(Issue { title: "", lineup: Lineup([]) }))
+  tab.visit("/")
+  tab.click("Order and prices")
+  tab
+}
 
 pub fn enter(tab: BrowserTab, label: Str, text: Str) {
   tab.type(label, text)
@@ -23,6 +35,12 @@ pub fn create(tab: BrowserTab, name: Str, category: Str, size: Str, answers: Str
 }
 
 pub fn create_sudoku(tab: BrowserTab) { create(tab, "Sudoku", "Puzzle", "1/2 page", answers: "9") }
+
+pub fn redesign(tab: BrowserTab, name: Str, field: Str, text: Str) {
+  tab.click("Edit {name}")
+  tab.type(field, text)
+  tab.click("Save")
+}
 
 pub fn bill(tab: BrowserTab) -> Text {
   tab.texts(css(".receipt hgroup p, .total dd")).join(", ").replace("Twists & Clues · ", "")

@@ -1,5 +1,5 @@
 import test_tabs { BrowserTab, css, open_blank_tab, open_tab, wait }
-import ./driving { create, enter }
+import ./driving { create, create_sudoku, enter, redesign }
 
 with test_tabs
 
@@ -176,4 +176,27 @@ test "one bad entry after another is refused, and the total stays" {
     expect tab.is_visible("{name}: {limits.words}")
     expect tab.texts(css(".total dd")) == ["$2,938.94"]
   }
+}
+
+// Every message on the page, wherever it's drawn.
+fn messages(tab: BrowserTab) -> List<Text> { tab.texts(css(".refusals p, .toast, #notices")) }
+
+test "a refusal goes when it's put right after a visit to Pieces, or its kind is renamed" {
+  set_time_limit(120s)
+  tab = open_tab("/")
+  tab.click("Order and prices")
+  tab.type("Jumbo crossword fee $ each", "$40")
+  tab.click("Pieces")
+  expect messages(tab) == ["Jumbo crossword fee $ each: {price.words}"]
+  tab.click("Order and prices")
+  enter(tab, "Jumbo crossword fee $ each", "40")
+  expect tab.texts(css(".total dd")) == ["$3,018.94"] and messages(tab).is_empty()
+
+  create_sudoku(tab)
+  enter(tab, "Sudoku fee $ each", "$15")
+  expect messages(tab) == ["Sudoku fee $ each: {price.words}"]
+  redesign(tab, "Sudoku", "Name", "Number place")
+  expect messages(tab).is_empty()
+  enter(tab, "Giant maze count", "x")
+  expect messages(tab) == ["Giant maze count: {count(113).words}"]
 }
