@@ -1,5 +1,6 @@
+import random
 import test_tabs { BrowserTab, css, open_blank_tab, open_tab, wait }
-import ./driving { create, create_sudoku, enter, redesign }
+import ./driving { create, create_sudoku, enter, open_empty, redesign }
 
 with test_tabs
 
@@ -199,4 +200,56 @@ test "a refusal goes when it's put right after a visit to Pieces, or its kind is
   expect messages(tab).is_empty()
   enter(tab, "Giant maze count", "x")
   expect messages(tab) == ["Giant maze count: {count(113).words}"]
+}
+
+type Step = mistype | blank | too_high | correct | retype | dismiss | visit | rename | delete
+
+const steps: List<Step> = [Step.mistype, Step.blank, Step.too_high] + Step.all
+
+test "the refusals that show are just those that haven't been put right" {
+  set_time_limit(120s)
+  var rng = random.new(u64(each(0..12)))
+  tab = open_empty()
+  create_sudoku(tab)
+  var name = "Sudoku", refused = Set<Text>()
+  for number in 1..=16 {
+    fields = ["{name} count", "{name} fee $ each", "Folding $ per 1,000 (8-page batch)"]
+    field = fields[rng.below(fields.size)]
+    step = steps[rng.below(steps.size)]
+    match step {
+      :mistype | :blank | :too_high | :correct | :retype => {
+        tab.type(field, match step {
+          :mistype => "$4"
+          :blank => ""
+          :too_high => "200000"
+          :correct => "{number}"
+          else => {
+            // Leaving the field brings back its figure, which is then entered as it stands.
+            tab.focus("Title")
+            tab.value(field)
+          }
+        })
+
+        tab.press(if rng.below(2) == 0 { "enter" } else { "tab" })
+        if step is :correct | :retype { refused.swap_remove(field) } else { refused.add(field) }
+      }
+      :dismiss => if messages(tab).first() is some(oldest) {
+        tab.click(css(".refusals > :first-child button"))
+        refused.swap_remove(Text(oldest.cut(':').0))
+      }
+      :visit => for view in ["Price steps", "Order and prices"] { tab.click(view) }
+      :rename | :delete => {
+        for gone in fields[..2] { refused.swap_remove(gone) }
+        if step == :rename {
+          redesign(tab, name, "Name", if name == "Sudoku" { "Kakuro" } else { "Sudoku" })
+          name = if name == "Sudoku" { "Kakuro" } else { "Sudoku" }
+        } else {
+          for label in ["Edit {name}", "Delete", "Undo"] { tab.click(label) }
+        }
+      }
+    }
+
+    named = messages(tab).map(message => Text(message.cut(':').0))
+    expect named.sorted() == refused.keys().sorted()
+  }
 }
