@@ -93,7 +93,8 @@ puzzle, yellow rays for an advertisement, gray lines for editorial, and a dashed
 - **Paper and Spoiled sheets give their sheets, their weight and the price a kg.** The weight is the
   sum of the grams charged for each batch.
 - **A refused number names its field and says what's allowed.** It changes nothing, and is never
-  rounded to fit.
+  rounded to fit. The refusal goes once its field takes a good entry, whichever views you've visited,
+  and when its kind is renamed or deleted.
 - **The CSV lists what's free,** after Total, in a row for each kind of puzzle. If none is free, one
   row says so. The file starts with a byte-order mark if anything in it isn't plain ASCII, so that
   Excel reads it.
@@ -123,6 +124,8 @@ puzzle, yellow rays for an advertisement, gray lines for editorial, and a dashed
   goes up. Sheets are rounded up, and so is a copy's weight, to a gram.
 - Lowering a count drops the newest pieces of that kind. The range that a refused count gives is
   what would fit in 160 pages, beside the other pieces.
+- Every refusal of a number stays until it's dismissed or put right, or its figure changes in some
+  other way, as by Undo. Entering the figure that the field already has puts it right.
 - A blank number is refused too. So is one that could be two numbers, as 1,385 could in a field that
   takes three decimals, and the refusal says how to write each.
 - An issue that was saved in whole cents is upgraded as it's read. Once it's saved again, a build
@@ -194,8 +197,9 @@ The proofs stop short of these, which are only tested:
     the bill's wording with its rates and weights, a kind's refusals, the CSV, the printout, undo and
     a phone's width.
   - The owner's cases are in own_kinds.tests, fees.tests and views/masthead.tests.
-- **That what's typed becomes the rate, or is refused.** Stet reads the entries, and its own notice
-  is given each field's limits. Every number field is tried with each kind of bad entry.
+- **That what's typed becomes the rate, or is refused.** Stet reads the entries, and the page
+  gives each field's limits. Every number field is tried with each kind of bad entry, and which
+  refusals show is checked after drawn entries, visits, renames and deletions.
 - **That an issue opens as it was saved,** with its pieces, kinds, ticks, fees and prices, even if an
   earlier version saved it.
 - **That work isn't lost** to a reload, another tab, an unfinished entry or full storage.
@@ -218,12 +222,14 @@ These are checked as the page runs:
 ## Stet's parts
 
 The page uses the starter's look, extra/data_table for both tables, extra/undo, icons, and the
-widgets tabs, dialog, menus, toasts, tooltips and shortcuts. It leaves these:
+widgets tabs, dialog, menus, tooltips and shortcuts. It leaves these:
 
 - **extra/data_table, for the bill.** That's up to eight labels and amounts in a fixed order, with nothing
   to sort or filter, so it's a description list.
 - **widgets/combobox, for a kind's type, size and answers.** Each has a few fixed choices, so it's a
   plain select, which opens a phone's own picker.
+- **widgets/toasts and `Notices`, for refusals.** A plain toast can't be taken back when its entry is
+  put right, and a notice doesn't say which field it's for.
 - **extra/sortable.** The order of the pieces can't change the price, and small ones move up to fill
   gaps, so a piece often wouldn't stay where it was dropped.
 - **extra/zoomable and extra/panes.** A piece opens in a dialog that has its clues, and the page

@@ -1,7 +1,6 @@
 // A costing sheet for one issue of a puzzle magazine.
 import router
 import widgets/shortcuts { Command, Listener }
-import widgets/toasts { ToastList }
 import widgets/tooltips { Tooltips }
 import ./desk
 import ./views/catalog { Catalog }
@@ -10,6 +9,7 @@ import ./views/masthead { Masthead }
 import ./views/receipt { Receipt }
 import ./views/refusals { Refusals }
 import ./views/ticker { Ticker }
+import ./views/typing
 import ./views/workbench { Workbench }
 
 type Shortcut = undo | redo
@@ -24,10 +24,8 @@ view Page() {
 
   // An entry isn't saved until Enter is pressed or its field is left, since half of a count could
   // drop pieces.
-  var is_typing = false
-
   task guard_unsaved_work {
-    run while @is_typing or desk.has_save_failed
+    run while typing.is_unfinished or desk.has_save_failed
 
     await router.ask_before_leaving("Leave without saving?")
   }
@@ -40,13 +38,7 @@ view Page() {
     }
   }
 
-  <div
-    class="app"
-    on.keydown={hear(event)}
-    on.input={@is_typing = true}
-    on.change={@is_typing = false}
-    on.focusout={@is_typing = false}
-  >
+  <div class="app" on.keydown={hear(event)}>
     <Masthead/>
     if desk.is_unreadable {
       <p class="alert warning" role="alert">
@@ -63,7 +55,6 @@ view Page() {
     if desk.bill is some(bill) { <Ticker bill={bill}/> }
     if desk.opened is some(placed) { <Closeup key={placed.piece.id} placed={placed}/> }
     <Refusals/>
-    <ToastList/>
     <Tooltips/>
   </div>
 }

@@ -276,7 +276,7 @@ test "like the button that it replaces, the reason for not filling isn't printed
   expect printout(tab) == expected
 }
 
-type Overlay = menu | closeup | tooltip | toast | refusal | warning
+type Overlay = menu | closeup | tooltip | large_count | refusal | warning
 
 test "nothing that comes up over the page is printed" {
   set_time_limit(120s)
@@ -289,7 +289,7 @@ test "nothing that comes up over the page is printed" {
       tab.hover("Garden maze 1")
       wait(2s)
     }
-    :toast => {
+    :large_count => {
       tab.type("Giant maze count", "999")
       tab.press("enter")
     }

@@ -3,6 +3,7 @@ import storage
 import extra/undo { History }
 import ./bill { Bill }
 import ./catalog { Refusal }
+import ./figures { FieldId }
 import ./flatplan { Flatplan }
 import ./issue { Issue, Seen, read_saved, sample }
 import ./job { Job, Price }
@@ -53,6 +54,8 @@ pub live plan = @quote.map(chosen => Flatplan(@lineup, chosen.pages()))
 pub live opened = @plan?.placed.first_where(placed => placed.piece.id == @opened_id)
 
 pub fn outlook(kind: Kind) -> room.Outlook { room.outlook(@tariff, @space, @lineup.catalog, kind) }
+
+pub fn value_of(field: FieldId) -> Text? { field.value_in(@current) }
 
 pub fn seen(design: Design) -> Seen { @current.seen(design) }
 pub fn is_as_seen(kind: Seen) -> Bool { @current.is_as_seen(kind) }

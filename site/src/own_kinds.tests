@@ -148,7 +148,7 @@ test "a refusal says why, changes nothing, and leaves what was typed" {
   tab = open_tab("/")
   create_sudoku(tab)
   enter(tab, "Sudoku count", "228")
-  expect tab.has_text(css(".toast"), "Sudoku count: Enter a whole number from 0 to 227.")
+  expect tab.has_text(css(".refusals"), "Sudoku count: Enter a whole number from 0 to 227.")
   enter(tab, "Sudoku count", "100")
   expect bill(tab) == "84 pages, $7,411.28"
   saved = tab.stored(:unsent, "issue")

@@ -2,13 +2,14 @@
 import icons { Icon }
 import ../catalog { max_designs }
 import ../desk
+import ../figures { FieldId }
 import ../issue { Seen }
 import ../job { Quantity }
 import ../kinds { Design, Family, Kind }
 import ../room
 import ../wording { dollars, reason, space_taken }
 import ./designer { Designer }
-import ./refusals { count_label, refuse }
+import ./typing { Typing, refuse }
 
 pub view Catalog() {
   var is_creating = false
@@ -57,12 +58,13 @@ view Entry(kind: Kind, on.redesign: Design) {
   live count: Quantity = desk.lineup.count(kind)
   live category = if kind is :own(design) { some(design.purpose.category()) } else { none }
   live outlook = desk.outlook(kind)
+  live field = FieldId { figure: :count, name: kind.label() }
 
   fn set_count(entered: Quantity?) {
     if entered is some(wanted) and wanted <= room.largest_count(desk.lineup, kind) {
       desk.with_kind(kind.label(), (lineup, it) => lineup.set_count(it, wanted))
     } else {
-      refuse(count_label(kind))
+      refuse(@field)
     }
   }
 
@@ -107,14 +109,15 @@ view Entry(kind: Kind, on.redesign: Design) {
       >
         <Icon name={icons.minus}/>
       </button>
-      <input
-        key={kind.label()}
-        class="count"
-        inputmode="numeric"
-        aria-label={count_label(kind)}
-        value={some(@count)}
-        on.change={set_count(value)}
-      />
+      <Typing key={kind.label()} field={@field}>
+        <input
+          class="count"
+          inputmode="numeric"
+          aria-label={@field.label()}
+          value={some(@count)}
+          on.change={set_count(value)}
+        />
+      </Typing>
       <button
         class="icon small"
         aria-label="Add {kind.label()}"

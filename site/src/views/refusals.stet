@@ -1,48 +1,62 @@
 // Tells the publisher what a field allows, when it has refused a number.
-import notices { Notices }
-import widgets/toasts
+import notices
 import ../desk
-import ../figures { Figure }
-import ../kinds { Kind }
+import ../figures { FieldId }
 import ../room
 import ../tariff { max_pages }
 
-pub fn count_label(kind: Kind) -> Text { "{kind.label()} count" }
+// `figure` is the one that the field kept, and `reason` is blank unless there's more to say than
+// what's allowed.
+data Refused { figure: Text, reason: Text }
 
-// Finds the field whose label begins the text, since a notice has nothing else to say which it is.
-fn allowed_in(text: Str) -> Text? {
-  // Fees come first and then the longest count, since a kind can be named "Giant maze count".
-  if desk.kinds.any(kind => text.starts_with("{kind.label()} {Figure.fee.caption()}:")) {
-    return Figure.fee.allowed
+var standing = Map<FieldId, Refused>()
+
+// A refusal lapses if its figure changes, as by Undo, or its field goes, as by a new name.
+live lapsed = @standing.keys().filter(field => desk.value_of(field) != @standing.get(field)?.figure)
+
+task withdraw_lapsed {
+  restart on @lapsed
+
+  for field in copy @lapsed { withdraw(field) }
+}
+
+// Stet's own notice of a bad entry doesn't say which field it's for, and would outlast the field.
+task dismiss_notices {
+  restart on notices.all
+
+  for notice in notices.all {
+    if notice.kind == :invalid { notice.choose(:dismiss) }
   }
+}
 
-  counted = desk.kinds.filter(kind => text.starts_with(count_label(kind)))
-  if counted.max_by(kind => kind.label().size) is some(kind) {
+pub fn refuse(field: FieldId, reason: Str) {
+  // Another tab may just have taken the field away.
+  figure = desk.value_of(field) else return
+  @standing[field] = Refused { figure, reason }
+}
+
+pub fn withdraw(field: FieldId) { @standing.retain((other, _) => other != field) }
+
+fn allowed_in(field: FieldId) -> Text {
+  if field.figure == :count
+      and field.name is some(name)
+      and desk.lineup.catalog.named(name) is some(kind) {
     most = room.largest_count(desk.lineup, kind)
     return "Enter a whole number from 0 to {most}. More won't fit in {max_pages} pages, the most that the printer binds."
   }
 
-  Figure.all.first_where(figure => text.starts_with(figure.caption()))?.allowed
+  field.figure.allowed
 }
 
-// Stet refuses text that doesn't fit a field's type. Its reason is kept if that helps, as when
-// 1,385 could be two numbers. Notices about anything else are left for Stet to draw.
 pub view Refusals() {
-  <Notices class="refusals">
-    view show(notice) {
-      if notice.kind == :invalid and allowed_in(notice.text) is some(allowed) {
-        reason = notice.text.replace(" This isn't valid.", "")
-        <div class="alert warning">
-          <p>"{reason} {allowed}"</p>
-          <notices.Buttons notice={notice}/>
+  if not @standing.is_empty() {
+    <div class="refusals">
+      for field, refusal in @standing key field {
+        <div class="alert warning" role="alert">
+          <p>"{field.label()}: {refusal.reason} {allowed_in(field)}"</p>
+          <button on.click={withdraw(field)}>"Dismiss"</button>
         </div>
       }
-    }
-  </Notices>
-}
-
-// Stet has no notice for a field that's left blank, or for a count that's too large to bind.
-pub fn refuse(label: Str) {
-  allowed = allowed_in("{label}:") else panic("every number field has limits")
-  toasts.show("{label}: {allowed}", kind: :warning)
+    </div>
+  }
 }

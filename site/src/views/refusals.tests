@@ -180,7 +180,7 @@ test "one bad entry after another is refused, and the total stays" {
 }
 
 // Every message on the page, wherever it's drawn.
-fn messages(tab: BrowserTab) -> List<Text> { tab.texts(css(".refusals p, .toast, #notices")) }
+fn messages(tab: BrowserTab) -> List<Text> { tab.texts(css(".refusals p, #notices")) }
 
 test "a refusal goes when it's put right after a visit to Pieces, or its kind is renamed" {
   set_time_limit(120s)
@@ -252,4 +252,38 @@ test "the refusals that show are just those that haven't been put right" {
     named = messages(tab).map(message => Text(message.cut(':').0))
     expect named.sorted() == refused.keys().sorted()
   }
+}
+
+test "a refusal goes when its own figure is changed by Undo, and not when another is" {
+  set_time_limit(120s)
+  tab = open_empty()
+  for (name, limits) in number_fields.chunks(10).list()[each(0..4)] {
+    enter(tab, name, if limits.too_low == "19" { "21" } else { "1" })
+    enter(tab, "Title", "Winter")
+    enter(tab, name, "x")
+    tab.click("Undo")
+    expect messages(tab).size == 1
+    tab.click("Undo")
+    expect messages(tab).is_empty()
+  }
+}
+
+test "a refusal goes when another tab renames or deletes its kind, or ends its fee" {
+  set_time_limit(120s)
+  tab = open_empty()
+  create_sudoku(tab)
+  for field in ["Sudoku fee $ each", "Sudoku count"] { enter(tab, field, "x") }
+  other = open_tab("/")
+  redesign(other, "Sudoku", "Size", "1 page")
+  expect messages(tab).size == 2
+  redesign(other, "Sudoku", "Type", "Editorial")
+  expect messages(tab) == ["Sudoku count: {count(157).words}"]
+
+  if each(false, true) {
+    redesign(other, "Sudoku", "Name", "Letters")
+  } else {
+    for label in ["Edit Sudoku", "Delete"] { other.click(label) }
+  }
+
+  expect messages(tab).is_empty()
 }

@@ -1,10 +1,10 @@
 // The fields for the order, and for what the printer, the post office and the setters charge. Each
 // figure's type says what may be entered, so a handler never hears of anything else.
 import ../desk { change_job }
-import ../figures { Figure }
+import ../figures { FieldId, Figure }
 import ../job { Fold, Inks, Trim }
 import ../kinds { Kind }
-import ./refusals { refuse }
+import ./typing { Typing }
 
 pub view Settings() {
   <p class="hint">
@@ -29,11 +29,13 @@ view OrderFields() {
     <h3>"Your order"</h3>
     <label>
       "Title"
-      <input
-        maxlength="40"
-        value={desk.title}
-        on.change={desk.change(it => it.title = value.trim())}
-      />
+      <Typing field={FieldId { figure: :title }}>
+        <input
+          maxlength="40"
+          value={desk.title}
+          on.change={desk.change(it => it.title = value.trim())}
+        />
+      </Typing>
     </label>
     <Field figure={:posted_copies}>
       <input
@@ -231,10 +233,10 @@ view Field(figure: Figure, fold: Fold? = none, kind: Kind? = none, children: vie
   live name = kind.map(it => "{it.label()} ") else ""
   live batch = fold.map(it => " ({it.pages}-page batch)") else ""
 
-  <label on.change={if value.is_blank() { refuse("{@name}{figure.caption()}{@batch}") }}>
+  <label>
     "{@name}{figure.label} "
     <span class="input">
-      children()
+      <Typing field={FieldId { figure, fold, name: kind?.label() }}>children()</Typing>
       <span class="unit">{figure.unit}</span>
     </span>
     if fold is not none { <span class="sr-only">{@batch}</span> }
