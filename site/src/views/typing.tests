@@ -1,5 +1,7 @@
+import random
 import test_tabs { BrowserTab, css, open_tab }
-import ./driving { bill, enter }
+import ../issue { Issue, read_saved }
+import ./driving { bill, enter, open_empty }
 
 with test_tabs
 
@@ -34,4 +36,68 @@ test "Ctrl+Z undoes an entry that was taken, but only the typing of one that's u
   expect tab.value("Copies to post") == "3000" and tab.value("Giant maze count") == "3"
   tab.press("control+shift+z")
   expect tab.value("Copies to post") == "7000" and bill(tab) == "24 pages, $2,938.94"
+}
+
+const labels: List<Text> = ["Full-page ad count", "Copies to post", "Title"]
+
+fn saved(tab: BrowserTab) -> Issue {
+  text = tab.stored(:unsent, "issue") else tab.stored(:local, "issue") else panic("it's saved")
+  read_saved(text) else panic("it can be read")
+}
+
+fn figures_of(issue: Issue) -> List<Text> {
+  ["{issue.lineup.count(:full_ad)}", "{issue.job.order.posted_copies}", issue.title]
+}
+
+type Step = type_over | type_on | mistype | clear | enter | leave | undo | redo
+
+// Keys and Enter are drawn more often, so that they often follow each other.
+const steps: List<Step> = Step.all + [Step.enter, Step.undo, Step.undo, Step.undo, Step.redo]
+
+test "the keys do what Undo and Redo do, unless an entry is open, and then touch only its text" {
+  set_time_limit(120s)
+  var rng = random.new(u64(each(0..12)))
+  tab = open_empty()
+  var at = rng.below(labels.size), is_open = false
+  var issue = saved(tab), past = List<Issue>(), future = List<Issue>()
+  tab.focus(labels[at])
+  for _ in 0..30 {
+    step = steps[rng.below(steps.size)]
+    label = labels[at]
+    match step {
+      :type_over => tab.type(label, "{1 + rng.below(4)}")
+      :type_on => tab.press("1")
+      :mistype => tab.type(label, "x")
+      :clear => for key in ["control+a", "1", "backspace"] { tab.press(key) }
+      :enter => tab.press("enter")
+      :leave => {
+        at = (at + 1) % labels.size
+        tab.focus(labels[at])
+      }
+      :undo => tab.press("control+z")
+      :redo => tab.press("control+shift+z")
+    }
+
+    is_refused = tab.count(css(".refusals p"), showing: "{labels[at]}:") > 0
+    if step is :enter | :leave {
+      is_open = false
+      if saved(tab) != issue {
+        past.push(replace(edit issue, saved(tab)))
+        future.clear()
+      }
+    } else if step is not :undo | :redo {
+      is_open = true
+    } else if not is_open and not is_refused {
+      if step == :undo and past.pop() is some(before) { future.push(replace(edit issue, before)) }
+      if step == :redo and future.pop() is some(after) { past.push(replace(edit issue, after)) }
+    }
+
+    expect saved(tab) == issue and tab.is_focused(labels[at])
+    for place, figure in figures_of(issue) {
+      if place != at or not (is_open or is_refused) {
+        shown = tab.value(labels[place])
+        expect shown == figure or (shown.to_int() is some(number) and "{number}" == figure)
+      }
+    }
+  }
 }
