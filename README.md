@@ -32,6 +32,10 @@ browser asks first, though a phone's may not. The last 200 changes can be undone
 until the page is reloaded or another tab changes the issue. Tabs share the issue, but if two save
 within a few milliseconds, one change may be lost.
 
+In a field of the catalog or of Order and prices, Ctrl+Z is Undo and Ctrl+Shift+Z is Redo, if you've
+typed nothing since its last entry was taken. While an entry is unfinished, or its refusal is showing,
+they affect only your typing, and go no further back than where that began.
+
 The Issue menu prints the bill or downloads it as CSV. The crosswords and mazes that are drawn can
 be solved, but only stand in for your own. Your kinds are labeled blocks: violet squares for a
 puzzle, yellow rays for an advertisement, gray lines for editorial, and a dashed edge for an answer.

@@ -31,7 +31,9 @@ view Page() {
   }
 
   fn hear(key: KeyEvent) {
-    shortcut = @listener.press(key, commands) else return
+    // The listener leaves these keys to a text field, which only needs them while it has typing.
+    heard = KeyEvent { ..key, in_text_field: key.in_text_field and not typing.is_taken }
+    shortcut = @listener.press(heard, commands) else return
     match shortcut {
       :undo => desk.step_back()
       :redo => desk.step_forward()

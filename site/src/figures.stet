@@ -23,8 +23,8 @@ pub table Figure    | label: Str              | unit: Str     | allowed: Text {
   step_price        | "Each further step"     | "$"           | rule_of<FinePrice>()
   step_grams        | "A step covers"         | "g"           | rule_of<StepGrams>()
   fee               | "fee"                   | "$ each"      | rule_of<Price>()  // This follows a kind's name.
-  count | "count" | "" | ""  // So does this, whose range depends on the room.
-  title | "Title" | "" | ""  // This is never refused.
+  count             | "count"                 | ""            | ""  // So does this, whose range depends on the room.
+  title             | "Title"                 | ""            | ""  // This is never refused.
 }
 
 pub fn Figure.caption(self) -> Text { "{@label} {@unit}".trim() }

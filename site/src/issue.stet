@@ -64,7 +64,11 @@ pub fn Issue.is_as_seen(self, seen: Seen) -> Bool {
 
 fn Issue.check_seen(self, seen: Seen) fails Refusal {
   if @is_as_seen(seen) { return }
-  fail if @lineup.catalog.named(seen.design.name) is none { Refusal.gone } else { Refusal.out_of_date }
+  fail if @lineup.catalog.named(seen.design.name) is none {
+    Refusal.gone
+  } else {
+    Refusal.out_of_date
+  }
 }
 
 pub fn Issue.change_kind(edit self, seen: Seen, after: Design) fails Refusal {

@@ -29,7 +29,9 @@ task dismiss_notices {
   }
 }
 
-pub fn refuse(field: FieldId, reason: Str) {
+pub fn has(field: FieldId) -> Bool { @standing.has(field) }
+
+pub fn refuse(field: FieldId, reason: Str = "") {
   // Another tab may just have taken the field away.
   figure = desk.value_of(field) else return
   @standing[field] = Refused { figure, reason }

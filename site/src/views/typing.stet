@@ -3,17 +3,29 @@ import browser
 import ../figures { FieldId }
 import ./refusals
 
-// How far the entry has got, in the field that has the focus.
-type Stage = settled | unfinished | refused
+// How far the entry has got. One that's unreadable has been refused, but is still in its field.
+type Stage = settled | unfinished | unreadable
 
+// These are about the field that has the focus. `first_text` is what it held as typing began.
+var focused: FieldId? = none
 var stage = Stage.settled
+var first_text = ""
 
 pub live is_unfinished = @stage == :unfinished
 
-// A field's own handler calls this, if its type allows more than it does.
-pub fn refuse(field: FieldId, reason: Str = "") {
-  refusals.refuse(field, reason)
-  @stage = :refused
+// The focus is in a field whose last entry was taken, so there's no typing to undo.
+pub live is_taken = @focused is some(field) and @stage == :settled and not refusals.has(field)
+
+// A field's own handler calls this, if its type allows more than it does. Stet then puts the
+// field's figure back.
+pub fn refuse(field: FieldId) {
+  refusals.refuse(field)
+  @stage = :settled
+}
+
+fn move_focus(field: FieldId?) {
+  @focused = field
+  @stage = :settled
 }
 
 fn input_of(event: EventHandle) -> HTMLInputElement {
@@ -22,28 +34,51 @@ fn input_of(event: EventHandle) -> HTMLInputElement {
 
 // Stet has marked the input by now, if its text doesn't fit its type. Stet's reason is kept if that
 // helps, as when 1,385 could be two numbers.
-fn finish(field: FieldId, event: EventHandle) {
+fn finish(field: FieldId, input: HTMLInputElement) {
   if @stage != :unfinished { return }
-  input = input_of(event)
   if input.validity.custom_error {
-    refuse(field, reason: input.validation_message.replace("This isn't valid.", ""))
+    refusals.refuse(field, reason: input.validation_message.replace("This isn't valid.", ""))
+    @stage = :unreadable
   } else {
     refusals.withdraw(field)
     @stage = :settled
   }
 }
 
-// Goes round each input. There's no change to hear of if the text is typed again as it stood, so
-// Enter and leaving finish an entry too.
+fn hear_enter(field: FieldId, input: HTMLInputElement) {
+  // No change will follow, if the text has been typed again as it stood.
+  if input.value == @first_text and input.validity.valid { finish(field, input) }
+
+  // Moving the caret ends the browser's step of undo, so that the next entry doesn't join this one.
+  (start, end) = (input.selection_start, input.selection_end)
+  input.select()
+  input.set_selection_range(start, end)
+}
+
+// The browser has one history for all the fields, and its undo would go back through entries that
+// were taken, changing their text and not the bill. So it's held to the entry that's being typed.
+fn check_edit(field: FieldId, change: TextEvent) {
+  text = input_of(change.handle).value
+  is_open = @focused == field and @stage != :settled
+  match change.input_type {
+    "historyUndo" => if not is_open or text == @first_text { change.prevent_default() }
+    "historyRedo" => if not is_open { change.prevent_default() }
+    else => if not is_open { @first_text = text }
+  }
+}
+
+// Goes round each input of the catalog and of Order and prices.
 pub view Typing(field: FieldId, children: view()) {
   <span
     class="typing"
+    on.focusin={move_focus(field)}
+    on.beforeinput={check_edit(field, event)}
     on.input={@stage = :unfinished}
-    on.change={finish(field, event.handle)}
-    on.keyup.enter={finish(field, event.handle)}
+    on.keydown.enter={hear_enter(field, input_of(event.handle))}
+    on.change={finish(field, input_of(event.handle))}
     on.focusout={
-      finish(field, event.handle)
-      @stage = :settled
+      finish(field, input_of(event.handle))
+      move_focus(none)
     }
   >
     children()

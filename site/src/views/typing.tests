@@ -38,6 +38,71 @@ test "Ctrl+Z undoes an entry that was taken, but only the typing of one that's u
   expect tab.value("Copies to post") == "7000" and bill(tab) == "24 pages, $2,938.94"
 }
 
+test "Ctrl+Z stops at the start of the typing, short of any entry that was taken" {
+  set_time_limit(120s)
+  tab = open_empty()
+  enter(tab, "Copies for shops", "10")
+  enter(tab, "Copies to post", "50")
+  tab.press(each("0", "x"))
+  if each(false, true) {
+    for key in ["x", "enter"] { tab.press(key) }
+  }
+
+  for _ in 0..4 { tab.press("control+z") }
+  expect tab.value("Copies to post") == "50" and tab.is_focused("Copies to post")
+  expect tab.value("Copies for shops") == "10" and tab.is_visible("Stapled, 60 copies")
+
+  // Once that's entered, the key is Undo's again.
+  for key in ["enter", "control+z"] { tab.press(key) }
+  expect tab.value("Copies to post") == "3000" and tab.is_visible("Stapled, 3,010 copies")
+}
+
+test "the keys leave the issue alone in a field that's refused, even after it has been left" {
+  set_time_limit(120s)
+  tab = open_empty()
+  enter(tab, "Full-page ad count", "3")
+  enter(tab, "Full-page ad count", each("x", "", "999"))
+  for _ in 0..2 {
+    for key in ["control+z", "control+z", "control+shift+z", "control+z"] { tab.press(key) }
+    expect tab.value("Full-page ad count") == "3" and saved(tab).lineup.count(:full_ad) == 3
+    enter(tab, "Full-page ad count", "x")
+    for label in ["Title", "Full-page ad count"] { tab.focus(label) }
+  }
+}
+
+test "every sort of field shows the bill's figure after Undo and Redo by key" {
+  set_time_limit(120s)
+  (label, text, before, after) = each(
+    ("Title", " Spring ", "", "Spring"),
+    ("Giant maze fee $ each", "40", "0.00", "40.00"),
+    ("Folding $ per 1,000 (8-page batch)", "1,000.5", "14.00", "1000.50"),
+    ("Inks", "Full color", "spot", "full"),
+  )
+  tab = open_empty()
+  start = saved(tab)
+  tab.type(label, text)
+  if label != "Inks" { tab.press("enter") }
+  changed = saved(tab)
+  tab.press_in(label, "control+z")
+  expect tab.value(label) == before and saved(tab) == start and changed != start
+  tab.press("control+shift+z")
+  expect tab.value(label) == after and saved(tab) == changed
+}
+
+test "Ctrl+Z in a kind's form leaves the fields behind it alone" {
+  set_time_limit(120s)
+  tab = open_empty()
+  enter(tab, "Copies to post", "5000")
+  tab.click("New kind")
+  tab.type("Name", "Sudoku")
+  for _ in 0..3 { tab.press("control+z") }
+  expect tab.value("Name") == ""
+  tab.click("Cancel")
+  expect tab.value("Copies to post") == "5000" and tab.is_visible("Stapled, 7,000 copies")
+  tab.reload()
+  expect tab.browser_messages().is_empty()
+}
+
 const labels: List<Text> = ["Full-page ad count", "Copies to post", "Title"]
 
 fn saved(tab: BrowserTab) -> Issue {
