@@ -314,3 +314,17 @@ test "an issue that was saved before there were fees has none, and the same figu
       .replace(`"giant_maze"]`, `"giant_maze"],"fees":[]`)
       .replace(":450.00", `:450.00,"kinds_revision":0`)
 }
+
+// The last build that allowed these names saved this. One has two spaces, and one is only U+200B.
+const twin_names_issue: Str = embed "twin-names-issue.json"
+
+test "an issue whose kinds were saved under names that look taken or blank keeps them" {
+  set_time_limit(120s)
+  tab = open_tab("/")
+  tab.store(:unsent, "issue", twin_names_issue)
+  for label in ["Add Pocket maze", "Undo"] { tab.click(label) }
+  tab.reload()
+  expect tab.texts(css("section[data-family=own] strong")) == ["Giant maze", "\u{200b}"]
+  expect piece_count(tab) == 28 + 12 and tab.texts(css(".total dd")) == ["$3,176.93"]
+  expect tab.stored(:unsent, "issue")?.replace(`,"kinds_revision":0`, "") == twin_names_issue.trim()
+}

@@ -208,3 +208,25 @@ test "an issue of Codewords is 64 pages, where the nearest built-in kinds make 7
   enter(tab, "Full-page ad count", "5")
   expect bill(tab) == "72 pages, $23,683.22"
 }
+
+test "a name that only looks different by its spaces or unseen characters is refused" {
+  set_time_limit(120s)
+  tab = open_tab("/")
+  taken = "There's already a kind named “Giant maze”. Enter a different name."
+  refusals = [
+    ("Giant  maze", taken),
+    ("Giant\u{a0}maze", taken),
+    ("Giant\u{200b} maze", taken),
+    ("\u{200b}", "Enter a name of 1 to 24 characters."),
+  ]
+  tab.click("New kind")
+  for (name, reason) in refusals {
+    tab.type("Name", name)
+    tab.click("Create")
+    expect tab.texts(css("dialog .alert")) == [reason]
+  }
+
+  tab.type("Name", "Giantmaze")
+  tab.click("Create")
+  expect tab.value("Giantmaze count") == "0"
+}
