@@ -82,3 +82,57 @@ test "a fee that's set back to 0 leaves no trace" {
   for fee in [0, 40, 0] { catalog.set_fee(:giant_maze, Usd(fee)) }
   expect catalog == Catalog()
 }
+
+// A character, and what a reader sees of it, apart from case.
+table Mark      | text: Str   | seen: Str {
+  small         | "a"         | "a"
+  capital       | "A"         | "a"
+  other         | "b"         | "b"
+  space         | " "         | " "
+  tab           | "\t"        | " "
+  no_break      | "\u{a0}"    | " "
+  thin          | "\u{2009}"  | " "
+  ideographic   | "\u{3000}"  | " "
+  braille_blank | "\u{2800}"  | " "
+  zero_width    | "\u{200b}"  | ""
+  joiner        | "\u{200d}"  | ""
+  soft_hyphen   | "\u{ad}"    | ""
+  right_to_left | "\u{200f}"  | ""
+  byte_order    | "\u{feff}"  | ""
+  selector      | "\u{fe0f}"  | ""
+  filler        | "\u{3164}"  | ""
+  tag           | "\u{e0041}" | ""
+  control       | "\u{1}"     | ""
+  annotation    | "\u{fff9}"  | ""
+}
+
+type Marks = List<Mark> where it.size <= 4
+
+fn typed(marks: [Mark]) -> Text { marks.map(mark => mark.text).join("") }
+
+fn seen(marks: [Mark]) -> List<Text> {
+  marks.map(mark => mark.seen).join("").words().list().map(word => Text(word))
+}
+
+// The ends make a name of each, so that two often look the same.
+test "a name is taken just if a reader would see the same words" (first: Marks, second: Marks) {
+  one = [Mark.small] + first + [Mark.other]
+  two = [Mark.capital] + second + [Mark.other]
+  var catalog = catalog_of([typed(one), "Spare"])
+  if seen(one) == seen(two) {
+    expect catalog.create(named(typed(two))) fails Refusal.name_taken(_)
+    expect catalog.change(1, named(typed(two))) fails Refusal.name_taken(_)
+  } else if each(false, true) {
+    expect catalog.create(named(typed(two))) succeeds
+  } else {
+    expect catalog.change(1, named(typed(two))) succeeds
+  }
+}
+
+test "a name is blank just if a reader would see no word" (marks: Marks) {
+  if seen(marks).is_empty() {
+    expect catalog_of([typed(marks)]) fails Refusal.no_name
+  } else {
+    expect catalog_of([typed(marks)]).designs.size == 1
+  }
+}
