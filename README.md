@@ -58,7 +58,10 @@ puzzle, yellow rays for an advertisement, gray lines for editorial, and a dashed
 
 - **You can create up to 12 kinds of your own.** They follow the nine, oldest first, and start with
   no pieces. Each has a name of 1 to 24 characters, once trimmed, that differs from every other
-  kind's, ignoring case. It's a puzzle, an advertisement or editorial, and takes 1/8, 1/4, 1/2 or
+  kind's, ignoring case. A name that's entered is compared as if every run of spaces, of any sort,
+  were one space, and characters that show nothing weren't there. If nothing is left, it's refused as
+  blank. Letters that merely look alike aren't caught. A kind that was already saved under such a name
+  keeps it, but needs a new one to be changed. A kind is a puzzle, an advertisement or editorial, and takes 1/8, 1/4, 1/2 or
   1 page, or a spread. A puzzle's answers go 1, 2, 3, 4, 6, 8, 9, 12 or 16 to a page.
 - **Changing a kind changes all its pieces,** and is refused if the issue would need over 160 pages.
   Deleting one removes its pieces. A refusal says why, changes nothing and leaves what was typed.
@@ -138,7 +141,10 @@ puzzle, yellow rays for an advertisement, gray lines for editorial, and a dashed
   none it can, but drops your kinds and ticks when it saves. A build without fees ignores them, and
   drops them when it saves.
 - A name's characters are counted as you see them, so an accented letter or an emoji is one. Case is
-  ignored in any alphabet, but accents aren't.
+  ignored in any alphabet, but accents aren't. The exception is Turkish, whose dotted and dotless i
+  aren't paired with their capitals, so "Sayı" and "SAYI" are different names.
+- A name is kept as it was typed, once trimmed, and its length counts any extra spaces and unseen
+  characters. Those are the controls and what Unicode calls ignorable, such as a soft hyphen.
 - Deleting a kind doesn't ask first, since it can be undone. Its form says how many pieces go too.
 - A tick stays with its kind when that's changed, and outlasts "Remove every piece" and "Use the
   sample's pieces". For filling, "larger" is the piece alone, without its answer.

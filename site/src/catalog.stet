@@ -23,6 +23,27 @@ pub fn are_alike(name: Str, other: Str) -> Bool {
   unicode.name_key(name) == unicode.name_key(other)
 }
 
+// Unicode's own list leaves out the controls, and the marks for annotations and embedded objects.
+fn shows_nothing(c: Char) -> Bool {
+  unicode.is_default_ignorable(c)
+    or (unicode.category(c) == :control and not c.is_space())
+    or c is '\u{fff9}'..='\u{fffc}'
+}
+
+// The name as a reader sees it, with one space between its words. Braille's blank is a space too.
+pub fn as_seen(name: Str) -> Text {
+  var visible = ""
+  for c in name.chars {
+    if not shows_nothing(c) {
+      visible.push_char(if c == '\u{2800}' { ' ' } else { c })
+    }
+  }
+
+  unicode.words(visible).join(" ")
+}
+
+pub fn look_alike(name: Str, other: Str) -> Bool { are_alike(as_seen(name), as_seen(other)) }
+
 // The oldest design is first. The kinds that are `unticked` aren't used for filling. `fees` has
 // what a setter is paid for one puzzle, and leaves out the kinds whose fee is 0.
 pub type Catalog {
@@ -60,7 +81,8 @@ pub data SavedCatalog {
 
 pub SavedCatalog is Json
 
-// A saved catalog is read by creating its kinds again, so it has to keep the same rules.
+// A saved catalog is read by adding its kinds again, so it has to keep the same rules. But its
+// names may look blank or taken, since earlier builds allowed that.
 pub Catalog is StandIn {
   fn stand_in(self) -> SavedCatalog {
     fees = @fees.map((kind, fee) => SavedFee { kind, fee })
@@ -70,7 +92,7 @@ pub Catalog is StandIn {
   fn from_stand_in(take saved: SavedCatalog) -> Catalog? {
     var catalog = Catalog()
     for design in saved.designs {
-      catalog.create(design) catch _ { return none }
+      catalog.restore(design) catch _ { return none }
     }
 
     for kind in saved.unticked {
@@ -155,6 +177,15 @@ pub fn Catalog.create(edit self, design: Design) fails Refusal {
   claim every kind: Kind { @fee(kind) == (old self).fee(kind) }
 
   if @designs.size == max_designs { fail Refusal.catalog_full }
+  check_entered_name(design.name, @designs)
+  @designs.push(design)
+}
+
+fn Catalog.restore(edit self, design: Design) fails Refusal {
+  claim succeeds == (old @designs.size < max_designs and can_keep(design.name, old @designs))
+  claim if fails { self == old self } else { @designs == old @designs + [design] }
+
+  if @designs.size == max_designs { fail Refusal.catalog_full }
   check_name(design.name, @designs)
   @designs.push(design)
 }
@@ -175,7 +206,7 @@ pub fn Catalog.change(edit self, at: Size, design: Design) fails Refusal {
     other == before or other == after or @fee(other) == (old self).fee(other)
   }
 
-  check_name(design.name, @designs[..at] + @designs[at + 1..])
+  check_entered_name(design.name, @designs[..at] + @designs[at + 1..])
   if @unticked.has(:own(@designs[at])) {
     @unticked.retain(kind => kind != :own(@designs[at]))
     @unticked.push(:own(design))
@@ -200,15 +231,40 @@ pub fn Catalog.delete(edit self, design: Design) {
   _ = @designs.remove(at)
 }
 
-// A kind may have this name, beside the built-in ones and these others.
+// This name may be entered, beside the built-in kinds and these others.
 pub spec fn is_free(name: Str, others: [Design]) -> Bool {
+  can_keep(name, others)
+    and not as_seen(name).is_empty()
+    and (every kind in built_in { not look_alike(kind.label(), name) })
+    and every other in others { not look_alike(other.name, name) }
+}
+
+// A kind that was saved with this name may keep it.
+pub spec fn can_keep(name: Str, others: [Design]) -> Bool {
   has_fair_length(name)
     and (every kind in built_in { not are_alike(kind.label(), name) })
     and every other in others { not are_alike(other.name, name) }
 }
 
-fn check_name(name: Str, others: [Design]) fails Refusal {
+fn check_entered_name(name: Str, others: [Design]) fails Refusal {
   claim succeeds == is_free(name, others)
+  claim if succeeds {
+    every other in others { other.name != name }
+  }
+
+  if as_seen(name).is_empty() { fail Refusal.no_name }
+  check_name(name, others)
+  for kind in built_in {
+    if look_alike(kind.label(), name) { fail Refusal.name_taken(kind.label()) }
+  }
+
+  for other in others {
+    if look_alike(other.name, name) { fail Refusal.name_taken(other.name) }
+  }
+}
+
+fn check_name(name: Str, others: [Design]) fails Refusal {
+  claim succeeds == can_keep(name, others)
   claim if succeeds {
     every other in others { other.name != name }
   }

@@ -136,3 +136,23 @@ test "a name is blank just if a reader would see no word" (marks: Marks) {
     expect catalog_of([typed(marks)]).designs.size == 1
   }
 }
+
+test "saved kinds keep any names that an earlier build allowed" (first: Marks, second: Marks) {
+  designs: List<Design> = [named(typed(first)), named(typed(second))]
+  was_allowed = first.size > 0
+    and second.size > 0
+    and unicode.name_key(typed(first)) != unicode.name_key(typed(second))
+  catalog = Catalog.from_stand_in(SavedCatalog { designs })
+  expect catalog?.designs == (if was_allowed { some(designs) } else { none })
+}
+
+test "a saved twin needs a new name to be changed, but doesn't hold up the other kinds" {
+  twin = named("Giant  maze")
+  var catalog = Catalog.from_stand_in(SavedCatalog { designs: [twin, named("\u{200b}"), letters] })
+    else panic("an earlier build allowed these")
+  expect catalog.change(0, Design { ..twin, size: :half }) fails Refusal.name_taken("Giant maze")
+  catalog.change(2, anagram)
+  catalog.change(0, letters)
+  catalog.delete(named("\u{200b}"))
+  expect catalog.designs == [letters, anagram]
+}
