@@ -3,7 +3,7 @@ import json { Json }
 import ./catalog { Refusal }
 import ./job { Job, Price, Usd, nearest }
 import ./kinds { Design, page_cells }
-import ./lineup { Lineup, apart_from }
+import ./lineup { Lineup, apart_from, recast }
 
 pub data Issue {
   title: Text,
@@ -62,6 +62,15 @@ pub fn Issue.is_as_seen(self, seen: Seen) -> Bool {
   @kinds_revision == seen.revision and @lineup.catalog.designs == seen.designs
 }
 
+// A save that changes the kinds makes every open form stale, even if the next puts them back. Any
+// other save leaves the forms as they were.
+pub proof fn forms_go_stale(issue: Issue, design: Design, next: Issue, last: Issue) {
+  spec seen = issue.seen(design)
+  spec are_kinds_kept = next.lineup.catalog.designs == issue.lineup.catalog.designs
+  claim issue.followed_by(next).is_as_seen(seen) == are_kinds_kept
+  claim are_kinds_kept or not issue.followed_by(next).followed_by(last).is_as_seen(seen)
+}
+
 fn Issue.check_seen(self, seen: Seen) fails Refusal {
   if @is_as_seen(seen) { return }
   fail if @lineup.catalog.named(seen.design.name) is none {
@@ -72,13 +81,17 @@ fn Issue.check_seen(self, seen: Seen) fails Refusal {
 }
 
 pub fn Issue.change_kind(edit self, seen: Seen, after: Design) fails Refusal {
+  claim succeeds
+    == ((old self).is_as_seen(seen) and (old @lineup).allows_change(seen.design, after))
+
   // It never writes over a design that the form didn't show, or touches any but its own.
   claim if fails {
     self == old self
   } else {
-    (old self).is_as_seen(seen)
+    (old @lineup.catalog.designs) == seen.designs
       and seen.designs.find(seen.design) is some(at)
       and @lineup.catalog.designs == seen.designs.with_item_at(at, after)
+      and @lineup.pieces == recast(old @lineup.pieces, :own(seen.design), :own(after))
       and self == Issue { ..old self, lineup: @lineup }
   }
 

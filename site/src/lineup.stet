@@ -246,16 +246,18 @@ pub spec fn recast(pieces: [Piece], before: Kind, after: Kind) -> [Piece] {
   pieces.map(piece => if piece.kind == before { Piece { ..piece, kind: after } } else { piece })
 }
 
+// A change is refused only for its name, for its pages, or because the kind has gone.
+pub spec fn Lineup.allows_change(self, before: Design, after: Design) -> Bool {
+  wanted = recast(@pieces, :own(before), :own(after))
+  @catalog.designs.find(before) is some(at)
+    and is_free(after.name, @catalog.designs.without(at))
+    and fixed_pages + body_pages_for(wanted) + answer_pages_for(wanted) <= max_pages
+}
+
 pub fn Lineup.change_kind(edit self, before: Design, after: Design) fails Refusal {
   claim if fails { self == old self }
   claim if succeeds { @pages_needed() <= max_pages }
-
-  // It's refused only for its name, for its pages, or because the kind has gone.
-  spec wanted = recast(old @pieces, :own(before), :own(after))
-  claim succeeds
-    == ((old @catalog.designs).find(before) is some(at)
-      and is_free(after.name, (old @catalog.designs).without(at))
-      and fixed_pages + body_pages_for(wanted) + answer_pages_for(wanted) <= max_pages)
+  claim succeeds == (old self).allows_change(before, after)
 
   // The kind keeps its place in the catalog, and its pieces keep theirs.
   claim if succeeds {
