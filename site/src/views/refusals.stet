@@ -55,7 +55,8 @@ pub view Refusals() {
     <div class="refusals">
       for field, refusal in @standing key field {
         <div class="alert warning" role="alert">
-          <p>"{field.label()}: {refusal.reason} {allowed_in(field)}"</p>
+          words = "{refusal.reason} {allowed_in(field)}"
+          <p>"{field.label()}: {words.trim()}"</p>
           <button on.click={withdraw(field)}>"Dismiss"</button>
         </div>
       }

@@ -27,16 +27,16 @@ view OrderFields() {
 
   <section>
     <h3>"Your order"</h3>
-    <label>
-      "Title"
-      <Typing field={FieldId { figure: :title }}>
+    <Typing field={FieldId { figure: :title }}>
+      <label>
+        "Title"
         <input
           maxlength="40"
           value={desk.title}
           on.change={desk.change(it => it.title = value.trim())}
         />
-      </Typing>
-    </label>
+      </label>
+    </Typing>
     <Field figure={:posted_copies}>
       <input
         inputmode="numeric"
@@ -233,12 +233,14 @@ view Field(figure: Figure, fold: Fold? = none, kind: Kind? = none, children: vie
   live name = kind.map(it => "{it.label()} ") else ""
   live batch = fold.map(it => " ({it.pages}-page batch)") else ""
 
-  <label>
-    "{@name}{figure.label} "
-    <span class="input">
-      <Typing field={FieldId { figure, fold, name: kind?.label() }}>children()</Typing>
-      <span class="unit">{figure.unit}</span>
-    </span>
-    if fold is not none { <span class="sr-only">{@batch}</span> }
-  </label>
+  <Typing field={FieldId { figure, fold, name: kind?.label() }}>
+    <label>
+      "{@name}{figure.label} "
+      <span class="input">
+        children()
+        <span class="unit">{figure.unit}</span>
+      </span>
+      if fold is not none { <span class="sr-only">{@batch}</span> }
+    </label>
+  </Typing>
 }

@@ -42,12 +42,22 @@ test "each field sets its own figure, and the bill follows" {
     == ["$160.00", "$74.59", "$57.19", "$66.25", "$34.00", "$99.00", "$840.00"]
 }
 
+test "the fields in a row line up, and each has its unit beside its figure" {
+  tab = open_settings()
+  (title, copies) = (tab.bounding_box("Title"), tab.bounding_box("Copies to post"))
+  expect (title.y + title.height / 2.0 - copies.y - copies.height / 2.0).abs() < 1.0
+
+  (weight, unit) =
+    (tab.bounding_box("Paper weight g/m²"), tab.bounding_box(css(".unit", text: "g/m²")))
+  expect unit.x >= weight.x + weight.width and unit.y < weight.y + weight.height
+}
+
 test "a batch's own prices change the mix" {
   tab = open_settings()
-  tab.type(css("[data-fold=of_8] label:nth-child(2) input"), "300")
+  tab.type("Spoiled in setup sheets (8-page batch)", "300")
   tab.press("enter")
   expect tab.is_visible("713 sheets, 43.122 kg at $1.40 a kg")
-  tab.type(css("[data-fold=of_8] label:nth-child(3) input"), "100")
+  tab.type("Folding $ per 1,000 (8-page batch)", "100")
   tab.press("enter")
   expect tab.texts(css(".summary h2")) == ["32 pages in one batch"]
 }

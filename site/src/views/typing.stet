@@ -67,7 +67,8 @@ fn check_edit(field: FieldId, change: TextEvent) {
   }
 }
 
-// Goes round each input of the catalog and of Order and prices.
+// Goes round each input of the catalog and of Order and prices, outside any label, since the look
+// styles an input by its parent.
 pub view Typing(field: FieldId, children: view()) {
   <span
     class="typing"
