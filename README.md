@@ -34,7 +34,8 @@ within a few milliseconds, one change may be lost.
 
 In a field of the catalog or of Order and prices, Ctrl+Z is Undo and Ctrl+Shift+Z is Redo, if you've
 typed nothing since its last entry was taken. While an entry is unfinished, or its refusal is showing,
-they affect only your typing, and go no further back than where that began.
+they affect only your typing, and go no further back than where that began. Once an entry is undone or
+redone, its field shows the figure that the bill uses.
 
 The Issue menu prints the bill or downloads it as CSV. The crosswords and mazes that are drawn can
 be solved, but only stand in for your own. Your kinds are labeled blocks: violet squares for a
@@ -58,11 +59,15 @@ puzzle, yellow rays for an advertisement, gray lines for editorial, and a dashed
 
 - **You can create up to 12 kinds of your own.** They follow the nine, oldest first, and start with
   no pieces. Each has a name of 1 to 24 characters, once trimmed, that differs from every other
-  kind's, ignoring case. A name that's entered is compared as if every run of spaces, of any sort,
-  were one space, and characters that show nothing weren't there. If nothing is left, it's refused as
-  blank. Letters that merely look alike aren't caught. A kind that was already saved under such a name
-  keeps it, but needs a new one to be changed. A kind is a puzzle, an advertisement or editorial, and takes 1/8, 1/4, 1/2 or
+  kind's, ignoring case. It's a puzzle, an advertisement or editorial, and takes 1/8, 1/4, 1/2 or
   1 page, or a spread. A puzzle's answers go 1, 2, 3, 4, 6, 8, 9, 12 or 16 to a page.
+- **A name that's entered is compared as it looks,** as if every run of spaces, of any sort, were one
+  space, and characters that show nothing weren't there. If nothing is left, it's refused as blank.
+  Letters that merely look alike aren't caught. A kind that was already saved under such a name keeps
+  it, but needs a new one to be changed.
+- **Turkish is the exception to ignoring case.** Dotless ı isn't paired with I, nor dotted İ with i, so
+  "Sayı" and "SAYI" are different names.
+- **The title takes up to 40 characters,** and anything longer is cut as it's typed or pasted.
 - **Changing a kind changes all its pieces,** and is refused if the issue would need over 160 pages.
   Deleting one removes its pieces. A refusal says why, changes nothing and leaves what was typed.
   Creating, changing and deleting are each saved, and are one step of Undo. "Remove every piece" and
@@ -140,11 +145,14 @@ puzzle, yellow rays for an advertisement, gray lines for editorial, and a dashed
 - A build that has only the nine kinds can't read an issue with pieces of your own. If there are
   none it can, but drops your kinds and ticks when it saves. A build without fees ignores them, and
   drops them when it saves.
+- An open form can tell that the kinds have changed by a count that's saved with the issue. An older
+  build drops that count, so any save by one may get the form refused. If the issue has no count yet,
+  the form only notices such a build's changes by the kinds themselves.
 - A name's characters are counted as you see them, so an accented letter or an emoji is one. Case is
-  ignored in any alphabet, but accents aren't. The exception is Turkish, whose dotted and dotless i
-  aren't paired with their capitals, so "Sayı" and "SAYI" are different names.
+  ignored in any alphabet, apart from the Turkish i, but accents aren't.
 - A name is kept as it was typed, once trimmed, and its length counts any extra spaces and unseen
   characters. Those are the controls and what Unicode calls ignorable, such as a soft hyphen.
+  Braille's blank counts as a space.
 - Deleting a kind doesn't ask first, since it can be undone. Its form says how many pieces go too.
 - A tick stays with its kind when that's changed, and outlasts "Remove every piece" and "Use the
   sample's pieces". For filling, "larger" is the piece alone, without its answer.
@@ -166,7 +174,8 @@ and posting the issue, which is the total without the setters' fees. The files a
 | The layout gives every piece its full space in the body, and every spread an even page and the next. Every solution has its full space on a page of its own grid, and the grids come in order, just before the back cover. Nothing overlaps or runs off its pages. The covers and the contents keep theirs, and just the pages that nothing needs are spare. | flatplan.stet, body.stet, answers.stet, packing.stet |
 | There are at most 12 kinds of your own. Each has a name of 1 to 24 characters that no other kind has. Every piece is of a kind that's in the catalog now. | catalog.stet, lineup.stet |
 | A new kind goes last, ticked and with no pieces. Changing a kind changes all its pieces and no others, and deleting it removes just it and its pieces. | catalog.stet, lineup.stet |
-| Creating or changing a kind is refused just if its name isn't allowed, it would be a thirteenth, the change would need over 160 pages, or the kind has gone. Then nothing changes. | catalog.stet, lineup.stet |
+| Creating or changing a kind is refused just if its name isn't allowed, it would be a thirteenth, the change would need over 160 pages, or its form is out of date. Then nothing changes. A name that looks blank, or like another kind's, isn't allowed. | catalog.stet, lineup.stet, issue.stet |
+| A form only changes or deletes its own kind, and only if your kinds and the count of their changes are as it found them. Delete is refused for nothing else. A save that changes the kinds puts the form out of date, even if the next one puts them back, and no other save does. That every save is counted is only tested. | issue.stet |
 | Only a puzzle that's in the catalog has a fee, and a new kind's is 0. Setting one changes no other, and leaves the pieces and the pages that they need alone. A fee follows its kind through a change for as long as that's a puzzle, goes when it's deleted, and outlasts starting over. | catalog.stet, lineup.stet |
 | The page count is made of whole batches that the printer offers, and is never less than is needed. | mix.stet, tariff.stet |
 | Every batch on offer is priced. If any combination of them holds the content within the printer's limit, there's a quote, and that combination is no cheaper, binding and postage included. | batch.stet, mix.stet, tariff.stet |
@@ -191,7 +200,8 @@ The proofs stop short of these, which are only tested:
   the limit of 160, and which of the printer's prices go with which batch. model.tests is a plain
   costing with its own copy of each, which tries every mix. The bill is compared with it on
   generated prices, kinds and fees, and with figures worked out by hand.
-- **How a name is trimmed, counted and compared,** and the limits of 24 characters and 12 kinds.
+- **How a name is trimmed, counted and compared,** and the limits of 24 characters and 12 kinds. Names
+  are generated from a table of spaces and unseen characters, and judged by what a reader would see.
 - **The order that filling goes in,** and what happens to ticks when a kind is changed or deleted.
 - **That fees leave the layout alone.** The quote is chosen without them. The layout is compared with
   and without generated fees.
@@ -206,12 +216,16 @@ The proofs stop short of these, which are only tested:
   - Examples cover the rest: the views' own figures, the drawn layout, the pieces' names and shares,
     the bill's wording with its rates and weights, a kind's refusals, the CSV, the printout, undo and
     a phone's width.
-  - The owner's cases are in own_kinds.tests, fees.tests and views/masthead.tests.
+  - Save and Delete are tried in a form that's left open while another tab takes random steps, which
+    the first may or may not hear of.
+  - Ctrl+Z and Ctrl+Shift+Z are compared with a plain history, amid random typing in Chromium.
+  - The owner's cases are in own_kinds.tests, fees.tests, open_form.tests and desk.tests, and in
+    views/, in masthead.tests, typing.tests and refusals.tests.
 - **That what's typed becomes the rate, or is refused.** Stet reads the entries, and the page
   gives each field's limits. Every number field is tried with each kind of bad entry, and which
-  refusals show is checked after drawn entries, visits, renames and deletions.
+  refusals show is checked after random entries, visits, renames and deletions.
 - **That an issue opens as it was saved,** with its pieces, kinds, ticks, fees and prices, even if an
-  earlier version saved it.
+  earlier version saved it, or its names now look blank or taken.
 - **That work isn't lost** to a reload, another tab, an unfinished entry or full storage.
   test/killed-browser.mjs kills a real browser.
 - **That the calculations finish,** and don't overflow at the largest entries. Pricing a single
