@@ -2,7 +2,7 @@
 import json { Json }
 import ./catalog { Refusal }
 import ./job { Job, Price, Usd, nearest }
-import ./kinds { Design, page_cells }
+import ./kinds { Design, Kind, page_cells }
 import ./lineup { Lineup, apart_from, recast }
 
 pub data Issue {
@@ -95,6 +95,12 @@ pub fn Issue.change_kind(edit self, seen: Seen, after: Design) fails Refusal {
       and self == Issue { ..old self, lineup: @lineup }
   }
 
+  claim every kind: Kind {
+    kind == :own(seen.design)
+      or kind == :own(after)
+      or @lineup.catalog.fee(kind) == (old @lineup.catalog).fee(kind)
+  }
+
   @check_seen(seen)
   @lineup.change_kind(seen.design, after)
 }
@@ -107,6 +113,10 @@ pub fn Issue.delete_kind(edit self, seen: Seen) fails Refusal {
     @lineup.catalog.designs == seen.designs.filter(other => other != seen.design)
       and @lineup.pieces == apart_from(old @lineup.pieces, :own(seen.design))
       and self == Issue { ..old self, lineup: @lineup }
+  }
+
+  claim every kind: Kind {
+    kind == :own(seen.design) or @lineup.catalog.fee(kind) == (old @lineup.catalog).fee(kind)
   }
 
   @check_seen(seen)
