@@ -122,6 +122,12 @@ test "a fee and a count are told apart, whatever their kind is named" {
   }
 }
 
+test "a blank is refused when it's the very first entry, and is ended by Enter" {
+  tab = open_empty()
+  enter(tab, "Plates $ each", "")
+  expect messages(tab) == ["Plates $ each: {price.words}"]
+}
+
 test "a refusal stays until the entry is put right" {
   tab = open_tab("/")
   tab.click("Order and prices")

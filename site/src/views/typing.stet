@@ -72,7 +72,10 @@ fn check_edit(field: FieldId, change: TextEvent) {
 pub view Typing(field: FieldId, children: view()) {
   <span
     class="typing"
-    on.focusin={move_focus(field)}
+    on.focusin={
+      move_focus(field)
+      @first_text = input_of(event.handle).value  // Autofill, for one, sends no beforeinput.
+    }
     on.beforeinput={check_edit(field, event)}
     on.input={@stage = :unfinished}
     on.keydown.enter={hear_enter(field, input_of(event.handle))}
