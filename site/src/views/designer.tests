@@ -55,6 +55,16 @@ test "a refused entry can be corrected, or given up" {
   expect tab.browser_messages().is_empty()
 }
 
+test "a dotless ı isn't paired with I, though i is" {
+  set_time_limit(120s)
+  tab = open_tab("/")
+  for name in ["Sayı", "SAYI", "sayi"] { create(tab, name, "Editorial", "1 page") }
+  expect tab.texts(css("dialog .alert"))
+    == ["There's already a kind named “SAYI”. Enter a different name."]
+  tab.click("Cancel")
+  expect own_names(tab) == ["Sayı", "SAYI"]
+}
+
 test "the browser asks before a kind that's half entered is lost" {
   tab = open_tab("/")
   tab.click("New kind")
@@ -62,6 +72,16 @@ test "the browser asks before a kind that's half entered is lost" {
   tab.press("tab")
   tab.reload()
   expect tab.browser_messages() == ["Leave site?"]
+}
+
+test "a new kind is accepted after another tab has created one, and follows it" {
+  first = open_tab("/")
+  first.click("New kind")
+  first.type("Name", "Kakuro")
+  second = with_sudoku()
+  first.click("Create")
+  expect first.count(css("dialog")) == 0
+  for tab in [first, second] { expect own_names(tab) == ["Sudoku", "Kakuro"] }
 }
 
 test "two tabs that are both creating a kind can't give it the same name" {

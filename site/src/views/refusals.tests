@@ -1,6 +1,6 @@
 import random
 import test_tabs { BrowserTab, css, open_blank_tab, open_tab, wait }
-import ./driving { create, create_sudoku, enter, open_empty, redesign }
+import ./driving { bill, create, create_sudoku, enter, open_empty, redesign }
 
 with test_tabs
 
@@ -151,6 +151,32 @@ test "an entry that could be two numbers is told so too" {
   expect tab.texts(css(".refusals p")) == [
     "Copies to post: That could be two numbers. Write 1000 or 1. Enter a whole number from 0 to 1,000,000.",
   ]
+}
+
+test "in English, 1,385 could be two prices of paper, and 1.385 puts that right" {
+  tab = open_blank_tab()
+  tab.set_language("en")
+  tab.visit("/")
+  tab.click("Order and prices")
+  enter(tab, "Paper $ a kg", "1,385")
+  expect bill(tab) == "24 pages, $2,938.94"
+  expect messages(tab)
+    == ["Paper $ a kg: That could be two numbers. Write 1385 or 1.385. {fine_price.words}"]
+
+  enter(tab, "Paper $ a kg", "1.385")
+  expect messages(tab).is_empty() and bill(tab) == "24 pages, $2,934.99"
+}
+
+test "refusals show in the order they came, and a count's range follows the room that's left" {
+  tab = open_tab("/")
+  tab.click("Order and prices")
+  for field in ["Copies to post", "Giant maze count"] { enter(tab, field, "x") }
+  copies = "Copies to post: {whole(0, 1_000_000).words}"
+  expect messages(tab) == [copies, "Giant maze count: {count(113).words}"]
+
+  enter(tab, "Full-page ad count", "11")
+  expect bill(tab) == "32 pages, $3,176.93"
+  expect messages(tab) == [copies, "Giant maze count: {count(105).words}"]
 }
 
 test "a refusal is in sight, and doesn't cover the last field on the page" {

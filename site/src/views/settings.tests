@@ -1,5 +1,5 @@
 import test_tabs { BrowserTab, css, open_tab }
-import ./driving { create, enter }
+import ./driving { bill, create, enter }
 
 with test_tabs
 
@@ -42,6 +42,31 @@ test "each field sets its own figure, and the bill follows" {
     == ["$160.00", "$74.59", "$57.19", "$66.25", "$34.00", "$99.00", "$840.00"]
 }
 
+test "the page size and the inks change the batches and the total" {
+  tab = open_settings()
+  tab.type("Page size", "Large, 210 × 297 mm")
+  tab.type("Inks", "Black only")
+  expect tab.texts(css(".summary h2, .total dd")) == ["24 pages in batches of 16 + 8", "$3,106.21"]
+
+  tab.type("Page size", "Digest, 148 × 210 mm")
+  tab.type("Inks", "Full color")
+  expect tab.texts(css(".summary h2, .total dd")) == ["32 pages in one batch", "$2,867.47"]
+}
+
+test "a title is cut at 40 characters, and one of spaces is no title" {
+  set_time_limit(120s)
+  cut = "Puzzles for the Long Winter Evenings, Nu"
+  heading = css(".receipt hgroup p")
+  tab = open_settings()
+  enter(tab, "Title", "Puzzles for the Long Winter Evenings, Number 12")
+  expect tab.texts(heading) == ["{cut} · 24 pages"]
+
+  enter(tab, "Title", "   ")
+  expect tab.value("Title") == "" and tab.texts(heading) == ["24 pages"]
+  tab.press("control+z")
+  expect tab.value("Title") == cut and tab.texts(heading) == ["{cut} · 24 pages"]
+}
+
 test "the fields in a row line up, and each has its unit beside its figure" {
   tab = open_settings()
   (title, copies) = (tab.bounding_box("Title"), tab.bounding_box("Copies to post"))
@@ -75,6 +100,20 @@ test "only the batches that are ticked are used, and with none there's no bill" 
   expect tab.texts(css(".summary h2")) == ["32 pages in batches of 16 + 16"]
 }
 
+test "with no batch ticked there's no download, but a count is still taken" {
+  tab = open_settings()
+  for pages in [32, 16, 8, 4] { tab.click("{pages}-page batch") }
+  tab.click("Issue")
+  expect tab.count(css(".receipt")) == 0
+  expect tab.is_visible("Print the bill") and not tab.is_visible("Download the bill as CSV")
+  tab.press("escape")
+
+  enter(tab, "Giant maze count", "5")
+  expect tab.value("Giant maze count") == "5" and tab.count(css(".refusals")) == 0
+  tab.click("16-page batch")
+  expect tab.texts(css(".summary h2, .total dd")) == ["32 pages in batches of 16 + 16", "$3,471.86"]
+}
+
 test "an entry that makes no sense changes nothing" {
   tab = open_settings()
   for text in ["", "-5", "lots", "2.5", "1000001"] { enter(tab, "Copies to post", text) }
@@ -100,6 +139,18 @@ test "the income from 2 3/4 pages of ads is shown beside the total, and isn't ta
   expect tab.texts(css(".income"))
     == ["Advertisers pay you $3,300.00, which covers the bill with $361.06 left."]
   expect tab.texts(css(".total dd")) == ["$2,938.94"]
+}
+
+test "income that just covers the bill leaves nothing, and a cent less leaves that to sales" {
+  tab = open_settings()
+  for name in ["Quarter-page ad", "Half-page ad"] { enter(tab, "{name} count", "0") }
+  expect bill(tab) == "20 pages, $2,832.42"
+  enter(tab, "Advertisers pay you $ a page", "2832.42")
+  expect tab.texts(css(".income"))
+    == ["Advertisers pay you $2,832.42, which covers the bill with $0.00 left."]
+  enter(tab, "Advertisers pay you $ a page", "2832.41")
+  expect tab.texts(css(".income"))
+    == ["Advertisers pay you $2,832.41, which leaves $0.01 for sales to cover."]
 }
 
 test "12.5 copies are refused, with what to type" {
