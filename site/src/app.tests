@@ -1,10 +1,10 @@
-import json
 import test_tabs { BrowserTab, becomes_true, css, open_tab, wait }
 import ./issue { Issue }
 import ./job { Fold }
 import ./kinds { Design, Kind, built_in }
 import ./lineup { Lineup }
 import ./specimens { anagram, lineup_of }
+import ./views/driving { enter, open_issue, piece_count }
 
 with test_tabs
 
@@ -70,7 +70,7 @@ test "filling the spare room costs nothing" {
 test "the flatplan shows each piece on its page, and each answer in the back" {
   tab = open_tab("/")
   expect tab.count(css("[data-page]")) == 24
-  expect tab.count(css("[data-role=body] .tile")) == 28
+  expect piece_count(tab) == 28
   expect tab.count(css("[data-role=answers] .tile")) == 22
   expect tab.texts(css("[data-role=spare] figcaption")) == ["17 Spare", "18 Spare", "19 Spare"]
   expect tab.is_visible("22 puzzles")
@@ -216,9 +216,7 @@ fn open_widest_names(paid: Int = 0) -> BrowserTab {
 
   var lineup = lineup_of(kinds + List.filled(19, Kind.full_ad))
   for kind in (kinds[..1] + built_in[..6] + kinds[1..])[..paid] { lineup.set_fee(kind, 100_000) }
-  issue = Issue { title: "W".repeat(40), lineup }
-  tab = open_tab("/")
-  tab.store(:unsent, "issue", json.encode(issue))
+  tab = open_issue(Issue { title: "W".repeat(40), lineup })
   expect tab.count(css(".room li")) == 18 - paid
   tab
 }
@@ -276,7 +274,7 @@ test "like the button that it replaces, the reason for not filling isn't printed
   expect printout(tab) == expected
 }
 
-type Overlay = menu | closeup | tooltip | large_count | refusal | warning
+type Overlay = menu | closeup | tooltip | refusal | warning
 
 test "nothing that comes up over the page is printed" {
   set_time_limit(120s)
@@ -289,14 +287,7 @@ test "nothing that comes up over the page is printed" {
       tab.hover("Garden maze 1")
       wait(2s)
     }
-    :large_count => {
-      tab.type("Giant maze count", "999")
-      tab.press("enter")
-    }
-    :refusal => {
-      tab.type("Giant maze count", "lots")
-      tab.press("enter")
-    }
+    :refusal => enter(tab, "Giant maze count", each("999", "lots"))
     :warning => tab.store(:unsent, "issue", "damaged")
   }
 
@@ -313,8 +304,7 @@ test "if there's no bill, printing gives just the reason" {
       "There's no bill, because the printer offers no batches. Tick one under Order and prices."
   }
 
-  tab = open_tab("/")
-  tab.store(:unsent, "issue", json.encode(issue))
+  tab = open_issue(issue)
   for label in ["Order and prices", "Issue"] { tab.click(label) }
   expect tab.is_visible("Print the bill")
   expect printout(tab) == reason

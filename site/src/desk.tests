@@ -1,9 +1,10 @@
 import json
 import test_tabs { BrowserTab, TabStorageArea, css, open_blank_tab, open_tab }
+import ./views/driving {
+  choose, enter, open_issue, open_settings, own_names, piece_count, store_issue,
+}
 
 with test_tabs
-
-fn piece_count(tab: BrowserTab) -> Int { tab.count(css("[data-role=body] .tile")) }
 
 test "the issue is still there after a reload" {
   tab = open_tab("/")
@@ -29,12 +30,10 @@ test "filling is one step to undo, by button or by key" {
 
 test "an empty issue still has its covers to pay for" {
   tab = open_tab("/")
-  tab.click("Issue")
-  tab.click("Remove every piece")
+  choose(tab, "Remove every piece")
   expect tab.texts(css(".summary h2")) == ["4 pages in one batch"]
   expect tab.is_disabled("Remove Giant maze")
-  tab.click("Issue")
-  tab.click("Use the sample's pieces")
+  choose(tab, "Use the sample's pieces")
   expect piece_count(tab) == 28
 }
 
@@ -68,8 +67,7 @@ test "a saved issue that breaks a rule is turned down" {
 }
 
 test "a saved issue that's too thick to bind has no bill until it's cut down" {
-  tab = open_tab("/")
-  tab.store(:unsent, "issue", json.encode(Issue { title: "", lineup: Lineup([Kind.full_ad; 158]) }))
+  tab = open_issue(Issue { title: "", lineup: Lineup([Kind.full_ad; 158]) })
   expect tab.is_visible("This issue needs 161 pages, and the printer binds at most 160.")
   expect tab.count(css(".total")) == 0
   tab.click("Remove Full-page ad")
@@ -105,7 +103,7 @@ test "an issue that can't be read gets a warning, and its text is kept" {
 test "a tab that missed another's save doesn't write over it" {
   tab = open_tab("/")
   theirs = Issue { title: "Winter", lineup: Lineup([:half_ad]) }
-  tab.store(:unsent, "issue", json.encode(theirs), is_heard: false)
+  store_issue(tab, theirs, is_heard: false)
   tab.click("Add Giant maze")
   tab.reload()
   expect tab.texts(css(".receipt hgroup p")) == ["Winter · 8 pages"] and piece_count(tab) == 2
@@ -125,8 +123,7 @@ fn use_control(tab: BrowserTab, control: Control, edit issue: Issue) {
       issue.lineup.remove_last(:half_ad)
     }
     :count => {
-      tab.type("Half-page ad count", "7")
-      tab.press("enter")
+      enter(tab, "Half-page ad count", "7")
       issue.lineup.set_count(:half_ad, 7)
     }
     :fill => {
@@ -139,23 +136,19 @@ fn use_control(tab: BrowserTab, control: Control, edit issue: Issue) {
       tab.click("Drop Jumbo crossword 1")
     }
     :clear => {
-      tab.click("Issue")
-      tab.click("Remove every piece")
+      choose(tab, "Remove every piece")
       issue.lineup = Lineup([])
     }
     :sample => {
-      tab.click("Issue")
-      tab.click("Use the sample's pieces")
+      choose(tab, "Use the sample's pieces")
       issue.lineup = sample.lineup
     }
     :title => {
-      tab.type("Title", "Spring")
-      tab.press("enter")
+      enter(tab, "Title", "Spring")
       issue.title = "Spring"
     }
     :price => {
-      tab.type("Plates $ each", "12")
-      tab.press("enter")
+      enter(tab, "Plates $ each", "12")
       issue.job.printer.plate = 12
     }
     :undo => tab.click("Undo")
@@ -172,7 +165,7 @@ test "every control acts on the issue that's saved, even if this tab hasn't hear
   }
 
   var theirs = Issue { title: "Winter", lineup: Lineup([:half_ad, :giant_maze]), ad_page_price: 9 }
-  tab.store(:unsent, "issue", json.encode(theirs), is_heard: false)
+  store_issue(tab, theirs, is_heard: false)
   use_control(tab, control, edit theirs)
   expect tab.stored(:unsent, "issue") == json.encode(theirs)
   expect tab.has_text(css(".receipt hgroup"), theirs.title)
@@ -202,8 +195,7 @@ test "changes that couldn't be saved aren't given up for the older issue that wa
 }
 
 test "the browser asks before a title that's still being typed is lost" {
-  tab = open_tab("/")
-  tab.click("Order and prices")
+  tab = open_settings()
   tab.type("Title", "Spring")
   tab.reload()
   expect tab.browser_messages() == ["Leave site?"]
@@ -217,8 +209,7 @@ test "leaving the page asks first just when an entry would be lost" {
   ending = Ending.all[each(0..Ending.all.size)]
   text = if field == "Plates $ each" { "7.25" } else { "7" }
 
-  tab = open_tab("/")
-  tab.click("Order and prices")
+  tab = open_settings()
   tab.set_storage_full(ending == :storage_full)
   tab.type(field, text)
   match ending {
@@ -235,8 +226,7 @@ test "leaving the page asks first just when an entry would be lost" {
 }
 
 test "nothing is asked after a choice, a tick or an entry that was refused" {
-  tab = open_tab("/")
-  tab.click("Order and prices")
+  tab = open_settings()
   match each(0..4) {
     0 => tab.type("Inks", "Full color")
     1 => tab.click("4-page batch")
@@ -324,7 +314,7 @@ test "an issue whose kinds were saved under names that look taken or blank keeps
   tab.store(:unsent, "issue", twin_names_issue)
   for label in ["Add Pocket maze", "Undo"] { tab.click(label) }
   tab.reload()
-  expect tab.texts(css("section[data-family=own] strong")) == ["Giant maze", "\u{200b}"]
+  expect own_names(tab) == ["Giant maze", "\u{200b}"]
   expect piece_count(tab) == 28 + 12 and tab.texts(css(".total dd")) == ["$3,176.93"]
   expect tab.stored(:unsent, "issue")?.replace(`,"kinds_revision":0`, "") == twin_names_issue.trim()
 }

@@ -1,20 +1,16 @@
 // The owner's worked examples of setters' fees, and what a fee does to the free room. The example
 // of the byte-order mark is in views/masthead.tests.
-import test_tabs { BrowserTab, css, open_tab }
+import test_tabs { BrowserTab, css }
 import ./job { Usd }
-import ./views/driving { create, downloaded_rows, enter }
+import ./views/driving {
+  choose, create, create_sudoku, downloaded_rows, enter, open_settings, redesign,
+}
 
 with test_tabs
 
-fn open_prices() -> BrowserTab {
-  tab = open_tab("/")
-  tab.click("Order and prices")
-  tab
-}
-
 // It has 5 Classic crosswords and 3 Jumbo crosswords.
 fn open_filled() -> BrowserTab {
-  tab = open_prices()
+  tab = open_settings()
   tab.click("Fill the spare room")
   tab
 }
@@ -131,7 +127,7 @@ test "a fee is from 0 to 100,000 in whole cents, and no advertisement has one" {
 test "a kind of one's own keeps its fee through a new name, until it stops being a puzzle" {
   set_time_limit(120s)
   tab = open_filled()
-  create(tab, "Sudoku", "Puzzle", "1/2 page", answers: "9")
+  create_sudoku(tab)
   set_fee(tab, "Sudoku", "15")
   expect foot(tab) == ["$2,938.94"]
 
@@ -139,15 +135,11 @@ test "a kind of one's own keeps its fee through a new name, until it stops being
   enter(tab, "Sudoku count", "12")
   expect foot(tab) == twelve and tab.is_visible("32 pages in one batch")
 
-  tab.click("Edit Sudoku")
-  tab.type("Name", "Number place")
-  tab.click("Save")
+  redesign(tab, "Sudoku", "Name", "Number place")
   expect foot(tab) == twelve and tab.is_visible("32 pages in one batch")
   expect tab.value("Number place fee $ each") == "15.00"
 
-  tab.click("Edit Number place")
-  tab.type("Type", "Editorial")
-  tab.click("Save")
+  redesign(tab, "Number place", "Type", "Editorial")
   expect foot(tab) == ["$3,176.93"] and not tab.is_visible("Number place fee $ each")
   tab.click("Undo")
   expect foot(tab) == twelve
@@ -155,17 +147,17 @@ test "a kind of one's own keeps its fee through a new name, until it stops being
 
 test "the fees outlast the pieces" {
   set_time_limit(120s)
-  tab = open_prices()
+  tab = open_settings()
   set_two_fees(tab)
-  for label in ["Issue", "Remove every piece"] { tab.click(label) }
+  choose(tab, "Remove every piece")
   expect tab.count(css(".charges div")) == 7
-  for label in ["Issue", "Use the sample's pieces"] { tab.click(label) }
+  choose(tab, "Use the sample's pieces")
   expect foot(tab) == ["Setters' fees 6 puzzles $411.00", "$3,349.94"]
 }
 
 test "a puzzle with a fee isn't called free, and filling leaves the total alone" {
   set_time_limit(120s)
-  tab = open_prices()
+  tab = open_settings()
   set_two_fees(tab)
   expect tab.texts(css(".outlook"))[..3]
     == ["8 more for free", "Next adds $40.00", "Next adds $125.50"]
@@ -185,7 +177,7 @@ test "a puzzle with a fee isn't called free, and filling leaves the total alone"
 
 test "the bill doesn't say that nothing fits, when a puzzle with a fee does" {
   set_time_limit(120s)
-  tab = open_prices()
+  tab = open_settings()
   for name in tab.texts(css(".catalog strong"))[..5] { set_fee(tab, name, "1") }
   tab.click("Use for filling: Giant maze")
   expect tab.has_text(css(".room"), "Only unticked puzzles fit for free. To fill")
@@ -199,7 +191,7 @@ test "the bill doesn't say that nothing fits, when a puzzle with a fee does" {
 
 test "dropping a puzzle saves its fee, beside any pages" {
   set_time_limit(120s)
-  tab = open_prices()
+  tab = open_settings()
   set_two_fees(tab)
   set_fee(tab, "Mini crossword", "7")
   tab.click("Pieces")

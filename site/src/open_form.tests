@@ -1,7 +1,9 @@
 // A kind's form that's left open while another tab changes the issue.
 import random
 import test_tabs { BrowserTab, css, open_tab }
-import ./views/driving { bill, create_sudoku, enter, open_empty, redesign }
+import ./views/driving {
+  bill, create_sudoku, delete, enter, open_empty, own_names, redesign, saved_text,
+}
 
 with test_tabs
 
@@ -98,14 +100,14 @@ fn own_kinds(tab: BrowserTab) -> List<Text> {
 
 // A step acts on the oldest kind, and is left out if the page doesn't offer it.
 fn take_step(tab: BrowserTab, step: Step) {
-  names = tab.texts(css("section[data-family=own] strong"))
+  names = own_names(tab)
   match (step, names.first()) {
     (:rename, some(name)) => if names.size == 1 {
       redesign(tab, name, "Name", if name == "Sudoku" { "Kakuro" } else { "Sudoku" })
     }
     (:resize, some(name)) => redesign(tab, name, "Size", "1 page")
     (:retype, some(name)) => redesign(tab, name, "Type", "Editorial")
-    (:delete, some(name)) => for label in ["Edit {name}", "Delete"] { tab.click(label) }
+    (:delete, some(name)) => delete(tab, name)
     (:create, _) => if not names.has("Sudoku") { create_sudoku(tab) }
     (:undo, _) => if tab.is_enabled("Undo") { tab.click("Undo") }
     (:redo, _) => if tab.is_enabled("Redo") { tab.click("Redo") }
@@ -121,13 +123,11 @@ fn take_step(tab: BrowserTab, step: Step) {
   }
 }
 
-fn saved(tab: BrowserTab) -> Text { tab.stored(:unsent, "issue") else panic("it has been saved") }
-
 // The tabs are in different browsers, so that the test decides which saves the first one hears of.
 fn leave_form_open(steps: [Step], is_heard: Bool, button: Str) {
   (first, second) = (open_empty(), open_empty(browser: "other"))
   create_sudoku(second)
-  first.store(:unsent, "issue", saved(second))
+  first.store(:unsent, "issue", saved_text(second))
   first.click("Edit Sudoku")
   first.type("Name", "Number place")
 
@@ -135,20 +135,20 @@ fn leave_form_open(steps: [Step], is_heard: Bool, button: Str) {
   var are_kinds_changed = false
   for step in steps {
     take_step(second, step)
-    first.store(:unsent, "issue", saved(second), is_heard: is_heard)
+    first.store(:unsent, "issue", saved_text(second), is_heard: is_heard)
     if own_kinds(second) != drawn { are_kinds_changed = true }
   }
 
   first.click(button)
   if are_kinds_changed {
-    expect saved(first) == saved(second)
+    expect saved_text(first) == saved_text(second)
     expect refusals(first).size == 1 and first.value("Name") == "Number place"
   } else {
     // It's as if the other tab had gone on to do it.
     second.click("Edit Sudoku")
     second.type("Name", "Number place")
     second.click(button)
-    expect saved(first) == saved(second) and first.count(css("dialog")) == 0
+    expect saved_text(first) == saved_text(second) and first.count(css("dialog")) == 0
   }
 }
 
@@ -176,11 +176,11 @@ test "it's refused even if the kinds have come to look as they did" {
 test "it's refused after an older build has changed the kind, though that keeps no revision" {
   tab = open_empty()
   create_sudoku(tab)
-  older = saved(tab).replace(`,"kinds_revision":1`, "")
-  expect older != saved(tab)
+  older = saved_text(tab).replace(`,"kinds_revision":1`, "")
+  expect older != saved_text(tab)
   tab.store(:unsent, "issue", older)
   tab.click("Edit Sudoku")
   tab.store(:unsent, "issue", older.replace(`"half"`, `"whole"`))
   tab.click("Save")
-  expect refusals(tab) == [out_of_date] and saved(tab).contains(`"whole"`)
+  expect refusals(tab) == [out_of_date] and saved_text(tab).contains(`"whole"`)
 }

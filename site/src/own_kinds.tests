@@ -1,32 +1,11 @@
 // The owner's worked examples of issues with kinds of their own. Each starts from the sample.
-import test_tabs { BrowserTab, css, open_tab }
-import ./views/driving { bill, create, create_sudoku, downloaded_rows, enter }
+import test_tabs { css, open_tab }
+import ./views/driving {
+  add, bill, choose, create, create_sudoku, delete, downloaded_rows, enter, on_page, open_settings,
+  outlook, page_split, piece_count, redesign,
+}
 
 with test_tabs
-
-fn add(tab: BrowserTab, name: Str, count: Int = 1) {
-  for _ in 0..count { tab.click("Add {name}") }
-}
-
-fn choose(tab: BrowserTab, command: Str) {
-  tab.click("Issue")
-  tab.click(command)
-}
-
-// The pages that the pieces take, those that the answers do, and those that are spare.
-fn pages(tab: BrowserTab) -> List<Text> { tab.texts(css(".summary li b"))[1..] }
-
-fn outlook(tab: BrowserTab, name: Text) -> Text {
-  at = tab.texts(css(".catalog strong")).find(name) else panic("it's in the catalog")
-  tab.texts(css(".outlook"))[at]
-}
-
-fn on_page(tab: BrowserTab, number: Int) -> List<Text> {
-  tiles = "[data-page='{number}'] .tile"
-  List.filled_by(tab.count(css(tiles)), at => {
-    tab.attribute(css("{tiles}:nth-of-type({at + 1})"), "aria-label") else panic("it has a name")
-  })
-}
 
 test "five Sudoku are free, with an answer page of their own" {
   set_time_limit(120s)
@@ -38,7 +17,7 @@ test "five Sudoku are free, with an answer page of their own" {
   is_reloaded = each(false, true)
   add(tab, "Sudoku", count: 5)
   if is_reloaded { tab.reload() }
-  expect pages(tab) == ["16", "5", "0"] and bill(tab) == "24 pages, $2,938.94"
+  expect page_split(tab) == ["16", "5", "0"] and bill(tab) == "24 pages, $2,938.94"
   expect on_page(tab, 23) == List.filled_by(5, at => "Answer to Sudoku {at + 1}")
   expect outlook(tab, "Sudoku") == "Next adds $237.99"
 
@@ -77,12 +56,12 @@ test "spreads alone leave page 3 empty, until another piece takes it" {
     expect on_page(tab, left + 1) == ["Monster {number}, continued"]
   }
 
-  expect pages(tab) == ["7", "3", "3"] and bill(tab) == "16 pages, $2,463.43"
+  expect page_split(tab) == ["7", "3", "3"] and bill(tab) == "16 pages, $2,463.43"
   expect outlook(tab, "Monster") == "1 more for free"
   expect outlook(tab, "Full-page ad") == "4 more for free"
 
   add(tab, "Full-page ad")
-  expect on_page(tab, 3) == ["Full-page ad 1"] and pages(tab) == ["7", "3", "3"]
+  expect on_page(tab, 3) == ["Full-page ad 1"] and page_split(tab) == ["7", "3", "3"]
 }
 
 test "a spread earns for two pages, and editorial earns nothing" {
@@ -91,15 +70,13 @@ test "a spread earns for two pages, and editorial earns nothing" {
   create(tab, "Letters", "Editorial", "1 page")
   create(tab, "Double ad", "Advertisement", "2-page spread")
   for name in ["Letters", "Double ad"] { add(tab, name) }
-  expect pages(tab) == ["17", "4", "0"] and bill(tab) == "24 pages, $2,938.94"
+  expect page_split(tab) == ["17", "4", "0"] and bill(tab) == "24 pages, $2,938.94"
   expect tab.is_visible("Puzzles, ads and editorial 17")
   expect on_page(tab, 18) == ["Double ad 1"]
   expect tab.has_text(css(".income"), "Advertisers pay you $2,137.50,")
   expect tab.texts(css(".room li")) == ["1 × Pocket maze"]
 
-  tab.click("Edit Letters")
-  tab.type("Type", "Advertisement")
-  tab.click("Save")
+  redesign(tab, "Letters", "Type", "Advertisement")
   expect tab.has_text(css(".income"), "Advertisers pay you $2,587.50,")
 }
 
@@ -115,8 +92,8 @@ test "filling uses just the ticked puzzles" {
 
   tab.click("Fill the spare room")
   expect tab.value("Sudoku count") == "2" and tab.value("Pocket maze count") == "7"
-  expect tab.count(css("[data-role=body] .tile")) == 28 + 4
-  expect pages(tab) == ["15", "6", "0"] and bill(tab) == "24 pages, $2,938.94"
+  expect piece_count(tab) == 28 + 4
+  expect page_split(tab) == ["15", "6", "0"] and bill(tab) == "24 pages, $2,938.94"
 
   tab.click("Undo")
   for name in ["Sudoku", "Pocket maze"] { tab.click("Use for filling: {name}") }
@@ -132,13 +109,11 @@ test "changing a kind changes its pieces, and one Undo brings back a deleted one
   tab = open_tab("/")
   create_sudoku(tab)
   add(tab, "Sudoku", count: 5)
-  tab.click("Edit Sudoku")
-  tab.type("Size", "1 page")
-  tab.click("Save")
+  redesign(tab, "Sudoku", "Size", "1 page")
   expect bill(tab) == "32 pages, $3,176.93" and outlook(tab, "Sudoku") == "4 more for free"
 
-  for label in ["Edit Sudoku", "Delete"] { tab.click(label) }
-  expect tab.count(css("[data-role=body] .tile")) == 28 and bill(tab) == "24 pages, $2,938.94"
+  delete(tab, "Sudoku")
+  expect piece_count(tab) == 28 and bill(tab) == "24 pages, $2,938.94"
   tab.click("Undo")
   expect tab.value("Sudoku count") == "5" and bill(tab) == "32 pages, $3,176.93"
 }
@@ -153,9 +128,7 @@ test "a refusal says why, changes nothing, and leaves what was typed" {
   expect bill(tab) == "84 pages, $7,411.28"
   saved = tab.stored(:unsent, "issue")
 
-  tab.click("Edit Sudoku")
-  tab.type("Size", "2-page spread")
-  tab.click("Save")
+  redesign(tab, "Sudoku", "Size", "2-page spread")
   expect tab.is_visible("That change would need 233 pages, and the printer binds at most 160.")
   expect tab.value("Size") == "spread"
   tab.click("Cancel")
@@ -186,8 +159,7 @@ test "a refusal says why, changes nothing, and leaves what was typed" {
 
 test "an issue of Codewords is 64 pages, where the nearest built-in kinds make 72" {
   set_time_limit(120s)
-  tab = open_tab("/")
-  tab.click("Order and prices")
+  tab = open_settings()
   enter(tab, "Copies to post", "12000")
   enter(tab, "Copies for shops", "8000")
   create(tab, "Codeword", "Puzzle", "1 page", answers: "9")
@@ -197,7 +169,7 @@ test "an issue of Codewords is 64 pages, where the nearest built-in kinds make 7
     enter(tab, "{name} count", count)
   }
 
-  expect pages(tab) == ["55", "6", "0"] and bill(tab) == "64 pages, $19,296.22"
+  expect page_split(tab) == ["55", "6", "0"] and bill(tab) == "64 pages, $19,296.22"
   expect tab.is_visible("Stapled, 20,000 copies")
   expect tab.has_text(css(".income"), "Advertisers pay you $1,350.00,")
   tab.click("Price steps")

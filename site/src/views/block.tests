@@ -1,19 +1,17 @@
-import json
-import test_tabs { BrowserTab, css, open_tab, wait }
+import test_tabs { BrowserTab, css, wait }
 import ../issue { Issue }
 import ../kinds { Density, Design, Kind }
 import ../specimens { anagram, double_ad, letters, lineup_of, monster, sudoku }
+import ./driving { open_issue }
 
 with test_tabs
 
-fn open_with(kinds: [Kind]) -> BrowserTab {
-  tab = open_tab("/")
-  tab.store(:unsent, "issue", json.encode(Issue { title: "", lineup: lineup_of(kinds) }))
-  tab
+fn open_pieces(kinds: [Kind]) -> BrowserTab {
+  open_issue(Issue { title: "", lineup: lineup_of(kinds) })
 }
 
 test "each block gives its name and type, in Pages and on the press sheets" {
-  tab = open_with([:own(sudoku), :own(double_ad), :own(letters)])
+  tab = open_pieces([:own(sudoku), :own(double_ad), :own(letters)])
   blocks = tab.texts(css(".block"))
   expect blocks == [
     "Sudoku 1 Puzzle", "Double ad 1 Advertisement", "Double ad 1 Advertisement",
@@ -38,7 +36,7 @@ test "on a phone, a piece and every size of answer are drawn at their share of a
     Kind.own(Design { ..anagram, name: "By {density.count}", purpose: :puzzle(density) })
   })
 
-  tab = open_with(kinds + [Kind.own(letters)])
+  tab = open_pieces(kinds + [Kind.own(letters)])
   tab.resize(360, 740)
   wait(1s)
   expect_share(tab, "By 1 1", "Letters 1", 0.125)
@@ -48,7 +46,7 @@ test "on a phone, a piece and every size of answer are drawn at their share of a
 }
 
 test "the halves of a spread meet at the spine" {
-  tab = open_with([:own(monster)])
+  tab = open_pieces([:own(monster)])
   tab.resize(each(360, 1280), 740)
   wait(1s)
   (left, right) = (tab.bounding_box("Monster 1"), tab.bounding_box("Monster 1, continued"))
@@ -56,7 +54,7 @@ test "the halves of a spread meet at the spine" {
 }
 
 test "a piece is listed by name, and opens with its answer" {
-  tab = open_with([:own(sudoku), :own(letters)])
+  tab = open_pieces([:own(sudoku), :own(letters)])
   tab.click("Pieces")
 
   // They take 11/18 of a page and 18/18, and the total is $2,260.51.
@@ -68,7 +66,7 @@ test "a piece is listed by name, and opens with its answer" {
 }
 
 test "a spread gives both its pages" {
-  tab = open_with([:own(monster)])
+  tab = open_pieces([:own(monster)])
   tab.click("Pieces")
   expect tab.texts(css("tbody tr")) == ["Monster 1 4–5 7 $2,260.51"]
   tab.click("Monster 1")

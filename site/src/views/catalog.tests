@@ -1,21 +1,16 @@
-import json
 import test_tabs { BrowserTab, css, open_tab }
 import ../issue { sample }
 import ../kinds { Design }
 import ../specimens { sudoku }
+import ./driving { enter, open_issue }
 
 with test_tabs
 
-fn enter_count(tab: BrowserTab, name: Str, count: Str) {
-  tab.type("{name} count", count)
-  tab.press("enter")
-}
-
 test "a count can be typed, up or down, as one step" {
   tab = open_tab("/")
-  enter_count(tab, "Giant maze", "10")
+  enter(tab, "Giant maze count", "10")
   expect tab.is_visible("Puzzles and ads 22") and tab.is_visible("Answers 6")
-  enter_count(tab, "Giant maze", "0")
+  enter(tab, "Giant maze count", "0")
   expect tab.is_visible("Puzzles and ads 12") and tab.is_visible("Answers 4")
   tab.click("Undo")
   expect tab.value("Giant maze count") == "10"
@@ -30,29 +25,27 @@ test "a count that's left unentered is taken before the button beside it" {
 
 test "the issue can't outgrow what the printer binds" {
   tab = open_tab("/")
-  enter_count(tab, "Full-page ad", "141")
+  enter(tab, "Full-page ad count", "141")
   expect tab.is_visible(
     "Full-page ad count: Enter a whole number from 0 to 140. More won't fit in 160 pages, the most that the printer binds."
   )
   expect tab.value("Full-page ad count") == "1"
 
-  enter_count(tab, "Full-page ad", "140")
+  enter(tab, "Full-page ad count", "140")
   expect tab.texts(css(".summary h2")) == ["160 pages in batches of 5 × 32"]
   expect tab.is_disabled("Add Full-page ad") and not tab.is_disabled("Add Half-page ad")
   expect tab.texts(css(".outlook"))[6..]
     == ["2 more for free", "1 more for free", "No more can be printed"]
 }
 
-fn open_with(design: Design) -> BrowserTab {
+fn open_sample_with(design: Design) -> BrowserTab {
   var issue = copy sample
   issue.lineup.create_kind(design)
-  tab = open_tab("/")
-  tab.store(:unsent, "issue", json.encode(issue))
-  tab
+  open_issue(issue)
 }
 
 test "every puzzle starts ticked, and a tick is saved and can be undone" {
-  tab = open_with(sudoku)
+  tab = open_sample_with(sudoku)
   expect tab.count(css(".tick input")) == 7 and tab.count(css(".tick input:checked")) == 7
 
   tick = "Use for filling: {each("Giant maze", "Sudoku")}"
@@ -73,8 +66,7 @@ test "a refused count gives its own kind's range, whatever that's named" {
     "Odd: * one:",
     "W".repeat(24),
   )
-  tab = open_with(Design { ..sudoku, name })
-  tab.type(css("[data-family=own] .count"), each("228", "lots"))
-  tab.press("enter")
+  tab = open_sample_with(Design { ..sudoku, name })
+  enter(tab, css("[data-family=own] .count"), each("228", "lots"))
   expect tab.has_text(css("body"), "count: Enter a whole number from 0 to 227.")
 }

@@ -1,4 +1,5 @@
 import test_tabs { BrowserTab, css, open_tab }
+import ./driving { choose }
 
 with test_tabs
 
@@ -8,8 +9,7 @@ fn rows(tab: BrowserTab) -> List<Text> {
 
 test "each piece has its pages and its share, and can be dropped" {
   tab = open_tab("/")
-  tab.click("Issue")
-  tab.click("Remove every piece")
+  choose(tab, "Remove every piece")
   tab.click("Pieces")
   expect tab.is_visible("There's nothing in this issue yet. Add a crossword or a maze.")
 

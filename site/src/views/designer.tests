@@ -1,5 +1,5 @@
 import test_tabs { BrowserTab, css, open_tab }
-import ./driving { create }
+import ./driving { create, delete, own_names, saved_text }
 
 with test_tabs
 
@@ -8,8 +8,6 @@ fn with_sudoku() -> BrowserTab {
   create(tab, "  Sudoku ", "Puzzle", "1/2 page", answers: "9")
   tab
 }
-
-fn own_names(tab: BrowserTab) -> List<Text> { tab.texts(css("section[data-family=own] strong")) }
 
 test "a kind starts with no pieces, and only the publisher's own can be changed" {
   tab = with_sudoku()
@@ -31,7 +29,7 @@ test "creating, changing and deleting are each saved, and are one step of Undo" 
   expect own_names(other) == ["Samurai"] and other.is_visible("2-page spread + 1/3 for its answer")
   expect tab.is_focused("Edit Samurai")
 
-  for label in ["Edit Samurai", "Delete"] { tab.click(label) }
+  delete(tab, "Samurai")
   expect own_names(other).is_empty()
 
   for name in ["Samurai", "Sudoku", ""] {
@@ -108,7 +106,7 @@ test "a kind that another tab has deleted doesn't come back, even if this tab ha
 
 test "a piece gets the size that another tab has given its kind, even if this tab hasn't heard" {
   tab = with_sudoku()
-  saved = tab.stored(:unsent, "issue") else panic("creating a kind saves")
+  saved = saved_text(tab)
   tab.store(:unsent, "issue", saved.replace(`"half"`, `"spread"`), is_heard: false)
   tab.click("Add Sudoku")
   expect tab.is_visible("Sudoku 1, continued")

@@ -1,5 +1,5 @@
 import test_tabs { open_tab }
-import ./driving { downloaded_rows, enter }
+import ./driving { choose, downloaded_rows, enter }
 
 with test_tabs
 
@@ -34,7 +34,8 @@ test "the download starts with a byte-order mark just when it isn't plain ASCII"
   is_thick = each(false, true)
   tab = open_tab("/")
   if is_thick {
-    for label in ["Fill the spare room", "Issue", "Remove every piece"] { tab.click(label) }
+    tab.click("Fill the spare room")
+    choose(tab, "Remove every piece")
     enter(tab, "Full-page ad count", "157")
   }
 

@@ -1,23 +1,19 @@
 // No claim covers what a view draws, so these read the page back and compare it with the model.
-import json
-import test_tabs { BrowserTab, css, open_blank_tab }
+import test_tabs { BrowserTab, css }
 import ../issue { Issue }
 import ../job { Fold, Job, Offer, Order, Post, Price, Printer }
 import ../lineup { Lineup }
 import ../model
 import ../kinds { Design, Extent, Kind, Purpose, built_in }
 import ../specimens { Fees, Shapes, Sketch, with_fees }
-import ./driving { describe, enter }
+import ./driving { delete, describe, enter, open_empty, store_issue }
 
 with test_tabs
 
 // Drawing puzzles is slow, so the pieces only arrive once the settings are showing in their place.
-fn open_issue(job: Job, lineup: Lineup) -> BrowserTab {
-  tab = open_blank_tab()
-  tab.store(:local, "issue", json.encode(Issue { title: "", lineup: Lineup([]) }))
-  tab.visit("/")
-  tab.click("Order and prices")
-  tab.store(:unsent, "issue", json.encode(Issue { title: "", lineup, job }))
+fn open_undrawn(job: Job, lineup: Lineup) -> BrowserTab {
+  tab = open_empty()
+  store_issue(tab, Issue { title: "", lineup, job })
   tab
 }
 
@@ -88,7 +84,7 @@ type Action =
 type Edits = List<(u8, Action)> where it.size <= 6
 
 fn try_edits(take job: Job, lineup: Lineup, edits: [(u8, Action)]) {
-  tab = open_issue(job, lineup)
+  tab = open_undrawn(job, lineup)
   var catalog = lineup.catalog.kinds(), kinds = lineup.pieces.map(piece => piece.kind)
   var fees: Map<Text, Int> =
     Map.of(catalog, kind => (Text(kind.label()), lineup.catalog.fee(kind).units))
@@ -111,8 +107,7 @@ fn try_edits(take job: Job, lineup: Lineup, edits: [(u8, Action)]) {
         expect tab.is_disabled("Remove {kind.label()}")
       }
       :set_count(count) => {
-        tab.type("{kind.label()} count", "{count}")
-        tab.press("enter")
+        enter(tab, "{kind.label()} count", "{count}")
         kinds = kinds.filter(it => it != kind) + List.filled(count, kind)
       }
       :toggle(fold) => {
@@ -130,8 +125,7 @@ fn try_edits(take job: Job, lineup: Lineup, edits: [(u8, Action)]) {
         catalog[place] = changed
       }
       :delete => if kind is :own(design) {
-        tab.click("Edit {design.name}")
-        tab.click("Delete")
+        delete(tab, design.name)
         kinds.retain(it => it != kind)
         _ = catalog.remove(place)
       }
@@ -239,7 +233,7 @@ test "every view can show the dearest bill that there is" {
     },
   }
 
-  tab = open_issue(job, Lineup([Kind.jumbo_crossword] + List.filled(155, Kind.full_ad)))
+  tab = open_undrawn(job, Lineup([Kind.jumbo_crossword] + List.filled(155, Kind.full_ad)))
   expect tab.texts(css(".totals dd")) == ["$702,109,240,000,000.00", "$351,054,620.00"]
   tab.click("Pieces")
   expect tab.texts(css("tbody td"))[3] == "$6,729,481,533,546.32"  // It takes 24 of 2,504 cells.

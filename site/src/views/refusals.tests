@@ -1,6 +1,6 @@
 import random
 import test_tabs { BrowserTab, css, open_blank_tab, open_tab, wait }
-import ./driving { bill, create, create_sudoku, enter, open_empty, redesign }
+import ./driving { bill, create, create_sudoku, delete, enter, open_empty, open_settings, redesign }
 
 with test_tabs
 
@@ -89,8 +89,7 @@ const number_fields: List<(Text, Limits)> = [
 test "every refused number names its field, says what's allowed, and changes nothing" {
   set_time_limit(120s)
   (name, limits) = number_fields[each(0..number_fields.size)]
-  tab = open_tab("/")
-  tab.click("Order and prices")
+  tab = open_settings()
   expect tab.count(css("input[inputmode]")) == number_fields.size
 
   before = tab.value(name)
@@ -108,8 +107,7 @@ test "every refused number names its field, says what's allowed, and changes not
 test "a fee and a count are told apart, whatever their kind is named" {
   set_time_limit(120s)
   name = each("Giant maze count", "Copies to post", "fee $ each", "Two  spaces", "👩‍👩‍👧".repeat(24))
-  tab = open_tab("/")
-  tab.click("Order and prices")
+  tab = open_settings()
   create(tab, name, "Puzzle", "1 page", answers: "1")
 
   shown = name.replace("  ", " ")
@@ -129,15 +127,12 @@ test "a blank is refused when it's the very first entry, and is ended by Enter" 
 }
 
 test "a refusal stays until the entry is put right" {
-  tab = open_tab("/")
-  tab.click("Order and prices")
-  tab.type("Plates $ each", "abc")
-  tab.press("enter")
+  tab = open_settings()
+  enter(tab, "Plates $ each", "abc")
   wait(1m)
   expect tab.texts(css(".refusals p")) == ["Plates $ each: {price.words}"]
 
-  tab.type("Plates $ each", "1,000.50")
-  tab.press("enter")
+  enter(tab, "Plates $ each", "1,000.50")
   expect tab.count(css(".refusals p")) == 0 and tab.is_visible("4 plates at $1,000.50")
 }
 
@@ -146,8 +141,7 @@ test "an entry that could be two numbers is told so too" {
   tab.set_language("de")
   tab.visit("/")
   tab.click("Order and prices")
-  tab.type("Copies to post", "1.000")
-  tab.press("enter")
+  enter(tab, "Copies to post", "1.000")
   expect tab.texts(css(".refusals p")) == [
     "Copies to post: That could be two numbers. Write 1000 or 1. Enter a whole number from 0 to 1,000,000.",
   ]
@@ -168,8 +162,7 @@ test "in English, 1,385 could be two prices of paper, and 1.385 puts that right"
 }
 
 test "refusals show in the order they came, and a count's range follows the room that's left" {
-  tab = open_tab("/")
-  tab.click("Order and prices")
+  tab = open_settings()
   for field in ["Copies to post", "Giant maze count"] { enter(tab, field, "x") }
   copies = "Copies to post: {whole(0, 1_000_000).words}"
   expect messages(tab) == [copies, "Giant maze count: {count(113).words}"]
@@ -185,16 +178,14 @@ test "a refusal is in sight, and doesn't cover the last field on the page" {
   tab.resize(each(1280, 360), 740)
   tab.click("Order and prices")
   field = each("A step covers g", "Giant maze fee $ each")
-  tab.type(field, "abc")
-  tab.press("enter")
+  enter(tab, field, "abc")
   refusal = tab.bounding_box(css(".refusals"))
   expect 0.0 <= refusal.y and refusal.y + refusal.height <= 740.0
   expect not refusal.overlaps(tab.bounding_box(field))
 }
 
 test "one bad entry after another is refused, and the total stays" {
-  tab = open_tab("/")
-  tab.click("Order and prices")
+  tab = open_settings()
   entries = [
     ("Basic postage $", "0.5235", fine_price),
     ("Spoiled while running %", "2.555", percent),
@@ -204,8 +195,7 @@ test "one bad entry after another is refused, and the total stays" {
     ("Mini crossword count", "1.5", count(374)),
   ]
   for (name, text, limits) in entries {
-    tab.type(name, text)
-    tab.press("enter")
+    enter(tab, name, text)
     expect tab.is_visible("{name}: {limits.words}")
     expect tab.texts(css(".total dd")) == ["$2,938.94"]
   }
@@ -216,8 +206,7 @@ fn messages(tab: BrowserTab) -> List<Text> { tab.texts(css(".refusals p, #notice
 
 test "a refusal goes when it's put right after a visit to Pieces, or its kind is renamed" {
   set_time_limit(120s)
-  tab = open_tab("/")
-  tab.click("Order and prices")
+  tab = open_settings()
   tab.type("Jumbo crossword fee $ each", "$40")
   tab.click("Pieces")
   expect messages(tab) == ["Jumbo crossword fee $ each: {price.words}"]
@@ -276,7 +265,8 @@ test "the refusals that show are just those that haven't been put right" {
           redesign(tab, name, "Name", if name == "Sudoku" { "Kakuro" } else { "Sudoku" })
           name = if name == "Sudoku" { "Kakuro" } else { "Sudoku" }
         } else {
-          for label in ["Edit {name}", "Delete", "Undo"] { tab.click(label) }
+          delete(tab, name)
+          tab.click("Undo")
         }
       }
     }
@@ -314,7 +304,7 @@ test "a refusal goes when another tab renames or deletes its kind, or ends its f
   if each(false, true) {
     redesign(other, "Sudoku", "Name", "Letters")
   } else {
-    for label in ["Edit Sudoku", "Delete"] { other.click(label) }
+    delete(other, "Sudoku")
   }
 
   expect messages(tab).is_empty()

@@ -1,13 +1,7 @@
-import test_tabs { BrowserTab, css, open_tab }
-import ./driving { bill, create, enter }
+import test_tabs { BrowserTab, css }
+import ./driving { bill, create_sudoku, enter, open_settings, saved_text }
 
 with test_tabs
-
-fn open_settings() -> BrowserTab {
-  tab = open_tab("/")
-  tab.click("Order and prices")
-  tab
-}
 
 test "each field sets its own figure, and the bill follows" {
   tab = open_settings()
@@ -79,11 +73,9 @@ test "the fields in a row line up, and each has its unit beside its figure" {
 
 test "a batch's own prices change the mix" {
   tab = open_settings()
-  tab.type("Spoiled in setup sheets (8-page batch)", "300")
-  tab.press("enter")
+  enter(tab, "Spoiled in setup sheets (8-page batch)", "300")
   expect tab.is_visible("713 sheets, 43.122 kg at $1.40 a kg")
-  tab.type("Folding $ per 1,000 (8-page batch)", "100")
-  tab.press("enter")
+  enter(tab, "Folding $ per 1,000 (8-page batch)", "100")
   expect tab.texts(css(".summary h2")) == ["32 pages in one batch"]
 }
 
@@ -202,8 +194,8 @@ test "spoilage takes two decimals, and paper three" {
 
 test "a fee goes to its own kind, even if another tab has changed that and this one hasn't heard" {
   tab = open_settings()
-  create(tab, "Sudoku", "Puzzle", "1/2 page", answers: "9")
-  saved = tab.stored(:unsent, "issue") else panic("creating a kind saves")
+  create_sudoku(tab)
+  saved = saved_text(tab)
   (before, after, is_kept) = each(
     (`"half"`, `"spread"`, true),
     (`{"puzzle":"nine"}`, `"editorial"`, false),

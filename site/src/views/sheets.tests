@@ -1,4 +1,5 @@
 import test_tabs { css, open_tab }
+import ./driving { enter, open_settings }
 
 with test_tabs
 
@@ -22,10 +23,8 @@ test "each batch shows its sheets, its cost and where its pages go" {
 }
 
 test "glued batches are stacked, so the second has the last pages" {
-  tab = open_tab("/")
-  tab.click("Order and prices")
-  tab.type("Staples hold up to pages", "20")
-  tab.press("enter")
+  tab = open_settings()
+  enter(tab, "Staples hold up to pages", "20")
   tab.click("Press sheets")
   expect tab.has_text(css(".hint"), "stacked, and glued along the spine")
   expect tab.texts(css(".folio"))[32..40].join(" ") == "21 20 21 20 24 17 24 17"

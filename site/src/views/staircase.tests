@@ -1,8 +1,8 @@
-import json
 import test_tabs { css, open_tab }
 import ../issue { Issue, sample }
 import ../job { Job, Order, Printer }
 import ../lineup { Lineup }
+import ./driving { store_issue }
 
 with test_tabs
 
@@ -35,7 +35,7 @@ test "the fees are in every total, and are the top of every bar" {
   // The sample has two, so the dearest bar becomes $5,000.00.
   var issue = copy sample
   issue.lineup.set_fee(:giant_maze, 508.78)
-  tab.store(:unsent, "issue", json.encode(issue))
+  store_issue(tab, issue)
   expect tab.texts(css("tbody tr"))[4..8] == [
     "20 16 + 4 46 g $3,849.98 −$106.52 Too few pages",
     "24 16 + 8 54 g $3,956.50 $0.00 Best price",
@@ -57,7 +57,7 @@ test "the bars are flat when everything is free" {
 
   tab = open_tab("/")
   tab.click("Price steps")
-  tab.store(:unsent, "issue", json.encode(Issue { title: "", lineup: Lineup([]), job }))
+  store_issue(tab, Issue { title: "", lineup: Lineup([]), job })
   expect tab.texts(css(".bar[data-verdict=chosen]")) == ["160"]
   expect tab.attribute(css(".bar[data-verdict=chosen] .printing"), "style") == "height: 0%;"
 }

@@ -1,7 +1,7 @@
 import random
 import test_tabs { BrowserTab, css, open_tab }
-import ../issue { Issue, read_saved }
-import ./driving { bill, enter, open_empty }
+import ../issue { Issue }
+import ./driving { bill, enter, open_empty, saved_issue }
 
 with test_tabs
 
@@ -64,7 +64,7 @@ test "the keys leave the issue alone in a field that's refused, even after it ha
   enter(tab, "Full-page ad count", each("x", "", "999"))
   for _ in 0..2 {
     for key in ["control+z", "control+z", "control+shift+z", "control+z"] { tab.press(key) }
-    expect tab.value("Full-page ad count") == "3" and saved(tab).lineup.count(:full_ad) == 3
+    expect tab.value("Full-page ad count") == "3" and saved_issue(tab).lineup.count(:full_ad) == 3
     enter(tab, "Full-page ad count", "x")
     for label in ["Title", "Full-page ad count"] { tab.focus(label) }
   }
@@ -79,14 +79,14 @@ test "every sort of field shows the bill's figure after Undo and Redo by key" {
     ("Inks", "Full color", "spot", "full"),
   )
   tab = open_empty()
-  start = saved(tab)
+  start = saved_issue(tab)
   tab.type(label, text)
   if label != "Inks" { tab.press("enter") }
-  changed = saved(tab)
+  changed = saved_issue(tab)
   tab.press_in(label, "control+z")
-  expect tab.value(label) == before and saved(tab) == start and changed != start
+  expect tab.value(label) == before and saved_issue(tab) == start and changed != start
   tab.press("control+shift+z")
-  expect tab.value(label) == after and saved(tab) == changed
+  expect tab.value(label) == after and saved_issue(tab) == changed
 }
 
 test "Ctrl+Z in a kind's form leaves the fields behind it alone" {
@@ -105,11 +105,6 @@ test "Ctrl+Z in a kind's form leaves the fields behind it alone" {
 
 const labels: List<Text> = ["Full-page ad count", "Copies to post", "Title"]
 
-fn saved(tab: BrowserTab) -> Issue {
-  text = tab.stored(:unsent, "issue") else tab.stored(:local, "issue") else panic("it's saved")
-  read_saved(text) else panic("it can be read")
-}
-
 fn figures_of(issue: Issue) -> List<Text> {
   ["{issue.lineup.count(:full_ad)}", "{issue.job.order.posted_copies}", issue.title]
 }
@@ -124,7 +119,7 @@ test "the keys do what Undo and Redo do, unless an entry is open, and then touch
   var rng = random.new(u64(each(0..12)))
   tab = open_empty()
   var at = rng.below(labels.size), is_open = false
-  var issue = saved(tab), past = List<Issue>(), future = List<Issue>()
+  var issue = saved_issue(tab), past = List<Issue>(), future = List<Issue>()
   tab.focus(labels[at])
   for _ in 0..30 {
     step = steps[rng.below(steps.size)]
@@ -146,8 +141,8 @@ test "the keys do what Undo and Redo do, unless an entry is open, and then touch
     is_refused = tab.count(css(".refusals p"), showing: "{labels[at]}:") > 0
     if step is :enter | :leave {
       is_open = false
-      if saved(tab) != issue {
-        past.push(replace(edit issue, saved(tab)))
+      if saved_issue(tab) != issue {
+        past.push(replace(edit issue, saved_issue(tab)))
         future.clear()
       }
     } else if step is not :undo | :redo {
@@ -157,7 +152,7 @@ test "the keys do what Undo and Redo do, unless an entry is open, and then touch
       if step == :redo and future.pop() is some(after) { past.push(replace(edit issue, after)) }
     }
 
-    expect saved(tab) == issue and tab.is_focused(labels[at])
+    expect saved_issue(tab) == issue and tab.is_focused(labels[at])
     for place, figure in figures_of(issue) {
       if place != at or not (is_open or is_refused) {
         shown = tab.value(labels[place])
