@@ -3,7 +3,9 @@ import csv
 import json
 import test_tabs { BrowserTab, css, open_blank_tab, open_tab }
 import ../issue { Issue, read_saved }
+import ../kinds { Design, Kind, built_in }
 import ../lineup { Lineup }
+import ../specimens { anagram, lineup_of }
 
 // Opens the sample, at Order and prices.
 pub fn open_settings() -> BrowserTab {
@@ -24,6 +26,21 @@ pub fn open_empty(browser: Str = "tab") -> BrowserTab {
 pub fn open_issue(issue: Issue) -> BrowserTab {
   tab = open_tab("/")
   store_issue(tab, issue)
+  tab
+}
+
+// It has twelve kinds of puzzle with the widest names, and room for some of all eighteen. The first
+// `paid` kinds of puzzle have the largest fee, and so aren't free.
+pub fn open_widest_names(paid: Int = 0) -> BrowserTab {
+  letter = each("W", "数")
+  kinds = List.filled_by(12, at => {
+    Kind.own(Design { ..anagram, name: "{letter.repeat(23)}{Char(u8(65 + at))}" })
+  })
+
+  var lineup = lineup_of(kinds + List.filled(19, Kind.full_ad))
+  for kind in (kinds[..1] + built_in[..6] + kinds[1..])[..paid] { lineup.set_fee(kind, 100_000) }
+  tab = open_issue(Issue { title: "W".repeat(40), lineup })
+  expect tab.count(css(".room li")) == 18 - paid
   tab
 }
 
