@@ -1,6 +1,7 @@
 // All that a price depends on, apart from the number of pages: what the publisher orders, and what
 // the printer and the post office charge. The defaults are made up, but are of a likely size.
 import json { Json }
+import ./old_saves { PostV1, PrinterV1 }
 
 pub type Usd = Decimal(2)
 
@@ -136,66 +137,12 @@ pub fn per_thousand(price: Price, count: Int) -> Usd {
   Usd.units((price.units * count + 500) / 1000)
 }
 
-// An issue may have been saved with all its rates in whole cents, and its spoilage in whole
-// percent.
 pub Printer is Json {
   version = 2
-  fn upgrade(take saved: PrinterV1) -> Printer {
-    Printer {
-      of_32: saved.of_32,
-      of_16: saved.of_16,
-      of_8: saved.of_8,
-      of_4: saved.of_4,
-      plate: saved.plate,
-      paper_per_kg: as_fine(saved.paper_per_kg),
-      spoilage: Hundredths(saved.spoilage),
-      press: saved.press,
-      stapling: saved.stapling,
-      gluing: saved.gluing,
-      max_stapled_pages: saved.max_stapled_pages,
-    }
-  }
+  fn upgrade(take saved: PrinterV1) -> Printer { saved.upgraded() }
 }
 
 pub Post is Json {
   version = 2
-  fn upgrade(take saved: PostV1) -> Post {
-    Post {
-      first_grams: saved.first_grams,
-      first_price: as_fine(saved.first_price),
-      step_grams: saved.step_grams,
-      step_price: as_fine(saved.step_price),
-      wrapper_grams: saved.wrapper_grams,
-    }
-  }
+  fn upgrade(take saved: PostV1) -> Post { saved.upgraded() }
 }
-
-fn as_fine(price: Price) -> FinePrice { FineUsd.units(price.units * 10) }
-
-type PercentV1 = Int where 0 <= it <= 100
-
-data PrinterV1 {
-  of_32: Offer = Offer { setup_sheets: 400, folding: 30 },
-  of_16: Offer = Offer { setup_sheets: 300, folding: 20 },
-  of_8: Offer = Offer { setup_sheets: 200, folding: 14 },
-  of_4: Offer = Offer { setup_sheets: 150, folding: 10 },
-  plate: Price = 55,
-  paper_per_kg: Price = 1.40,
-  spoilage: PercentV1 = 3,
-  press: Price = 40,
-  stapling: Price = 45,
-  gluing: Price = 140,
-  max_stapled_pages: Quantity = 64,
-}
-
-pub PrinterV1 is Json
-
-data PostV1 {
-  first_grams: Grams = 60,
-  first_price: Price = 0.52,
-  step_grams: StepGrams = 20,
-  step_price: Price = 0.11,
-  wrapper_grams: Grams = 8,
-}
-
-pub PostV1 is Json
