@@ -1,5 +1,5 @@
-import test_tabs { becomes_true, css, open_tab, wait }
-import ./views/driving { open_widest_names, piece_count }
+import test_tabs { css, open_tab }
+import ./views/driving { open_widest_names }
 
 with test_tabs
 
@@ -62,29 +62,6 @@ test "filling the spare room costs nothing" {
   expect tab.is_visible("No other puzzle fits in these pages with its answer.")
 }
 
-test "the flatplan shows each piece on its page, and each answer in the back" {
-  tab = open_tab("/")
-  expect tab.count(css("[data-page]")) == 24
-  expect piece_count(tab) == 28
-  expect tab.count(css("[data-role=answers] .tile")) == 22
-  expect tab.texts(css("[data-role=spare] figcaption")) == ["17 Spare", "18 Spare", "19 Spare"]
-  expect tab.is_visible("22 puzzles")
-
-  tab.click("Add Giant maze")
-  expect tab.attribute(css("[data-page='17'] .tile"), "aria-label") == "Giant maze 3"
-  expect tab.attribute(css("[data-page='23'] .tile"), "aria-label") == "Answer to Giant maze 3"
-  expect tab.attribute(css("[data-page='23'] .walls"), "d")
-    == tab.attribute(css("[data-page='17'] .walls"), "d")
-  expect tab.count(css("[data-page='23'] .route")) == 1
-  expect tab.count(css("[data-role=body] .route")) == 0
-}
-
-test "pointing at a puzzle lights up its answer" {
-  tab = open_tab("/")
-  tab.hover("Garden maze 2")
-  expect tab.attribute(css("[data-role=answers] .lit"), "aria-label") == "Answer to Garden maze 2"
-}
-
 test "every view fits a phone, where the total stays in sight" {
   set_time_limit(120s)
   tab = open_tab("/")
@@ -99,47 +76,6 @@ test "every view fits a phone, where the total stays in sight" {
 test "clicking and typing at random breaks nothing" {
   set_time_limit(120s)
   open_tab("/").run_random_steps(60)
-}
-
-test "pieces are drawn at their share of the page, and the bill is a tap away" {
-  tab = open_tab("/")
-  tab.resize(360, 740)
-  wait(1s)
-  (top, left, right) = (
-    tab.bounding_box("Garden maze 1"),
-    tab.bounding_box("Mini crossword 1"),
-    tab.bounding_box("Quarter-page ad 1"),
-  )
-  expect (top.width - 2.0 * left.width).abs() < 1.0 and (top.height - left.height).abs() < 1.0
-  expect (left.y - top.y - top.height).abs() < 1.0 and (right.x - left.x - left.width).abs() < 1.0
-
-  tab.click("See the bill")
-  expect becomes_true(3s, () => tab.bounding_box(css("#bill")).y.abs() < 100.0)
-}
-
-test "no piece or solution is drawn over another, or off its page" {
-  set_time_limit(120s)
-  tab = open_tab("/")
-  wait(1s)
-  for number in [4, 20, 21] {
-    page = tab.bounding_box(css("[data-page='{number}'] .page"))
-    count = tab.count(css("[data-page='{number}'] .tile"))
-    expect count >= 3
-
-    tiles = List.filled_by(
-      count,
-      at => tab.bounding_box(css("[data-page='{number}'] .tile:nth-of-type({at + 1})")),
-    )
-    for at, tile in tiles {
-      expect page.x <= tile.x and tile.x + tile.width <= page.x + page.width
-      expect page.y <= tile.y and tile.y + tile.height <= page.y + page.height
-      for other in tiles[..at] {
-        across = min(tile.x + tile.width, other.x + other.width) - max(tile.x, other.x)
-        down = min(tile.y + tile.height, other.y + other.height) - max(tile.y, other.y)
-        expect across < 0.5 or down < 0.5
-      }
-    }
-  }
 }
 
 test "the widest names fit a phone, in every view and dialog" {

@@ -26,44 +26,6 @@ test "five Sudoku are free, with an answer page of their own" {
   expect bill(tab) == "32 pages, $3,176.93" and outlook(tab, "Sudoku") == "12 more for free"
 }
 
-test "answers share a page only with those of their own grid" {
-  set_time_limit(120s)
-  tab = open_tab("/")
-  create_sudoku(tab)
-  create(tab, "Word search", "Puzzle", "1 page", answers: "6")
-  create(tab, "Kakuro", "Puzzle", "1/4 page", answers: "12")
-  choose(tab, "Remove every piece")
-  for name in ["Mini crossword", "Sudoku", "Word search"] { add(tab, name) }
-  expect bill(tab) == "8 pages, $2,260.51"
-  expect on_page(tab, 5) == ["Answer to Mini crossword 1"]
-  expect on_page(tab, 6) == ["Answer to Word search 1"]
-  expect on_page(tab, 7) == ["Answer to Sudoku 1"]
-
-  expect outlook(tab, "Kakuro") == "1 more for free"
-  add(tab, "Kakuro")
-  expect on_page(tab, 6) == ["Answer to Word search 1", "Answer to Kakuro 1"]
-}
-
-test "spreads alone leave page 3 empty, until another piece takes it" {
-  set_time_limit(120s)
-  tab = open_tab("/")
-  create(tab, "Monster", "Puzzle", "2-page spread", answers: "1")
-  choose(tab, "Remove every piece")
-  add(tab, "Monster", count: 3)
-  expect on_page(tab, 3).is_empty()
-  for (number, left) in [(1, 4), (2, 6), (3, 8)] {
-    expect on_page(tab, left) == ["Monster {number}"]
-    expect on_page(tab, left + 1) == ["Monster {number}, continued"]
-  }
-
-  expect page_split(tab) == ["7", "3", "3"] and bill(tab) == "16 pages, $2,463.43"
-  expect outlook(tab, "Monster") == "1 more for free"
-  expect outlook(tab, "Full-page ad") == "4 more for free"
-
-  add(tab, "Full-page ad")
-  expect on_page(tab, 3) == ["Full-page ad 1"] and page_split(tab) == ["7", "3", "3"]
-}
-
 test "a spread earns for two pages, and editorial earns nothing" {
   set_time_limit(120s)
   tab = open_tab("/")

@@ -2,16 +2,16 @@
 import widgets/tabs { Panel, Tabs }
 import ../desk
 import ../tariff { max_pages }
-import ./contents { Contents }
+import ./pages { Pages }
+import ./pieces { Pieces }
 import ./settings { Settings }
 import ./sheets { Sheets }
-import ./spreads { Spreads }
 import ./staircase { Staircase }
 import ./summary { Summary }
 
 table Aspect | label: Str {
   pages      | "Pages"
-  contents   | "Pieces"
+  pieces     | "Pieces"
   sheets     | "Press sheets"
   steps      | "Price steps"
   settings   | "Order and prices"
@@ -33,9 +33,9 @@ pub view Workbench() {
     </Tabs>
     <Panel id="aspects">
       match @aspect {
-        :pages => if desk.plan is some(plan) { <Spreads plan={plan}/> }
-        :contents => if desk.quote is some(quote) and desk.plan is some(plan) {
-          <Contents plan={plan} quote={quote} lineup={desk.lineup}/>
+        :pages => if desk.plan is some(plan) { <Pages plan={plan}/> }
+        :pieces => if desk.quote is some(quote) and desk.plan is some(plan) {
+          <Pieces plan={plan} quote={quote} lineup={desk.lineup}/>
         }
         :sheets => if desk.quote is some(quote) and desk.plan is some(plan) {
           <Sheets quote={quote} plan={plan}/>

@@ -1,5 +1,5 @@
 /* The columns repeat in pairs, so that facing pages are never split between rows. */
-.spreads {
+.pages {
   --page-column: minmax(max(5rem, 9%), 1fr);
   display: grid;
   grid-template-columns: repeat(auto-fill, var(--page-column) var(--page-column));

@@ -2,11 +2,11 @@
 import ../flatplan { Flatplan, Role }
 import ./miniature { Miniature }
 
-pub view Spreads(plan: Flatplan) {
+pub view Pages(plan: Flatplan) {
   <p class="hint">
     "Point at a puzzle to find its answer, or open it for a closer look. Green space is paid for, but empty."
   </p>
-  <div class="spreads">
+  <div class="pages">
     // A page is known by its place in its section, so the answers move without being drawn again.
     for at, role in plan.roles key (role, plan.roles[..at].count(earlier => earlier == role)) {
       number = at + 1

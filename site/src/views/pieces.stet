@@ -37,7 +37,7 @@ fn rows_of(plan: Flatplan, quote: Quote, lineup: Lineup) -> List<Row> {
   })
 }
 
-pub view Contents(plan: Flatplan, quote: Quote, lineup: Lineup) {
+pub view Pieces(plan: Flatplan, quote: Quote, lineup: Lineup) {
   live table =
     data_table.table(rows_of(plan, quote, lineup), row => "{row.id}", columns, default_sort: "page")
 
