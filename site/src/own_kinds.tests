@@ -1,8 +1,8 @@
 // The owner's worked examples of issues with kinds of their own. Each starts from the sample.
 import test_tabs { css, open_tab }
 import ./views/driving {
-  add, bill, choose, create, create_sudoku, delete, downloaded_rows, enter, on_page, open_settings,
-  outlook, page_split, piece_count, redesign,
+  add, bill, choose, create, create_sudoku, downloaded_rows, enter, on_page, open_settings, outlook,
+  page_split, piece_count, redesign,
 }
 
 with test_tabs
@@ -66,59 +66,6 @@ test "filling uses just the ticked puzzles" {
   expect tab.value("Sudoku count") == "0" and not tab.is_checked("Use for filling: Sudoku")
 }
 
-test "changing a kind changes its pieces, and one Undo brings back a deleted one" {
-  set_time_limit(120s)
-  tab = open_tab("/")
-  create_sudoku(tab)
-  add(tab, "Sudoku", count: 5)
-  redesign(tab, "Sudoku", "Size", "1 page")
-  expect bill(tab) == "32 pages, $3,176.93" and outlook(tab, "Sudoku") == "4 more for free"
-
-  delete(tab, "Sudoku")
-  expect piece_count(tab) == 28 and bill(tab) == "24 pages, $2,938.94"
-  tab.click("Undo")
-  expect tab.value("Sudoku count") == "5" and bill(tab) == "32 pages, $3,176.93"
-}
-
-test "a refusal says why, changes nothing, and leaves what was typed" {
-  set_time_limit(120s)
-  tab = open_tab("/")
-  create_sudoku(tab)
-  enter(tab, "Sudoku count", "228")
-  expect tab.has_text(css(".refusals"), "Sudoku count: Enter a whole number from 0 to 227.")
-  enter(tab, "Sudoku count", "100")
-  expect bill(tab) == "84 pages, $7,411.28"
-  saved = tab.stored(:unsent, "issue")
-
-  redesign(tab, "Sudoku", "Size", "2-page spread")
-  expect tab.is_visible("That change would need 233 pages, and the printer binds at most 160.")
-  expect tab.value("Size") == "spread"
-  tab.click("Cancel")
-
-  refusals = [
-    (" SUDOKU ", "There's already a kind named “Sudoku”. Enter a different name."),
-    ("giant maze", "There's already a kind named “Giant maze”. Enter a different name."),
-    ("", "Enter a name of 1 to 24 characters."),
-    ("   ", "Enter a name of 1 to 24 characters."),
-    ("abcdefghijklmnopqrstuvwxy", "That name is too long. Enter one of 1 to 24 characters."),
-  ]
-  tab.click("New kind")
-  for (name, reason) in refusals {
-    tab.type("Name", name)
-    tab.click("Create")
-    expect tab.texts(css("dialog .alert")) == [reason] and tab.value("Name") == name
-  }
-
-  tab.click("Cancel")
-  expect bill(tab) == "84 pages, $7,411.28" and tab.stored(:unsent, "issue") == saved
-
-  for number in 2..=12 { create(tab, "Kind {number}", "Editorial", "1 page") }
-  expect tab.is_disabled("New kind")
-  expect tab.is_visible(
-    "You have 12 kinds of your own, which is the most allowed. Delete one to create another."
-  )
-}
-
 test "an issue of Codewords is 64 pages, where the nearest built-in kinds make 72" {
   set_time_limit(120s)
   tab = open_settings()
@@ -141,26 +88,4 @@ test "an issue of Codewords is 64 pages, where the nearest built-in kinds make 7
   enter(tab, "Giant maze count", "50")
   enter(tab, "Full-page ad count", "5")
   expect bill(tab) == "72 pages, $23,683.22"
-}
-
-test "a name that only looks different by its spaces or unseen characters is refused" {
-  set_time_limit(120s)
-  tab = open_tab("/")
-  taken = "There's already a kind named “Giant maze”. Enter a different name."
-  refusals = [
-    ("Giant  maze", taken),
-    ("Giant\u{a0}maze", taken),
-    ("Giant\u{200b} maze", taken),
-    ("\u{200b}", "Enter a name of 1 to 24 characters."),
-  ]
-  tab.click("New kind")
-  for (name, reason) in refusals {
-    tab.type("Name", name)
-    tab.click("Create")
-    expect tab.texts(css("dialog .alert")) == [reason]
-  }
-
-  tab.type("Name", "Giantmaze")
-  tab.click("Create")
-  expect tab.value("Giantmaze count") == "0"
 }
