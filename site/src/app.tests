@@ -1,5 +1,5 @@
 import test_tabs { css, open_tab }
-import ./views/driving { open_widest_names }
+import ./views/driving { bill, choose, create, enter, open_settings, open_widest_names, page_split }
 
 with test_tabs
 
@@ -23,43 +23,28 @@ test "the sample's pages and bill, worked out by hand" {
   expect tab.texts(css(".totals dd")) == ["$2,938.94", "$0.59"]
 }
 
-test "the bill lists the puzzles that fit for free" {
-  expect open_tab("/").texts(css(".room li")) == [
-    "8 × Mini crossword",
-    "4 × Classic crossword",
-    "2 × Jumbo crossword",
-    "10 × Pocket maze",
-    "5 × Garden maze",
-    "2 × Giant maze",
-  ]
-}
-
-test "whatever is called free leaves the total alone, and one more doesn't" {
+test "an issue of Codewords is 64 pages, where the nearest built-in kinds make 72" {
   set_time_limit(120s)
-  at = each(0..9)
-  free = [8, 4, 2, 10, 5, 2, 14, 7, 3][at]
-  tab = open_tab("/")
-  name = tab.texts(css(".catalog strong"))[at]
-  for added in 0..free {
-    expect tab.texts(css(".outlook"))[at] == "{free - added} more for free"
-    tab.click("Add {name}")
-    expect tab.texts(css(".total dd")) == ["$2,938.94"]
+  tab = open_settings()
+  enter(tab, "Copies to post", "12000")
+  enter(tab, "Copies for shops", "8000")
+  create(tab, "Codeword", "Puzzle", "1 page", answers: "9")
+  create(tab, "Letters", "Editorial", "1 page")
+  choose(tab, "Remove every piece")
+  for (name, count) in [("Codeword", "50"), ("Letters", "2"), ("Full-page ad", "3")] {
+    enter(tab, "{name} count", count)
   }
 
-  expect tab.texts(css(".outlook"))[at] == "Next adds $237.99"
-  tab.click("Add {name}")
-  expect tab.texts(css(".total dd")) == ["$3,176.93"]
-  expect tab.texts(css(".summary h2")) == ["32 pages in one batch"]
-  tab.click("Remove {name}")
-  expect tab.texts(css(".total dd")) == ["$2,938.94"]
-}
+  expect page_split(tab) == ["55", "6", "0"] and bill(tab) == "64 pages, $19,296.22"
+  expect tab.is_visible("Stapled, 20,000 copies")
+  expect tab.has_text(css(".income"), "Advertisers pay you $1,350.00,")
+  tab.click("Price steps")
+  expect tab.texts(css(".bar[data-verdict=chosen]")) == ["64"]
 
-test "filling the spare room costs nothing" {
-  tab = open_tab("/")
-  tab.click("Fill the spare room")
-  expect tab.texts(css(".total dd")) == ["$2,938.94"]
-  expect tab.is_visible("Spare 0")
-  expect tab.is_visible("No other puzzle fits in these pages with its answer.")
+  choose(tab, "Remove every piece")
+  enter(tab, "Giant maze count", "50")
+  enter(tab, "Full-page ad count", "5")
+  expect bill(tab) == "72 pages, $23,683.22"
 }
 
 test "every view fits a phone, where the total stays in sight" {

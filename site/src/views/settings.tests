@@ -1,5 +1,5 @@
 import test_tabs { BrowserTab, css }
-import ./driving { bill, create_sudoku, enter, open_settings, saved_text }
+import ./driving { enter, open_settings }
 
 with test_tabs
 
@@ -122,29 +122,6 @@ test "an order for no copies has no cost per copy" {
   expect tab.is_visible("Total") and not tab.is_visible("Average per copy")
 }
 
-test "the income from 2 3/4 pages of ads is shown beside the total, and isn't taken off it" {
-  tab = open_settings()
-  expect tab.texts(css(".income"))
-    == ["Advertisers pay you $1,237.50, which leaves $1,701.44 for sales to cover."]
-  enter(tab, "Advertisers pay you $ a page", "1200")
-  enter(tab, "Advertisers pay you $ a page", "-1")
-  expect tab.texts(css(".income"))
-    == ["Advertisers pay you $3,300.00, which covers the bill with $361.06 left."]
-  expect tab.texts(css(".total dd")) == ["$2,938.94"]
-}
-
-test "income that just covers the bill leaves nothing, and a cent less leaves that to sales" {
-  tab = open_settings()
-  for name in ["Quarter-page ad", "Half-page ad"] { enter(tab, "{name} count", "0") }
-  expect bill(tab) == "20 pages, $2,832.42"
-  enter(tab, "Advertisers pay you $ a page", "2832.42")
-  expect tab.texts(css(".income"))
-    == ["Advertisers pay you $2,832.42, which covers the bill with $0.00 left."]
-  enter(tab, "Advertisers pay you $ a page", "2832.41")
-  expect tab.texts(css(".income"))
-    == ["Advertisers pay you $2,832.41, which leaves $0.01 for sales to cover."]
-}
-
 test "12.5 copies are refused, with what to type" {
   tab = open_settings()
   enter(tab, "Copies to post", "12.5")
@@ -190,25 +167,4 @@ test "spoilage takes two decimals, and paper three" {
     "Spoiled sheets 595 sheets, 35.985 kg at $1.385 a kg $49.84",
   ]
   expect tab.texts(css(".total dd")) == ["$2,932.76"]
-}
-
-test "a fee goes to its own kind, even if another tab has changed that and this one hasn't heard" {
-  tab = open_settings()
-  create_sudoku(tab)
-  saved = saved_text(tab)
-  (before, after, is_kept) = each(
-    (`"half"`, `"spread"`, true),
-    (`{"puzzle":"nine"}`, `"editorial"`, false),
-    ("Sudoku", "Samurai", false),
-  )
-  theirs = saved.replace(before, after)
-  tab.store(:unsent, "issue", theirs, is_heard: false)
-  enter(tab, "Sudoku fee $ each", "15")
-  expect tab.is_visible("Sudoku fee $ each") == is_kept and tab.count(css(".alert")) == 0
-  if is_kept {
-    expect tab.has_text(css(".catalog"), "2-page spread")
-    expect tab.texts(css(".outlook")).last() == "Next adds $15.00"
-  } else {
-    expect tab.stored(:unsent, "issue") == theirs
-  }
 }

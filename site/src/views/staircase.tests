@@ -1,5 +1,5 @@
 import test_tabs { css, open_tab }
-import ../issue { Issue, sample }
+import ../issue { Issue }
 import ../job { Job, Order, Printer }
 import ../lineup { Lineup }
 import ./driving { store_issue }
@@ -23,28 +23,6 @@ test "the chart's bars are in proportion to the dearest, which is $3,982.44 for 
   tab.click("Price steps")
   expect tab.texts(css(".bar[data-verdict=chosen]")) == ["24"]
   for (part, height) in [("printing", "29%"), ("binding", "5.6%"), ("postage", "39.2%")] {
-    expect tab.attribute(css(".bar[data-verdict=chosen] .{part}"), "style") == "height: {height};"
-  }
-}
-
-test "the fees are in every total, and are the top of every bar" {
-  tab = open_tab("/")
-  tab.click("Price steps")
-  expect tab.count(css("figure .fees")) == 0
-
-  // The sample has two, so the dearest bar becomes $5,000.00.
-  var issue = copy sample
-  issue.lineup.set_fee(:giant_maze, 508.78)
-  store_issue(tab, issue)
-  expect tab.texts(css("tbody tr"))[4..8] == [
-    "20 16 + 4 46 g $3,849.98 −$106.52 Too few pages",
-    "24 16 + 8 54 g $3,956.50 $0.00 Best price",
-    "28 16 + 8 + 4 61 g $4,655.49 +$698.99 Thicker is a better buy",
-    "32 32 69 g $4,194.49 +$237.99 Room to grow",
-  ]
-  expect tab.attribute(css(".bar[data-verdict=chosen]"), "data-tip") == "$3,956.50"
-  expect tab.count(css(".bar .fees")) == 10 and tab.has_text(css("figure"), "Setters' fees")
-  for (part, height) in [("printing", "23.1%"), ("postage", "31.2%"), ("fees", "20.4%")] {
     expect tab.attribute(css(".bar[data-verdict=chosen] .{part}"), "style") == "height: {height};"
   }
 }

@@ -1,9 +1,10 @@
-// The owner's worked examples of setters' fees, and what a fee does to the free room. The example
-// of the byte-order mark is in views/masthead.tests.
-import test_tabs { BrowserTab, css }
-import ./job { Usd }
-import ./views/driving {
-  choose, create, create_sudoku, downloaded_rows, enter, open_settings, redesign,
+// Setters' fees, wherever the page takes or shows them.
+import test_tabs { BrowserTab, css, open_tab }
+import ../issue { sample }
+import ../job { Usd }
+import ./driving {
+  choose, create, create_sudoku, downloaded_rows, enter, open_settings, redesign, saved_text,
+  store_issue,
 }
 
 with test_tabs
@@ -61,6 +62,28 @@ test "the fees are in the CSV, Price steps and the printout" {
 
   tab.set_printing(true)
   expect foot(tab) == ["Setters' fees 8 puzzles $576.50", "$3,515.44"]
+}
+
+test "in Price steps, the fees are in every total, and are the top of every bar" {
+  tab = open_tab("/")
+  tab.click("Price steps")
+  expect tab.count(css("figure .fees")) == 0
+
+  // The sample has two, so the dearest bar becomes $5,000.00.
+  var issue = copy sample
+  issue.lineup.set_fee(:giant_maze, 508.78)
+  store_issue(tab, issue)
+  expect tab.texts(css("tbody tr"))[4..8] == [
+    "20 16 + 4 46 g $3,849.98 −$106.52 Too few pages",
+    "24 16 + 8 54 g $3,956.50 $0.00 Best price",
+    "28 16 + 8 + 4 61 g $4,655.49 +$698.99 Thicker is a better buy",
+    "32 32 69 g $4,194.49 +$237.99 Room to grow",
+  ]
+  expect tab.attribute(css(".bar[data-verdict=chosen]"), "data-tip") == "$3,956.50"
+  expect tab.count(css(".bar .fees")) == 10 and tab.has_text(css("figure"), "Setters' fees")
+  for (part, height) in [("printing", "23.1%"), ("postage", "31.2%"), ("fees", "20.4%")] {
+    expect tab.attribute(css(".bar[data-verdict=chosen] .{part}"), "style") == "height: {height};"
+  }
 }
 
 // Each row's name and share.
@@ -143,6 +166,27 @@ test "a kind of one's own keeps its fee through a new name, until it stops being
   expect foot(tab) == ["$3,176.93"] and not tab.is_visible("Number place fee $ each")
   tab.click("Undo")
   expect foot(tab) == twelve
+}
+
+test "a fee goes to its own kind, even if another tab has changed that and this one hasn't heard" {
+  tab = open_settings()
+  create_sudoku(tab)
+  saved = saved_text(tab)
+  (before, after, is_kept) = each(
+    (`"half"`, `"spread"`, true),
+    (`{"puzzle":"nine"}`, `"editorial"`, false),
+    ("Sudoku", "Samurai", false),
+  )
+  theirs = saved.replace(before, after)
+  tab.store(:unsent, "issue", theirs, is_heard: false)
+  enter(tab, "Sudoku fee $ each", "15")
+  expect tab.is_visible("Sudoku fee $ each") == is_kept and tab.count(css(".alert")) == 0
+  if is_kept {
+    expect tab.has_text(css(".catalog"), "2-page spread")
+    expect tab.texts(css(".outlook")).last() == "Next adds $15.00"
+  } else {
+    expect tab.stored(:unsent, "issue") == theirs
+  }
 }
 
 test "the fees outlast the pieces" {
