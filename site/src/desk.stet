@@ -3,7 +3,6 @@ import storage
 import extra/undo { History }
 import ./bill { Bill }
 import ./catalog { Refusal }
-import ./figures { FieldId }
 import ./flatplan { Flatplan }
 import ./issue { Issue, Seen, read_saved, sample }
 import ./job { Job, Price }
@@ -29,19 +28,18 @@ live saved = storage.slot(
 // Earlier versions of the page saved in :local. Their issue stands in until the first change.
 live earlier = storage.slot("issue", sample, from_text: read_saved)
 live has_saved = @saved.found is not none or @saved.is_unreadable
-live current = if @has_saved { @saved.value } else { @earlier.value }
+pub live issue = if @has_saved { @saved.value } else { @earlier.value }
 
 pub live is_unreadable = if @has_saved { @saved.is_unreadable } else { @earlier.is_unreadable }
 pub live has_save_failed = @saved.has_failed
 pub live can_undo = @history.can_undo()
 pub live can_redo = @history.can_redo()
 
-pub live title = @current.title
-pub live lineup = @current.lineup
+pub live title = @issue.title
+pub live lineup = @issue.lineup
 pub live kinds = @lineup.catalog.kinds()
-pub live job = @current.job
-pub live ad_page_price = @current.ad_page_price
-pub live ad_income = @current.ad_income()
+pub live job = @issue.job
+pub live ad_income = @issue.ad_income()
 
 pub live tariff = Tariff(@job)
 pub live space = @lineup.space()
@@ -55,10 +53,8 @@ pub live opened = @plan?.placed.first_where(placed => placed.piece.id == @opened
 
 pub fn outlook(kind: Kind) -> room.Outlook { room.outlook(@tariff, @space, @lineup.catalog, kind) }
 
-pub fn value_of(field: FieldId) -> Text? { field.value_in(@current) }
-
-pub fn seen(design: Design) -> Seen { @current.seen(design) }
-pub fn is_as_seen(kind: Seen) -> Bool { @current.is_as_seen(kind) }
+pub fn seen(design: Design) -> Seen { @issue.seen(design) }
+pub fn is_as_seen(kind: Seen) -> Bool { @issue.is_as_seen(kind) }
 
 pub fn open(id: Int?) { @opened_id = id }
 
@@ -72,10 +68,10 @@ fn follow_other_tab() {
 fn newest() -> Issue {
   @saved.read_again()
   @earlier.read_again()
-  @current
+  @issue
 }
 
-fn save(take changed: Issue) { @saved.set(@current.followed_by(changed)) }
+fn save(take changed: Issue) { @saved.set(@issue.followed_by(changed)) }
 
 // Every change comes through here, so that it's saved and can be undone.
 pub fn change<E>(make_change: fn(edit Issue) fails E) fails E {

@@ -2,14 +2,14 @@
 import icons { Icon }
 import ../catalog { max_designs }
 import ../desk
-import ../figures { FieldId }
+import ../field { Field }
 import ../issue { Seen }
 import ../job { Quantity }
 import ../kinds { Design, Family, Kind }
 import ../room
 import ../wording { dollars, reason, space_taken }
 import ./designer { Designer }
-import ./typing { Typing, refuse }
+import ./typing { Typing, refuse_and_end_entry }
 
 pub view Catalog() {
   var is_creating = false
@@ -58,13 +58,14 @@ view Entry(kind: Kind, on.redesign: Design) {
   live count: Quantity = desk.lineup.count(kind)
   live category = if kind is :own(design) { some(design.purpose.category()) } else { none }
   live outlook = desk.outlook(kind)
-  live field = FieldId { figure: :count, name: kind.label() }
+  live field = Field.count(kind.label())
+  live label = @field.label_in(desk.issue).text()
 
   fn set_count(entered: Quantity?) {
     if entered is some(wanted) and wanted <= room.largest_count(desk.lineup, kind) {
       desk.with_kind(kind.label(), (lineup, it) => lineup.set_count(it, wanted))
     } else {
-      refuse(@field)
+      refuse_and_end_entry(@field)
     }
   }
 
@@ -113,7 +114,7 @@ view Entry(kind: Kind, on.redesign: Design) {
         <input
           class="count"
           inputmode="numeric"
-          aria-label={@field.label()}
+          aria-label={@label}
           value={some(@count)}
           on.change={set_count(value)}
         />

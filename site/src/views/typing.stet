@@ -1,13 +1,13 @@
 // Follows an entry from its first key until it's taken or refused.
 import browser
-import ../figures { FieldId }
+import ../field { Field }
 import ./refusals
 
 // How far the entry has got. One that's unreadable has been refused, but is still in its field.
 type Stage = settled | unfinished | unreadable
 
 // These are about the field that has the focus. `first_text` is what it held as typing began.
-var focused: FieldId? = none
+var focused: Field? = none
 var stage = Stage.settled
 var first_text = ""
 
@@ -17,13 +17,13 @@ pub live is_unfinished = @stage == :unfinished
 pub live is_taken = @focused is some(field) and @stage == :settled and not refusals.has(field)
 
 // A field's own handler calls this, if its type allows more than it does. Stet then puts the
-// field's figure back.
-pub fn refuse(field: FieldId) {
-  refusals.refuse(field)
+// field's value back, so the entry is over.
+pub fn refuse_and_end_entry(field: Field) {
+  refusals.show(field)
   @stage = :settled
 }
 
-fn move_focus(field: FieldId?) {
+fn move_focus(field: Field?) {
   @focused = field
   @stage = :settled
 }
@@ -34,10 +34,10 @@ fn input_of(event: EventHandle) -> HTMLInputElement {
 
 // Stet has marked the input by now, if its text doesn't fit its type. Stet's reason is kept if that
 // helps, as when 1,385 could be two numbers.
-fn finish(field: FieldId, input: HTMLInputElement) {
+fn finish(field: Field, input: HTMLInputElement) {
   if @stage != :unfinished { return }
   if input.validity.custom_error {
-    refusals.refuse(field, reason: input.validation_message.replace("This isn't valid.", ""))
+    refusals.show(field, reason: input.validation_message.replace("This isn't valid.", ""))
     @stage = :unreadable
   } else {
     refusals.withdraw(field)
@@ -45,7 +45,7 @@ fn finish(field: FieldId, input: HTMLInputElement) {
   }
 }
 
-fn hear_enter(field: FieldId, input: HTMLInputElement) {
+fn hear_enter(field: Field, input: HTMLInputElement) {
   // No change will follow, if the text has been typed again as it stood.
   if input.value == @first_text and input.validity.valid { finish(field, input) }
 
@@ -57,7 +57,7 @@ fn hear_enter(field: FieldId, input: HTMLInputElement) {
 
 // The browser has one history for all the fields, and its undo would go back through entries that
 // were taken, changing their text and not the bill. So it's held to the entry that's being typed.
-fn check_edit(field: FieldId, change: TextEvent) {
+fn check_edit(field: Field, change: TextEvent) {
   text = input_of(change.handle).value
   is_open = @focused == field and @stage != :settled
   match change.input_type {
@@ -69,7 +69,7 @@ fn check_edit(field: FieldId, change: TextEvent) {
 
 // Goes round each input of the catalog and of Order and prices, outside any label, since the look
 // styles an input by its parent.
-pub view Typing(field: FieldId, children: view()) {
+pub view Typing(field: Field, children: view()) {
   <span
     class="typing"
     on.focusin={
