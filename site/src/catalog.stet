@@ -1,48 +1,13 @@
 // The kinds that the publisher can pick from: the nine that are built in, and then their own.
 import json { Json }
-import unicode
 import ./job { Price }
 import ./kinds { Design, Kind, built_in }
+import ./names { NameFault, Origin, clash_when_saved, has_fair_length, is_allowed, may_be_entered }
 
 pub const max_designs = 12
-pub const max_name_length = 24
 
 // Why a kind can't be created, changed or deleted.
-pub type Refusal =
-  | no_name
-  | long_name
-  | name_taken(by: Text)
-  | catalog_full
-  | too_thick(pages: Int)
-  | gone
-  | out_of_date
-
-pub fn has_fair_length(name: Str) -> Bool { 1 <= unicode.grapheme_count(name) <= max_name_length }
-
-pub fn are_alike(name: Str, other: Str) -> Bool {
-  unicode.name_key(name) == unicode.name_key(other)
-}
-
-// Unicode's own list leaves out the controls, and the marks for annotations and embedded objects.
-fn shows_nothing(c: Char) -> Bool {
-  unicode.is_default_ignorable(c)
-    or (unicode.category(c) == :control and not c.is_space())
-    or c is '\u{fff9}'..='\u{fffc}'
-}
-
-// The name as a reader sees it, with one space between its words. Braille's blank is a space too.
-pub fn as_seen(name: Str) -> Text {
-  var visible = ""
-  for c in name.chars {
-    if not shows_nothing(c) {
-      visible.push_char(if c == '\u{2800}' { ' ' } else { c })
-    }
-  }
-
-  unicode.words(visible).join(" ")
-}
-
-pub fn look_alike(name: Str, other: Str) -> Bool { are_alike(as_seen(name), as_seen(other)) }
+pub type Refusal = bad_name(NameFault) | catalog_full | too_thick(pages: Int) | gone | out_of_date
 
 // The oldest design is first. The kinds that are `unticked` aren't used for filling. `fees` has
 // what a setter is paid for one puzzle, and leaves out the kinds whose fee is 0.
@@ -62,12 +27,12 @@ pub type Catalog {
   claim every design in @designs { has_fair_length(design.name) }
   // No two kinds have the same name, ignoring case.
   claim every design in @designs {
-    every kind in built_in { not are_alike(kind.label(), design.name) }
+    every kind in built_in { not clash_when_saved(kind.label(), design.name) }
   }
   claim every later in 0..@designs.size {
     every earlier in 0..later {
       @designs[earlier] != @designs[later]
-        and not are_alike(@designs[earlier].name, @designs[later].name)
+        and not clash_when_saved(@designs[earlier].name, @designs[later].name)
     }
   }
 
@@ -81,8 +46,7 @@ pub data SavedCatalog {
 
 pub SavedCatalog is Json
 
-// A saved catalog is read by adding its kinds again, so it has to keep the same rules. But its
-// names may look blank or taken, since earlier builds allowed that.
+// A saved catalog is read by adding its kinds again, so it has to keep the same rules.
 pub Catalog is StandIn {
   fn stand_in(self) -> SavedCatalog {
     fees = @fees.map((kind, fee) => SavedFee { kind, fee })
@@ -92,7 +56,7 @@ pub Catalog is StandIn {
   fn from_stand_in(take saved: SavedCatalog) -> Catalog? {
     var catalog = Catalog()
     for design in saved.designs {
-      catalog.restore(design) catch _ { return none }
+      catalog.create(design, origin: :saved) catch _ { return none }
     }
 
     for kind in saved.unticked {
@@ -169,30 +133,22 @@ pub fn Catalog.filling_order(self) -> List<Kind> {
   usable.sorted_by(kind => -kind.size().cells)
 }
 
-pub fn Catalog.create(edit self, design: Design) fails Refusal {
-  claim succeeds == (old @designs.size < max_designs and is_free(design.name, old @designs))
+pub fn Catalog.create(edit self, design: Design, origin: Origin = :entered) fails Refusal {
+  claim succeeds
+    == (old @designs.size < max_designs and is_allowed(design.name, old @designs, origin))
   claim if fails { self == old self } else { @designs == old @designs + [design] }
   claim if succeeds { not (old @designs).has(design) and @is_ticked(:own(design)) }
   claim if succeeds { @fee(:own(design)) == 0 }
   claim every kind: Kind { @fee(kind) == (old self).fee(kind) }
 
   if @designs.size == max_designs { fail Refusal.catalog_full }
-  check_entered_name(design.name, @designs)
-  @designs.push(design)
-}
-
-fn Catalog.restore(edit self, design: Design) fails Refusal {
-  claim succeeds == (old @designs.size < max_designs and can_keep(design.name, old @designs))
-  claim if fails { self == old self } else { @designs == old @designs + [design] }
-
-  if @designs.size == max_designs { fail Refusal.catalog_full }
-  check_name(design.name, @designs)
+  if names.fault_in(design.name, @designs, origin) is some(fault) { fail Refusal.bad_name(fault) }
   @designs.push(design)
 }
 
 pub fn Catalog.change(edit self, at: Size, design: Design) fails Refusal {
   require at < @designs.size
-  claim succeeds == is_free(design.name, (old @designs).without(at))
+  claim succeeds == may_be_entered(design.name, (old @designs).without(at))
   claim if fails { self == old self } else { @designs == (old @designs).with_item_at(at, design) }
 
   // The kind keeps its fee for as long as it's a puzzle, and no other kind's is touched.
@@ -206,7 +162,9 @@ pub fn Catalog.change(edit self, at: Size, design: Design) fails Refusal {
     other == before or other == after or @fee(other) == (old self).fee(other)
   }
 
-  check_entered_name(design.name, @designs[..at] + @designs[at + 1..])
+  others = @designs[..at] + @designs[at + 1..]
+  if names.fault_in(design.name, others, :entered) is some(fault) { fail Refusal.bad_name(fault) }
+
   if @unticked.has(:own(@designs[at])) {
     @unticked.retain(kind => kind != :own(@designs[at]))
     @unticked.push(:own(design))
@@ -229,55 +187,4 @@ pub fn Catalog.delete(edit self, design: Design) {
   @unticked.retain(kind => kind != :own(design))
   @fees.swap_remove(:own(design))
   _ = @designs.remove(at)
-}
-
-// This name may be entered, beside the built-in kinds and these others.
-pub spec fn is_free(name: Str, others: [Design]) -> Bool {
-  can_keep(name, others)
-    and not as_seen(name).is_empty()
-    and (every kind in built_in { not look_alike(kind.label(), name) })
-    and every other in others { not look_alike(other.name, name) }
-}
-
-// A kind that was saved with this name may keep it.
-pub spec fn can_keep(name: Str, others: [Design]) -> Bool {
-  has_fair_length(name)
-    and (every kind in built_in { not are_alike(kind.label(), name) })
-    and every other in others { not are_alike(other.name, name) }
-}
-
-fn check_entered_name(name: Str, others: [Design]) fails Refusal {
-  claim succeeds == is_free(name, others)
-  claim if succeeds {
-    every other in others { other.name != name }
-  }
-
-  if as_seen(name).is_empty() { fail Refusal.no_name }
-  check_name(name, others)
-  for kind in built_in {
-    if look_alike(kind.label(), name) { fail Refusal.name_taken(kind.label()) }
-  }
-
-  for other in others {
-    if look_alike(other.name, name) { fail Refusal.name_taken(other.name) }
-  }
-}
-
-fn check_name(name: Str, others: [Design]) fails Refusal {
-  claim succeeds == can_keep(name, others)
-  claim if succeeds {
-    every other in others { other.name != name }
-  }
-
-  if not has_fair_length(name) {
-    fail if name.is_empty() { Refusal.no_name } else { Refusal.long_name }
-  }
-
-  for kind in built_in {
-    if are_alike(kind.label(), name) { fail Refusal.name_taken(kind.label()) }
-  }
-
-  for other in others {
-    if are_alike(other.name, name) { fail Refusal.name_taken(other.name) }
-  }
 }

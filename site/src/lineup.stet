@@ -1,8 +1,9 @@
 // The pieces that the publisher has picked, and the pages that they need.
 import json { Json }
-import ./catalog { Catalog, Refusal, is_free, max_designs }
+import ./catalog { Catalog, Refusal, max_designs }
 import ./job { Price, Usd }
 import ./kinds { Design, Grid, Kind, page_cells, page_parts }
+import ./names { may_be_entered }
 import ./tariff { max_pages }
 
 // Every issue has a front cover, a contents page and a back cover.
@@ -230,7 +231,7 @@ pub fn Lineup.start_over(edit self, kinds: [Kind]) {
 
 pub fn Lineup.create_kind(edit self, design: Design) fails Refusal {
   spec designs = old @catalog.designs
-  claim succeeds == (designs.size < max_designs and is_free(design.name, designs))
+  claim succeeds == (designs.size < max_designs and may_be_entered(design.name, designs))
   claim @pieces == old @pieces
   claim if fails {
     self == old self
@@ -250,7 +251,7 @@ pub spec fn recast(pieces: [Piece], before: Kind, after: Kind) -> [Piece] {
 pub spec fn Lineup.allows_change(self, before: Design, after: Design) -> Bool {
   wanted = recast(@pieces, :own(before), :own(after))
   @catalog.designs.find(before) is some(at)
-    and is_free(after.name, @catalog.designs.without(at))
+    and may_be_entered(after.name, @catalog.designs.without(at))
     and fixed_pages + body_pages_for(wanted) + answer_pages_for(wanted) <= max_pages
 }
 

@@ -1,4 +1,5 @@
 // Kinds of a publisher's own, for tests to use.
+import ./catalog { Catalog }
 import ./job { Price }
 import ./kinds { Design, Kind, Extent, Purpose }
 import ./lineup { Lineup }
@@ -53,4 +54,12 @@ pub fn lineup_of(kinds: [Kind]) -> Lineup {
   }
 
   lineup
+}
+
+pub fn named(name: Str) -> Design { Design { ..letters, name } }
+
+pub fn catalog_of(names: [Str]) -> Catalog {
+  var catalog = Catalog()
+  for name in names { catalog.create(named(name)) }
+  catalog
 }

@@ -1,8 +1,9 @@
 // How figures are put into words, wherever the page shows them.
-import ./catalog { Refusal, max_designs, max_name_length }
+import ./catalog { Refusal, max_designs }
 import ./job { FineUsd, Fold, Usd }
 import ./kinds { Kind }
 import ./mix { Mix }
+import ./names { max_name_length }
 import ./tariff { max_pages }
 
 pub fn dollars(amount: Usd) -> Text {
@@ -44,9 +45,9 @@ pub fn space_taken(kind: Kind) -> Text {
 
 pub fn reason(refusal: Refusal) -> Text {
   match refusal {
-    :no_name => "Enter a name of 1 to {max_name_length} characters."
-    :long_name => "That name is too long. Enter one of 1 to {max_name_length} characters."
-    :name_taken(other) => "There's already a kind named “{other}”. Enter a different name."
+    :bad_name(:blank) => "Enter a name of 1 to {max_name_length} characters."
+    :bad_name(:too_long) => "That name is too long. Enter one of 1 to {max_name_length} characters."
+    :bad_name(:taken(other)) => "There's already a kind named “{other}”. Enter a different name."
     :catalog_full => "You have {max_designs} kinds of your own, which is the most allowed. Delete one to create another."
     :too_thick(pages) => "That change would need {pages.with_commas()} pages, and the printer binds at most {max_pages}."
     :gone => "This kind has been renamed or deleted in another tab."

@@ -2,10 +2,11 @@
 import router
 import unicode
 import widgets/dialog { AlertDialog }
-import ../catalog { Refusal, max_name_length }
+import ../catalog { Refusal }
 import ../desk
 import ../issue { Seen }
 import ../kinds { Category, Density, Design, Extent }
+import ../names { max_name_length }
 import ../wording { reason }
 
 const blank = Design { name: "", purpose: :puzzle(:four), size: :half }
