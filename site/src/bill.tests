@@ -1,16 +1,15 @@
-import ./job { Order, Printer }
-import ./kinds { Design }
-import ./lineup { Lineup }
+import ./job { Job, Order, Printer }
 import ./model
 import ./specimens { kakuro, letters, lineup_of, sudoku }
 import ./tariff { Tariff }
+import ./wording { charge_detail }
 
 fn without_fees(quote: Quote) -> Bill { Bill(quote, Lineup([])) }
 
 test "the bill for batches of 32 and 8, worked out by hand" {
   quote = Tariff(Job {}).quote_for(38) else panic("it fits")
   bill = without_fees(quote)
-  printed = lines(bill).map(line => "{line.charge.detail(bill, Job {})}: {line.amount}")
+  printed = lines(bill).map(line => "{charge_detail(line.charge, bill, Job {})}: {line.amount}")
   expect printed == [
     "8 plates at $55.00: 440.00",
     "6,250 sheets, 378.000 kg at $1.40 a kg: 529.20",
@@ -28,25 +27,11 @@ test "the weight is the sum of the grams that each batch is charged for" {
   var job = Job { order: Order { posted_copies: 1, shop_copies: 0 } }
   job.printer.paper_per_kg = 1000
   quote = Tariff(job).quote_for(64) else panic("it fits")
-  expect Charge.paper.detail(without_fees(quote), job) == "2 sheets, 0.120 kg at $1,000.00 a kg"
+  expect charge_detail(:paper, without_fees(quote), job) == "2 sheets, 0.120 kg at $1,000.00 a kg"
   expect lines(without_fees(quote))[1].amount == 120
 }
 
-expect kilograms(1_234_005) == "1,234.005 kg"
-
-test "a cent that's left over goes to the first of equal pieces" {
-  expect shares(1, Lineup([:half_ad, :half_ad, :half_ad]).pieces) == [0.34, 0.33, 0.33]
-  expect shares(0, Lineup([:half_ad, :giant_maze]).pieces) == [0, 0]
-  expect shares(1, []).is_empty()
-}
-
-// These take 1/2 + 1/9, 1/4 + 1/12 and 1 page, which is as 11 to 6 to 18.
-test "a ninth is a ninth" {
-  pieces = lineup_of([:own(sudoku), :own(kakuro), :own(letters)]).pieces
-  expect shares(35_000, pieces) == [11_000, 6000, 18_000]
-}
-
-test "the fees' line counts just the puzzles that have a fee, and each bears its own" {
+test "the fees' line counts just the puzzles that have a fee" {
   quote = Tariff(Job {}).quote_for(8) else panic("it fits")
   var lineup = lineup_of([:own(sudoku), :own(kakuro), :own(letters)])
   lineup.set_fee(:giant_maze, 99)
@@ -55,20 +40,7 @@ test "the fees' line counts just the puzzles that have a fee, and each bears its
   lineup.set_fee(:own(kakuro), 0.01)
   bill = Bill(quote, lineup)
   expect lines(bill)[7..] == [Line { charge: :fees, amount: 0.01 }]
-  expect Charge.fees.detail(bill, Job {}) == "1 puzzle" and bill.total() == 2260.52
-
-  // The quote's $2,260.51 is shared as 11 to 6 to 18.
-  lineup.set_fee(:own(kakuro), 1000)
-  expect shares_with_fees(quote, lineup) == [710.45, 1387.51, 1162.55]
-}
-
-test "a spreadsheet can read any name" {
-  bill = without_fees(Tariff(Job {}).quote_for(8) else panic("it fits"))
-  lot = Lot { kind: :own(Design { ..sudoku, name: `Rätsel, "hard"` }), count: 2 }
-  text = spreadsheet(bill, Job {}, [lot], false)
-  expect text.starts_with("\u{feff}Charge") and text.contains(`,"2 more: Rätsel, ""hard""",`)
-  expect spreadsheet(bill, Job {}, [Lot { kind: :own(sudoku), count: 2 }], false)
-    .starts_with("Charge")
+  expect charge_detail(:fees, bill, Job {}) == "1 puzzle" and bill.total() == 2260.52
 }
 
 fn compare_with_model(job: Job) {

@@ -2,8 +2,9 @@
 import browser
 import icons { Icon }
 import widgets/menus { Menu, MenuItem }
-import ../bill { Bill, spreadsheet }
+import ../bill { Bill }
 import ../desk
+import ../spreadsheet { spreadsheet }
 
 fn download(bill: Bill) {
   text = spreadsheet(bill, desk.job, desk.free_lots, desk.fits_at_a_fee)

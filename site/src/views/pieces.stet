@@ -2,12 +2,12 @@
 import fields
 import icons { Icon }
 import extra/data_table { actions_column, column }
-import ../bill
 import ../desk
 import ../flatplan { Flatplan }
 import ../job { Usd }
 import ../lineup { Lineup }
 import ../quote { Quote }
+import ../shares { shares_of_bill }
 import ../wording { dollars }
 
 // Rows are sorted by `page`, which is the first of the `pages` that are shown.
@@ -23,7 +23,7 @@ const columns = [
 ]
 
 fn rows_of(plan: Flatplan, quote: Quote, lineup: Lineup) -> List<Row> {
-  shares = bill.shares_with_fees(quote, lineup)
+  shares = shares_of_bill(quote, lineup)
   List.filled_by(shares.size, at => {
     placed = plan.placed[at]
     Row {

@@ -1,7 +1,7 @@
 // The itemized bill, and what else would fit without changing it.
 import ../bill { Bill, lines }
 import ../desk
-import ../wording { dollars, page_count }
+import ../wording { charge_detail, dollars, page_count }
 
 pub view Receipt(bill: Bill) {
   live copies = desk.job.order.copies()
@@ -19,7 +19,9 @@ pub view Receipt(bill: Bill) {
     <dl class="charges">
       for line in lines(bill) {
         <div>
-          <dt>"{line.charge.label} " <small>{line.charge.detail(bill, desk.job)}</small></dt>
+          <dt>
+            "{line.charge.label} " <small>{charge_detail(line.charge, bill, desk.job)}</small>
+          </dt>
           <dd>{dollars(line.amount)}</dd>
         </div>
       }
