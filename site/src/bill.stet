@@ -35,6 +35,13 @@ pub fn Bill.new(quote: Quote, lineup: Lineup) -> Bill {
 
 pub fn Bill.total(self) -> Usd { @quote.total + @fees }
 
+// The bill for the same pieces at another page count, which has the same fees.
+pub fn Bill.with_quote(self, quote: Quote) -> Bill {
+  claim result.quote == quote and result.fees == @fees
+
+  Bill { ..self, quote }
+}
+
 pub data Line { key charge: Charge, amount: Usd }
 
 pub spec fn cents_charged(bill: Bill, charge: Charge) -> Int {

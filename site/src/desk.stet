@@ -46,8 +46,7 @@ pub live space = @lineup.space()
 pub live needed = @lineup.pages_needed()
 pub live quote = @tariff.quote_for(@needed)
 pub live bill = @quote.map(chosen => Bill(chosen, @lineup))
-pub live free_lots = room.free_lots(@tariff, @space, @lineup.catalog)
-pub live fits_at_a_fee = room.fits_at_a_fee(@tariff, @space, @lineup.catalog)
+pub live spare_room = room.spare_room(@tariff, @space, @lineup.catalog)
 pub live plan = @quote.map(chosen => Flatplan(@lineup, chosen.pages()))
 pub live opened = @plan?.placed.first_where(placed => placed.piece.id == @opened_id)
 

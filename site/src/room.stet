@@ -1,7 +1,7 @@
 // What else would fit in the pages that are already paid for.
 import ./catalog { Catalog }
 import ./job { Usd }
-import ./kinds { Grid, Kind, page_cells }
+import ./kinds { Grid, Kind }
 import ./lineup { Lineup, Piece, Space, fee_cents }
 import ./tariff { Tariff, max_pages }
 
@@ -121,8 +121,25 @@ proof fn same_kind_adds_up(pieces: [Piece], kind: Kind, grid: Grid) {
 
 pub data Lot { key kind: Kind, count: Size }
 
+// What the bill says under "At no extra cost".
+pub type SpareRoom = free(lots: List<Lot>, others_fit_at_a_fee: Bool) | only_at_a_fee | nothing
+
+pub fn spare_room(tariff: Tariff, space: Space, catalog: Catalog) -> SpareRoom {
+  // It has all the free lots, and only says something else if there are none.
+  claim if result is :free(listed, _) {
+    listed.size > 0 and listed == free_lots(tariff, space, catalog)
+  } else {
+    free_lots(tariff, space, catalog).is_empty()
+  }
+
+  lots = free_lots(tariff, space, catalog)
+  at_a_fee = fits_at_a_fee(tariff, space, catalog)
+  if not lots.is_empty() { return :free(lots, at_a_fee) }
+  if at_a_fee { :only_at_a_fee } else { :nothing }
+}
+
 // The puzzles that the bill lists as free.
-pub fn free_lots(tariff: Tariff, space: Space, catalog: Catalog) -> List<Lot> {
+fn free_lots(tariff: Tariff, space: Space, catalog: Catalog) -> List<Lot> {
   // It has just the kinds of puzzle that are free, in the catalog's order, each with its own count.
   claim result.map(lot => lot.kind) == catalog.kinds()
     .filter(kind => kind.is_puzzle() and outlook(tariff, space, catalog, kind) is :free(_))
@@ -152,7 +169,7 @@ pub fn free_lots(tariff: Tariff, space: Space, catalog: Catalog) -> List<Lot> {
 }
 
 // Whether there's room for a puzzle that only its fee keeps from being free.
-pub fn fits_at_a_fee(tariff: Tariff, space: Space, catalog: Catalog) -> Bool {
+fn fits_at_a_fee(tariff: Tariff, space: Space, catalog: Catalog) -> Bool {
   quote = tariff.quote_for(space.pages()) else return false
   catalog.kinds().any(kind => catalog.fee(kind) > 0 and space.plus(kind).pages() <= quote.pages())
 }

@@ -2,10 +2,10 @@
 import csv
 import ./bill { Bill, lines }
 import ./job { Job }
-import ./room { Lot }
+import ./room { SpareRoom }
 import ./wording { batch_sizes, charge_detail }
 
-pub fn spreadsheet(bill: Bill, job: Job, free_lots: [Lot], fits_at_a_fee: Bool) -> Text {
+pub fn spreadsheet(bill: Bill, job: Job, spare_room: SpareRoom) -> Text {
   var writer = csv.Writer.for_people(',')
   writer.write_row(["Charge", "Detail", "Amount"])
   for line in lines(bill) {
@@ -16,13 +16,12 @@ pub fn spreadsheet(bill: Bill, job: Job, free_lots: [Lot], fits_at_a_fee: Bool) 
   writer.write_row(["Total", pages, "{bill.total()}"])
 
   free = "At no extra cost (any one lot)"
-  for lot in free_lots {
-    writer.write_row([free, "{lot.count} more: {lot.kind.label()}", ""])
-  }
-
-  if free_lots.is_empty() {
-    reason = if fits_at_a_fee { "Only puzzles with a fee fit" } else { "No other puzzle fits" }
-    writer.write_row([free, reason, ""])
+  match spare_room {
+    :free(lots, _) => for lot in lots {
+      writer.write_row([free, "{lot.count} more: {lot.kind.label()}", ""])
+    }
+    :only_at_a_fee => writer.write_row([free, "Only puzzles with a fee fit", ""])
+    :nothing => writer.write_row([free, "No other puzzle fits", ""])
   }
 
   // Without a byte-order mark, Excel garbles "5 × 32", or a name such as "Rätsel".

@@ -7,7 +7,7 @@ import ../desk
 import ../spreadsheet { spreadsheet }
 
 fn download(bill: Bill) {
-  text = spreadsheet(bill, desk.job, desk.free_lots, desk.fits_at_a_fee)
+  text = spreadsheet(bill, desk.job, desk.spare_room)
   Files.download(File([text], "print-bill.csv"))
 }
 

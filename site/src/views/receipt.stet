@@ -6,9 +6,9 @@ import ../wording { charge_detail, dollars, page_count }
 pub view Receipt(bill: Bill) {
   live copies = desk.job.order.copies()
   live total = bill.total()
-  live is_crowded = bill.fees > 0 or desk.free_lots.any(lot => lot.kind is :own(_))
+  live lists_own_kind = desk.spare_room is :free(lots, _) and lots.any(lot => lot.kind is :own(_))
 
-  <section class="receipt" class.crowded={@is_crowded} id="bill">
+  <section class="receipt" class.crowded={bill.fees > 0 or @lists_own_kind} id="bill">
     <hgroup>
       <h2>"The bill"</h2>
       <p>
@@ -47,26 +47,26 @@ pub view Receipt(bill: Bill) {
 }
 
 view FreeRoom() {
-  <div class="room" class.full={desk.free_lots.is_empty()} tabindex="-1">
+  <div class="room" class.full={desk.spare_room is not :free(_, _)} tabindex="-1">
     <h3>"At no extra cost"</h3>
-    if desk.free_lots.is_empty() and desk.fits_at_a_fee {
-      <p>"Only puzzles with a fee fit in these pages with their answers."</p>
-    } else if desk.free_lots.is_empty() {
-      <p>"No other puzzle fits in these pages with its answer."</p>
-    } else {
-      <p>"There's room for any one of these lots, answers included."</p>
-      <ul>
-        for lot in desk.free_lots { <li><b>{lot.count}</b> " × {lot.kind.label()}"</li> }
-      </ul>
-      if desk.free_lots.any(lot => desk.lineup.catalog.is_ticked(lot.kind)) {
-        <button class="primary" on.click={desk.fill()}>"Fill the spare room"</button>
-      } else {
-        <p class="unticked">
-          "Only unticked puzzles fit"
-          if desk.fits_at_a_fee { " for free" }
-          ". To fill the spare room, tick “Use for filling” on one of these."
-        </p>
+    match desk.spare_room {
+      :free(lots, others_fit_at_a_fee) => {
+        <p>"There's room for any one of these lots, answers included."</p>
+        <ul>
+          for lot in lots { <li><b>{lot.count}</b> " × {lot.kind.label()}"</li> }
+        </ul>
+        if lots.any(lot => desk.lineup.catalog.is_ticked(lot.kind)) {
+          <button class="primary" on.click={desk.fill()}>"Fill the spare room"</button>
+        } else {
+          <p class="unticked">
+            "Only unticked puzzles fit"
+            if others_fit_at_a_fee { " for free" }
+            ". To fill the spare room, tick “Use for filling” on one of these."
+          </p>
+        }
       }
+      :only_at_a_fee => <p>"Only puzzles with a fee fit in these pages with their answers."</p>
+      :nothing => <p>"No other puzzle fits in these pages with its answer."</p>
     }
   </div>
 }

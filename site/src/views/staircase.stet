@@ -4,30 +4,33 @@ import extra/data_table { column }
 import ../bill { Bill }
 import ../desk
 import ../job { Usd }
-import ../steps { Step, Verdict, steps_around }
+import ../steps { Verdict, steps_around }
 import ../wording { batch_sizes, dollars, page_count }
+
+data Stair { bill: Bill, verdict: Verdict }
 
 pub view Staircase(chosen: Bill) {
   live steps = steps_around(desk.tariff, desk.needed)
+  live stairs =
+    @steps.map(step => Stair { bill: chosen.with_quote(step.quote), verdict: step.verdict })
 
   <p class="hint">
     "The content needs {page_count(desk.needed)}. Every batch takes its own plates and setup, so a thicker magazine is sometimes the cheaper one."
   </p>
-  <Chart steps={@steps} fees={chosen.fees}/>
-  <StepTable steps={@steps} chosen={chosen}/>
+  <Chart stairs={@stairs} has_fees={chosen.fees > 0}/>
+  <StepTable stairs={@stairs} chosen={chosen}/>
 }
 
-// The setters' fees are the same at any page count.
-view Chart(steps: [Step], fees: Usd) {
-  live highest = steps.map(step => step.quote.total + fees).max() else 0
+view Chart(stairs: [Stair], has_fees: Bool) {
+  live highest = stairs.map(stair => stair.bill.total()).max() else 0
 
   <figure aria-label="The total for each page count">
     <div class="bars">
-      for step in steps key step.quote.pages() {
-        quote = step.quote
-        <div class="bar" data-verdict={step.verdict} data-tip={dollars(quote.total + fees)}>
-          if fees > 0 {
-            <span class="fees" style.height="{percent(fees, @highest)}%"></span>
+      for stair in stairs key stair.bill.quote.pages() {
+        quote = stair.bill.quote
+        <div class="bar" data-verdict={stair.verdict} data-tip={dollars(stair.bill.total())}>
+          if has_fees {
+            <span class="fees" style.height="{percent(stair.bill.fees, @highest)}%"></span>
           }
           <span class="postage" style.height="{percent(quote.finishing.postage, @highest)}%"></span>
           <span
@@ -46,7 +49,7 @@ view Chart(steps: [Step], fees: Usd) {
       "Binding"
       <i class="postage"></i>
       "Postage"
-      if fees > 0 {
+      if has_fees {
         <i class="fees"></i>
         "Setters' fees"
       }
@@ -70,14 +73,14 @@ const columns = [
   column("verdict", "Verdict", sortable: false, cell_class: "wrap"),
 ]
 
-view StepTable(steps: [Step], chosen: Bill) {
-  live rows = steps.map(step => Row {
-    pages: step.quote.pages(),
-    batches: batch_sizes(step.quote.mix),
-    grams: step.quote.finishing.grams,
-    total: step.quote.total + chosen.fees,
-    change: step.quote.total - chosen.quote.total,
-    verdict: step.verdict,
+view StepTable(stairs: [Stair], chosen: Bill) {
+  live rows = stairs.map(Stair { bill, verdict } => Row {
+    pages: bill.quote.pages(),
+    batches: batch_sizes(bill.quote.mix),
+    grams: bill.quote.finishing.grams,
+    total: bill.total(),
+    change: bill.total() - chosen.total(),
+    verdict,
   })
 
   live table = data_table.table(@rows, row => "{row.pages}", columns)
