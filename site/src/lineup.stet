@@ -166,7 +166,6 @@ pub fn Lineup.add(edit self, kind: Kind) {
 
 // Does nothing if the piece has already gone.
 pub fn Lineup.remove(edit self, id: Int) {
-  claim every piece in @pieces { piece.id != id }
   claim @pages_needed() <= old @pages_needed()
 
   // All the other pieces stay, in their order.

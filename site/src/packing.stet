@@ -45,10 +45,10 @@ pub fn pack(shares: [Share?]) -> List<Slot?> {
     }
   }
 
-  var packer = Packer(0), slots = List<Slot?>()
+  var packer = Packer {}, slots = List<Slot?>()
   for at, wanted in shares {
     invariant slots.size == at and all_apart(slots)
-    invariant packer.first_page == 0 and packer.cells_used() == shares[..at].sum(cells_of)
+    invariant packer.cells_used() == shares[..at].sum(cells_of)
     invariant every done in 0..at {
       match slots[done] {
         some(slot) => is_from(packer, slot, cells_of(shares[done]))
@@ -63,10 +63,7 @@ pub fn pack(shares: [Share?]) -> List<Slot?> {
 }
 
 spec fn is_from(packer: Packer, slot: Slot, cells: Int) -> Bool {
-  slot.is_on_its_page()
-    and slot.area() == cells
-    and slot.page >= packer.first_page
-    and packer.is_taken(slot)
+  slot.is_on_its_page() and slot.area() == cells and packer.is_taken(slot) and slot.page >= 0
 }
 
 // The shapes that come of halving a page.
@@ -95,10 +92,10 @@ fn Slot.halves(self) -> (Slot, Slot) {
 spec fn count_sized(gaps: [Slot], cells: Int) -> Int { gaps.count(gap => gap.area() == cells) }
 spec fn cells_in(gaps: [Slot]) -> Int { gaps.sum(gap => gap.area()) }
 
-pub type Packer { pub readonly first_page: Int, pub readonly next_page: Int, gaps: List<Slot> }
-  claim @first_page <= @next_page
+type Packer { next_page: Int = 0, gaps: List<Slot> = [] }
+  claim @next_page >= 0
   claim every gap in @gaps {
-    gap.is_regular() and gap.area() < page_cells and @first_page <= gap.page < @next_page
+    gap.is_regular() and gap.area() < page_cells and 0 <= gap.page < @next_page
   }
   claim every cells: Int { count_sized(@gaps, cells) <= 1 }
   claim every a in @gaps {
@@ -106,23 +103,16 @@ pub type Packer { pub readonly first_page: Int, pub readonly next_page: Int, gap
   }
   claim 0 <= cells_in(@gaps) < page_cells
 
-pub spec fn Packer.cells_used(self) -> Int {
-  (@next_page - @first_page) * page_cells - cells_in(@gaps)
-}
+spec fn Packer.cells_used(self) -> Int { @next_page * page_cells - cells_in(@gaps) }
 
 // No part of this slot is still to be given out.
-pub spec fn Packer.is_taken(self, slot: Slot) -> Bool {
+spec fn Packer.is_taken(self, slot: Slot) -> Bool {
   slot.page < @next_page and every gap in @gaps { are_apart(gap, slot) }
 }
 
-pub fn Packer.new(first_page: Int) -> Packer {
-  Packer { first_page, next_page: first_page, gaps: [] }
-}
-
 // Since `before`, it has given out just this slot, which overlaps nothing that was already taken.
-pub spec fn Packer.has_given(self, slot: Slot, before: Packer) -> Bool {
-  @first_page == before.first_page
-    and slot.page >= @first_page
+spec fn Packer.has_given(self, slot: Slot, before: Packer) -> Bool {
+  slot.page >= 0
     and @is_taken(slot)
     and @cells_used() == before.cells_used() + slot.area()
     and every other: Slot {
@@ -130,7 +120,7 @@ pub spec fn Packer.has_given(self, slot: Slot, before: Packer) -> Bool {
     }
 }
 
-pub fn Packer.place(edit self, share: Share) -> Slot {
+fn Packer.place(edit self, share: Share) -> Slot {
   claim result.is_on_its_page() and result.area() == share.cells
   claim @has_given(result, old self)
 

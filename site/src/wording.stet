@@ -14,7 +14,7 @@ pub fn dollars(amount: Usd) -> Text {
 }
 
 // The third decimal is left out if it's zero.
-pub fn fine_dollars(rate: FineUsd) -> Text {
+fn fine_dollars(rate: FineUsd) -> Text {
   require rate >= 0
 
   (cents, tenths) = (Usd.units(rate.units / 10), rate.units % 10)
