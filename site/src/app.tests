@@ -1,5 +1,7 @@
 import test_tabs { css, open_tab }
-import ./views/driving { bill, choose, create, enter, open_settings, open_widest_names, page_split }
+import ./views/driving {
+  bill, choose, create, enter, open_settings, open_widest_names, page_split, saved_issue,
+}
 
 with test_tabs
 
@@ -21,6 +23,30 @@ test "the sample's pages and bill, worked out by hand" {
   expect tab.texts(css(".charges dd"))
     == ["$440.00", "$317.52", "$51.90", "$174.52", "$170.00", "$225.00", "$1,560.00"]
   expect tab.texts(css(".totals dd")) == ["$2,938.94", "$0.59"]
+}
+
+test "the example in README.md runs as shown" {
+  set_time_limit(120s)
+  tab = open_tab("/")
+  expect bill(tab) == "24 pages, $2,938.94"
+  choose(tab, "Remove every piece")
+  for (name, count) in [("Classic crossword", "10"), ("Garden maze", "6"), ("Full-page ad", "2")] {
+    enter(tab, "{name} count", count)
+  }
+
+  expect page_split(tab) == ["10", "4", "3"]
+  expect tab.texts(css(".summary h2, .total dd")) == ["20 pages in batches of 16 + 4", "$2,832.42"]
+
+  tab.click("Order and prices")
+  enter(tab, "Copies to post", "1000")
+  expect bill(tab) == "20 pages, $1,481.97"
+  enter(tab, "Classic crossword fee $ each", "40")
+  expect tab.texts(css(".charges dd")).last() == "$400.00" and bill(tab) == "20 pages, $1,881.97"
+
+  expect tab.texts(css(".room li")).has("3 × Giant maze")
+  tab.click("Fill the spare room")
+  expect tab.value("Jumbo crossword count") == "1" and tab.value("Giant maze count") == "1"
+  expect saved_issue(tab).lineup.pieces.size == 18 + 2 and bill(tab) == "20 pages, $1,881.97"
 }
 
 test "an issue of Codewords is 64 pages, where the nearest built-in kinds make 72" {
